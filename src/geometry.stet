@@ -1,0 +1,28 @@
+// Stretches and rectangles of pixels. The origin is the top left corner of a sheet.
+
+// The rows or the columns from `start` up to, but not including, `end`.
+pub data Span { start: Int, end: Int }
+
+pub fn Span.size(self) -> Int { @end - @start }
+
+pub fn Span.contains(self, other: Span) -> Bool { @start <= other.start and other.end <= @end }
+
+pub data Rect { columns: Span, rows: Span }
+
+pub fn Rect.new(left: Int, top: Int, width: Int, height: Int) -> Rect {
+  Rect {
+    columns: Span { start: left, end: left + width },
+    rows: Span { start: top, end: top + height },
+  }
+}
+
+pub fn Rect.width(self) -> Int { @columns.size() }
+
+pub fn Rect.height(self) -> Int { @rows.size() }
+
+pub fn Rect.contains(self, other: Rect) -> Bool {
+  @columns.contains(other.columns) and @rows.contains(other.rows)
+}
+
+expect Rect(1, 2, 3, 4).contains(Rect(1, 2, 3, 4))
+expect not Rect(1, 2, 3, 4).contains(Rect(1, 2, 3, 5))
