@@ -7,6 +7,11 @@ pub fn Span.size(self) -> Int { @end - @start }
 
 pub fn Span.contains(self, other: Span) -> Bool { @start <= other.start and other.end <= @end }
 
+// Returns the smallest span that contains both.
+pub fn Span.hull(self, other: Span) -> Span {
+  Span { start: min(@start, other.start), end: max(@end, other.end) }
+}
+
 pub data Rect { columns: Span, rows: Span }
 
 pub fn Rect.new(left: Int, top: Int, width: Int, height: Int) -> Rect {
@@ -24,5 +29,10 @@ pub fn Rect.contains(self, other: Rect) -> Bool {
   @columns.contains(other.columns) and @rows.contains(other.rows)
 }
 
+pub fn Rect.hull(self, other: Rect) -> Rect {
+  Rect { columns: @columns.hull(other.columns), rows: @rows.hull(other.rows) }
+}
+
+expect Rect(1, 2, 3, 4).hull(Rect(0, 5, 2, 2)) == Rect(0, 2, 4, 5)
 expect Rect(1, 2, 3, 4).contains(Rect(1, 2, 3, 4))
 expect not Rect(1, 2, 3, 4).contains(Rect(1, 2, 3, 5))

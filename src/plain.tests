@@ -1,7 +1,8 @@
 // The plain version, which looks at one pixel at a time and skips no work. It shares the program's
 // types, but none of its logic.
-import ./geometry { Rect }
+import ./geometry { Rect, Span }
 import ./ink { Ink, Profile }
+import ./marks { Print, Scale }
 
 fn is_dark(ink: Ink, x: Int, y: Int) -> Bool {
   ink.image.pixels[y * ink.image.width + x] < ink.level
@@ -19,4 +20,54 @@ pub fn profile(ink: Ink, area: Rect) -> Profile {
   }
 
   Profile { rows, columns }
+}
+
+fn total(ink: Ink, area: Rect) -> Int { profile(ink, area).rows.sum() }
+
+// Groups the lines that have ink, wherever fewer than `gap` clean ones lie between them.
+fn groups(counts: [Int], origin: Int, gap: Int) -> List<Span> {
+  inked = List.filled_by(counts.size, i => i).filter(i => counts[i] > 0)
+  var found = List<Span>(), first = 0
+  for k, line in inked {
+    if k + 1 == inked.size or inked[k + 1] - line > gap {
+      found.push(Span { start: origin + inked[first], end: origin + line + 1 })
+      first = k + 1
+    }
+  }
+
+  found
+}
+
+// Returns every mark, specks too.
+fn all_marks(ink: Ink, area: Rect, gap: Int) -> List<Rect> {
+  counts = profile(ink, area)
+  rows = groups(counts.rows, area.rows.start, gap)
+  columns = groups(counts.columns, area.columns.start, gap)
+  if rows.size > 1 {
+    return rows.flat_map(part => all_marks(ink, Rect { ..area, rows: part }, gap))
+  }
+
+  if columns.size > 1 {
+    return columns.flat_map(part => all_marks(ink, Rect { ..area, columns: part }, gap))
+  }
+
+  if rows.is_empty() { [] } else { [Rect { columns: columns[0], rows: rows[0] }] }
+}
+
+pub fn print_marks(ink: Ink, area: Rect, scale: Scale) -> List<Rect> {
+  all_marks(ink, area, scale.gap).filter(mark => total(ink, mark) > scale.speck)
+}
+
+pub fn print(ink: Ink, area: Rect, scale: Scale) -> Print? {
+  found = print_marks(ink, area, scale)
+  left = try found.map(mark => mark.columns.start).min()
+  right = try found.map(mark => mark.columns.end).max()
+  top = try found.map(mark => mark.rows.start).min()
+  bottom = try found.map(mark => mark.rows.end).max()
+  Print {
+    box: Rect(left, top, right - left, bottom - top),
+    has_large_mark: found.any(
+      mark => mark.width() >= 4 * scale.gap or mark.height() >= 4 * scale.gap
+    ),
+  }
 }
