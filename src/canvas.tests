@@ -31,6 +31,21 @@ pub fn Canvas.write(edit self, area: Rect, shade: u8 = black) {
   @paint(Rect(columns.end - 4, rows.end - 5, 4, 5), shade)
 }
 
+// Blackens all that's outside a sheet of paper, whose edges move `skew` pixels in every 100.
+pub fn Canvas.surround(edit self, sheet: Rect, skew: Int = 0) {
+  for y in 0..@height {
+    for x in 0..@width {
+      on_paper = Rect(x + (y - @height / 2) * skew / 100, y - (x - @width / 2) * skew / 100, 1, 1)
+      if not sheet.contains(on_paper) { @pixels[y * @width + x] = black }
+    }
+  }
+}
+
+// Blackens the top left corner, as a dog-ear does.
+pub fn Canvas.fold_corner(edit self, size: Int) {
+  for y in 0..size { @paint(Rect(0, y, size - y, 1)) }
+}
+
 pub fn Canvas.image(self) -> Image {
   Image { width: @width, height: @height, white: 255, pixels: @pixels }
 }

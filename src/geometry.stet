@@ -12,6 +12,9 @@ pub fn Span.hull(self, other: Span) -> Span {
   Span { start: min(@start, other.start), end: max(@end, other.end) }
 }
 
+// Moves both ends outward, or inward if `by` is negative.
+pub fn Span.grown(self, by: Int) -> Span { Span { start: @start - by, end: @end + by } }
+
 pub data Rect { columns: Span, rows: Span }
 
 pub fn Rect.new(left: Int, top: Int, width: Int, height: Int) -> Rect {
@@ -33,6 +36,11 @@ pub fn Rect.hull(self, other: Rect) -> Rect {
   Rect { columns: @columns.hull(other.columns), rows: @rows.hull(other.rows) }
 }
 
+pub fn Rect.grown(self, by: Int) -> Rect {
+  Rect { columns: @columns.grown(by), rows: @rows.grown(by) }
+}
+
+expect Rect(1, 2, 3, 4).grown(2) == Rect(-1, 0, 7, 8)
 expect Rect(1, 2, 3, 4).hull(Rect(0, 5, 2, 2)) == Rect(0, 2, 4, 5)
 expect Rect(1, 2, 3, 4).contains(Rect(1, 2, 3, 4))
 expect not Rect(1, 2, 3, 4).contains(Rect(1, 2, 3, 5))

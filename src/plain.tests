@@ -71,3 +71,30 @@ pub fn print(ink: Ink, area: Rect, scale: Scale) -> Print? {
     ),
   }
 }
+
+fn shadow_depth(counts: [Int], length: Int, gap: Int) -> Int? {
+  darkest = try counts.first_items(gap).max()
+  first = if 4 * darkest >= 3 * length { try counts.find(darkest) } else { 0 }
+  for depth in first..=counts.size / 4 {
+    count = counts[depth]
+    if counts[first..depth].any(outer => count > outer + 2 * gap) { return none }
+
+    is_falling = counts[depth..].first_items(gap + 1).any(inner => count - inner > gap / 2)
+    if 4 * count < 3 * length and not is_falling {
+      return if depth == 0 { 0 } else { depth + gap }
+    }
+  }
+
+  none
+}
+
+pub fn frame(ink: Ink, area: Rect, gap: Int) -> Rect? {
+  counts = profile(ink, area)
+  left = try shadow_depth(counts.columns, area.height(), gap)
+  right = try shadow_depth(counts.columns.reversed(), area.height(), gap)
+  top = try shadow_depth(counts.rows, area.width(), gap)
+  bottom = try shadow_depth(counts.rows.reversed(), area.width(), gap)
+  (width, height) = (area.width() - left - right, area.height() - top - bottom)
+  if width <= 0 or height <= 0 { return none }
+  Rect(area.columns.start + left, area.rows.start + top, width, height)
+}
