@@ -98,3 +98,35 @@ pub fn frame(ink: Ink, area: Rect, gap: Int) -> Rect? {
   if width <= 0 or height <= 0 { return none }
   Rect(area.columns.start + left, area.rows.start + top, width, height)
 }
+
+// Gives each inked cell a label, and lets neighbors take the lower one until nothing changes.
+pub fn has_stray_print(ink: Ink, area: Rect, inside: Rect, scale: Scale) -> Bool {
+  var amounts = Map<(Int, Int), Int>(), at_edge = Set<(Int, Int)>()
+  for y in area.rows.start..area.rows.end {
+    for x in area.columns.start..area.columns.end {
+      cell = ((x - area.columns.start) / scale.gap, (y - area.rows.start) / scale.gap)
+      pixel = Rect(x, y, 1, 1)
+      if is_dark(ink, x, y) and not inside.contains(pixel) { amounts.increment(cell) }
+      if not area.contains(pixel.grown(scale.gap)) { at_edge.add(cell) }
+    }
+  }
+
+  cells = amounts.keys()
+  var labels = Map.of(cells, cell => (cell, cell)), is_settled = false
+  while not is_settled {
+    is_settled = true
+    for (x, y) in cells {
+      for k in 0..9 {
+        if labels.get((x + k % 3 - 1, y + k / 3 - 1)) is some(label) and label < labels[(x, y)] {
+          labels[(x, y)] = label
+          is_settled = false
+        }
+      }
+    }
+  }
+
+  cells.filter(cell => labels[cell] == cell).any(label => {
+    group = cells.filter(cell => labels[cell] == label)
+    not group.any(cell => at_edge.has(cell)) and group.sum(cell => amounts[cell]) > scale.speck
+  })
+}
