@@ -130,3 +130,25 @@ pub fn has_stray_print(ink: Ink, area: Rect, inside: Rect, scale: Scale) -> Bool
     not group.any(cell => at_edge.has(cell)) and group.sum(cell => amounts[cell]) > scale.speck
   })
 }
+
+pub fn fold(ink: Ink, inside: Rect, gap: Int) -> Span? {
+  side = inside.width() * 2 / 5
+  (start, end) = (inside.columns.start + side, inside.columns.end - side)
+  counts = profile(ink, Rect { ..inside, columns: Span { start, end } }).columns
+  for run in groups(counts.map(count => Int(count > gap / 2)), start, 1) {
+    columns = List.filled_by(run.size(), i => run.start + i)
+    tall = columns.filter(x => columns.all(other => 2 * counts[x - start] >= counts[other - start]))
+    core = Span { start: tall[0], end: tall[tall.size - 1] + 1 }
+    clean_rows = profile(ink, Rect { ..inside, columns: core }).rows.count(count => count == 0)
+    is_narrow = start < run.start and run.end < end and 16 * run.size() <= inside.width()
+    if is_narrow and 16 * clean_rows <= inside.height() { return core }
+  }
+
+  var widest = Span { start, end: start }
+  for run in groups(counts.map(count => Int(count <= gap / 2)), start, 1) {
+    if run.size() > widest.size() { widest = run }
+  }
+
+  center = (widest.start + widest.end) / 2
+  if widest.size() >= 2 * gap { Span { start: center, end: center } } else { none }
+}

@@ -1,0 +1,50 @@
+// Finds the fold of a double page, in the middle fifth of its frame. It's the shadow of the binding
+// if there's one, and otherwise the middle of the widest stretch of clean columns.
+import ./geometry { Rect, Span }
+import ./ink { Ink }
+import ./marks { Gap, inked_runs }
+
+// Returns the part of a run of columns from the first to the last that has half of its peak.
+fn core_of(run: Span, counts: [Int]) -> Span {
+  peak = counts.max() else panic("a run has a column")
+  first = counts.find_where(count => 2 * count >= peak) else panic("the peak is among them")
+  last = counts.find_last_where(count => 2 * count >= peak) else panic("the peak is among them")
+  Span { start: run.start + first, end: run.start + last + 1 }
+}
+
+// Print stops at the margins, while the binding runs from the top of the frame to the bottom. This
+// asks about rows, because a thin binding on a skewed sheet fills no one column.
+fn runs_top_to_bottom(ink: Ink, strip: Rect) -> Bool {
+  16 * ink.profile(strip).rows.count(count => count > 0) >= 15 * strip.height()
+}
+
+fn widest_clean_stretch(middle: Span, runs: [Span]) -> Span {
+  var stretches = List<Span>(), start = middle.start
+  for run in runs {
+    stretches.push(Span { start, end: run.start })
+    start = run.end
+  }
+
+  stretches.push(Span { start, end: middle.end })
+  stretches.min_by(stretch => -stretch.size()) else panic("one was just added")
+}
+
+// Returns the columns that belong to neither page, which may be an empty span. The soft sides of a
+// binding's shadow stay with the pages, which trim them as they do any border.
+pub fn find_fold(ink: Ink, frame: Rect, gap: Gap) -> Span? {
+  middle = frame.columns.grown(-(frame.width() * 2 / 5))
+  counts = ink.profile(Rect { ..frame, columns: middle }).columns
+
+  // A column with no more than a speck's worth of ink counts as clean.
+  runs = inked_runs(counts, middle.start, gap / 2, 1)
+  for run in runs {
+    if not middle.contains(run.grown(1)) or run.size() > frame.width() / 16 { continue }
+    core = core_of(run, counts[run.start - middle.start..run.end - middle.start])
+    if runs_top_to_bottom(ink, Rect { ..frame, columns: core }) { return core }
+  }
+
+  clean = widest_clean_stretch(middle, runs)
+  if clean.size() < 2 * gap { return none }
+  center = clean.start + clean.size() / 2
+  Span { start: center, end: center }
+}
