@@ -13,9 +13,9 @@ pub data Scale {
 
 // A scan doesn't say its resolution, so the sizes follow the page's. On a letter page at 300 dpi,
 // the gap is 17 pixels, or 1.4 mm, and a speck has up to 36.
-pub fn Scale.for_page(width: Int, height: Int, speck: Size?) -> Scale {
+pub fn Scale.for_page(width: Int, height: Int, speck: u32?) -> Scale {
   gap = max(min(width, height) / 150, 4)
-  Scale { gap, speck: speck else gap * gap / 8 }
+  Scale { gap, speck: if speck is some(chosen) { chosen } else { gap * gap / 8 } }
 }
 
 // A mark that's this many gaps long is a word or a picture, and can't be taken for a smudge.

@@ -1,0 +1,117 @@
+// Judges a sheet: where the print is on each of its pages, which of them are blank, and whether any
+// of that is in doubt.
+import ./fold { find_fold }
+import ./geometry { Rect, Span }
+import ./ink { Ink }
+import ./marks { Scale, find_print }
+import ./pgm { Image }
+import ./shadow { find_frame }
+import ./strays { has_stray_print }
+
+pub table Doubt  | message: Str {
+  too_dark       | "the paper is too dark"
+  unclear_shadow | "the shadow at an edge can't be told from print"
+  print_at_edge  | "there's print in or beside the border"
+  no_fold        | "it's taken for a double page, but has no clear fold"
+  small_marks    | "a page has only small marks"
+  many_specks    | "a page has too many specks to be called blank"
+  faint_marks    | "a page has only faint marks"
+}
+
+// The print on a page, and the shadowless frame that it may be cropped from.
+pub data Content { frame: Rect, print: Rect } where frame.contains(print)
+
+pub type Page = blank | printed(Content)
+
+pub type Verdict = doubtful(Doubt) | single(Page) | double(left: Page, right: Page)
+
+// A page with more ink than this many of the largest specks may be a dotted grid or a light
+// picture.
+const max_specks_on_blank = 100
+
+const samples_across = 64
+
+// Returns the shade of the paper, which a tenth of the sheet reaches.
+pub fn paper_shade(image: Image) -> u8 {
+  var histogram = [0; 256]
+  for row in 0..samples_across {
+    y = (2 * row + 1) * image.height / (2 * samples_across)
+    for column in 0..samples_across {
+      x = (2 * column + 1) * image.width / (2 * samples_across)
+      histogram[Int(image.pixels[y * image.width + x])] += 1
+    }
+  }
+
+  var lighter = 0
+  for shade in reverse 1..256 {
+    lighter += histogram[shade]
+    if 10 * lighter >= samples_across * samples_across { return u8(shade) }
+  }
+
+  0
+}
+
+type Sheet { image: Image, paper: u8, scale: Scale }
+
+// Ink is a quarter darker than the paper, and faint ink an eighth.
+fn Sheet.ink(self) -> Ink { Ink { image: @image, level: @paper - @paper / 4 } }
+
+fn Sheet.faint_ink(self) -> Ink { Ink { image: @image, level: @paper - @paper / 8 } }
+
+// Looks for what's an eighth lighter than the paper, such as white letters on a gray cover.
+fn Sheet.has_light_marks(self, frame: Rect) -> Bool {
+  level = u8.of(Int(@paper) + @paper / 8 + 1) else return false
+  darker = Ink { image: @image, level }.profile(frame).rows.sum()
+  frame.width() * frame.height() - darker > @scale.speck
+}
+
+fn Sheet.clear_frame(self, ink: Ink, area: Rect) -> Rect {
+  frame = find_frame(ink, area, @scale.gap) else fail Doubt.unclear_shadow
+  if has_stray_print(ink, area, frame, @scale) { fail Doubt.print_at_edge }
+  frame
+}
+
+// A blank page is dropped, so it has to pass a second, closer look.
+fn Sheet.confirm_blank(self, area: Rect) {
+  ink = @faint_ink()
+  frame = @clear_frame(ink, area) catch _ { fail Doubt.faint_marks }
+  if find_print(ink, frame, @scale) is not none or @has_light_marks(frame) {
+    fail Doubt.faint_marks
+  }
+
+  if ink.profile(frame).rows.sum() > max_specks_on_blank * @scale.speck { fail Doubt.many_specks }
+}
+
+fn Sheet.page(self, area: Rect) -> Page {
+  frame = @clear_frame(@ink(), area)
+  print = find_print(@ink(), frame, @scale) else {
+    @confirm_blank(area)
+    return :blank
+  }
+
+  // Print that comes this close may go on under the shadow or across the fold.
+  if not frame.contains(print.box.grown(@scale.gap)) { fail Doubt.print_at_edge }
+  if not print.has_large_mark { fail Doubt.small_marks }
+  :printed(Content { frame, print: print.box })
+}
+
+fn Sheet.verdict(self, is_double: Bool) -> Verdict {
+  bounds = @image.bounds()
+  if not is_double { return :single(@page(bounds)) }
+
+  frame = find_frame(@ink(), bounds, @scale.gap) else fail Doubt.unclear_shadow
+  fold = find_fold(@ink(), frame, @scale.gap) else fail Doubt.no_fold
+  left = @page(Rect { ..bounds, columns: Span { start: 0, end: fold.start } })
+  right = @page(Rect { ..bounds, columns: Span { start: fold.end, end: @image.width } })
+  :double(left, right)
+}
+
+// `speck` is the most dark pixels that a speck may have, or none to go by the page's size.
+pub fn judge(image: Image, is_double: Bool, speck: u32?) -> Verdict {
+  paper = paper_shade(image)
+  if 2 * Int(paper) < image.white { return :doubtful(:too_dark) }
+
+  page_width: Int = if is_double { image.width / 2 } else { image.width }
+  sheet = Sheet { image, paper, scale: Scale.for_page(page_width, image.height, speck) }
+  sheet.verdict(is_double) catch doubt { :doubtful(doubt) }
+}

@@ -1,0 +1,93 @@
+import ./canvas { Canvas }
+
+// The frame of a sheet that's 120 wide is Rect(10, 10, 100, 140).
+fn bordered(width: Int = 120) -> Canvas {
+  var sheet = Canvas(width, 160)
+  sheet.surround(Rect(6, 6, width - 12, 148))
+  for (x, y) in [(15, 20), (60, 140), (100, 17)] { sheet.paint(Rect(x, y, 2, 1)) }
+  sheet
+}
+
+fn single(sheet: Canvas) -> Verdict { judge(sheet.image(), false, none) }
+
+fn double(sheet: Canvas) -> Verdict { judge(sheet.image(), true, none) }
+
+fn printed(frame: Rect, print: Rect) -> Page { :printed(Content { frame, print }) }
+
+test "finds the print among borders and specks" {
+  var sheet = bordered()
+  sheet.write(Rect(30, 40, 60, 77), each(0, 179))
+  expect single(sheet) == :single(printed(Rect(10, 10, 100, 140), Rect(30, 40, 60, 77)))
+}
+
+test "an empty back is blank, unless no specks are allowed" {
+  expect single(bordered()) == :single(:blank)
+  expect judge(bordered().image(), false, 0) == :doubtful(:small_marks)
+}
+
+test "gray paper and a two-tone scan are judged by their own white" {
+  (paper, white) = each((u8(150), u8(255)), (u8(1), u8(1)))
+  var sheet = Canvas(120, 160)
+  sheet.paint(Rect(0, 0, 120, 160), paper)
+  expect judge(Image { ..sheet.image(), white }, false, none) == :single(:blank)
+
+  sheet.write(Rect(30, 40, 60, 77), 0)
+  expect judge(Image { ..sheet.image(), white }, false, none)
+    == :single(printed(Rect(0, 0, 120, 160), Rect(30, 40, 60, 77)))
+}
+
+fn with_mark(mark: Rect, shade: u8) -> Verdict {
+  var sheet = bordered()
+  sheet.paint(mark, shade)
+  single(sheet)
+}
+
+test "what may not be blank, or may not be shadow, is doubtful" {
+  expect with_mark(Rect(0, 0, 120, 160), 0) == :doubtful(:too_dark)
+  expect with_mark(Rect(0, 0, 120, 60), 0) == :doubtful(:unclear_shadow)
+  expect with_mark(Rect(13, 60, 40, 3), 0) == :doubtful(:print_at_edge)
+  expect with_mark(Rect(60, 100, 3, 5), 0) == :doubtful(:small_marks)
+  expect with_mark(Rect(40, 60, 30, 2), 205) == :doubtful(:faint_marks)
+}
+
+test "white letters on gray aren't blank" {
+  var sheet = Canvas(120, 160)
+  sheet.paint(Rect(0, 0, 120, 160), 150)
+  sheet.write(Rect(30, 40, 60, 5), 250)
+  expect single(sheet) == :doubtful(:faint_marks)
+}
+
+test "a grid of dots isn't blank" {
+  var sheet = Canvas(120, 160)
+  for y in 10..150 by 6 {
+    for x in 10..110 by 6 { sheet.paint(Rect(x, y, 1, 1)) }
+  }
+
+  expect single(sheet) == :doubtful(:many_specks)
+}
+
+test "a page number that a dog-ear would take with it makes the sheet doubtful" {
+  var sheet = bordered()
+  sheet.write(Rect(45, 50, 50, 77))
+  sheet.fold_corner(36)
+  expect single(sheet) is :single(:printed(_))
+
+  sheet.paint(Rect(80, 20, 2, 5))
+  expect single(sheet) == :doubtful(:print_at_edge)
+}
+
+test "each half of a double page is judged by itself" {
+  var sheet = bordered(240)
+  sheet.paint(Rect(118, 0, 6, 160))
+  sheet.write(Rect(140, 40, 70, 77))
+  expect double(sheet) == :double(:blank, printed(Rect(124, 10, 106, 140), Rect(140, 40, 70, 77)))
+}
+
+test "a double page isn't split through print" {
+  var sheet = bordered(240)
+  sheet.paint(Rect(60, 30, 120, 1))
+  expect double(sheet) == :doubtful(:print_at_edge)
+
+  sheet.write(Rect(60, 40, 120, 77))
+  expect double(sheet) == :doubtful(:no_fold)
+}
