@@ -1,0 +1,98 @@
+// Decides what's cropped from each page, so that margins are the same all through the book and
+// facing pages match.
+import ./geometry { Rect, Span }
+import ./survey { Content }
+
+// Where an output page lies on its sheet. The page is all of `window`. The pixels in `crop` come
+// from the scan, and the rest of the window, which is in shadow or off the sheet, is plain paper.
+pub type Placement {
+  pub readonly content: Content,
+  pub readonly window: Rect,
+  pub readonly crop: Rect,
+}
+  // A crop never cuts through the print, and never takes in what's outside the frame.
+  claim @crop.contains(@content.print) and @content.frame.contains(@crop)
+  claim @window.contains(@crop)
+
+fn place(content: Content, window: Rect) -> Placement {
+  proved require window.contains(content.print)
+
+  Placement { content, window, crop: window.overlap(content.frame) }
+}
+
+// Places a page that has no print facing it.
+pub fn place_alone(content: Content, margin: u16) -> Placement {
+  claim result.content == content and has_margin(result, margin)
+  claim result.window.width() == content.print.width() + 2 * margin
+  claim result.window.height() == content.print.height() + 2 * margin
+
+  place(content, content.print.grown(margin))
+}
+
+// There's at least `margin` between the print and each side of the page.
+spec fn has_margin(placement: Placement, margin: Int) -> Bool {
+  (window, print) = (placement.window, placement.content.print)
+  window.columns.start + margin <= print.columns.start
+    and print.columns.end + margin <= window.columns.end
+    and window.rows.start + margin <= print.rows.start
+    and print.rows.end + margin <= window.rows.end
+}
+
+// How far print is from its frame's top or outer edge, and its size in that direction.
+data Extent { inset: Int, size: Int }
+
+// Returns the space to add on the inset's side of this print, and then on the other side, to make
+// it as large as the print that it faces. It stays opposite the same part of that print, as far as
+// it fits there. So print of equal size lines up, however the sheets lay in the scanner.
+fn Extent.padding(self, facing: Extent) -> (Int, Int) {
+  slack = max(facing.size - @size, 0)
+  near = (@inset - facing.inset).clamp(0, slack)
+  (near, slack - near)
+}
+
+fn from_start(print: Span, frame: Span) -> Extent {
+  Extent { inset: print.start - frame.start, size: print.size() }
+}
+
+fn from_end(print: Span, frame: Span) -> Extent {
+  Extent { inset: frame.end - print.end, size: print.size() }
+}
+
+fn place_padded(
+  content: Content,
+  facing: Content,
+  before: Size,
+  after: Size,
+  margin: u16,
+) -> Placement {
+  (print, frame) = (content.print, content.frame)
+  (above, below) =
+    from_start(print.rows, frame.rows).padding(from_start(facing.print.rows, facing.frame.rows))
+  block = Rect {
+    columns: Span { start: print.columns.start - before, end: print.columns.end + after },
+    rows: Span { start: print.rows.start - above, end: print.rows.end + below },
+  }
+
+  place(content, block.grown(margin))
+}
+
+// The pages mirror each other, so each is measured from its outer edge.
+pub fn place_facing(left: Content, right: Content, margin: u16) -> (Placement, Placement) {
+  claim result.0.content == left and has_margin(result.0, margin)
+  claim result.1.content == right and has_margin(result.1, margin)
+
+  // Both pages have one size, which leaves the larger print exactly the margin.
+  claim result.0.window.width() == max(left.print.width(), right.print.width()) + 2 * margin
+  claim result.0.window.height() == max(left.print.height(), right.print.height()) + 2 * margin
+  claim result.1.window.width() == result.0.window.width()
+  claim result.1.window.height() == result.0.window.height()
+
+  on_left = from_start(left.print.columns, left.frame.columns)
+  on_right = from_end(right.print.columns, right.frame.columns)
+  (left_outer, left_inner) = on_left.padding(on_right)
+  (right_outer, right_inner) = on_right.padding(on_left)
+  (
+    place_padded(left, right, left_outer, left_inner, margin),
+    place_padded(right, left, right_inner, right_outer, margin),
+  )
+}
