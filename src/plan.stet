@@ -1,0 +1,65 @@
+// Decides what becomes of each page of a judged sheet.
+import ./layout { Placement, place_alone, place_facing }
+import ./survey { Doubt, Page, Verdict }
+
+pub table Part | suffix: Str {
+  whole        | ""
+  left         | "a"
+  right        | "b"
+}
+
+pub type Fate = cropped(Placement) | dropped | kept_whole(Doubt)
+
+pub data Outcome { part: Part, fate: Fate }
+
+// The page that's beside another in the open book.
+pub type Neighbor = nobody | on_left(Page) | on_right(Page)
+
+// A page is dropped only if it's blank, and otherwise its crop has all of its print.
+spec fn is_safe(fate: Fate, page: Page) -> Bool {
+  match page {
+    :blank => fate is :dropped
+    :printed(content) => fate is :cropped(placement) and placement.crop.contains(content.print)
+  }
+}
+
+fn fate_of(page: Page, neighbor: Neighbor, margin: u16) -> Fate {
+  claim is_safe(result, page)
+
+  :printed(content) = page else return :dropped
+  match neighbor {
+    :on_left(:printed(left)) => :cropped(place_facing(left, content, margin).1)
+    :on_right(:printed(right)) => :cropped(place_facing(content, right, margin).0)
+    else => :cropped(place_alone(content, margin))
+  }
+}
+
+// `neighbor` matters only to a single page, since the halves of a double page face each other.
+pub fn outcomes(verdict: Verdict, neighbor: Neighbor, margin: u16) -> List<Outcome> {
+  // A doubtful sheet is always kept.
+  claim if verdict is :doubtful(doubt) {
+    result == [Outcome { part: :whole, fate: :kept_whole(doubt) }]
+  }
+
+  // Each page of any other sheet has its own outcome.
+  claim if verdict is :single(page) {
+    result.size == 1 and result[0].part == :whole and is_safe(result[0].fate, page)
+  }
+
+  claim if verdict is :double(left, right) {
+    result.size == 2
+      and result[0].part == :left
+      and result[1].part == :right
+      and is_safe(result[0].fate, left)
+      and is_safe(result[1].fate, right)
+  }
+
+  match verdict {
+    :doubtful(doubt) => [Outcome { part: :whole, fate: :kept_whole(doubt) }]
+    :single(page) => [Outcome { part: :whole, fate: fate_of(page, neighbor, margin) }]
+    :double(left, right) => [
+      Outcome { part: :left, fate: fate_of(left, :on_right(right), margin) },
+      Outcome { part: :right, fate: fate_of(right, :on_left(left), margin) },
+    ]
+  }
+}
