@@ -51,3 +51,5 @@ pub fn Canvas.image(self) -> Image {
 }
 
 pub fn Canvas.ink(self, level: u8 = 180) -> Ink { Ink { image: @image(), level } }
+
+pub fn Canvas.file(self) -> List<u8> { concat(["P5\n{@width} {@height}\n255\n", @pixels]) }
