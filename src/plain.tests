@@ -3,6 +3,8 @@
 import ./geometry { Rect, Span }
 import ./ink { Ink, Profile }
 import ./marks { Print, Scale }
+import ./pgm { Image }
+import ./survey { Content, Doubt, Page, Verdict }
 
 fn is_dark(ink: Ink, x: Int, y: Int) -> Bool {
   ink.image.pixels[y * ink.image.width + x] < ink.level
@@ -151,4 +153,84 @@ pub fn fold(ink: Ink, inside: Rect, gap: Int) -> Span? {
 
   center = (widest.start + widest.end) / 2
   if widest.size() >= 2 * gap { Span { start: center, end: center } } else { none }
+}
+
+fn page(image: Image, paper: u8, area: Rect, scale: Scale) -> Page {
+  ink = Ink { image, level: u8((3 * Int(paper)).ceil_div(4)) }
+  inside = frame(ink, area, scale.gap) else fail Doubt.unclear_shadow
+  if has_stray_print(ink, area, inside, scale) { fail Doubt.print_at_edge }
+  if print(ink, inside, scale) is some(found) {
+    if not inside.grown(-scale.gap).contains(found.box) { fail Doubt.print_at_edge }
+    if not found.has_large_mark { fail Doubt.small_marks }
+    return :printed(Content { frame: inside, print: found.box })
+  }
+
+  faint = Ink { image, level: u8((7 * Int(paper)).ceil_div(8)) }
+  clear = frame(faint, area, scale.gap) else fail Doubt.faint_marks
+  var light = 0
+  for y in clear.rows.start..clear.rows.end {
+    for x in clear.columns.start..clear.columns.end {
+      if 8 * Int(image.pixels[y * image.width + x]) > 9 * Int(paper) { light += 1 }
+    }
+  }
+
+  has_marks = has_stray_print(faint, area, clear, scale) or print(faint, clear, scale) is not none
+  if has_marks or light > scale.speck { fail Doubt.faint_marks }
+  if total(faint, clear) > 100 * scale.speck { fail Doubt.many_specks }
+  :blank
+}
+
+fn pages(image: Image, is_double: Bool) -> Verdict {
+  (width, height) = (Int(image.width), Int(image.height))
+  samples = List.filled_by(4096, k => {
+    image.pixels[(k / 64 * 2 + 1) * height / 128 * width + (k % 64 * 2 + 1) * width / 128]
+  })
+
+  paper = samples.sorted()[4096 - 410]
+  if 2 * Int(paper) < image.white { fail Doubt.too_dark }
+
+  gap = max(4, min(height, if is_double { width / 2 } else { width }) / 150)
+  scale = Scale { gap, speck: gap * gap / 8 }
+  if not is_double { return :single(page(image, paper, image.bounds(), scale)) }
+
+  ink = Ink { image, level: u8((3 * Int(paper)).ceil_div(4)) }
+  inside = frame(ink, image.bounds(), gap) else fail Doubt.unclear_shadow
+  split = fold(ink, inside, gap) else fail Doubt.no_fold
+  left = page(image, paper, Rect(0, 0, split.start, height), scale)
+  :double(left, page(image, paper, Rect(split.end, 0, width - split.end, height), scale))
+}
+
+pub fn judge(image: Image, is_double: Bool) -> Verdict {
+  pages(image, is_double) catch doubt { :doubtful(doubt) }
+}
+
+// Moves a stretch as long as `other` from where `other` lies until it covers `own`.
+fn cover(own: Span, other: Span) -> Span {
+  if own.size() >= other.size() { return own }
+  var moved = other
+  while not moved.contains(own) {
+    step = if own.start < moved.start { -1 } else { 1 }
+    moved = Span { start: moved.start + step, end: moved.end + step }
+  }
+
+  moved
+}
+
+// Lays the facing page's print over this page, as when the book is closed, and crops around both.
+pub fn crop(content: Content, facing: Page, is_left: Bool, margin: Int) -> Rect {
+  :printed(other) = facing else return content.print.grown(margin).overlap(content.frame)
+  mirror = if is_left {
+    content.frame.columns.start + other.frame.columns.end
+  } else {
+    content.frame.columns.end + other.frame.columns.start
+  }
+
+  top = content.frame.rows.start + other.print.rows.start - other.frame.rows.start
+  laid = Rect(mirror - other.print.columns.end, top, other.print.width(), other.print.height())
+  block = Rect {
+    columns: cover(content.print.columns, laid.columns),
+    rows: cover(content.print.rows, laid.rows),
+  }
+
+  block.grown(margin).overlap(content.frame)
 }

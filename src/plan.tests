@@ -1,5 +1,9 @@
+import random
+import ./canvas { Canvas }
 import ./geometry { Rect }
-import ./survey { Content }
+import ./pgm { Image }
+import ./plain
+import ./survey { Content, judge }
 
 const wide = Page.printed(Content { frame: Rect(0, 0, 100, 100), print: Rect(10, 20, 80, 30) })
 const tall = Page.printed(Content { frame: Rect(0, 0, 100, 100), print: Rect(30, 10, 20, 70) })
@@ -19,4 +23,112 @@ test "facing pages are placed alike, whether they're on one sheet or two" {
 test "a page that faces a blank is placed alone" {
   expect windows(:double(:blank, tall), :nobody) == [none, Rect(25, 5, 30, 80)]
   expect windows(:single(tall), each(Neighbor.nobody, :on_right(:blank))) == [Rect(25, 5, 30, 80)]
+}
+
+// A sheet, and the print that was put on it.
+data Sample { sheet: Canvas, is_double: Bool, print: List<Rect> }
+
+// Makes a sheet with crooked borders and specks, and on most pages some text and a page number.
+fn ordinary_sample(edit rng: random.Rng) -> Sample {
+  page_count = rng.between(1, 2)
+  var sheet = Canvas(page_count * 110, 140), print = List<Rect>()
+  sheet.surround(sheet.image().bounds().grown(4 - rng.below(12)), rng.between(-3, 3))
+  if page_count == 2 {
+    sheet.paint(Rect(rng.between(105, 111), 0, rng.below(6), 140))
+  }
+
+  for page in 0..page_count {
+    left = page * 110
+    for y in [17, 70, 122] {
+      sheet.paint(Rect(left + rng.between(17, 90), y, rng.below(3), 1))
+    }
+
+    if rng.chance(0.25) { continue }
+
+    text =
+      Rect(left + rng.between(25, 35), rng.between(25, 60), rng.between(20, 50), rng.between(5, 45))
+    number = Rect(left + rng.between(25, 80), 110, 2, 5)
+    sheet.write(text)
+    sheet.paint(number)
+    print.extend([text, number])
+  }
+
+  Sample { sheet, is_double: page_count == 2, print }
+}
+
+// Adds a dog-ear and blots of any shade, anywhere.
+fn spoiled_sample(edit rng: random.Rng) -> Sample {
+  var sample = ordinary_sample(edit rng)
+  bounds = sample.sheet.image().bounds()
+  sample.sheet.fold_corner(rng.below(2) * rng.below(45))
+  for _ in 0..rng.below(4) {
+    blot = Rect(rng.below(bounds.width()), rng.below(140), rng.between(1, 30), rng.between(1, 12))
+    sample.sheet.paint(blot.overlap(bounds), u8(rng.below(256)))
+  }
+
+  sample
+}
+
+fn crops(verdict: Verdict, margin: u16) -> List<Rect> {
+  outcomes(verdict, :nobody, margin).filter_map(outcome => {
+    if outcome.fate is :cropped(placement) { placement.crop } else { none }
+  })
+}
+
+fn plain_crops(verdict: Verdict, margin: u16) -> List<Rect> {
+  var found = List<Rect>()
+  if verdict is :single(:printed(only)) { found.push(plain.crop(only, :blank, true, margin)) }
+  if verdict is :double(:printed(left), other) { found.push(plain.crop(left, other, true, margin)) }
+  if verdict is :double(other, :printed(right)) {
+    found.push(plain.crop(right, other, false, margin))
+  }
+
+  found
+}
+
+test "verdicts and crop rectangles equal the plain version's" (seed: u32, margin: u8) {
+  var rng = random.new(seed)
+  sample = if rng.chance(0.5) { ordinary_sample(edit rng) } else { spoiled_sample(edit rng) }
+  verdict = judge(sample.sheet.image(), sample.is_double, none)
+  expected = plain.judge(sample.sheet.image(), sample.is_double)
+  expect verdict == expected
+  expect crops(verdict, margin % 32) == plain_crops(expected, margin % 32)
+}
+
+test "an ordinary sheet isn't doubtful, loses its blank pages and keeps all its print" (seed: u32) {
+  var rng = random.new(seed)
+  sample = ordinary_sample(edit rng)
+  verdict = judge(sample.sheet.image(), sample.is_double, none)
+  kept = crops(verdict, 0)
+  expect verdict is not :doubtful(_)
+  expect kept.size == sample.print.size / 2
+  expect sample.print.all(mark => kept.any(crop => crop.contains(mark)))
+}
+
+test "no print is lost from a dog-eared sheet, wherever its page number is" (seed: u32) {
+  var rng = random.new(seed), sample = ordinary_sample(edit rng)
+  number = Rect(rng.between(45, 85), rng.between(22, 45), 2, 5)
+  sample.sheet.fold_corner(rng.below(36))
+  sample.sheet.paint(number)
+  verdict = judge(sample.sheet.image(), sample.is_double, none)
+  if verdict is :doubtful(_) { return }
+
+  kept = crops(verdict, 0)
+  expect (sample.print + [number]).all(mark => kept.any(crop => crop.contains(mark)))
+}
+
+test "a tiny or noisy image gets the plain version's verdict" (
+  seed: u32,
+  is_double: Bool,
+  white: u8,
+) {
+  var rng = random.new(seed)
+  var sheet = Canvas(rng.between(1, 30), rng.between(1, 30))
+  share = rng.float().powi(4)
+  for edit pixel in sheet.pixels {
+    if rng.chance(share) { pixel = u8(rng.below(256)) }
+  }
+
+  image = Image { ..sheet.image(), white: max(white, 1) }
+  expect judge(image, is_double, none) == plain.judge(image, is_double)
 }
