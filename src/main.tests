@@ -1,6 +1,7 @@
 // These tests run the real main on a simulated machine.
 import server/scenarios {
-  CommandResult, check_concurrent, read_file, read_file_bytes, run_command, set_disk_fault,
+  CommandResult, check_concurrent, power_loss, read_file, read_file_bytes, run_command,
+  set_disk_fault, write_file,
 }
 import ./canvas { Canvas }
 import ./geometry { Rect }
@@ -119,6 +120,29 @@ test "a full disk ends the run with no report" with scenarios {
     set_disk_fault(:full)
     expect run_command("in out").exit_code == 3
     expect read_file("out/report.tsv") is none
+  })
+}
+
+test "the pages and the report survive a power cut" with scenarios {
+  with_book(() => {
+    expect run_command("in out").exit_code == 0
+    names = ["0001.pgm", "0006b.pgm", "0007.pgm", "report.tsv"]
+    written = names.map(name => read_file_bytes("out/{name}"))
+    power_loss()
+    expect written.all(file => file is not none)
+    expect names.map(name => read_file_bytes("out/{name}")) == written
+  })
+}
+
+test "a double page with a very long comment still stands alone" with scenarios {
+  with_book(() => {
+    double = sheet(160, [Rect(20, 20, 40, 10), Rect(100, 20, 40, 10)])
+    write_file("in/s2.pgm", concat(["P5#{"-".repeat(2000)}", double[2..]]))
+    expect run_command("in out --margin 5").exit_code == 0
+
+    // So s3 is a left-hand page, and takes the height of s8.
+    expect report_text().contains("0002b.pgm")
+    expect report_text().contains("0003.pgm\t50x70+15+15")
   })
 }
 
