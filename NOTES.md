@@ -17,3 +17,33 @@
 5. Every sheet or half of a sheet that's dropped is listed.
 6. Facing pages come out the same size, with matching margins.
 7. The scans are never changed, and no earlier output is overwritten.
+
+## Other rules that a user would notice
+Sizes are in *gaps*. A gap is 1/150 of a page's shorter side, and at least 4 pixels, which makes it
+1.4 mm on a letter page.
+
+- Ink is what's more than a quarter darker than the sheet's own paper. Lighter marks don't widen a
+  crop, so on a printed page a very faint note in the margin can be cropped off.
+- Ink that's less than a gap from other ink is one mark with it. A mark is print unless it has no
+  more ink than a speck, so punch holes and large smudges count as print.
+- Specks inside a crop stay, as every pixel there does.
+- Shadow is ink that comes in from an edge, no further than a quarter of the page, and never grows
+  much on the way. A plain black bar that's printed to the edge counts as shadow, and so can a small
+  mark within a gap or two of a shadow.
+- The fold is in the middle fifth of a double page. A wide single page with a clean middle is split
+  there too, unless `--sheets single` is given.
+- A sheet is doubtful if its paper is darker than half of white, a shadow can't be told from print,
+  print lies outside the frame or within a gap of it, a double page has no clear fold, or a page has
+  no mark that's four gaps long, as with a lone page number.
+- A page is blank only if it also has no mark that's an eighth darker or lighter than its paper, and
+  no more ink than 100 of the largest specks. Otherwise its sheet is doubtful.
+- Where a margin reaches into shadow or off the sheet, it's filled with the shade of the paper.
+- Blank, doubtful and unreadable sheets keep their places in the book, and a left-hand page follows
+  a double one. A page that faces one of them, or nothing, gets just the margin around its own print.
+- Pages aren't straightened or scaled.
+- A scan that can't be read is listed, and isn't copied. That includes a 16-bit file, one with more
+  bytes after its pixels, and a link that leads out of the folder.
+- A name that doesn't end in .pgm, in either case, is listed as skipped, and takes no place in the
+  book. Subfolders aren't searched.
+- report.tsv is written last. A run that was stopped leaves pages with no report, and its folder has
+  to be emptied before another try.
