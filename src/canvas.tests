@@ -2,6 +2,7 @@
 import ./geometry { Rect }
 import ./ink { Ink }
 import ./pgm { Image, Side }
+import ./plain
 
 pub const paper: u8 = 240
 pub const black: u8 = 20
@@ -50,6 +51,8 @@ pub fn Canvas.image(self) -> Image {
   Image { width: @width, height: @height, white: 255, pixels: @pixels }
 }
 
-pub fn Canvas.ink(self, level: u8 = 180) -> Ink { Ink { image: @image(), level } }
+pub fn Canvas.ink(self, level: u8 = 180) -> Ink { Ink.of(@image(), level) }
+
+pub fn Canvas.plain_ink(self, level: u8 = 180) -> plain.Ink { plain.Ink { image: @image(), level } }
 
 pub fn Canvas.file(self) -> List<u8> { concat(["P5\n{@width} {@height}\n255\n", @pixels]) }

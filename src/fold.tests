@@ -51,5 +51,5 @@ test "matches the plain version" (seed: u32) {
 
   frame = Rect(rng.below(10), rng.below(3), rng.between(130, 150), rng.between(33, 38))
   gap = rng.between(1, 6)
-  expect find_fold(sheet.ink(), frame, gap) == plain.fold(sheet.ink(), frame, gap)
+  expect find_fold(sheet.ink(), frame, gap) == plain.fold(sheet.plain_ink(), frame, gap)
 }

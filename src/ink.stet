@@ -1,58 +1,133 @@
 // Counts dark pixels along rows and columns. Every judgment about a sheet starts from these counts.
+//
+// A sheet is looked over many times, so its pixels are compared with the level just once, and
+// what's kept is a bit for each. The bits are in tiles, and the tiles of bare paper take no room.
 import masks
-import ./geometry { Rect }
-import ./pgm { Image }
+import ./geometry { Rect, Span }
+import ./pgm { Image, Side }
 
-// An image's ink is the pixels that are darker than `level`.
-pub data Ink { image: Image, level: u8 }
+const tile_width = 64
+pub const tile_height = 16
+
+// A word for each row, whose lowest bit is the leftmost pixel.
+type Tile = [u64; tile_height]
+
+// The numbers of the two tiles that many places share.
+const clean: u32 = 0
+const solid: u32 = 1
+
+// An image's ink is the pixels that are darker than `level`. `grid` has the number of the tile at
+// each place, row by row.
+pub type Ink { width: Side, height: Side, level: u8, grid: List<u32>, tiles: List<Tile> }
 
 // The ink in each row of an area from the top, and in each of its columns from the left.
 pub data Profile { rows: List<Int>, columns: List<Int> }
 
-const lanes = 32
-
-// Columns are tallied in bytes, so that 32 fit in a vector. A byte is full after this many rows.
-const band_height = 255
-
-// Adds one to `tallies` under each dark pixel, and returns how many of the first `width` are dark.
-// To save a scalar loop, `pixels` may go on past `width` to the end of a vector.
-inline fn tally_row(pixels: [u8], width: Size, level: u8, edit tallies: [u8]) -> Int {
-  require width <= pixels.size <= tallies.size
-
-  var count = 0, at: Size = 0, dark: u32 = 0
-  while at + lanes <= pixels.size {
-    dark = masks.bitmask_x32(k => pixels[at + k] < level)
-    for k in 0..lanes { tallies[at + k] +%= u8(pixels[at + k] < level) }
-    count += dark.count_ones()
-    at += lanes
+// Returns the ink of an image whose rows are yet to be added.
+pub fn Ink.new(width: Side, height: Side, level: u8) -> Ink {
+  places = width.ceil_div(tile_width) * height.ceil_div(tile_height)
+  var ink = Ink {
+    width,
+    height,
+    level,
+    grid: [],
+    tiles: [[0; tile_height], [~u64(0); tile_height]],
   }
 
-  if at > width { return count - (dark >> (width % lanes)).count_ones() }
-
-  for x in at..width {
-    tallies[x] +%= u8(pixels[x] < level)
-    count += Int(pixels[x] < level)
-  }
-
-  count
+  ink.grid.reserve(places)
+  ink.tiles.reserve(places)
+  ink
 }
 
-pub simd fn Ink.profile(self, area: Rect) -> Profile {
-  require @image.bounds().contains(area), area.width() >= 0, area.height() >= 0
+pub fn Ink.of(image: Image, level: u8) -> Ink {
+  var ink = Ink(image.width, image.height, level)
+  ink.add(image)
+  ink
+}
 
-  pixels = @image.pixels
-  width = area.width()
-  var rows = List.filled(area.height(), 0), columns = List.filled(width, 0)
-  var tallies = List.filled(width.round_up(lanes), u8(0))
-  for band in 0..rows.size by band_height {
-    for y in band..min(band + band_height, rows.size) {
-      start = (area.rows.start + y) * @image.width + area.columns.start
-      row = pixels[start..min(start + tallies.size, pixels.size)]
-      rows[y] = tally_row(row, width, @level, edit tallies)
+fn Ink.across(self) -> Int { @width.ceil_div(tile_width) }
+
+// Returns a bit for each of the 64 lines from `first` on that's in `span`, which has some of them.
+inline fn bits_in(span: Span, first: Int) -> u64 {
+  (~u64(0) <<% max(span.start - first, 0)) & (~u64(0) >> max(first + 64 - span.end, 0))
+}
+
+inline fn dark_bits(pixels: [u8], at: Size, level: u8) -> u64 {
+  if at + tile_width <= pixels.size { return masks.bitmask_x64(k => pixels[at + k] < level) }
+
+  var bits: u64 = 0
+  for k, pixel in pixels[at..] { bits |= u64(pixel < level) << k }
+  bits
+}
+
+// Adds the image's next rows. All but the last of the pieces have to be whole tiles high.
+pub simd fn Ink.add(edit self, piece: Image) {
+  require piece.width == @width
+
+  (pixels, width, level) = (piece.pixels, piece.width, @level)
+  var tile: Tile = [0; tile_height]
+  for top in 0..piece.height by tile_height {
+    height = min(piece.height - top, tile_height)
+    for left in 0..width by tile_width {
+      on_sheet = bits_in(Span { start: 0, end: width }, left)
+      var in_any: u64 = 0, in_all = ~u64(0)
+      for y in 0..height {
+        bits = dark_bits(pixels, (top + y) * width + left, level) & on_sheet
+        tile[y] = bits
+        in_any |= bits
+        in_all &= bits
+      }
+
+      if in_any == 0 {
+        @grid.push(clean)
+      } else if in_all == ~u64(0) {
+        @grid.push(solid)
+      } else {
+        @grid.push(u32(@tiles.size))
+        @tiles.push(tile)
+      }
     }
+  }
+}
 
-    for x in 0..width { columns[x] += tallies[x] }
-    tallies.fill(0)
+// Returns the places of the tiles that `span` meets, if they're `size` apart.
+inline fn places(span: Span, size: Int) -> Span {
+  Span { start: span.start / size, end: span.end.ceil_div(size) }
+}
+
+// Columns are tallied in bytes, which are full after this many tiles.
+const tiles_per_tally = 255 / tile_height
+
+pub simd fn Ink.profile(self, area: Rect) -> Profile {
+  require Rect(0, 0, @width, @height).contains(area), area.width() >= 0, area.height() >= 0
+
+  var rows = List.filled(area.height(), 0), columns = List.filled(area.width(), 0)
+  if rows.is_empty() or columns.is_empty() { return Profile { rows, columns } }
+
+  (across, down) = (places(area.columns, tile_width), places(area.rows, tile_height))
+  stride = @across()
+  for first in down.start..down.end by tiles_per_tally {
+    for x in across.start..across.end {
+      left = x * tile_width
+      wanted = bits_in(area.columns, left)
+      var tallies = [u64(0); 8]
+      for y in first..min(first + tiles_per_tally, down.end) {
+        number = @grid[y * stride + x]
+        if number == clean { continue }
+        tile = @tiles[number]
+        top = y * tile_height
+        for row in max(top, area.rows.start)..min(top + tile_height, area.rows.end) {
+          bits = tile[row - top] & wanted
+          rows[row - area.rows.start] += bits.count_ones()
+          for k in 0..8 { tallies[k] +%= (bits >> k) & 0x0101_0101_0101_0101 }
+        }
+      }
+
+      for column in max(left, area.columns.start)..min(left + tile_width, area.columns.end) {
+        k = column - left
+        columns[column - area.columns.start] += Int((tallies[k % 8] >> (k / 8 * 8)) & 255)
+      }
+    }
   }
 
   Profile { rows, columns }

@@ -7,6 +7,12 @@ fn noise(width: Int, height: Int, seed: Int) -> Canvas {
   Canvas { width, height, pixels: rng.bytes(width * height) }
 }
 
+fn any_area(bounds: Rect, edit rng: random.Rng) -> Rect {
+  left = rng.between(0, bounds.width())
+  top = rng.between(0, bounds.height())
+  Rect(left, top, rng.between(0, bounds.width() - left), rng.between(0, bounds.height() - top))
+}
+
 test "counts the pixels that are darker than the level" {
   sheet = Canvas { width: 3, height: 2, pixels: [0, 99, 100, 255, 0, 101] }
   expect sheet.ink(100).profile(Rect(0, 0, 3, 2)) == Profile { rows: [2, 1], columns: [1, 2, 0] }
@@ -18,13 +24,13 @@ test "matches the plain version at every width, up to the image's last pixel" {
   for width in 0..=130 {
     for left in [0, (130 - width) / 2, 130 - width] {
       area = Rect(left, 1, width, 3)
-      expect sheet.ink(128).profile(area) == plain.profile(sheet.ink(128), area)
+      expect sheet.ink(128).profile(area) == plain.profile(sheet.plain_ink(128), area)
     }
   }
 }
 
 test "a black column doesn't overflow its tally" {
-  height = each(254, 255, 256, 510, 511, 1000)
+  height = each(239, 240, 241, 254, 255, 256, 510, 511, 1000)
   var sheet = Canvas(33, height)
   sheet.paint(Rect(0, 0, 33, height))
   expect sheet.ink().profile(Rect(0, 0, 33, height))
@@ -34,8 +40,21 @@ test "a black column doesn't overflow its tally" {
 test "matches the plain version on any area and level" (seed: u32, level: u8) {
   var rng = random.new(seed)
   sheet = noise(rng.between(1, 100), rng.between(1, 300), seed)
-  left = rng.between(0, sheet.width)
-  top = rng.between(0, sheet.height)
-  area = Rect(left, top, rng.between(0, sheet.width - left), rng.between(0, sheet.height - top))
-  expect sheet.ink(level).profile(area) == plain.profile(sheet.ink(level), area)
+  area = any_area(sheet.image().bounds(), edit rng)
+  expect sheet.ink(level).profile(area) == plain.profile(sheet.plain_ink(level), area)
+}
+
+test "counts across clean, solid and mixed tiles, however the rows were added" (seed: u32) {
+  var rng = random.new(seed), sheet = Canvas(rng.between(60, 260), rng.between(1, 70))
+  bounds = sheet.image().bounds()
+  for _ in 0..rng.below(4) { sheet.paint(any_area(bounds, edit rng)) }
+
+  var ink = Ink(sheet.width, sheet.height, 180)
+  for pixels in sheet.pixels.chunks(rng.between(1, 3) * tile_height * sheet.width) {
+    ink.add(Image { width: sheet.width, height: pixels.size / sheet.width, white: 255, pixels })
+  }
+
+  for area in [bounds, any_area(bounds, edit rng)] {
+    expect ink.profile(area) == plain.profile(sheet.plain_ink(), area)
+  }
 }

@@ -55,5 +55,5 @@ test "matches the plain version on scattered marks" (seed: u32) {
   }
 
   area = Rect(rng.below(10), rng.below(10), 60, 60)
-  expect find_print(sheet.ink(), area, scale) == plain.print(sheet.ink(), area, scale)
+  expect find_print(sheet.ink(), area, scale) == plain.print(sheet.plain_ink(), area, scale)
 }

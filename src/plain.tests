@@ -1,10 +1,13 @@
 // The plain version, which looks at one pixel at a time and skips no work. It shares the program's
 // types, but none of its logic.
 import ./geometry { Rect, Span }
-import ./ink { Ink, Profile }
+import ./ink { Profile }
 import ./marks { Print, Scale }
 import ./pgm { Image }
 import ./survey { Content, Doubt, Page, Verdict }
+
+// An image's ink is the pixels that are darker than `level`.
+pub data Ink { image: Image, level: u8 }
 
 fn is_dark(ink: Ink, x: Int, y: Int) -> Bool {
   ink.image.pixels[y * ink.image.width + x] < ink.level

@@ -63,5 +63,5 @@ test "matches the plain version" (seed: u32) {
 
   area = Rect(rng.below(3), rng.below(3), rng.between(100, 118), 158)
   gap = rng.between(1, 6)
-  expect find_frame(sheet.ink(), area, gap) == plain.frame(sheet.ink(), area, gap)
+  expect find_frame(sheet.ink(), area, gap) == plain.frame(sheet.plain_ink(), area, gap)
 }

@@ -40,5 +40,5 @@ test "matches the plain version" (seed: u32) {
   frame = Rect(rng.between(0, 25), rng.between(0, 25), 45, 45).overlap(page.grown(-rng.below(20)))
   scale = Scale { gap: rng.between(1, 6), speck: rng.below(30) }
   expect has_stray_print(sheet.ink(), page, frame, scale)
-    == plain.has_stray_print(sheet.ink(), page, frame, scale)
+    == plain.has_stray_print(sheet.plain_ink(), page, frame, scale)
 }

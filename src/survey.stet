@@ -51,17 +51,17 @@ pub fn paper_shade(image: Image) -> u8 {
   0
 }
 
-type Sheet { image: Image, paper: u8, scale: Scale }
+type Sheet { image: Image, paper: u8, scale: Scale, ink: Ink }
 
 // Ink is a quarter darker than the paper, and faint ink an eighth.
-fn Sheet.ink(self) -> Ink { Ink { image: @image, level: @paper - @paper / 4 } }
+fn ink_level(paper: u8) -> u8 { paper - paper / 4 }
 
-fn Sheet.faint_ink(self) -> Ink { Ink { image: @image, level: @paper - @paper / 8 } }
+fn Sheet.faint_ink(self) -> Ink { Ink.of(@image, @paper - @paper / 8) }
 
 // Looks for what's an eighth lighter than the paper, such as white letters on a gray cover.
 fn Sheet.has_light_marks(self, frame: Rect) -> Bool {
   level = u8.of(Int(@paper) + @paper / 8 + 1) else return false
-  darker = Ink { image: @image, level }.profile(frame).rows.sum()
+  darker = Ink.of(@image, level).profile(frame).rows.sum()
   frame.width() * frame.height() - darker > @scale.speck
 }
 
@@ -83,8 +83,8 @@ fn Sheet.confirm_blank(self, area: Rect) {
 }
 
 fn Sheet.page(self, area: Rect) -> Page {
-  frame = @clear_frame(@ink(), area)
-  print = find_print(@ink(), frame, @scale) else {
+  frame = @clear_frame(@ink, area)
+  print = find_print(@ink, frame, @scale) else {
     @confirm_blank(area)
     return :blank
   }
@@ -99,8 +99,8 @@ fn Sheet.verdict(self, is_double: Bool) -> Verdict {
   bounds = @image.bounds()
   if not is_double { return :single(@page(bounds)) }
 
-  frame = find_frame(@ink(), bounds, @scale.gap) else fail Doubt.unclear_shadow
-  fold = find_fold(@ink(), frame, @scale.gap) else fail Doubt.no_fold
+  frame = find_frame(@ink, bounds, @scale.gap) else fail Doubt.unclear_shadow
+  fold = find_fold(@ink, frame, @scale.gap) else fail Doubt.no_fold
   left = @page(Rect { ..bounds, columns: Span { start: 0, end: fold.start } })
   right = @page(Rect { ..bounds, columns: Span { start: fold.end, end: @image.width } })
   :double(left, right)
@@ -112,6 +112,7 @@ pub fn judge(image: Image, is_double: Bool, speck: u32?) -> Verdict {
   if 2 * Int(paper) < image.white { return :doubtful(:too_dark) }
 
   page_width: Int = if is_double { image.width / 2 } else { image.width }
-  sheet = Sheet { image, paper, scale: Scale.for_page(page_width, image.height, speck) }
+  scale = Scale.for_page(page_width, image.height, speck)
+  sheet = Sheet { image, paper, scale, ink: Ink.of(image, ink_level(paper)) }
   sheet.verdict(is_double) catch doubt { :doubtful(doubt) }
 }
