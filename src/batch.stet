@@ -8,6 +8,7 @@ import ./pgm
 import ./plan { Fate, Neighbor, Part, outcomes }
 import ./render { write_page }
 import ./report { Entry }
+import ./scan { Disturbed, Scan }
 import ./survey { Verdict, judge, paper_shade }
 
 // How many pages a sheet has. With `auto`, one that's wider than it's tall has two.
@@ -36,18 +37,31 @@ fn Job.has_two_pages(self, name: Str) -> Bool {
   @is_double(header.width, header.height)
 }
 
-type Scan = judged(file: List<u8>, verdict: Verdict) | unreadable(reason: Text)
+type Reading = in_pieces | whole
 
-fn Job.load(self, name: Str) -> Scan {
-  file = io.read("{@scans}/{name}") catch e { return :unreadable(e.unquoted()) }
-  image = pgm.decode(file) catch problem { return :unreadable(problem.message) }
-  verdict = judge(image, @is_double(image.width, image.height), @speck)
-  :judged(file, verdict)
+type Sheet = judged(scan: Scan, paper: u8, verdict: Verdict) | unreadable(reason: Text)
+
+fn load(path: Path, reading: Reading) -> Scan {
+  if reading == :in_pieces and take Scan.open(path) is some(scan) { return scan }
+  Scan.of(io.read(path))
 }
 
-fn neighbor_of(scans: [Scan], at: Int) -> Neighbor {
-  if scans.get(at - 1) is some(:judged(_, :single(page))) { return :on_left(page) }
-  if scans.get(at + 1) is some(:judged(_, :single(page))) { return :on_right(page) }
+fn Job.examine(self, name: Str, reading: Reading) -> Sheet {
+  scan = load("{@scans}/{name}", reading) catch e {
+    return match e {
+      io.Error(error) => :unreadable(error.unquoted())
+      pgm.Problem(problem) => :unreadable(problem.message)
+    }
+  }
+
+  paper = paper_shade(scan)
+  verdict = judge(scan, paper, @is_double(scan.header.width, scan.header.height), @speck)
+  :judged(scan, paper, verdict)
+}
+
+fn neighbor_of(sheets: [Sheet], at: Int) -> Neighbor {
+  if sheets.get(at - 1) is some(:judged(_, _, :single(page))) { return :on_left(page) }
+  if sheets.get(at + 1) is some(:judged(_, _, :single(page))) { return :on_right(page) }
   :nobody
 }
 
@@ -57,36 +71,31 @@ fn page_name(index: Int, sheet_count: Int, part: Part) -> Text {
 }
 
 // The caller syncs all the pages at once, which is far quicker than one at a time.
-fn save_page(path: Path, file: [u8], fate: Fate) {
-  // A doubtful sheet is saved byte for byte.
-  claim if succeeds and fate is :kept_whole(_) { io.save(path, file, _) returned _ }
-
+fn save_page(path: Path, scan: Scan, paper: u8, fate: Fate) {
   match fate {
     :dropped => {}
-    :kept_whole(_) => io.save(path, file, durable: false)
-    :cropped(placement) => {
-      image = pgm.decode(file) catch _ { panic("it was decoded to be judged") }
-      io.save_with(
-        path,
-        durable: false,
-        add => write_page(image, placement, paper_shade(image), add),
-      )
-    }
+    :kept_whole(_) => io.save_with(path, durable: false, add => scan.copy_to(add))
+    :cropped(placement) =>
+      io.save_with(path, durable: false, add => write_page(scan, placement, paper, add))
   }
 }
 
-fn Job.trim_opening(self, names: [Text], opening: Span) -> List<Entry> {
-  scans = names[opening.start..opening.end].map(name => @load(name))
+fn Job.try_opening(self, names: [Text], opening: Span, reading: Reading) -> List<Entry> {
+  sheets = names[opening.start..opening.end].map(name => @examine(name, reading))
   var entries = List<Entry>()
-  for at, scan in scans {
+  for at, examined in sheets {
     index = opening.start + at
     sheet = names[index]
-    match scan {
+    match examined {
       :unreadable(reason) =>
         entries.push(Entry { sheet, part: :whole, result: :unreadable(reason) })
-      :judged(file, verdict) => for outcome in outcomes(verdict, neighbor_of(scans, at), @margin) {
+      :judged(scan, paper, verdict) => for outcome in outcomes(
+        verdict,
+        neighbor_of(sheets, at),
+        @margin,
+      ) {
         name = page_name(index, names.size, outcome.part)
-        save_page("{@out}/{name}", file, outcome.fate)
+        save_page("{@out}/{name}", scan, paper, outcome.fate)
         page: Text? = if outcome.fate is :dropped { none } else { name }
         entries.push(Entry { sheet, part: outcome.part, result: :done(outcome.fate), page })
       }
@@ -94,6 +103,20 @@ fn Job.trim_opening(self, names: [Text], opening: Span) -> List<Entry> {
   }
 
   entries
+}
+
+// A page has to come from the very pixels that were judged. So if a scan changes between its
+// readings, its opening starts over, with copies in memory.
+fn Job.trim_opening(self, names: [Text], opening: Span) -> List<Entry> {
+  @try_opening(names, opening, :in_pieces) catch Disturbed(_) {
+    for index in opening.start..opening.end {
+      for part in Part.all {
+        io.remove("{@out}/{page_name(index, names.size, part)}", durable: false)
+      }
+    }
+
+    @try_opening(names, opening, :whole) catch Disturbed(_) { panic("the scans are in memory") }
+  }
 }
 
 pub fn is_scan(name: Str) -> Bool { name.lower_ascii().ends_with(".pgm") }

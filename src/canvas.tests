@@ -3,6 +3,8 @@ import ./geometry { Rect }
 import ./ink { Ink }
 import ./pgm { Image, Side }
 import ./plain
+import ./scan { Scan }
+import ./survey { Verdict, judge, paper_shade }
 
 pub const paper: u8 = 240
 pub const black: u8 = 20
@@ -55,4 +57,11 @@ pub fn Canvas.ink(self, level: u8 = 180) -> Ink { Ink.of(@image(), level) }
 
 pub fn Canvas.plain_ink(self, level: u8 = 180) -> plain.Ink { plain.Ink { image: @image(), level } }
 
-pub fn Canvas.file(self) -> List<u8> { concat(["P5\n{@width} {@height}\n255\n", @pixels]) }
+pub fn Canvas.file(self, white: u8 = 255) -> List<u8> {
+  concat(["P5\n{@width} {@height}\n{white}\n", @pixels])
+}
+
+pub fn Canvas.verdict(self, is_double: Bool, speck: u32? = none, white: u8 = 255) -> Verdict {
+  scan = Scan.of(@file(white))
+  judge(scan, paper_shade(scan), is_double, speck)
+}

@@ -1,4 +1,5 @@
 // These tests run the real main on a simulated machine.
+import sim
 import server/scenarios {
   CommandResult, check_concurrent, power_loss, read_file, read_file_bytes, run_command,
   set_disk_fault, write_file,
@@ -148,4 +149,42 @@ test "a double page with a very long comment still stands alone" with scenarios 
 
 test "two runs at once don't mix their pages" with scenarios {
   with_book(() => check_concurrent("bad out --margin 1", "bad out --margin 2", busy: ["busy"]))
+}
+
+// It's too large to be loaded whole.
+fn large_sheet(width: Int, blocks: [Rect]) -> Canvas {
+  var scan = Canvas(width, 400)
+  for block in blocks { scan.paint(block) }
+  scan
+}
+
+test "a scan that's rewritten during the run is trimmed as it was before or after, never both"
+    with scenarios {
+  before = large_sheet(420, [Rect(50, 50, 100, 300), Rect(270, 50, 100, 300)]).file()
+  after = large_sheet(420, [Rect(300, 20, 60, 40)]).file()
+  scenarios.run(main, autostart: false, files: [("in/s.pgm", before[..])], () => {
+    operation = 4 * each(1..=45)
+    (run, rewrite) = sim.pause_at_file_operation(
+      operation,
+      1m,
+      () => run_command("in out --margin 0"),
+      _ => write_file("in/s.pgm", after),
+    )
+
+    if operation == 180 { expect rewrite is none }  // So the pauses span the whole run.
+    expect run.exit_code == 0
+
+    pages = ["a", "b"].map(part => read_file_bytes("out/0001{part}.pgm"))
+    if report_text().contains("blank") {
+      expect pages == [none, black_page(60, 40)]
+    } else {
+      expect pages == [black_page(100, 300), black_page(100, 300)]
+    }
+  })
+}
+
+fn black_page(width: Int, height: Int) -> List<u8> {
+  var page = Canvas(width, height)
+  page.paint(Rect(0, 0, width, height))
+  page.file()
 }

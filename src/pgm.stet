@@ -15,6 +15,8 @@ pub type Side = Int where 1 <= it < 1 << 31
 
 pub data Header { width: Side, height: Side, white: u8, size: Size }
 
+pub fn Header.bounds(self) -> Rect { Rect(0, 0, @width, @height) }
+
 // The pixels are borrowed from the file's bytes.
 pub data Image { width: Side, height: Side, white: u8, pixels: [u8] }
   where pixels.size == width * height

@@ -3,7 +3,7 @@ import ./canvas { Canvas }
 import ./geometry { Rect }
 import ./pgm { Image }
 import ./plain
-import ./survey { Content, judge }
+import ./survey { Content }
 
 const wide = Page.printed(Content { frame: Rect(0, 0, 100, 100), print: Rect(10, 20, 80, 30) })
 const tall = Page.printed(Content { frame: Rect(0, 0, 100, 100), print: Rect(30, 10, 20, 70) })
@@ -89,7 +89,7 @@ fn plain_crops(verdict: Verdict, margin: u16) -> List<Rect> {
 test "verdicts and crop rectangles equal the plain version's" (seed: u32, margin: u8) {
   var rng = random.new(seed)
   sample = if rng.chance(0.5) { ordinary_sample(edit rng) } else { spoiled_sample(edit rng) }
-  verdict = judge(sample.sheet.image(), sample.is_double, none)
+  verdict = sample.sheet.verdict(sample.is_double)
   expected = plain.judge(sample.sheet.image(), sample.is_double)
   expect verdict == expected
   expect crops(verdict, margin % 32) == plain_crops(expected, margin % 32)
@@ -98,7 +98,7 @@ test "verdicts and crop rectangles equal the plain version's" (seed: u32, margin
 test "an ordinary sheet isn't doubtful, loses its blank pages and keeps all its print" (seed: u32) {
   var rng = random.new(seed)
   sample = ordinary_sample(edit rng)
-  verdict = judge(sample.sheet.image(), sample.is_double, none)
+  verdict = sample.sheet.verdict(sample.is_double)
   kept = crops(verdict, 0)
   expect verdict is not :doubtful(_)
   expect kept.size == sample.print.size / 2
@@ -110,7 +110,7 @@ test "no print is lost from a dog-eared sheet, wherever its page number is" (see
   number = Rect(rng.between(45, 85), rng.between(22, 45), 2, 5)
   sample.sheet.fold_corner(rng.below(36))
   sample.sheet.paint(number)
-  verdict = judge(sample.sheet.image(), sample.is_double, none)
+  verdict = sample.sheet.verdict(sample.is_double)
   if verdict is :doubtful(_) { return }
 
   kept = crops(verdict, 0)
@@ -130,5 +130,5 @@ test "a tiny or noisy image gets the plain version's verdict" (
   }
 
   image = Image { ..sheet.image(), white: max(white, 1) }
-  expect judge(image, is_double, none) == plain.judge(image, is_double)
+  expect sheet.verdict(is_double, white: image.white) == plain.judge(image, is_double)
 }

@@ -1,35 +1,48 @@
 // Writes a placed page as a PGM file, a row at a time, so that no page is ever built in memory.
 import ./layout { Placement }
-import ./pgm { Image }
+import ./scan { Scan }
 
-// Fills in the window's row that lies on row `y` of the sheet.
-fn draw_row(image: Image, placement: Placement, paper: u8, y: Int, edit row: [u8]) {
-  require image.bounds().contains(placement.crop), placement.crop.width() >= 0
-  require row.size == placement.window.width()
+// Returns the three parts of the window's row that lies on `row` of the scan. `paper` is a row of
+// the window with nothing on it.
+fn draw_row(row: [u8], placement: Placement, paper: [u8]) -> ([u8], [u8], [u8]) {
+  require 0 <= placement.crop.columns.start <= placement.crop.columns.end <= row.size
+  require paper.size == placement.window.width()
 
   // Every pixel in the crop is the scan's, and every other is paper.
-  claim every at in 0..row.size {
-    (crop, x) = (placement.crop, placement.window.columns.start + at)
-    is_kept = crop.rows.start <= y < crop.rows.end and crop.columns.start <= x < crop.columns.end
-    row[at] == if is_kept { image.pixels[y * image.width + x] } else { paper }
+  tested claim result.0.size + result.1.size + result.2.size == paper.size
+  tested claim every at in 0..paper.size {
+    (crop, x) = (placement.crop.columns, placement.window.columns.start + at)
+    pixel_at(result, at) == if crop.start <= x < crop.end { row[x] } else { paper[at] }
   }
 
-  (columns, rows) = (placement.crop.columns, placement.crop.rows)
-  row.fill(paper)
-  if not (rows.start <= y < rows.end) { return }
-
-  from = y * image.width + columns.start
-  to = columns.start - placement.window.columns.start
-  row[to..to + columns.size()].copy_from(image.pixels[from..from + columns.size()])
+  (crop, left) = (placement.crop.columns, placement.window.columns.start)
+  (paper[..crop.start - left], row[crop.start..crop.end], paper[crop.end - left..])
 }
 
-pub fn write_page<E>(image: Image, placement: Placement, paper: u8, add: fn([u8]) fails E) {
-  window = placement.window
-  add("P5\n{window.width()} {window.height()}\n{image.white}\n")
-
-  var row = List.filled(window.width(), paper)
-  for y in window.rows.start..window.rows.end {
-    draw_row(image, placement, paper, y, edit row)
-    add(row)
+spec fn pixel_at(parts: ([u8], [u8], [u8]), at: Int) -> u8 {
+  (left, middle, right) = parts
+  if at < left.size { return left[at] }
+  if at < left.size + middle.size {
+    middle[at - left.size]
+  } else {
+    right[at - left.size - middle.size]
   }
+}
+
+pub fn write_page<E>(scan: Scan, placement: Placement, shade: u8, add: fn([u8]) fails E) {
+  (window, crop) = (placement.window, placement.crop)
+  add("P5\n{window.width()} {window.height()}\n{scan.header.white}\n")
+
+  paper = List.filled(window.width(), shade)
+  for _ in window.rows.start..crop.rows.start { add(paper) }
+  scan.each_piece(crop.rows, piece => {
+    for row in piece.pixels.chunks(piece.width) {
+      (left, middle, right) = draw_row(row, placement, paper)
+      add(left)
+      add(middle)
+      add(right)
+    }
+  })
+
+  for _ in crop.rows.end..window.rows.end { add(paper) }
 }

@@ -3,9 +3,9 @@ import ./layout { place_alone }
 import ./survey { Content }
 
 fn page_file(frame: Rect, print: Rect, margin: u16) -> Text? {
-  image = Image { width: 4, height: 3, white: 200, pixels: "abcdefghijkl" }
+  scan = Scan.of(copy "P5 4 3 200 abcdefghijkl".bytes)
   var file = List<u8>()
-  write_page(image, place_alone(Content { frame, print }, margin), '.', bytes => file.extend(bytes))
+  write_page(scan, place_alone(Content { frame, print }, margin), '.', bytes => file.extend(bytes))
   file.into_text()
 }
 

@@ -4,7 +4,8 @@ import ./fold { find_fold }
 import ./geometry { Rect, Span }
 import ./ink { Ink }
 import ./marks { Scale, find_print }
-import ./pgm { Image }
+import ./pgm { Side }
+import ./scan { Scan }
 import ./shadow { find_frame }
 import ./strays { has_stray_print }
 
@@ -32,15 +33,12 @@ const max_specks_on_blank = 100
 const samples_across = 64
 
 // Returns the shade of the paper, which a tenth of the sheet reaches.
-pub fn paper_shade(image: Image) -> u8 {
+pub fn paper_shade(scan: Scan) -> u8 {
   var histogram = [0; 256]
-  for row in 0..samples_across {
-    y = (2 * row + 1) * image.height / (2 * samples_across)
-    for column in 0..samples_across {
-      x = (2 * column + 1) * image.width / (2 * samples_across)
-      histogram[Int(image.pixels[y * image.width + x])] += 1
-    }
-  }
+  columns = sampled_lines(scan.header.width)
+  scan.each_row(sampled_lines(scan.header.height), row => {
+    for x in columns { histogram[Int(row[x])] += 1 }
+  })
 
   var lighter = 0
   for shade in reverse 1..256 {
@@ -51,17 +49,27 @@ pub fn paper_shade(image: Image) -> u8 {
   0
 }
 
-type Sheet { image: Image, paper: u8, scale: Scale, ink: Ink }
+fn sampled_lines(count: Side) -> List<Int> {
+  List.filled_by(samples_across, k => (2 * k + 1) * count / (2 * samples_across))
+}
+
+fn read_ink(scan: Scan, level: u8) -> Ink {
+  var ink = Ink(scan.header.width, scan.header.height, level)
+  scan.each_piece(scan.header.bounds().rows, piece => ink.add(piece))
+  ink
+}
+
+type Sheet { scan: read Scan, paper: u8, scale: Scale, ink: Ink }
 
 // Ink is a quarter darker than the paper, and faint ink an eighth.
 fn ink_level(paper: u8) -> u8 { paper - paper / 4 }
 
-fn Sheet.faint_ink(self) -> Ink { Ink.of(@image, @paper - @paper / 8) }
+fn Sheet.faint_ink(self) -> Ink { read_ink(@scan, @paper - @paper / 8) }
 
 // Looks for what's an eighth lighter than the paper, such as white letters on a gray cover.
 fn Sheet.has_light_marks(self, frame: Rect) -> Bool {
   level = u8.of(Int(@paper) + @paper / 8 + 1) else return false
-  darker = Ink.of(@image, level).profile(frame).rows.sum()
+  darker = read_ink(@scan, level).profile(frame).rows.sum()
   frame.width() * frame.height() - darker > @scale.speck
 }
 
@@ -96,23 +104,23 @@ fn Sheet.page(self, area: Rect) -> Page {
 }
 
 fn Sheet.verdict(self, is_double: Bool) -> Verdict {
-  bounds = @image.bounds()
+  bounds = @scan.header.bounds()
   if not is_double { return :single(@page(bounds)) }
 
   frame = find_frame(@ink, bounds, @scale.gap) else fail Doubt.unclear_shadow
   fold = find_fold(@ink, frame, @scale.gap) else fail Doubt.no_fold
   left = @page(Rect { ..bounds, columns: Span { start: 0, end: fold.start } })
-  right = @page(Rect { ..bounds, columns: Span { start: fold.end, end: @image.width } })
+  right = @page(Rect { ..bounds, columns: Span { start: fold.end, end: bounds.columns.end } })
   :double(left, right)
 }
 
 // `speck` is the most dark pixels that a speck may have, or none to go by the page's size.
-pub fn judge(image: Image, is_double: Bool, speck: u32?) -> Verdict {
-  paper = paper_shade(image)
-  if 2 * Int(paper) < image.white { return :doubtful(:too_dark) }
+pub fn judge(scan: Scan, paper: u8, is_double: Bool, speck: u32?) -> Verdict {
+  header = scan.header
+  if 2 * Int(paper) < header.white { return :doubtful(:too_dark) }
 
-  page_width: Int = if is_double { image.width / 2 } else { image.width }
-  scale = Scale.for_page(page_width, image.height, speck)
-  sheet = Sheet { image, paper, scale, ink: Ink.of(image, ink_level(paper)) }
-  sheet.verdict(is_double) catch doubt { :doubtful(doubt) }
+  page_width: Int = if is_double { header.width / 2 } else { header.width }
+  scale = Scale.for_page(page_width, header.height, speck)
+  sheet = Sheet { scan, paper, scale, ink: read_ink(scan, ink_level(paper)) }
+  sheet.verdict(is_double) catch Doubt(doubt) { :doubtful(doubt) }
 }

@@ -8,9 +8,9 @@ fn bordered(width: Int = 120) -> Canvas {
   sheet
 }
 
-fn single(sheet: Canvas) -> Verdict { judge(sheet.image(), false, none) }
+fn single(sheet: Canvas) -> Verdict { sheet.verdict(false) }
 
-fn double(sheet: Canvas) -> Verdict { judge(sheet.image(), true, none) }
+fn double(sheet: Canvas) -> Verdict { sheet.verdict(true) }
 
 fn printed(frame: Rect, print: Rect) -> Page { :printed(Content { frame, print }) }
 
@@ -22,17 +22,17 @@ test "finds the print among borders and specks" {
 
 test "an empty back is blank, unless no specks are allowed" {
   expect single(bordered()) == :single(:blank)
-  expect judge(bordered().image(), false, 0) == :doubtful(:small_marks)
+  expect bordered().verdict(false, speck: 0) == :doubtful(:small_marks)
 }
 
 test "gray paper and a two-tone scan are judged by their own white" {
   (paper, white) = each((u8(150), u8(255)), (u8(1), u8(1)))
   var sheet = Canvas(120, 160)
   sheet.paint(Rect(0, 0, 120, 160), paper)
-  expect judge(Image { ..sheet.image(), white }, false, none) == :single(:blank)
+  expect sheet.verdict(false, white: white) == :single(:blank)
 
   sheet.write(Rect(30, 40, 60, 77), 0)
-  expect judge(Image { ..sheet.image(), white }, false, none)
+  expect sheet.verdict(false, white: white)
     == :single(printed(Rect(0, 0, 120, 160), Rect(30, 40, 60, 77)))
 }
 

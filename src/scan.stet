@@ -1,0 +1,91 @@
+// Reads a scan a piece at a time. A piece stays in the processor's cache, so reading a large file
+// twice that way is about as quick as holding all of it.
+import io
+import ./geometry { Span }
+import ./ink { tile_height }
+import ./pgm { Header, Image }
+
+const piece_bytes = 128 * 1024
+
+type Source = loaded(bytes: List<u8>) | open(file: io.File, when_opened: io.Stat)
+
+pub type Scan { pub readonly header: Header, source: Source }
+
+// The file changed or couldn't be read, so nothing that came from it can be trusted. A scan that
+// was loaded whole never fails with this.
+pub data Disturbed {}
+
+pub fn Scan.of(take bytes: List<u8>) -> Scan {
+  _ = pgm.decode(bytes)
+  Scan { header: pgm.read_header(bytes), source: :loaded(bytes) }
+}
+
+// Returns none unless it's a sound file that's worth reading in pieces. Loading any other says
+// what's wrong with it.
+pub fn Scan.open(path: Path) -> Scan? {
+  {
+    file = io.open(path)
+    stat = file.stat()
+    if stat.kind != :file or stat.size <= piece_bytes { return none }
+
+    var start = [u8(0); 1024]
+    size = file.read_at(0, edit start)
+    header = pgm.read_header(start[..size])
+    if stat.size != header.size + header.width * header.height { return none }
+    Scan { header, source: :open(file, stat) }
+  } catch _ {
+    none
+  }
+}
+
+// Calls `f` with `size` bytes of the file from `at` on, which it may read into `buffer`.
+fn Scan.read<E>(self, at: Size, size: Size, edit buffer: List<u8>, f: fn([u8]) fails E) {
+  match @source {
+    :loaded(bytes) => f(bytes[at..at + size])
+    :open(file, _) => {
+      buffer.grow_to(size, 0)
+      count = file.read_at(at, edit buffer[..size]) catch _ { fail Disturbed {} }
+      if count < size { fail Disturbed {} }
+      f(buffer[..size])
+    }
+  }
+}
+
+fn Scan.fail_if_changed(self) {
+  :open(file, when_opened) = @source else return
+  now = file.stat() catch _ { fail Disturbed {} }
+  if now != when_opened { fail Disturbed {} }
+}
+
+// Calls `f` with the pixels of each of `rows`.
+pub fn Scan.each_row<E>(self, rows: [Int], f: fn([u8]) fails E) {
+  var buffer = List<u8>()
+  for y in rows {
+    @read(@header.size + y * @header.width, @header.width, edit buffer, f)
+  }
+
+  @fail_if_changed()
+}
+
+// Calls `f` with each piece of `rows`. All but the last are whole tiles high.
+pub fn Scan.each_piece<E>(self, rows: Span, f: fn(Image) fails E) {
+  (width, white) = (@header.width, @header.white)
+  most_rows = max(piece_bytes / (width * tile_height), 1) * tile_height
+  var buffer = List<u8>()
+  for top in rows.start..rows.end by most_rows {
+    height = min(rows.end - top, most_rows)
+    @read(@header.size + top * width, height * width, edit buffer, pixels => {
+      f(Image { width, height, white, pixels })
+    })
+  }
+
+  @fail_if_changed()
+}
+
+// Passes `add` all of the file's bytes, in order.
+pub fn Scan.copy_to<E>(self, add: fn([u8]) fails E) {
+  size = @header.size + @header.width * @header.height
+  var buffer = List<u8>()
+  for at in 0..size by piece_bytes { @read(at, min(size - at, piece_bytes), edit buffer, add) }
+  @fail_if_changed()
+}
