@@ -2,7 +2,25 @@
 // if there's one, and otherwise the middle of the widest stretch of clean columns.
 import ./geometry { Rect, Span }
 import ./ink { Ink }
-import ./marks { Gap, inked_runs }
+import ./marks { Gap }
+
+// Returns the stretches of columns with more ink than `floor`. The first count is that of column
+// `origin`.
+fn inked_runs(counts: [Int], origin: Int, floor: Int) -> List<Span> {
+  var runs = List<Span>()
+  for at, count in counts {
+    if count <= floor { continue }
+
+    column = origin + at
+    if runs.last() is some(last) and last.end == column {
+      runs[runs.size - 1].end = column + 1
+    } else {
+      runs.push(Span { start: column, end: column + 1 })
+    }
+  }
+
+  runs
+}
 
 // Returns the part of a run of columns from the first to the last that has half of its peak.
 fn core_of(run: Span, counts: [Int]) -> Span {
@@ -15,7 +33,7 @@ fn core_of(run: Span, counts: [Int]) -> Span {
 // Print stops at the margins, while the binding runs from the top of the frame to the bottom. This
 // asks about rows, because a thin binding on a skewed sheet fills no one column.
 fn runs_top_to_bottom(ink: Ink, strip: Rect) -> Bool {
-  16 * ink.profile(strip).rows.count(count => count > 0) >= 15 * strip.height()
+  16 * ink.runs(strip, 1).rows.sum(run => run.size()) >= 15 * strip.height()
 }
 
 fn widest_clean_stretch(middle: Span, runs: [Span]) -> Span {
@@ -36,7 +54,7 @@ pub fn find_fold(ink: Ink, frame: Rect, gap: Gap) -> Span? {
   counts = ink.profile(Rect { ..frame, columns: middle }).columns
 
   // A column with no more than a speck's worth of ink counts as clean.
-  runs = inked_runs(counts, middle.start, gap / 2, 1)
+  runs = inked_runs(counts, middle.start, gap / 2)
   for run in runs {
     if not middle.contains(run.grown(1)) or run.size() > frame.width() / 16 { continue }
     core = core_of(run, counts[run.start - middle.start..run.end - middle.start])

@@ -132,3 +132,84 @@ pub simd fn Ink.profile(self, area: Rect) -> Profile {
 
   Profile { rows, columns }
 }
+
+// Returns the ink in `area`. Once that's known to be more than `limit`, it may stop counting.
+pub simd fn Ink.count(self, area: Rect, limit: Int = Int.max_value()) -> Int {
+  require Rect(0, 0, @width, @height).contains(area)
+
+  if area.width() <= 0 or area.height() <= 0 { return 0 }
+  (across, down) = (places(area.columns, tile_width), places(area.rows, tile_height))
+  var count = 0
+  for y in down.start..down.end {
+    top = y * tile_height
+    rows = Span { start: 0, end: tile_height }.overlap(Span {
+      start: area.rows.start - top,
+      end: area.rows.end - top,
+    })
+
+    for at, number in @grid[y * @across()..][across.start..across.end] {
+      if number == clean { continue }
+      wanted = bits_in(area.columns, (across.start + at) * tile_width)
+      for bits in @tiles[number][rows.start..rows.end] { count += (bits & wanted).count_ones() }
+      if count > limit { return count }
+    }
+  }
+
+  count
+}
+
+// The stretches of an area's rows that have any ink, and those of its columns.
+pub data Runs { rows: List<Span>, columns: List<Span> }
+
+// Adds the lines from `first` on whose bits are set.
+inline fn add_lines(edit runs: List<Span>, first: Int, bits: u64, gap: Int) {
+  var starts = bits & ~(bits <<% 1), lasts = bits & ~(bits >> 1)
+  while starts != 0 {
+    (start, end) = (first + masks.first_set_bit(starts), first + masks.first_set_bit(lasts) + 1)
+    if runs.last() is some(last) and start - last.end < gap {
+      runs[runs.size - 1].end = end
+    } else {
+      runs.push(Span { start, end })
+    }
+
+    (starts, lasts) = (masks.clear_first_set_bit(starts), masks.clear_first_set_bit(lasts))
+  }
+}
+
+// Joins the stretches that are less than `gap` apart. This is far quicker than a profile, since it
+// only asks whether each count is zero.
+pub simd fn Ink.runs(self, area: Rect, gap: Int) -> Runs {
+  require Rect(0, 0, @width, @height).contains(area)
+
+  var runs = Runs { rows: [], columns: [] }
+  if area.width() <= 0 or area.height() <= 0 { return runs }
+  (across, down) = (places(area.columns, tile_width), places(area.rows, tile_height))
+  var in_columns = List.filled(across.size(), u64(0))
+  for y in down.start..down.end {
+    top = y * tile_height
+    wanted_rows = bits_in(area.rows, top)
+    var is_wanted: Tile = [0; tile_height], in_rows: Tile = [0; tile_height]
+    for k in 0..tile_height { is_wanted[k] = 0 -% ((wanted_rows >> k) & 1) }
+    for at, number in @grid[y * @across()..][across.start..across.end] {
+      if number == clean { continue }
+      wanted = bits_in(area.columns, (across.start + at) * tile_width)
+      tile = @tiles[number]
+      var in_any: u64 = 0
+      for k in 0..tile_height {
+        bits = tile[k] & is_wanted[k] & wanted
+        in_rows[k] |= bits
+        in_any |= bits
+      }
+
+      in_columns[at] |= in_any
+    }
+
+    add_lines(edit runs.rows, top, masks.bitmask_x16(k => in_rows[k] != 0), gap)
+  }
+
+  for at, bits in in_columns {
+    add_lines(edit runs.columns, (across.start + at) * tile_width, bits, gap)
+  }
+
+  runs
+}

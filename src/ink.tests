@@ -58,3 +58,21 @@ test "counts across clean, solid and mixed tiles, however the rows were added" (
     expect ink.profile(area) == plain.profile(sheet.plain_ink(), area)
   }
 }
+
+test "totals and runs agree with the plain version's counts" (seed: u32) {
+  var rng = random.new(seed), sheet = Canvas(rng.between(10, 200), rng.between(10, 70))
+  for _ in 0..rng.below(30) {
+    mark = Rect(rng.below(200), rng.below(70), rng.between(1, 9), rng.between(1, 4))
+    if sheet.image().bounds().contains(mark) { sheet.paint(mark) }
+  }
+
+  area = any_area(sheet.image().bounds(), edit rng)
+  counts = plain.profile(sheet.plain_ink(), area)
+  (gap, limit) = (rng.between(1, 20), rng.below(60))
+  expect sheet.ink().count(area) == counts.rows.sum()
+  expect (sheet.ink().count(area, limit) > limit) == (counts.rows.sum() > limit)
+  expect sheet.ink().runs(area, gap) == Runs {
+    rows: plain.groups(counts.rows, area.rows.start, gap),
+    columns: plain.groups(counts.columns, area.columns.start, gap),
+  }
+}

@@ -1,7 +1,7 @@
 // Tells print from specks. An area is cut along clean rows and clean columns, over and over, until
 // it falls into marks that can't be cut. A mark with little ink is a speck, and any other is print.
-import ./geometry { Rect, Span }
-import ./ink { Ink }
+import ./geometry { Rect }
+import ./ink { Ink, Runs }
 
 pub type Gap = Int where 1 <= it < 1 << 31
 
@@ -24,24 +24,6 @@ const large_mark_gaps = 4
 // `box` is the smallest rectangle around all of the print.
 pub data Print { box: Rect, has_large_mark: Bool }
 
-// Returns the stretches of lines with more ink than `floor`, joining those that are less than `gap`
-// apart. The first count is that of line `origin`.
-pub fn inked_runs(counts: [Int], origin: Int, floor: Int, gap: Gap) -> List<Span> {
-  var runs = List<Span>()
-  for at, count in counts {
-    if count <= floor { continue }
-
-    line = origin + at
-    if runs.last() is some(last) and line - last.end < gap {
-      runs[runs.size - 1].end = line + 1
-    } else {
-      runs.push(Span { start: line, end: line + 1 })
-    }
-  }
-
-  runs
-}
-
 // Returns none if the area has nothing but specks.
 pub fn find_print(ink: Ink, area: Rect, scale: Scale) -> Print? {
   var found: Print? = none, pending = Deque<Rect>()
@@ -50,11 +32,9 @@ pub fn find_print(ink: Ink, area: Rect, scale: Scale) -> Print? {
     // Nothing in this part could change the answer.
     if found is some(print) and print.has_large_mark and print.box.contains(part) { continue }
 
-    profile = ink.profile(part)
-    if profile.rows.sum() <= scale.speck { continue }
+    if ink.count(part, limit: scale.speck) <= scale.speck { continue }
 
-    rows = inked_runs(profile.rows, part.rows.start, 0, scale.gap)
-    columns = inked_runs(profile.columns, part.columns.start, 0, scale.gap)
+    Runs { rows, columns } = ink.runs(part, scale.gap)
     if rows.size > 1 {
       all_columns = columns[0].hull(columns[columns.size - 1])
       push_ends_first(edit pending, rows.map(run => Rect { columns: all_columns, rows: run }))

@@ -30,7 +30,7 @@ pub fn profile(ink: Ink, area: Rect) -> Profile {
 fn total(ink: Ink, area: Rect) -> Int { profile(ink, area).rows.sum() }
 
 // Groups the lines that have ink, wherever fewer than `gap` clean ones lie between them.
-fn groups(counts: [Int], origin: Int, gap: Int) -> List<Span> {
+pub fn groups(counts: [Int], origin: Int, gap: Int) -> List<Span> {
   inked = List.filled_by(counts.size, i => i).filter(i => counts[i] > 0)
   var found = List<Span>(), first = 0
   for k, line in inked {

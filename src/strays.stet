@@ -5,13 +5,14 @@ import ./geometry { Rect, Span }
 import ./ink { Ink }
 import ./marks { Gap, Scale }
 
-// The ink outside the frame, in square cells of `size` pixels that cover the page, row by row.
-type Cells { page: Rect, size: Gap, across: Int, down: Int, counts: List<Int> }
+// Square cells of `size` pixels that cover the page, row by row, and which of them have ink outside
+// the frame.
+type Cells { page: Rect, size: Gap, across: Int, down: Int, is_inked: List<Bool> }
 
 fn Cells.new(page: Rect, size: Gap) -> Cells {
   across = page.width().ceil_div(size)
   down = page.height().ceil_div(size)
-  Cells { page, size, across, down, counts: List.filled(across * down, 0) }
+  Cells { page, size, across, down, is_inked: List.filled(across * down, false) }
 }
 
 fn Cells.area(self, x: Int, y: Int) -> Rect {
@@ -19,35 +20,32 @@ fn Cells.area(self, x: Int, y: Int) -> Rect {
 }
 
 fn Cells.add(edit self, ink: Ink, strip: Rect) {
+  left = @page.columns.start
   for y in 0..@down {
     band = Rect { ..strip, rows: strip.rows.overlap(@area(0, y).rows) }
     if band.height() <= 0 { continue }
 
-    offset = band.columns.start - @page.columns.start
-    for at, count in ink.profile(band).columns {
-      if count > 0 { @counts[y * @across + (offset + at) / @size] += count }
+    // No clean stretch inside a run is as wide as a cell, so each cell that it meets has ink.
+    for run in ink.runs(band, @size).columns {
+      (first, end) = ((run.start - left) / @size, (run.end - left).ceil_div(@size))
+      @is_inked[y * @across + first..y * @across + end].fill(true)
     }
   }
 }
 
-// A group of inked cells that touch each other.
-data Group { count: Int, reaches_edge: Bool }
-
-// Empties the cells of the group that has the cell `first`.
-fn Cells.remove_group(edit self, first: Int) -> Group {
-  interior = @page.grown(-@size)
-  var group = Group { count: replace(edit @counts[first], 0), reaches_edge: false }
-  var pending: List<Int> = [first]
-  while pending.pop() is some(cell) {
-    (x, y) = (cell % @across, cell / @across)
-    if not interior.contains(@area(x, y)) { group.reaches_edge = true }
-
+// Empties the group of inked cells that touch each other and include `first`, and returns their
+// places.
+fn Cells.remove_group(edit self, first: Int) -> List<(Int, Int)> {
+  var group: List<(Int, Int)> = [(first % @across, first / @across)], visited = 0
+  @is_inked[first] = false
+  while visited < group.size {
+    (x, y) = group[visited]
+    visited += 1
     for near_y in max(y - 1, 0)..min(y + 2, @down) {
       for near_x in max(x - 1, 0)..min(x + 2, @across) {
-        near = near_y * @across + near_x
-        if @counts[near] == 0 { continue }
-        group.count += replace(edit @counts[near], 0)
-        pending.push(near)
+        if replace(edit @is_inked[near_y * @across + near_x], false) {
+          group.push((near_x, near_y))
+        }
       }
     }
   }
@@ -67,13 +65,18 @@ fn strips_around(frame: Rect, page: Rect) -> [Rect; 4] {
 pub fn has_stray_print(ink: Ink, page: Rect, frame: Rect, scale: Scale) -> Bool {
   require page.contains(frame)
 
+  strips = strips_around(frame, page)
   var cells = Cells(page, scale.gap)
-  for strip in strips_around(frame, page) { cells.add(ink, strip) }
+  for strip in strips { cells.add(ink, strip) }
 
-  for cell in 0..cells.counts.size {
-    if cells.counts[cell] == 0 { continue }
+  interior = page.grown(-scale.gap)
+  for cell in 0..cells.is_inked.size {
+    if not cells.is_inked[cell] { continue }
     group = cells.remove_group(cell)
-    if not group.reaches_edge and group.count > scale.speck { return true }
+    if group.any(((x, y)) => not interior.contains(cells.area(x, y))) { continue }
+
+    count = group.sum(((x, y)) => strips.sum(strip => ink.count(strip.overlap(cells.area(x, y)))))
+    if count > scale.speck { return true }
   }
 
   false

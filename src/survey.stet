@@ -69,7 +69,7 @@ fn Sheet.faint_ink(self) -> Ink { read_ink(@scan, @paper - @paper / 8) }
 // Looks for what's an eighth lighter than the paper, such as white letters on a gray cover.
 fn Sheet.has_light_marks(self, frame: Rect) -> Bool {
   level = u8.of(Int(@paper) + @paper / 8 + 1) else return false
-  darker = read_ink(@scan, level).profile(frame).rows.sum()
+  darker = read_ink(@scan, level).count(frame)
   frame.width() * frame.height() - darker > @scale.speck
 }
 
@@ -87,7 +87,7 @@ fn Sheet.confirm_blank(self, area: Rect) {
     fail Doubt.faint_marks
   }
 
-  if ink.profile(frame).rows.sum() > max_specks_on_blank * @scale.speck { fail Doubt.many_specks }
+  if ink.count(frame) > max_specks_on_blank * @scale.speck { fail Doubt.many_specks }
 }
 
 fn Sheet.page(self, area: Rect) -> Page {
