@@ -1,8 +1,8 @@
 // Trims a folder of scans. Each opening is read, judged and written by itself, on any core, so a
 // book of any length needs memory for only a few sheets.
-import cores
 import io
 import ./book { Side, in_reading_order, openings }
+import ./early_sync
 import ./geometry { Span }
 import ./pgm
 import ./plan { Fate, Neighbor, Part, outcomes }
@@ -70,7 +70,7 @@ fn page_name(index: Int, sheet_count: Int, part: Part) -> Text {
   "{(index + 1).zero_pad(max("{sheet_count}".size, 4))}{part.suffix}.pgm"
 }
 
-// The caller syncs all the pages at once, which is far quicker than one at a time.
+// Pages are synced later, so that no core waits for the disk.
 fn save_page(path: Path, scan: Scan, paper: u8, fate: Fate) {
   match fate {
     :dropped => {}
@@ -125,7 +125,12 @@ pub fn is_scan(name: Str) -> Bool { name.lower_ascii().ends_with(".pgm") }
 pub fn Job.trim(self, names: [Text]) -> List<Entry> {
   sheets = in_reading_order(names.filter(name => is_scan(name)))
   groups = openings(sheets.map(name => @has_two_pages(name)), @first_page)
-  trimmed = cores.map(groups, opening => @trim_opening(sheets, opening))
+  trimmed = early_sync.map(
+    groups,
+    @out,
+    opening => @trim_opening(sheets, opening),
+    entries => entries.filter_map(entry => entry.page),
+  )
 
   others = names.filter(name => not is_scan(name))
   trimmed.flat_map(entries => entries)
