@@ -4,12 +4,13 @@ import io
 import ./book { Side, in_reading_order, openings }
 import ./early_sync
 import ./geometry { Span }
+import ./sampling { Paper }
 import ./pgm
 import ./plan { Fate, Neighbor, Part, outcomes }
 import ./render { write_page }
 import ./report { Entry }
 import ./scan { Disturbed, Scan }
-import ./survey { Verdict, judge, paper_shade }
+import ./survey { Verdict, judge }
 
 // How many pages a sheet has. With `auto`, one that's wider than it's tall has two.
 pub type Sheets = auto | single | double
@@ -54,9 +55,9 @@ fn Job.examine(self, name: Str, reading: Reading) -> Sheet {
     }
   }
 
-  paper = paper_shade(scan)
+  paper = Paper.of(scan)
   verdict = judge(scan, paper, @is_double(scan.header.width, scan.header.height), @speck)
-  :judged(scan, paper, verdict)
+  :judged(scan, paper.shade, verdict)
 }
 
 fn neighbor_of(sheets: [Sheet], at: Int) -> Neighbor {

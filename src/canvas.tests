@@ -1,10 +1,11 @@
 // Paints sheets for the tests.
 import ./geometry { Rect }
 import ./ink { Ink }
+import ./sampling { Paper }
 import ./pgm { Image, Side }
 import ./plain
 import ./scan { Scan }
-import ./survey { Verdict, judge, paper_shade }
+import ./survey { Verdict, judge }
 
 pub const paper: u8 = 240
 pub const black: u8 = 20
@@ -53,7 +54,11 @@ pub fn Canvas.image(self) -> Image {
   Image { width: @width, height: @height, white: 255, pixels: @pixels }
 }
 
-pub fn Canvas.ink(self, level: u8 = 180) -> Ink { Ink.of(@image(), level) }
+pub fn Canvas.ink(self, level: u8 = 180) -> Ink {
+  var ink = Ink(@width, @height, level)
+  ink.add(@image())
+  ink
+}
 
 pub fn Canvas.plain_ink(self, level: u8 = 180) -> plain.Ink { plain.Ink { image: @image(), level } }
 
@@ -63,5 +68,5 @@ pub fn Canvas.file(self, white: u8 = 255) -> List<u8> {
 
 pub fn Canvas.verdict(self, is_double: Bool, speck: u32? = none, white: u8 = 255) -> Verdict {
   scan = Scan.of(@file(white))
-  judge(scan, paper_shade(scan), is_double, speck)
+  judge(scan, Paper.of(scan), is_double, speck)
 }

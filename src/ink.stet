@@ -39,12 +39,6 @@ pub fn Ink.new(width: Side, height: Side, level: u8) -> Ink {
   ink
 }
 
-pub fn Ink.of(image: Image, level: u8) -> Ink {
-  var ink = Ink(image.width, image.height, level)
-  ink.add(image)
-  ink
-}
-
 fn Ink.across(self) -> Int { @width.ceil_div(tile_width) }
 
 // Returns a bit for each of the 64 lines from `first` on that's in `span`, which has some of them.

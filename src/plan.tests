@@ -1,9 +1,11 @@
 import random
 import ./canvas { Canvas }
 import ./geometry { Rect }
+import ./sampling { Paper }
 import ./pgm { Image }
 import ./plain
-import ./survey { Content }
+import ./scan { Scan }
+import ./survey { Content, judge }
 
 const wide = Page.printed(Content { frame: Rect(0, 0, 100, 100), print: Rect(10, 20, 80, 30) })
 const tall = Page.printed(Content { frame: Rect(0, 0, 100, 100), print: Rect(30, 10, 20, 70) })
@@ -93,6 +95,14 @@ test "verdicts and crop rectangles equal the plain version's" (seed: u32, margin
   expected = plain.judge(sample.sheet.image(), sample.is_double)
   expect verdict == expected
   expect crops(verdict, margin % 32) == plain_crops(expected, margin % 32)
+}
+
+test "a wrong guess at which halves are empty changes no verdict" (seed: u32, is_bare: Bool) {
+  var rng = random.new(seed)
+  sample = spoiled_sample(edit rng)
+  scan = Scan.of(sample.sheet.file())
+  guess = Paper { ..Paper.of(scan), is_left_bare: is_bare, is_right_bare: is_bare }
+  expect judge(scan, guess, sample.is_double, none) == sample.sheet.verdict(sample.is_double)
 }
 
 test "an ordinary sheet isn't doubtful, loses its blank pages and keeps all its print" (seed: u32) {

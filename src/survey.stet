@@ -4,7 +4,7 @@ import ./fold { find_fold }
 import ./geometry { Rect, Span }
 import ./ink { Ink }
 import ./marks { Scale, find_print }
-import ./pgm { Side }
+import ./sampling { Paper, ink_level }
 import ./scan { Scan }
 import ./shadow { find_frame }
 import ./strays { has_stray_print }
@@ -30,47 +30,30 @@ pub type Verdict = doubtful(Doubt) | single(Page) | double(left: Page, right: Pa
 // picture.
 const max_specks_on_blank = 100
 
-const samples_across = 64
-
-// Returns the shade of the paper, which a tenth of the sheet reaches.
-pub fn paper_shade(scan: Scan) -> u8 {
-  var histogram = [0; 256]
-  columns = sampled_lines(scan.header.width)
-  scan.each_row(sampled_lines(scan.header.height), row => {
-    for x in columns { histogram[Int(row[x])] += 1 }
+// Returns the ink at each level, from one reading of the scan.
+fn read_inks(scan: Scan, levels: [u8]) -> List<Ink> {
+  var inks = levels.map(level => Ink(scan.header.width, scan.header.height, level))
+  scan.each_piece(scan.header.bounds().rows, piece => {
+    for edit ink in inks { ink.add(piece) }
   })
 
-  var lighter = 0
-  for shade in reverse 1..256 {
-    lighter += histogram[shade]
-    if 10 * lighter >= samples_across * samples_across { return u8(shade) }
-  }
-
-  0
+  inks
 }
 
-fn sampled_lines(count: Side) -> List<Int> {
-  List.filled_by(samples_across, k => (2 * k + 1) * count / (2 * samples_across))
+// Returns the level of faint ink, which is an eighth darker than the paper. The level of what's an
+// eighth lighter follows it, if a pixel can be that light.
+fn closer_levels(shade: u8) -> List<u8> {
+  faint = shade - shade / 8
+  if u8.of(Int(shade) + shade / 8 + 1) is some(light) { [faint, light] } else { [faint] }
 }
 
-fn read_ink(scan: Scan, level: u8) -> Ink {
-  var ink = Ink(scan.header.width, scan.header.height, level)
-  scan.each_piece(scan.header.bounds().rows, piece => ink.add(piece))
-  ink
-}
+// `closer_inks` are at the closer levels. Only a blank page needs them, so they may be unread.
+type Sheet { scan: read Scan, shade: u8, scale: Scale, ink: Ink, closer_inks: List<Ink> }
 
-type Sheet { scan: read Scan, paper: u8, scale: Scale, ink: Ink }
-
-// Ink is a quarter darker than the paper, and faint ink an eighth.
-fn ink_level(paper: u8) -> u8 { paper - paper / 4 }
-
-fn Sheet.faint_ink(self) -> Ink { read_ink(@scan, @paper - @paper / 8) }
-
-// Looks for what's an eighth lighter than the paper, such as white letters on a gray cover.
+// Looks for what's lighter than the paper, such as white letters on a gray cover.
 fn Sheet.has_light_marks(self, frame: Rect) -> Bool {
-  level = u8.of(Int(@paper) + @paper / 8 + 1) else return false
-  darker = read_ink(@scan, level).count(frame)
-  frame.width() * frame.height() - darker > @scale.speck
+  darker = @closer_inks.get(1) else return false
+  frame.width() * frame.height() - darker.count(frame) > @scale.speck
 }
 
 fn Sheet.clear_frame(self, ink: Ink, area: Rect) -> Rect {
@@ -80,8 +63,10 @@ fn Sheet.clear_frame(self, ink: Ink, area: Rect) -> Rect {
 }
 
 // A blank page is dropped, so it has to pass a second, closer look.
-fn Sheet.confirm_blank(self, area: Rect) {
-  ink = @faint_ink()
+fn Sheet.confirm_blank(edit self, area: Rect) {
+  if @closer_inks.is_empty() { @closer_inks = read_inks(@scan, closer_levels(@shade)) }
+
+  ink = @closer_inks[0]
   frame = @clear_frame(ink, area) catch _ { fail Doubt.faint_marks }
   if find_print(ink, frame, @scale) is not none or @has_light_marks(frame) {
     fail Doubt.faint_marks
@@ -90,7 +75,7 @@ fn Sheet.confirm_blank(self, area: Rect) {
   if ink.count(frame) > max_specks_on_blank * @scale.speck { fail Doubt.many_specks }
 }
 
-fn Sheet.page(self, area: Rect) -> Page {
+fn Sheet.page(edit self, area: Rect) -> Page {
   frame = @clear_frame(@ink, area)
   print = find_print(@ink, frame, @scale) else {
     @confirm_blank(area)
@@ -103,7 +88,7 @@ fn Sheet.page(self, area: Rect) -> Page {
   :printed(Content { frame, print: print.box })
 }
 
-fn Sheet.verdict(self, is_double: Bool) -> Verdict {
+fn Sheet.verdict(edit self, is_double: Bool) -> Verdict {
   bounds = @scan.header.bounds()
   if not is_double { return :single(@page(bounds)) }
 
@@ -115,12 +100,16 @@ fn Sheet.verdict(self, is_double: Bool) -> Verdict {
 }
 
 // `speck` is the most dark pixels that a speck may have, or none to go by the page's size.
-pub fn judge(scan: Scan, paper: u8, is_double: Bool, speck: u32?) -> Verdict {
+pub fn judge(scan: Scan, paper: Paper, is_double: Bool, speck: u32?) -> Verdict {
   header = scan.header
-  if 2 * Int(paper) < header.white { return :doubtful(:too_dark) }
+  if 2 * Int(paper.shade) < header.white { return :doubtful(:too_dark) }
 
   page_width: Int = if is_double { header.width / 2 } else { header.width }
   scale = Scale.for_page(page_width, header.height, speck)
-  sheet = Sheet { scan, paper, scale, ink: read_ink(scan, ink_level(paper)) }
+  var levels: List<u8> = [ink_level(paper.shade)]
+  if paper.may_have_blank_page(is_double) { levels.extend(closer_levels(paper.shade)) }
+  var inks = read_inks(scan, levels)
+  ink = inks.remove(0)
+  var sheet = Sheet { scan, shade: paper.shade, scale, ink, closer_inks: inks }
   sheet.verdict(is_double) catch Doubt(doubt) { :doubtful(doubt) }
 }
