@@ -17,16 +17,51 @@ fn first_shadow_line(counts: [Int], length: Int, gap: Gap) -> Int {
   if is_solid(counts[darkest], length) { darkest } else { 0 }
 }
 
-// Returns how many lines to leave out at one edge, given the counts of lines that are `length`
-// pixels long, from that edge inward. Returns none if the ink there could be print.
+type Edge = left | right | top | bottom
+
+// Returns the ink in the lines that are `depths` away from an edge of `area`, from the outside in.
+fn count_lines(ink: Ink, area: Rect, edge: Edge, depths: Span) -> List<Int> {
+  match edge {
+    :left => ink.profile(Rect { ..area, columns: after_start(area.columns, depths) }).columns
+    :right =>
+      ink.profile(Rect { ..area, columns: before_end(area.columns, depths) }).columns.reversed()
+    :top => ink.profile(Rect { ..area, rows: after_start(area.rows, depths) }).rows
+    :bottom => ink.profile(Rect { ..area, rows: before_end(area.rows, depths) }).rows.reversed()
+  }
+}
+
+fn after_start(span: Span, depths: Span) -> Span {
+  Span { start: span.start + depths.start, end: span.start + depths.end }
+}
+
+fn before_end(span: Span, depths: Span) -> Span {
+  Span { start: span.end - depths.end, end: span.end - depths.start }
+}
+
+// Most shadows are thin, so lines are counted only as they're needed, about this many at a time.
+const lines_at_once = 64
+
+// Returns how many lines to leave out at one edge, or none if the ink there could be print.
 //
 // The borders at the two ends of the lines add to every count. So a shadow ends where the counts
 // stop falling, and not where they reach zero.
-fn shadow_depth(counts: [Int], length: Int, gap: Gap) -> Int? {
-  require counts.size > 0
+fn shadow_depth(ink: Ink, area: Rect, edge: Edge, gap: Gap) -> Int? {
+  require area.width() > 0, area.height() > 0
 
+  (lines, length) = if edge is :left | :right {
+    (area.width(), area.height())
+  } else {
+    (area.height(), area.width())
+  }
+
+  var counts = count_lines(ink, area, edge, Span { start: 0, end: min(gap + lines_at_once, lines) })
   var lowest = length
-  for depth in first_shadow_line(counts, length, gap)..=counts.size / 4 {
+  for depth in first_shadow_line(counts, length, gap)..=lines / 4 {
+    if counts.size < min(depth + gap + 1, lines) {
+      more = Span { start: counts.size, end: min(depth + gap + lines_at_once, lines) }
+      counts.append(count_lines(ink, area, edge, more))
+    }
+
     count = counts[depth]
     if count > lowest + 2 * gap { return none }
     lowest = min(lowest, count)
@@ -40,18 +75,19 @@ fn shadow_depth(counts: [Int], length: Int, gap: Gap) -> Int? {
   none  // More than a quarter of the page is too much to write off as shadow.
 }
 
-fn between_shadows(span: Span, counts: [Int], length: Int, gap: Gap) -> Span? {
-  start = span.start + try shadow_depth(counts, length, gap)
-  end = span.end - try shadow_depth(counts.reversed(), length, gap)
-  if start < end { Span { start, end } } else { none }
-}
-
 // Returns the frame, which is the part of `area` that's inside the shadows on all four sides.
 // Returns none if a side's shadow can't be told from print.
 pub fn find_frame(ink: Ink, area: Rect, gap: Gap) -> Rect? {
-  profile = ink.profile(area)
-  Rect {
-    columns: try between_shadows(area.columns, profile.columns, area.height(), gap),
-    rows: try between_shadows(area.rows, profile.rows, area.width(), gap),
+  frame = Rect {
+    columns: Span {
+      start: area.columns.start + try shadow_depth(ink, area, :left, gap),
+      end: area.columns.end - try shadow_depth(ink, area, :right, gap),
+    },
+    rows: Span {
+      start: area.rows.start + try shadow_depth(ink, area, :top, gap),
+      end: area.rows.end - try shadow_depth(ink, area, :bottom, gap),
+    },
   }
+
+  if frame.width() > 0 and frame.height() > 0 { frame } else { none }
 }

@@ -65,3 +65,20 @@ test "matches the plain version" (seed: u32) {
   gap = rng.between(1, 6)
   expect find_frame(sheet.ink(), area, gap) == plain.frame(sheet.plain_ink(), area, gap)
 }
+
+test "a shadow that's deeper than the lines counted at once matches the plain version" (seed: u32) {
+  var rng = random.new(seed)
+  (width, height) = if rng.chance(0.5) { (600, 24) } else { (24, 600) }
+  var sheet = Canvas(width, height)
+  bounds = sheet.image().bounds()
+  (start, end) = (rng.between(55, 155), 600 - rng.between(55, 155))
+  clear = if width > height {
+    Rect(start, 0, end - start, 24)
+  } else {
+    Rect(0, start, 24, end - start)
+  }
+
+  sheet.surround(clear, rng.between(-1, 1))
+  gap = rng.between(1, 6)
+  expect find_frame(sheet.ink(), bounds, gap) == plain.frame(sheet.plain_ink(), bounds, gap)
+}
