@@ -9,6 +9,7 @@ import ./pgm
 import ./plan { Fate, Neighbor, Part, outcomes }
 import ./render { write_page }
 import ./report { Entry }
+import ./saving
 import ./scan { Disturbed, Scan }
 import ./survey { Verdict, judge }
 
@@ -71,13 +72,11 @@ fn page_name(index: Int, sheet_count: Int, part: Part) -> Text {
   "{(index + 1).zero_pad(max("{sheet_count}".size, 4))}{part.suffix}.pgm"
 }
 
-// Pages are synced later, so that no core waits for the disk.
 fn save_page(path: Path, scan: Scan, paper: u8, fate: Fate) {
   match fate {
     :dropped => {}
-    :kept_whole(_) => io.save_with(path, durable: false, add => scan.copy_to(add))
-    :cropped(placement) =>
-      io.save_with(path, durable: false, add => write_page(scan, placement, paper, add))
+    :kept_whole(_) => saving.save(path, add => scan.copy_to(add))
+    :cropped(placement) => saving.save(path, add => write_page(scan, placement, paper, add))
   }
 }
 

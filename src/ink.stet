@@ -16,27 +16,38 @@ type Tile = [u64; tile_height]
 const clean: u32 = 0
 const solid: u32 = 1
 
+// Tiles are kept in small blocks of one size, so that any sheet can reuse another's memory.
+const block_size = 32
+
 // An image's ink is the pixels that are darker than `level`. `grid` has the number of the tile at
 // each place, row by row.
-pub type Ink { width: Side, height: Side, level: u8, grid: List<u32>, tiles: List<Tile> }
+pub type Ink { width: Side, height: Side, level: u8, grid: List<u32>, blocks: List<List<Tile>> }
 
 // The ink in each row of an area from the top, and in each of its columns from the left.
 pub data Profile { rows: List<Int>, columns: List<Int> }
 
 // Returns the ink of an image whose rows are yet to be added.
 pub fn Ink.new(width: Side, height: Side, level: u8) -> Ink {
-  places = width.ceil_div(tile_width) * height.ceil_div(tile_height)
-  var ink = Ink {
-    width,
-    height,
-    level,
-    grid: [],
-    tiles: [[0; tile_height], [~u64(0); tile_height]],
+  shared_tiles: List<Tile> = [[0; tile_height], [~u64(0); tile_height]]
+  var ink = Ink { width, height, level, grid: [], blocks: [shared_tiles] }
+  ink.grid.reserve(width.ceil_div(tile_width) * height.ceil_div(tile_height))
+  ink
+}
+
+inline fn Ink.tile(self, number: u32) -> read Tile {
+  @blocks[number / block_size][number % block_size]
+}
+
+// Returns the tile's number.
+inline fn Ink.store(edit self, tile: Tile) -> u32 {
+  if @blocks[@blocks.size - 1].size == block_size {
+    @blocks.push([])
+    @blocks[@blocks.size - 1].reserve(block_size)
   }
 
-  ink.grid.reserve(places)
-  ink.tiles.reserve(places)
-  ink
+  last = @blocks.size - 1
+  @blocks[last].push(tile)
+  u32(last * block_size + @blocks[last].size - 1)
 }
 
 fn Ink.across(self) -> Int { @width.ceil_div(tile_width) }
@@ -77,8 +88,8 @@ pub simd fn Ink.add(edit self, piece: Image) {
       } else if in_all == ~u64(0) {
         @grid.push(solid)
       } else {
-        @grid.push(u32(@tiles.size))
-        @tiles.push(tile)
+        number = @store(tile)
+        @grid.push(number)
       }
     }
   }
@@ -108,7 +119,7 @@ pub simd fn Ink.profile(self, area: Rect) -> Profile {
       for y in first..min(first + tiles_per_tally, down.end) {
         number = @grid[y * stride + x]
         if number == clean { continue }
-        tile = @tiles[number]
+        tile = @tile(number)
         top = y * tile_height
         for row in max(top, area.rows.start)..min(top + tile_height, area.rows.end) {
           bits = tile[row - top] & wanted
@@ -144,7 +155,7 @@ pub simd fn Ink.count(self, area: Rect, limit: Int = Int.max_value()) -> Int {
     for at, number in @grid[y * @across()..][across.start..across.end] {
       if number == clean { continue }
       wanted = bits_in(area.columns, (across.start + at) * tile_width)
-      for bits in @tiles[number][rows.start..rows.end] { count += (bits & wanted).count_ones() }
+      for bits in @tile(number)[rows.start..rows.end] { count += (bits & wanted).count_ones() }
       if count > limit { return count }
     }
   }
@@ -187,7 +198,7 @@ pub simd fn Ink.runs(self, area: Rect, gap: Int) -> Runs {
     for at, number in @grid[y * @across()..][across.start..across.end] {
       if number == clean { continue }
       wanted = bits_in(area.columns, (across.start + at) * tile_width)
-      tile = @tiles[number]
+      tile = @tile(number)
       var in_any: u64 = 0
       for k in 0..tile_height {
         bits = tile[k] & is_wanted[k] & wanted

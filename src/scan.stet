@@ -1,11 +1,12 @@
 // Reads a scan a piece at a time. A piece stays in the processor's cache, so reading a large file
 // twice that way is about as quick as holding all of it.
 import io
+import system { Disk }
 import ./geometry { Span }
 import ./ink { tile_height }
 import ./pgm { Header, Image }
 
-const piece_bytes = 128 * 1024
+const piece_bytes = 64 * 1024
 
 type Source = loaded(bytes: List<u8>) | open(file: io.File, when_opened: io.Stat)
 
@@ -44,8 +45,9 @@ fn Scan.read<E>(self, at: Size, size: Size, edit buffer: List<u8>, f: fn([u8]) f
     :loaded(bytes) => f(bytes[at..at + size])
     :open(file, _) => {
       buffer.grow_to(size, 0)
-      count = file.read_at(at, edit buffer[..size]) catch _ { fail Disturbed {} }
-      if count < size { fail Disturbed {} }
+
+      // `file.read_at` would take an uncached piece through another thread, and a buffer there.
+      if Disk.read_at(file.handle, at, edit buffer[..size]) != :ok(size) { fail Disturbed {} }
       f(buffer[..size])
     }
   }

@@ -62,7 +62,7 @@ test "each way of reading notices a file that has changed or can't be read" {
   match each(0..3) {
     0 => io.open_to_write("scan").write_at(5000, "changed")
     1 => io.open_to_write("scan").resize(5000)
-    else => Disk.read_at_yielding.answer_next(:failed(:other))
+    else => Disk.read_at.answer_next(:failed(:other))
   }
 
   match each(0..3) {
