@@ -56,6 +56,7 @@ fn Job.examine(self, name: Str, reading: Reading) -> Sheet {
     }
   }
 
+  scan.bring_into_cache()
   paper = Paper.of(scan)
   verdict = judge(scan, paper, @is_double(scan.header.width, scan.header.height), @speck)
   :judged(scan, paper.shade, verdict)

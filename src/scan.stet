@@ -59,6 +59,24 @@ fn Scan.fail_if_changed(self) {
   if now != when_opened { fail Disturbed {} }
 }
 
+fn Scan.file_size(self) -> Int { @header.size + @header.width * @header.height }
+
+// A byte comes from the system's file cache in about a microsecond, and from a disk in tens.
+const slowest_cached_read = 20us
+
+// Scattered rows are slow to get from a disk, and keep the system from reading ahead. So a file
+// that doesn't seem to be cached is first read through in order. A wrong guess costs only time.
+pub fn Scan.bring_into_cache(self) {
+  if @source is :loaded(_) { return }
+
+  var buffer: List<u8> = [0]
+  start = Clock.monotonic()
+  @read(@file_size() - 1, 1, edit buffer, _ => {})
+  if Clock.monotonic() - start > slowest_cached_read {
+    @copy_to(_ => {})
+  }
+}
+
 // Calls `f` with the pixels of each of `rows`.
 pub fn Scan.each_row<E>(self, rows: [Int], f: fn([u8]) fails E) {
   var buffer = List<u8>()
@@ -86,7 +104,7 @@ pub fn Scan.each_piece<E>(self, rows: Span, f: fn(Image) fails E) {
 
 // Passes `add` all of the file's bytes, in order.
 pub fn Scan.copy_to<E>(self, add: fn([u8]) fails E) {
-  size = @header.size + @header.width * @header.height
+  size = @file_size()
   var buffer = List<u8>()
   for at in 0..size by piece_bytes { @read(at, min(size - at, piece_bytes), edit buffer, add) }
   @fail_if_changed()

@@ -71,3 +71,14 @@ test "each way of reading notices a file that has changed or can't be read" {
     else => expect scan.each_row([0], _ => {}) fails Disturbed {}
   }
 }
+
+test "a file is read through ahead of time only if it's slow to answer" {
+  file = large_file()
+  scan = opened(file) else panic("it's sound")
+  (wait, pieces) = each((1us, 0), (100us, file.size.ceil_div(piece_bytes)))
+  start = Clock.monotonic()
+  Clock.monotonic.answer_next(start)
+  Clock.monotonic.answer_next(start + wait)
+  scan.bring_into_cache()
+  expect Disk.read_at.calls.size == 1 + pieces
+}
