@@ -1,5 +1,6 @@
 // Trims a folder of scans. Each opening is read, judged and written by itself, on any core, so a
 // book of any length needs memory for only a few sheets.
+import cores
 import io
 import ./book { Side, in_reading_order, openings }
 import ./early_sync
@@ -125,7 +126,7 @@ pub fn is_scan(name: Str) -> Bool { name.lower_ascii().ends_with(".pgm") }
 // Writes the pages of the scans among `names`, and returns the entries for all of the names.
 pub fn Job.trim(self, names: [Text]) -> List<Entry> {
   sheets = in_reading_order(names.filter(name => is_scan(name)))
-  groups = openings(sheets.map(name => @has_two_pages(name)), @first_page)
+  groups = openings(cores.map(sheets, name => @has_two_pages(name)), @first_page)
   trimmed = early_sync.map(
     groups,
     @out,
