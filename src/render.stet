@@ -9,8 +9,8 @@ fn draw_row(row: [u8], placement: Placement, paper: [u8]) -> ([u8], [u8], [u8]) 
   require paper.size == placement.window.width()
 
   // Every pixel in the crop is the scan's, and every other is paper.
-  tested claim result.0.size + result.1.size + result.2.size == paper.size
-  tested claim every at in 0..paper.size {
+  claim result.0.size + result.1.size + result.2.size == paper.size
+  claim every at in 0..paper.size {
     (crop, x) = (placement.crop.columns, placement.window.columns.start + at)
     pixel_at(result, at) == if crop.start <= x < crop.end { row[x] } else { paper[at] }
   }
