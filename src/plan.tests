@@ -97,6 +97,22 @@ test "verdicts and crop rectangles equal the plain version's" (seed: u32, margin
   expect crops(verdict, margin % 32) == plain_crops(expected, margin % 32)
 }
 
+fn enlarged(sheet: Canvas, times: Int) -> Canvas {
+  (width, height) = (sheet.width * times, sheet.height * times)
+  pixels = List.filled_by(width * height, at => {
+    sheet.pixels[at / width / times * sheet.width + at % width / times]
+  })
+
+  Canvas { width, height, pixels }
+}
+
+test "a sheet that's read in several pieces gets the plain version's verdict" {
+  var rng = random.new(each(0..12))
+  sample = if rng.chance(0.5) { ordinary_sample(edit rng) } else { spoiled_sample(edit rng) }
+  sheet = enlarged(sample.sheet, 3)
+  expect sheet.verdict(sample.is_double) == plain.judge(sheet.image(), sample.is_double)
+}
+
 test "a wrong guess at which halves are empty changes no verdict" (seed: u32, is_bare: Bool) {
   var rng = random.new(seed)
   sample = spoiled_sample(edit rng)
