@@ -43,6 +43,9 @@ Sizes are in *gaps*. A gap is 1/150 of a page's shorter side, and at least 4 pix
 - Pages aren't straightened or scaled.
 - A scan that can't be read is listed, and isn't copied. That includes a 16-bit file, one with more
   bytes after its pixels, and a link that leads out of the folder.
+- A large scan is read more than once. If its size or its time of change differs between the
+  readings, it and the page that faces it are trimmed again from copies in memory. A change during
+  the run that keeps both the size and the time isn't noticed.
 - A name that doesn't end in .pgm, in either case, is listed as skipped, and takes no place in the
   book. Subfolders aren't searched.
 - report.tsv is written last. A run that was stopped leaves pages with no report, and its folder has
