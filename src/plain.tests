@@ -104,19 +104,35 @@ pub fn frame(ink: Ink, area: Rect, gap: Int) -> Rect? {
   Rect(area.columns.start + left, area.rows.start + top, width, height)
 }
 
-// Gives each inked cell a label, and lets neighbors take the lower one until nothing changes.
+// Adds up the ink of a group of cells, and of all the cells that ink joins to it.
+fn joined_ink(group: [(Int, Int)], amounts: Map<(Int, Int), Int>) -> Int {
+  var joined = Set.of(group), size = 0
+  while size != joined.size {
+    size = joined.size
+    for (x, y) in joined.keys() {
+      near = List.filled_by(9, k => (x + k % 3 - 1, y + k / 3 - 1))
+      joined.extend(near.filter(cell => amounts.has(cell)))
+    }
+  }
+
+  joined.keys().sum(cell => amounts[cell])
+}
+
+// Gives each cell with ink outside the frame a label, and lets neighbors take the lower one until
+// nothing changes.
 pub fn has_stray_print(ink: Ink, area: Rect, inside: Rect, scale: Scale) -> Bool {
-  var amounts = Map<(Int, Int), Int>(), at_edge = Set<(Int, Int)>()
+  var amounts = Map<(Int, Int), Int>(), outside = Set<(Int, Int)>(), at_edge = Set<(Int, Int)>()
   for y in area.rows.start..area.rows.end {
     for x in area.columns.start..area.columns.end {
       cell = ((x - area.columns.start) / scale.gap, (y - area.rows.start) / scale.gap)
       pixel = Rect(x, y, 1, 1)
-      if is_dark(ink, x, y) and not inside.contains(pixel) { amounts.increment(cell) }
+      if is_dark(ink, x, y) { amounts.increment(cell) }
+      if is_dark(ink, x, y) and not inside.contains(pixel) { outside.add(cell) }
       if not area.contains(pixel.grown(scale.gap)) { at_edge.add(cell) }
     }
   }
 
-  cells = amounts.keys()
+  cells = outside.keys()
   var labels = Map.of(cells, cell => (cell, cell)), is_settled = false
   while not is_settled {
     is_settled = true
@@ -132,7 +148,7 @@ pub fn has_stray_print(ink: Ink, area: Rect, inside: Rect, scale: Scale) -> Bool
 
   cells.filter(cell => labels[cell] == cell).any(label => {
     group = cells.filter(cell => labels[cell] == label)
-    not group.any(cell => at_edge.has(cell)) and group.sum(cell => amounts[cell]) > scale.speck
+    not group.any(cell => at_edge.has(cell)) and joined_ink(group, amounts) > scale.speck
   })
 }
 

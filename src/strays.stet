@@ -53,6 +53,26 @@ fn Cells.remove_group(edit self, first: Int) -> List<(Int, Int)> {
   group
 }
 
+// The frame's edge may cut a mark into two parts that would each pass for a speck. So this follows
+// a group's ink from cell to cell, inside the frame too.
+fn Cells.is_more_than_speck(self, ink: Ink, take group: List<(Int, Int)>, speck: Size) -> Bool {
+  var seen = Set.of(group), count = 0
+  while group.pop() is some((x, y)) {
+    in_cell = ink.count(@area(x, y).overlap(@page))
+    if in_cell == 0 { continue }
+
+    count += in_cell
+    if count > speck { return true }
+    for near_y in max(y - 1, 0)..min(y + 2, @down) {
+      for near_x in max(x - 1, 0)..min(x + 2, @across) {
+        if seen.add((near_x, near_y)) { group.push((near_x, near_y)) }
+      }
+    }
+  }
+
+  false
+}
+
 fn strips_around(frame: Rect, page: Rect) -> [Rect; 4] {
   [
     Rect { ..page, rows: Span { start: page.rows.start, end: frame.rows.start } },
@@ -65,18 +85,15 @@ fn strips_around(frame: Rect, page: Rect) -> [Rect; 4] {
 pub fn has_stray_print(ink: Ink, page: Rect, frame: Rect, scale: Scale) -> Bool {
   require page.contains(frame)
 
-  strips = strips_around(frame, page)
   var cells = Cells(page, scale.gap)
-  for strip in strips { cells.add(ink, strip) }
+  for strip in strips_around(frame, page) { cells.add(ink, strip) }
 
   interior = page.grown(-scale.gap)
   for cell in 0..cells.is_inked.size {
     if not cells.is_inked[cell] { continue }
     group = cells.remove_group(cell)
     if group.any(((x, y)) => not interior.contains(cells.area(x, y))) { continue }
-
-    count = group.sum(((x, y)) => strips.sum(strip => ink.count(strip.overlap(cells.area(x, y)))))
-    if count > scale.speck { return true }
+    if cells.is_more_than_speck(ink, group, scale.speck) { return true }
   }
 
   false

@@ -76,6 +76,13 @@ test "a page number that a dog-ear would take with it makes the sheet doubtful" 
   expect single(sheet) == :doubtful(:print_at_edge)
 }
 
+test "a mark that's larger than a speck is never lost, though the frame's edge may cut it in two" {
+  var sheet = Canvas(120, 160)
+  sheet.fold_corner(30)
+  sheet.paint(Rect(80, each(10..45), 1, each(3, 4)))
+  expect single(sheet) is :doubtful(_)
+}
+
 test "each half of a double page is judged by itself" {
   var sheet = bordered(240)
   sheet.paint(Rect(118, 0, 6, 160))
