@@ -199,7 +199,7 @@ fn page(image: Image, paper: u8, area: Rect, scale: Scale) -> Page {
   :blank
 }
 
-fn pages(image: Image, is_double: Bool) -> Verdict {
+fn pages(image: Image, is_double: Bool, speck: u32?) -> Verdict {
   (width, height) = (Int(image.width), Int(image.height))
   samples = List.filled_by(4096, k => {
     image.pixels[(k / 64 * 2 + 1) * height / 128 * width + (k % 64 * 2 + 1) * width / 128]
@@ -209,7 +209,8 @@ fn pages(image: Image, is_double: Bool) -> Verdict {
   if 2 * Int(paper) < image.white { fail Doubt.too_dark }
 
   gap = max(4, min(height, if is_double { width / 2 } else { width }) / 150)
-  scale = Scale { gap, speck: gap * gap / 8 }
+  var scale = Scale { gap, speck: gap * gap / 8 }
+  if speck is some(chosen) { scale.speck = chosen }
   if not is_double { return :single(page(image, paper, image.bounds(), scale)) }
 
   ink = Ink { image, level: u8((3 * Int(paper)).ceil_div(4)) }
@@ -219,8 +220,8 @@ fn pages(image: Image, is_double: Bool) -> Verdict {
   :double(left, page(image, paper, Rect(split.end, 0, width - split.end, height), scale))
 }
 
-pub fn judge(image: Image, is_double: Bool) -> Verdict {
-  pages(image, is_double) catch doubt { :doubtful(doubt) }
+pub fn judge(image: Image, is_double: Bool, speck: u32? = none) -> Verdict {
+  pages(image, is_double, speck) catch doubt { :doubtful(doubt) }
 }
 
 // Moves a stretch as long as `other` from where `other` lies until it covers `own`.

@@ -97,6 +97,43 @@ test "verdicts and crop rectangles equal the plain version's" (seed: u32, margin
   expect crops(verdict, margin % 32) == plain_crops(expected, margin % 32)
 }
 
+test "verdicts and crop rectangles equal the plain version's with any --speck" (seed: u32) {
+  var rng = random.new(seed)
+  sample = if rng.chance(0.5) { ordinary_sample(edit rng) } else { spoiled_sample(edit rng) }
+
+  // These lie around the ink of a sample's specks, its page numbers and its text.
+  speck = u32(rng.below(rng.choice([3, 12, 1000]) else panic("there are three")))
+  verdict = sample.sheet.verdict(sample.is_double, speck)
+  expected = plain.judge(sample.sheet.image(), sample.is_double, speck)
+  expect verdict == expected
+  expect crops(verdict, 5) == plain_crops(expected, 5)
+}
+
+// Has a dark, a faint, a light or a stray mark of 6 pixels, or else 520 dots.
+fn borderline_sheet(kind: Int) -> Canvas {
+  var sheet = Canvas(120, 160)
+  sheet.paint(sheet.image().bounds(), 200)
+  match kind {
+    0 => sheet.paint(Rect(60, 80, 2, 3))
+    1 => sheet.paint(Rect(60, 80, 2, 3), 165)
+    2 => sheet.paint(Rect(60, 80, 2, 3), 250)
+    3 => {
+      sheet.fold_corner(30)
+      sheet.paint(Rect(80, 15, 2, 3))
+    }
+    else => for k in 0..520 { sheet.paint(Rect(10 + k % 20 * 5, 10 + k / 20 * 5, 1, 1)) }
+  }
+
+  sheet
+}
+
+test "each use of --speck turns from doubtful to blank where the plain version's does" {
+  (sheet, speck) = (borderline_sheet(each(0..5)), u32(each(0, 5, 6, 4_294_967_295)))
+  verdict = sheet.verdict(false, speck)
+  expect verdict == plain.judge(sheet.image(), false, speck)
+  expect (verdict == :single(:blank)) == (speck >= 6)
+}
+
 fn enlarged(sheet: Canvas, times: Int) -> Canvas {
   (width, height) = (sheet.width * times, sheet.height * times)
   pixels = List.filled_by(width * height, at => {
