@@ -13,6 +13,8 @@ pub type Placement {
   // A crop never cuts through the print, and never takes in what's outside the frame.
   claim @crop.contains(@content.print) and @content.frame.contains(@crop)
   claim @window.contains(@crop)
+  // Paper stands in for the scan only outside the frame.
+  claim @crop == @window.overlap(@content.frame)
 
 fn place(content: Content, window: Rect) -> Placement {
   proved require window.contains(content.print)
@@ -22,6 +24,7 @@ fn place(content: Content, window: Rect) -> Placement {
 
 // Places a page that has no print facing it.
 pub fn place_alone(content: Content, margin: u16) -> Placement {
+  claim never panics
   claim result.content == content and has_margin(result, margin)
   claim result.window.width() == content.print.width() + 2 * margin
   claim result.window.height() == content.print.height() + 2 * margin
@@ -78,6 +81,7 @@ fn place_padded(
 
 // The pages mirror each other, so each is measured from its outer edge.
 pub fn place_facing(left: Content, right: Content, margin: u16) -> (Placement, Placement) {
+  claim never panics
   claim result.0.content == left and has_margin(result.0, margin)
   claim result.1.content == right and has_margin(result.1, margin)
 

@@ -20,7 +20,13 @@ pub table Doubt  | message: Str {
 }
 
 // The print on a page, and the shadowless frame that it may be cropped from.
-pub data Content { frame: Rect, print: Rect } where frame.contains(print)
+pub data Content { frame: Rect, print: Rect }
+  where lies_in(print.columns, frame.columns), lies_in(print.rows, frame.rows)
+
+// The print has some lines of the frame, which has some lines of a sheet.
+fn lies_in(print: Span, frame: Span) -> Bool {
+  0 <= frame.start <= print.start < print.end <= frame.end < 1 << 31
+}
 
 pub type Page = blank | printed(Content)
 
