@@ -7,7 +7,7 @@ import ./early_sync
 import ./geometry { Span }
 import ./sampling { Paper }
 import ./pgm
-import ./plan { Fate, Neighbor, Part, outcomes }
+import ./plan { Fate, Neighbor, Part, have_one_size, outcomes }
 import ./render { write_page }
 import ./report { Entry }
 import ./saving
@@ -67,6 +67,21 @@ fn neighbor_of(sheets: [Sheet], at: Int) -> Neighbor {
   if sheets.get(at - 1) is some(:judged(_, _, :single(page))) { return :on_left(page) }
   if sheets.get(at + 1) is some(:judged(_, _, :single(page))) { return :on_right(page) }
   :nobody
+}
+
+// Two printed single pages that share an opening get one size, though each is planned by itself.
+pub proof fn facing_sheets_match(sheets: [Sheet], margin: u16) {
+  require sheets.size == 2
+
+  claim if sheets[0] is :judged(_, _, left)
+      and left is :single(:printed(_))
+      and sheets[1] is :judged(_, _, right)
+      and right is :single(:printed(_)) {
+    have_one_size(
+      outcomes(left, neighbor_of(sheets, 0), margin)[0].fate,
+      outcomes(right, neighbor_of(sheets, 1), margin)[0].fate,
+    )
+  }
 }
 
 // Pages are named by their sheet's place in the book, so they sort in order and never collide.

@@ -23,6 +23,14 @@ spec fn is_safe(fate: Fate, page: Page) -> Bool {
   }
 }
 
+pub spec fn have_one_size(left: Fate, right: Fate) -> Bool {
+  left is :cropped(a)
+    and right is :cropped(b)
+    and a.window.columns.end - a.window.columns.start
+      == b.window.columns.end - b.window.columns.start
+    and a.window.rows.end - a.window.rows.start == b.window.rows.end - b.window.rows.start
+}
+
 fn fate_of(page: Page, neighbor: Neighbor, margin: u16) -> Fate {
   claim is_safe(result, page)
 
@@ -52,6 +60,10 @@ pub fn outcomes(verdict: Verdict, neighbor: Neighbor, margin: u16) -> List<Outco
       and result[1].part == :right
       and is_safe(result[0].fate, left)
       and is_safe(result[1].fate, right)
+  }
+
+  claim if verdict is :double(:printed(_), :printed(_)) {
+    have_one_size(result[0].fate, result[1].fate)
   }
 
   match verdict {
