@@ -2,97 +2,132 @@
 //
 // A sheet is looked over many times, so its pixels are compared with the level just once, and
 // what's kept is a bit for each. The bits are in tiles, and the tiles of bare paper take no room.
+part proofs/ink
+
 import masks
+import ./dots { Dots }
 import ./geometry { Rect, Span }
 import ./pgm { Image, Side }
-
-const tile_width = 64
-pub const tile_height = 16
-
-// A word for each row, whose lowest bit is the leftmost pixel.
-type Tile = [u64; tile_height]
-
-// The numbers of the two tiles that many places share.
-const clean: u32 = 0
-const solid: u32 = 1
-
-// Tiles are kept in small blocks of one size, so that any sheet can reuse another's memory.
-const block_size = 32
+import ./tiles { Tile, Tiles, clean, solid, tile_height, tile_width }
 
 // An image's ink is the pixels that are darker than `level`. `grid` has the number of the tile at
 // each place, row by row.
-pub type Ink { width: Side, height: Side, level: u8, grid: List<u32>, blocks: List<List<Tile>> }
+pub type Ink {
+  pub readonly width: Side,
+  pub readonly height: Side,
+  pub readonly level: u8,
+  rows_added: Size,
+  grid: List<u32>,
+  tiles: Tiles,
+  pub readonly pixels: ProofOnly<List<u8>>,
+}
+  claim @pixels.size == @rows_added * @width and @rows_added <= @height
+  claim @grid.size == (@rows_added + tile_height - 1) / tile_height * tiles_across(@width)
+  // A bit is set if its pixel is dark, and only then.
+  claim grid_shows(
+    @grid,
+    @tiles.all,
+    Dots { pixels: @pixels, width: @width, level: @level },
+    @height,
+  )
+  claim @rows_added % tile_height == 0 or @rows_added == @height
+
+pub spec fn Ink.dots(self) -> Dots { Dots { pixels: @pixels, width: @width, level: @level } }
 
 // The ink in each row of an area from the top, and in each of its columns from the left.
 pub data Profile { rows: List<Int>, columns: List<Int> }
 
 // Returns the ink of an image whose rows are yet to be added.
 pub fn Ink.new(width: Side, height: Side, level: u8) -> Ink {
-  shared_tiles: List<Tile> = [[0; tile_height], [~u64(0); tile_height]]
-  var ink = Ink { width, height, level, grid: [], blocks: [shared_tiles] }
-  ink.grid.reserve(width.ceil_div(tile_width) * height.ceil_div(tile_height))
-  ink
-}
+  claim result.dots() == Dots { pixels: [], width, level } and result.height == height
 
-inline fn Ink.tile(self, number: u32) -> read Tile {
-  @blocks[number / block_size][number % block_size]
-}
-
-// Returns the tile's number.
-inline fn Ink.store(edit self, tile: Tile) -> u32 {
-  if @blocks[@blocks.size - 1].size == block_size {
-    @blocks.push([])
-    @blocks[@blocks.size - 1].reserve(block_size)
-  }
-
-  last = @blocks.size - 1
-  @blocks[last].push(tile)
-  u32(last * block_size + @blocks[last].size - 1)
+  var grid = List<u32>()
+  grid.reserve(width.ceil_div(tile_width) * height.ceil_div(tile_height))
+  Ink { width, height, level, rows_added: 0, grid, tiles: Tiles(), pixels: proof_only([]) }
 }
 
 fn Ink.across(self) -> Int { @width.ceil_div(tile_width) }
 
 // Returns a bit for each of the 64 lines from `first` on that's in `span`, which has some of them.
 inline fn bits_in(span: Span, first: Int) -> u64 {
+  claim every k in 0..64 { has_bit(result, k) == (span.start <= first + k < span.end) }
+
   (~u64(0) <<% max(span.start - first, 0)) & (~u64(0) >> max(first + 64 - span.end, 0))
 }
 
 inline fn dark_bits(pixels: [u8], at: Size, level: u8) -> u64 {
+  claim every k in 0..64 {
+    has_bit(result, k) == (at + k < pixels.size and pixels[at + k] < level)
+  }
+
   if at + tile_width <= pixels.size { return masks.bitmask_x64(k => pixels[at + k] < level) }
 
   var bits: u64 = 0
-  for k, pixel in pixels[at..] { bits |= u64(pixel < level) << k }
+  for k, pixel in pixels[at..] {
+    invariant every j in 0..64 { has_bit(bits, j) == (j < k and pixels[at + j] < level) }
+
+    bits |= u64(pixel < level) << k
+  }
+
   bits
 }
 
 // Adds the image's next rows. All but the last of the pieces have to be whole tiles high.
 pub simd fn Ink.add(edit self, piece: Image) {
-  require piece.width == @width
+  require piece.width == @width, @rows_added + piece.height <= @height
+  require piece.height % tile_height == 0 or @rows_added + piece.height == @height
+  claim @dots() == (old self).dots().with_rows(piece.pixels)
+  claim @height == old @height
+
+  spec dots = @dots().with_rows(piece.pixels)
+  spec across = tiles_across(@width)
+  proof more_rows_change_no_tile(@grid, @tiles.all, @dots(), @height, @rows_added, piece.pixels)
 
   (pixels, width, level) = (piece.pixels, piece.width, @level)
   var tile: Tile = [0; tile_height]
   for top in 0..piece.height by tile_height {
+    invariant @grid.size == (@rows_added + top) / tile_height * across
+    invariant grid_shows(@grid, @tiles.all, dots, @height)
+
     height = min(piece.height - top, tile_height)
     for left in 0..width by tile_width {
+      invariant @grid.size == (@rows_added + top) / tile_height * across + left / tile_width
+      invariant grid_shows(@grid, @tiles.all, dots, @height)
+
       on_sheet = bits_in(Span { start: 0, end: width }, left)
       var in_any: u64 = 0, in_all = ~u64(0)
       for y in 0..height {
+        invariant every row in 0..y { word_shows(tile[row], dots, left, @rows_added + top + row) }
+        invariant every row in 0..y {
+          (in_any != 0 or tile[row] == 0) and (in_all != ~u64(0) or tile[row] == ~u64(0))
+        }
+
+        proof dark_in_piece(@dots(), @rows_added, pixels, piece.height, left, top + y)
         bits = dark_bits(pixels, (top + y) * width + left, level) & on_sheet
+        prove word_shows(bits, dots, left, @rows_added + top + y)
         tile[y] = bits
         in_any |= bits
         in_all &= bits
       }
 
-      if in_any == 0 {
-        @grid.push(clean)
+      spec (grid, tiles) = (@grid, @tiles.all)
+      number = if in_any == 0 {
+        clean
       } else if in_all == ~u64(0) {
-        @grid.push(solid)
+        solid
       } else {
-        number = @store(tile)
-        @grid.push(number)
+        @tiles.store(tile)
       }
+
+      @grid.push(number)
+      prove every row in 0..height { @tiles.all[number][row] == tile[row] }
+      prove tile_shows(@tiles.all[number], dots, @height, left, @rows_added + top)
+      proof one_more_tile(grid, tiles, number, @tiles.all, dots, @height, left, @rows_added + top)
     }
   }
+
+  @rows_added += piece.height
+  @pixels = proof_only(dots.pixels)
 }
 
 // Returns the places of the tiles that `span` meets, if they're `size` apart.
@@ -119,7 +154,7 @@ pub simd fn Ink.profile(self, area: Rect) -> Profile {
       for y in first..min(first + tiles_per_tally, down.end) {
         number = @grid[y * stride + x]
         if number == clean { continue }
-        tile = @tile(number)
+        tile = @tiles.get(number)
         top = y * tile_height
         for row in max(top, area.rows.start)..min(top + tile_height, area.rows.end) {
           bits = tile[row - top] & wanted
@@ -155,7 +190,7 @@ pub simd fn Ink.count(self, area: Rect, limit: Int = Int.max_value()) -> Int {
     for at, number in @grid[y * @across()..][across.start..across.end] {
       if number == clean { continue }
       wanted = bits_in(area.columns, (across.start + at) * tile_width)
-      for bits in @tile(number)[rows.start..rows.end] { count += (bits & wanted).count_ones() }
+      for bits in @tiles.get(number)[rows.start..rows.end] { count += (bits & wanted).count_ones() }
       if count > limit { return count }
     }
   }
@@ -198,7 +233,7 @@ pub simd fn Ink.runs(self, area: Rect, gap: Int) -> Runs {
     for at, number in @grid[y * @across()..][across.start..across.end] {
       if number == clean { continue }
       wanted = bits_in(area.columns, (across.start + at) * tile_width)
-      tile = @tile(number)
+      tile = @tiles.get(number)
       var in_any: u64 = 0
       for k in 0..tile_height {
         bits = tile[k] & is_wanted[k] & wanted

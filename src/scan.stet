@@ -3,8 +3,8 @@
 import io
 import system { Disk }
 import ./geometry { Span }
-import ./ink { tile_height }
 import ./pgm { Header, Image }
+import ./tiles { tile_height }
 
 const piece_bytes = 64 * 1024
 

@@ -1,0 +1,111 @@
+// Why the tiles hold the dark pixels.
+part of ink
+
+spec fn tiles_across(width: Int) -> Int { (width + tile_width - 1) / tile_width }
+
+// The word has the 64 pixels of row `y` from `left` on.
+spec fn word_shows(word: u64, dots: Dots, left: Int, y: Int) -> Bool {
+  opaque
+
+  every k in 0..64 { has_bit(word, k) == dots.has(left + k, y) }
+}
+
+// A tile's rows below the image may hold anything.
+spec fn tile_shows(tile: Tile, dots: Dots, height: Int, left: Int, top: Int) -> Bool {
+  opaque
+
+  every row in 0..min(tile_height, height - top) { word_shows(tile[row], dots, left, top + row) }
+}
+
+spec fn grid_shows(grid: [u32], tiles: [Tile], dots: Dots, height: Int) -> Bool {
+  opaque
+
+  across = tiles_across(dots.width)
+  across > 0 and every place, number in grid {
+    (left, top) = (place % across * tile_width, place / across * tile_height)
+    number < tiles.size and tile_shows(tiles[number], dots, height, left, top)
+  }
+}
+
+proof fn place_of(x: Int, y: Int, across: Int) {
+  require 0 <= x < across, y >= 0
+  claim (y * across + x) % across == x and (y * across + x) / across == y
+}
+
+proof fn one_more_tile(
+  grid: [u32],
+  tiles: [Tile],
+  number: u32,
+  more: [Tile],
+  dots: Dots,
+  height: Int,
+  left: Int,
+  top: Int,
+) {
+  require grid_shows(grid, tiles, dots, height), tiles.is_prefix_of(more)
+  require 0 <= left < dots.width, left % tile_width == 0, top >= 0, top % tile_height == 0
+  require grid.size == top / tile_height * tiles_across(dots.width) + left / tile_width
+  require number < more.size, tile_shows(more[number], dots, height, left, top)
+  claim grid_shows(grid + [number], more, dots, height)
+
+  place_of(left / tile_width, top / tile_height, tiles_across(dots.width))
+}
+
+proof fn more_rows_change_no_word(
+  word: u64,
+  dots: Dots,
+  rows: Int,
+  piece: [u8],
+  left: Int,
+  y: Int,
+) {
+  require dots.pixels.size == rows * dots.width, y < rows, word_shows(word, dots, left, y)
+  claim word_shows(word, dots.with_rows(piece), left, y)
+
+  prove every k in 0..64 {
+    dots.with_rows(piece).has(left + k, y) == dots.has(left + k, y)
+  }
+}
+
+proof fn more_rows_change_no_tile(
+  grid: [u32],
+  tiles: [Tile],
+  dots: Dots,
+  height: Int,
+  rows: Int,
+  piece: [u8],
+) {
+  require grid_shows(grid, tiles, dots, height), dots.pixels.size == rows * dots.width
+  require rows % tile_height == 0, grid.size == rows / tile_height * tiles_across(dots.width)
+  claim grid_shows(grid, tiles, dots.with_rows(piece), height)
+
+  (more, across) = (dots.with_rows(piece), tiles_across(dots.width))
+  prove every place, number in grid {
+    tile_shows(
+      tiles[number],
+      more,
+      height,
+      place % across * tile_width,
+      place / across * tile_height,
+    )
+  } by {
+    (tile, left, top) = (tiles[number], place % across * tile_width, place / across * tile_height)
+    prove place / across < rows / tile_height
+    prove tile_shows(tile, dots, height, left, top)
+    prove every row in 0..min(tile_height, height - top) {
+      word_shows(tile[row], more, left, top + row)
+    } by {
+      more_rows_change_no_word(tile[row], dots, rows, piece, left, top + row)
+    }
+  }
+}
+
+proof fn dark_in_piece(dots: Dots, rows: Int, piece: [u8], height: Int, left: Int, y: Int) {
+  require rows >= 0, dots.pixels.size == rows * dots.width, piece.size == height * dots.width
+  require 0 <= y < height, 0 <= left < dots.width
+  claim every k in 0..64 {
+    at = y * dots.width + left + k
+    dots.with_rows(piece).has(left + k, rows + y)
+      == (left + k < dots.width and at < piece.size and piece[at] < dots.level)
+  }
+}
