@@ -2,10 +2,10 @@
 //
 // A sheet is looked over many times, so its pixels are compared with the level just once, and
 // what's kept is a bit for each. The bits are in tiles, and the tiles of bare paper take no room.
-part proofs/ink
+part proofs/ink, proofs/counts
 
 import masks
-import ./dots { Dots }
+import ./dots { Dots, box_splits_across, box_splits_down, clean_box, row_splits }
 import ./geometry { Rect, Span }
 import ./pgm { Image, Side }
 import ./tiles { Tile, Tiles, clean, solid, tile_height, tile_width }
@@ -50,7 +50,7 @@ fn Ink.across(self) -> Int { @width.ceil_div(tile_width) }
 
 // Returns a bit for each of the 64 lines from `first` on that's in `span`, which has some of them.
 inline fn bits_in(span: Span, first: Int) -> u64 {
-  claim every k in 0..64 { has_bit(result, k) == (span.start <= first + k < span.end) }
+  claim mask_shows(result, span, first)
 
   (~u64(0) <<% max(span.start - first, 0)) & (~u64(0) >> max(first + 64 - span.end, 0))
 }
@@ -176,11 +176,15 @@ pub simd fn Ink.profile(self, area: Rect) -> Profile {
 // Returns the ink in `area`. Once that's known to be more than `limit`, it may stop counting.
 pub simd fn Ink.count(self, area: Rect, limit: Int = Int.max_value()) -> Int {
   require Rect(0, 0, @width, @height).contains(area)
+  claim result == @dots().total(area) or limit < result <= @dots().total(area)
 
   if area.width() <= 0 or area.height() <= 0 { return 0 }
   (across, down) = (places(area.columns, tile_width), places(area.rows, tile_height))
+  spec (dots, start, end) = (@dots(), area.columns.start, area.columns.end)
   var count = 0
   for y in down.start..down.end {
+    invariant count == dots.in_box(start, end, area.rows.start, clamped(area.rows, y * tile_height))
+
     top = y * tile_height
     rows = Span { start: 0, end: tile_height }.overlap(Span {
       start: area.rows.start - top,
@@ -188,11 +192,32 @@ pub simd fn Ink.count(self, area: Rect, limit: Int = Int.max_value()) -> Int {
     })
 
     for at, number in @grid[y * @across()..][across.start..across.end] {
+      invariant count == ink_before(dots, area, across.start + at, y)
+
+      spec x = across.start + at
+      prove number == @number_at(x, y)
+      proof count_step(self, area, x, y)
       if number == clean { continue }
+
       wanted = bits_in(area.columns, (across.start + at) * tile_width)
-      for bits in @tiles.get(number)[rows.start..rows.end] { count += (bits & wanted).count_ones() }
+      tile = @tiles.get(number)
+      proof tile_at(self, x, y)
+      proof ones_in_tile(
+        tile,
+        wanted,
+        dots,
+        @height,
+        area.columns,
+        x * tile_width,
+        top,
+        rows.start,
+        rows.end,
+      )
+      count += tile[rows.start..rows.end].sum(word => (word & wanted).count_ones())
       if count > limit { return count }
     }
+
+    proof box_splits_down(dots, start, end, area.rows.start, top + rows.start, top + rows.end)
   }
 
   count
