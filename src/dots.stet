@@ -23,6 +23,14 @@ pub spec fn Dots.in_row(self, y: Int, left: Int, right: Int) -> Int {
   range_list(left, right).count(x => @has(x, y))
 }
 
+pub spec fn Dots.in_column(self, x: Int, top: Int, bottom: Int) -> Int {
+  opaque
+
+  claim 0 <= result <= max(bottom - top, 0)
+
+  range_list(top, bottom).count(y => @has(x, y))
+}
+
 pub spec fn Dots.in_box(self, left: Int, right: Int, top: Int, bottom: Int) -> Int {
   opaque
 

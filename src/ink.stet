@@ -2,10 +2,13 @@
 //
 // A sheet is looked over many times, so its pixels are compared with the level just once, and
 // what's kept is a bit for each. The bits are in tiles, and the tiles of bare paper take no room.
-part proofs/ink, proofs/counts
+part proofs/ink, proofs/counts, proofs/profile
 
 import masks
-import ./dots { Dots, box_splits_across, box_splits_down, clean_box, row_splits }
+import ./dots {
+  Dots, box_splits_across, box_splits_down, clean_box, clean_column, clean_row, column_splits,
+  row_splits,
+}
 import ./geometry { Rect, Span }
 import ./pgm { Image, Side }
 import ./tiles { Tile, Tiles, clean, solid, tile_height, tile_width }
@@ -138,34 +141,114 @@ inline fn places(span: Span, size: Int) -> Span {
 // Columns are tallied in bytes, which are full after this many tiles.
 const tiles_per_tally = 255 / tile_height
 
+// Each of 64 columns has a byte. Column `k` is in word `k % 8`, so that one add counts eight.
+type Tallies = [u64; 8]
+
+inline fn tally(edit tallies: Tallies, bits: u64) {
+  proved require every k in 0..64 { tallied(tallies, k) < 255 }
+  claim every k in 0..64 {
+    tallied(tallies, k) == tallied(old tallies, k) + Int(has_bit(bits, k))
+  }
+
+  spec before = tallies
+  for k in 0..8 { tallies[k] +%= (bits >> k) & 0x0101_0101_0101_0101 }
+  prove every k in 0..8 {
+    tallies[k] == before[k] +% ((bits >> k) & 0x0101_0101_0101_0101)
+  }
+
+  prove every k in 0..64 {
+    tallied(tallies, k) == tallied(before, k) + Int(has_bit(bits, k))
+  } by {
+    one_tally(before, tallies, bits, k)
+  }
+}
+
 pub simd fn Ink.profile(self, area: Rect) -> Profile {
   require Rect(0, 0, @width, @height).contains(area), area.width() >= 0, area.height() >= 0
+  claim result.rows.size == area.height() and result.columns.size == area.width()
+  claim every at, count in result.rows {
+    count == @dots().in_row(area.rows.start + at, area.columns.start, area.columns.end)
+  }
+
+  claim every at, count in result.columns {
+    count == @dots().in_column(area.columns.start + at, area.rows.start, area.rows.end)
+  }
 
   var rows = List.filled(area.height(), 0), columns = List.filled(area.width(), 0)
   if rows.is_empty() or columns.is_empty() { return Profile { rows, columns } }
 
   (across, down) = (places(area.columns, tile_width), places(area.rows, tile_height))
   stride = @across()
+  spec dots = @dots()
   for first in down.start..down.end by tiles_per_tally {
+    spec band = band_at(area, first)
+
+    invariant rows_reach(rows, dots, area, band, across.start * tile_width, band.start)
+    invariant columns_reach(columns, dots, area, band, area.columns.start)
+
     for x in across.start..across.end {
+      invariant rows_reach(rows, dots, area, band, x * tile_width, band.start)
+      invariant columns_reach(columns, dots, area, band, x * tile_width)
+
       left = x * tile_width
       wanted = bits_in(area.columns, left)
-      var tallies = [u64(0); 8]
+      var tallies: Tallies = [0; 8]
       for y in first..min(first + tiles_per_tally, down.end) {
+        invariant rows_reach(rows, dots, area, band, left, clamped(area.rows, y * tile_height))
+        invariant tallies_reach(
+          tallies,
+          dots,
+          area,
+          left,
+          band.start,
+          clamped(area.rows, y * tile_height),
+        )
+
         number = @grid[y * stride + x]
-        if number == clean { continue }
+        prove number == @number_at(x, y)
+        proof tile_at(self, x, y)
+        if number == clean {
+          proof past_clean_tile(rows, tallies, self, area, band, x, y)
+          continue
+        }
+
         tile = @tiles.get(number)
         top = y * tile_height
         for row in max(top, area.rows.start)..min(top + tile_height, area.rows.end) {
+          invariant rows_reach(rows, dots, area, band, left, row)
+          invariant tallies_reach(tallies, dots, area, left, band.start, row)
+
+          prove word_shows(tile[row - top], dots, left, row)
           bits = tile[row - top] & wanted
+          proof ones_in_word(tile[row - top], wanted, dots, area.columns, left, row)
+          proof row_counted(rows, dots, area, band, left, row)
           rows[row - area.rows.start] += bits.count_ones()
-          for k in 0..8 { tallies[k] +%= (bits >> k) & 0x0101_0101_0101_0101 }
+
+          spec before = tallies
+          tally(edit tallies, bits)
+          proof row_tallied(
+            before,
+            tallies,
+            tile[row - top],
+            wanted,
+            dots,
+            area,
+            left,
+            band.start,
+            row,
+          )
         }
       }
 
+      prove tallies_reach(tallies, dots, area, left, band.start, band.end)
       for column in max(left, area.columns.start)..min(left + tile_width, area.columns.end) {
+        invariant columns_reach(columns, dots, area, band, column)
+
         k = column - left
-        columns[column - area.columns.start] += Int((tallies[k % 8] >> (k / 8 * 8)) & 255)
+        count = Int((tallies[k % 8] >> (k / 8 * 8)) & 255)
+        prove count == tallied(tallies, k)
+        proof column_counted(columns, dots, area, band, column)
+        columns[column - area.columns.start] += count
       }
     }
   }

@@ -59,3 +59,21 @@ pub proof fn clean_box(dots: Dots, left: Int, right: Int, top: Int, bottom: Int)
     clean_row(dots, bottom - 1, left, right)
   }
 }
+
+pub proof fn column_splits(dots: Dots, x: Int, top: Int, middle: Int, bottom: Int) {
+  require top <= middle <= bottom
+  claim dots.in_column(x, top, bottom)
+    == dots.in_column(x, top, middle) + dots.in_column(x, middle, bottom)
+}
+
+pub proof fn clean_column(dots: Dots, x: Int, top: Int, bottom: Int) {
+  claim (dots.in_column(x, top, bottom) == 0) == every y in top..bottom { not dots.has(x, y) }
+
+  count_range(range_list(top, bottom), y => dots.has(x, y))
+  prove every y in top..bottom { range_list(top, bottom)[y - top] == y }
+}
+
+pub proof fn empty_row(dots: Dots, y: Int, left: Int, right: Int) {
+  about dots.in_row(y, left, right)
+  claim if right <= left { dots.in_row(y, left, right) == 0 }
+}
