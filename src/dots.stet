@@ -2,7 +2,7 @@
 // and none of this is built into the program.
 part proofs/dots
 
-import ./geometry { Rect }
+import ./geometry { Rect, Span }
 
 // The dark pixels among `pixels`, which are an image's rows from the top.
 pub spec data Dots { pixels: List<u8>, width: Int, level: u8 }
@@ -47,4 +47,58 @@ pub spec fn Dots.is_clean(self, left: Int, right: Int, top: Int, bottom: Int) ->
   every y in top..bottom {
     every x in left..right { not @has(x, y) }
   }
+}
+
+pub type Axis = rows | columns
+
+// The rows of an area, or its columns.
+pub spec data Lines { dots: Dots, area: Rect, axis: Axis }
+
+pub spec fn Lines.span(self) -> Span {
+  if @axis == :rows { @area.rows } else { @area.columns }
+}
+
+pub spec fn Lines.has_ink(self, line: Int) -> Bool {
+  opaque
+
+  (columns, rows) = (@area.columns, @area.rows)
+  @span().start <= line < @span().end and match @axis {
+    :rows => @dots.in_row(line, columns.start, columns.end) > 0
+    :columns => @dots.in_column(line, rows.start, rows.end) > 0
+  }
+}
+
+pub spec fn Lines.are_clean(self, start: Int, end: Int) -> Bool {
+  opaque
+
+  every line in start..end { not @has_ink(line) }
+}
+
+// The run starts and ends with ink, and has no `gap` clean lines in a row.
+pub spec fn Lines.is_unbroken(self, run: Span, gap: Int) -> Bool {
+  opaque
+
+  run.start < run.end
+    and @has_ink(run.start)
+    and @has_ink(run.end - 1)
+    and every at in run.start..run.end - gap { not @are_clean(at, at + gap) }
+}
+
+// The runs are unbroken and in order, at least a gap apart, and have all the ink before line `end`.
+pub spec fn Lines.have_runs_before(self, end: Int, runs: [Span], gap: Int) -> Bool {
+  opaque
+
+  (every run in runs { @is_unbroken(run, gap) and run.end <= end })
+    and (every j in 0..runs.size {
+      every i in 0..j { runs[i].end + gap <= runs[j].start }
+    })
+    and every line in @span().start..end {
+      if @has_ink(line) {
+        any run in runs { run.start <= line < run.end }
+      }
+    }
+}
+
+pub spec fn Lines.have_runs(self, runs: [Span], gap: Int) -> Bool {
+  @have_runs_before(@span().end, runs, gap)
 }

@@ -1,8 +1,7 @@
 // Finds the fold of a double page, in the middle fifth of its frame. It's the shadow of the binding
 // if there's one, and otherwise the middle of the widest stretch of clean columns.
 import ./geometry { Rect, Span }
-import ./ink { Ink }
-import ./marks { Gap }
+import ./ink { Gap, Ink }
 
 // Returns the stretches of columns with more ink than `floor`. The first count is that of column
 // `origin`.

@@ -2,12 +2,12 @@
 //
 // A sheet is looked over many times, so its pixels are compared with the level just once, and
 // what's kept is a bit for each. The bits are in tiles, and the tiles of bare paper take no room.
-part proofs/ink, proofs/counts, proofs/profile
+part proofs/ink, proofs/counts, proofs/profile, proofs/runs
 
 import masks
 import ./dots {
-  Dots, box_splits_across, box_splits_down, clean_box, clean_column, clean_row, column_splits,
-  row_splits,
+  Dots, Lines, box_splits_across, box_splits_down, clean_box, clean_column, clean_row,
+  column_splits, row_splits,
 }
 import ./geometry { Rect, Span }
 import ./pgm { Image, Side }
@@ -306,58 +306,164 @@ pub simd fn Ink.count(self, area: Rect, limit: Int = Int.max_value()) -> Int {
   count
 }
 
+pub type Gap = Int where 1 <= it < 1 << 31
+
 // The stretches of an area's rows that have any ink, and those of its columns.
 pub data Runs { rows: List<Span>, columns: List<Span> }
 
-// Adds the lines from `first` on whose bits are set.
-inline fn add_lines(edit runs: List<Span>, first: Int, bits: u64, gap: Int) {
+// Adds the lines from `first` on whose bits are set. There's a bit for each of `count` lines.
+inline fn add_lines(
+  edit runs: List<Span>,
+  first: Int,
+  bits: u64,
+  gap: Gap,
+  lines: ProofOnly<Lines>,
+  count: ProofOnly<Int>,
+) {
+  proved require 0 <= count <= 64, lines.have_runs_before(first, runs, gap)
+  proved require every k in 0..64 { has_bit(bits, k) == (k < count and lines.has_ink(first + k)) }
+  claim lines.have_runs_before(first + count, runs, gap)
+
   var starts = bits & ~(bits <<% 1), lasts = bits & ~(bits >> 1)
+  spec var done = 0
   while starts != 0 {
+    invariant 0 <= done <= count and edges_from(starts, lasts, bits, done)
+    invariant lines.have_runs_before(first + done, runs, gap)
+
+    proof next_stretch(starts, lasts, bits, done)
     (start, end) = (first + masks.first_set_bit(starts), first + masks.first_set_bit(lasts) + 1)
-    if runs.last() is some(last) and start - last.end < gap {
-      runs[runs.size - 1].end = end
-    } else {
-      runs.push(Span { start, end })
+    prove every line in first + done..start { not lines.has_ink(line) } by {
+      prove not has_bit(bits, line - first)
     }
 
+    prove every line in start..end { lines.has_ink(line) } by { prove has_bit(bits, line - first) }
+    prove has_bit(bits, end - 1 - first)
+
+    spec before = runs
+    if runs.last() is some(last) and start - last.end < gap {
+      runs[runs.size - 1].end = end
+      proof longer_run(lines, first + done, before, gap, Span { start, end })
+    } else {
+      runs.push(Span { start, end })
+      proof one_more_run(lines, first + done, before, gap, Span { start, end })
+    }
+
+    spec done = end - first
     (starts, lasts) = (masks.clear_first_set_bit(starts), masks.clear_first_set_bit(lasts))
   }
+
+  proof no_more_stretches(lasts, bits, done)
+  prove every line in first + done..first + count { not lines.has_ink(line) } by {
+    prove not has_bit(bits, line - first)
+  }
+
+  proof past_clean_lines(lines, first + done, first + count, runs, gap)
 }
 
 // Joins the stretches that are less than `gap` apart. This is far quicker than a profile, since it
 // only asks whether each count is zero.
-pub simd fn Ink.runs(self, area: Rect, gap: Int) -> Runs {
+pub simd fn Ink.runs(self, area: Rect, gap: Gap) -> Runs {
   require Rect(0, 0, @width, @height).contains(area)
+  spec rows = Lines { dots: @dots(), area, axis: :rows }
+  spec columns = Lines { dots: @dots(), area, axis: :columns }
+  claim rows.have_runs(result.rows, gap) and columns.have_runs(result.columns, gap)
 
   var runs = Runs { rows: [], columns: [] }
   if area.width() <= 0 or area.height() <= 0 { return runs }
   (across, down) = (places(area.columns, tile_width), places(area.rows, tile_height))
   var in_columns = List.filled(across.size(), u64(0))
+  spec dots = @dots()
   for y in down.start..down.end {
+    invariant runs.columns.is_empty() and rows.have_runs_before(y * tile_height, runs.rows, gap)
+    invariant every at, word in in_columns {
+      columns_seen(
+        word,
+        dots,
+        area,
+        (across.start + at) * tile_width,
+        area.rows.start,
+        clamped(area.rows, y * tile_height),
+      )
+    }
+
     top = y * tile_height
     wanted_rows = bits_in(area.rows, top)
     var is_wanted: Tile = [0; tile_height], in_rows: Tile = [0; tile_height]
-    for k in 0..tile_height { is_wanted[k] = 0 -% ((wanted_rows >> k) & 1) }
+    for k in 0..tile_height {
+      invariant every j in 0..k {
+        is_wanted[j] == if has_bit(wanted_rows, j) { ~u64(0) } else { 0 }
+      }
+
+      is_wanted[k] = 0 -% ((wanted_rows >> k) & 1)
+    }
+
+    spec (start, end) = (clamped(area.rows, top), clamped(area.rows, top + tile_height))
     for at, number in @grid[y * @across()..][across.start..across.end] {
-      if number == clean { continue }
+      spec x = across.start + at
+
+      invariant every k in 0..tile_height {
+        row_seen(in_rows[k], dots, area, top + k, x * tile_width)
+      }
+
+      invariant every other, word in in_columns {
+        columns_seen(
+          word,
+          dots,
+          area,
+          (across.start + other) * tile_width,
+          area.rows.start,
+          if other < at { end } else { start },
+        )
+      }
+
+      spec left = x * tile_width
+      prove number == @number_at(x, y)
+      proof tile_at(self, x, y)
+      if number == clean {
+        proof nothing_seen(in_rows, in_columns[at], self, area, x, y)
+        continue
+      }
+
       wanted = bits_in(area.columns, (across.start + at) * tile_width)
       tile = @tiles.get(number)
       var in_any: u64 = 0
       for k in 0..tile_height {
+        invariant columns_seen(in_any, dots, area, left, start, clamped(area.rows, top + k))
+        invariant every j in 0..tile_height {
+          row_seen(in_rows[j], dots, area, top + j, if j < k { left + tile_width } else { left })
+        }
+
         bits = tile[k] & is_wanted[k] & wanted
+        prove if area.rows.start <= top + k < area.rows.end {
+          word_shows(tile[k], dots, left, top + k) and bits == tile[k] & wanted
+        } else {
+          bits == 0
+        }
+
+        proof word_seen(in_rows[k], in_any, tile[k], wanted, bits, dots, area, left, start, top + k)
         in_rows[k] |= bits
         in_any |= bits
       }
 
+      proof columns_join(in_columns[at], in_any, dots, area, left, area.rows.start, start, end)
       in_columns[at] |= in_any
     }
 
-    add_lines(edit runs.rows, top, masks.bitmask_x16(k => in_rows[k] != 0), gap)
+    inked_rows = masks.bitmask_x16(k => in_rows[k] != 0)
+    prove every k in 0..tile_height { (in_rows[k] != 0) == rows.has_ink(top + k) }
+    add_lines(edit runs.rows, top, inked_rows, gap, proof_only(rows), proof_only(tile_height))
   }
 
+  proof past_the_end(rows, down.end * tile_height, runs.rows, gap)
   for at, bits in in_columns {
-    add_lines(edit runs.columns, (across.start + at) * tile_width, bits, gap)
+    invariant rows.have_runs(runs.rows, gap)
+    invariant columns.have_runs_before((across.start + at) * tile_width, runs.columns, gap)
+
+    left = (across.start + at) * tile_width
+    prove columns_seen(bits, dots, area, left, area.rows.start, area.rows.end)
+    add_lines(edit runs.columns, left, bits, gap, proof_only(columns), proof_only(tile_width))
   }
 
+  proof past_the_end(columns, across.end * tile_width, runs.columns, gap)
   runs
 }

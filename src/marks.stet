@@ -1,9 +1,7 @@
 // Tells print from specks. An area is cut along clean rows and clean columns, over and over, until
 // it falls into marks that can't be cut. A mark with little ink is a speck, and any other is print.
 import ./geometry { Rect }
-import ./ink { Ink, Runs }
-
-pub type Gap = Int where 1 <= it < 1 << 31
+import ./ink { Gap, Ink, Runs }
 
 // The sizes that marks and shadows are judged by.
 pub data Scale {

@@ -2,8 +2,7 @@
 // or hold less ink the further in they are, as along a skewed sheet or a dog-ear. The counts of
 // print rise and fall.
 import ./geometry { Rect, Span }
-import ./ink { Ink }
-import ./marks { Gap }
+import ./ink { Gap, Ink }
 
 fn is_solid(count: Int, length: Int) -> Bool { 4 * count >= 3 * length }
 

@@ -2,8 +2,8 @@
 // a dog-ear it leaves out some paper too, and a page number there would be lost. Shadow is joined
 // to the page's edge, and such print isn't.
 import ./geometry { Rect, Span }
-import ./ink { Ink }
-import ./marks { Gap, Scale }
+import ./ink { Gap, Ink }
+import ./marks { Scale }
 
 // Square cells of `size` pixels that cover the page, row by row, and which of them have ink outside
 // the frame.
