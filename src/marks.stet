@@ -1,6 +1,11 @@
 // Tells print from specks. An area is cut along clean rows and clean columns, over and over, until
 // it falls into marks that can't be cut. A mark with little ink is a speck, and any other is print.
-import ./geometry { Rect }
+part proofs/marks
+
+import ./dots {
+  Axis, Dots, Lines, box_splits_across, box_splits_down, clean_box, clean_column, clean_row,
+}
+import ./geometry { Rect, Span }
 import ./ink { Gap, Ink, Runs }
 
 // The sizes that marks and shadows are judged by.
@@ -22,23 +27,77 @@ const large_mark_gaps = 4
 // `box` is the smallest rectangle around all of the print.
 pub data Print { box: Rect, has_large_mark: Bool }
 
+// No gap of clean rows or columns cuts this mark, and it has more ink than a speck.
+pub spec fn is_print(dots: Dots, mark: Rect, scale: Scale) -> Bool {
+  opaque
+
+  Lines { dots, area: mark, axis: :rows }.is_unbroken(mark.rows, scale.gap)
+    and Lines { dots, area: mark, axis: :columns }.is_unbroken(mark.columns, scale.gap)
+    and dots.total(mark) > scale.speck
+}
+
+pub spec fn has_no_print(dots: Dots, area: Rect, scale: Scale) -> Bool {
+  every mark: Rect {
+    if area.contains(mark) { not is_print(dots, mark, scale) }
+  }
+}
+
+pub spec fn holds_all_print(box: Rect, dots: Dots, area: Rect, scale: Scale) -> Bool {
+  every mark: Rect {
+    if area.contains(mark) and is_print(dots, mark, scale) { box.contains(mark) }
+  }
+}
+
+// The box holds every mark in the area that's print, and no smaller one does.
+pub spec fn is_print_box(box: Rect, dots: Dots, area: Rect, scale: Scale) -> Bool {
+  holds_all_print(box, dots, area, scale) and every other: Rect {
+    if holds_all_print(other, dots, area, scale) { other.contains(box) }
+  }
+}
+
 // Returns none if the area has nothing but specks.
 pub fn find_print(ink: Ink, area: Rect, scale: Scale) -> Print? {
+  claim match result {
+    some(print) => is_print_box(print.box, ink.dots(), area, scale)
+    none => has_no_print(ink.dots(), area, scale)
+  }
+
+  spec dots = ink.dots()
   var found: Print? = none, pending = Deque<Rect>()
   pending.push_back(area)
+  prove pending.items()[0] == area
   while pending.pop_front() is some(part) {
+    invariant every part in pending.items() { area.contains(part) }
+    invariant every mark: Rect {
+      if area.contains(mark) and is_print(dots, mark, scale) {
+        (found is some(print) and print.box.contains(mark))
+          or pending.items().any(part => part.contains(mark))
+      }
+    }
+
+    invariant every other: Rect {
+      if found is some(print) and holds_all_print(other, dots, area, scale) {
+        other.contains(print.box)
+      }
+    }
+
     // Nothing in this part could change the answer.
     if found is some(print) and print.has_large_mark and print.box.contains(part) { continue }
 
-    if ink.count(part, limit: scale.speck) <= scale.speck { continue }
+    if ink.count(part, limit: scale.speck) <= scale.speck {
+      proof too_little_ink(dots, part, scale)
+      continue
+    }
 
     Runs { rows, columns } = ink.runs(part, scale.gap)
+    proof cuts_miss_print(dots, part, scale, rows, columns)
     if rows.size > 1 {
       all_columns = columns[0].hull(columns[columns.size - 1])
       push_ends_first(edit pending, rows.map(run => Rect { columns: all_columns, rows: run }))
     } else if columns.size > 1 {
       push_ends_first(edit pending, columns.map(run => Rect { columns: run, rows: rows[0] }))
     } else {
+      proof uncut_ink_is_print(dots, part, scale, rows, columns)
       found = with_mark(found, Rect { columns: columns[0], rows: rows[0] }, scale)
     }
   }
@@ -49,6 +108,9 @@ pub fn find_print(ink: Ink, area: Rect, scale: Scale) -> Print? {
 // The outer parts widen the box the most, so that the inner ones can often be skipped.
 fn push_ends_first(edit pending: Deque<Rect>, parts: [Rect]) {
   require parts.size >= 2
+  claim every part in parts { pending.items().has(part) }
+  claim every part in (old pending).items() { pending.items().has(part) }
+  claim every part in pending.items() { parts.has(part) or (old pending).items().has(part) }
 
   for part in parts[1..parts.size - 1] { pending.push_back(part) }
   pending.push_front(parts[0])

@@ -1,0 +1,167 @@
+// Why cutting an area along its clean lines loses no print.
+part of marks
+
+spec fn is_in_order(area: Rect) -> Bool {
+  area.columns.start <= area.columns.end and area.rows.start <= area.rows.end
+}
+
+proof fn total_of_part(dots: Dots, area: Rect, part: Rect) {
+  require area.contains(part), is_in_order(part)
+  claim dots.total(area)
+    == dots.total(part)
+      + dots.in_box(area.columns.start, area.columns.end, area.rows.start, part.rows.start)
+      + dots.in_box(area.columns.start, area.columns.end, part.rows.end, area.rows.end)
+      + dots.in_box(area.columns.start, part.columns.start, part.rows.start, part.rows.end)
+      + dots.in_box(part.columns.end, area.columns.end, part.rows.start, part.rows.end)
+
+  (left, right, top, bottom) =
+    (area.columns.start, area.columns.end, part.rows.start, part.rows.end)
+  box_splits_down(dots, left, right, area.rows.start, top, area.rows.end)
+  box_splits_down(dots, left, right, top, bottom, area.rows.end)
+  box_splits_across(dots, left, part.columns.start, right, top, bottom)
+  box_splits_across(dots, part.columns.start, part.columns.end, right, top, bottom)
+}
+
+proof fn too_little_ink(dots: Dots, area: Rect, scale: Scale) {
+  require dots.total(area) <= scale.speck
+  claim has_no_print(dots, area, scale)
+
+  prove every mark: Rect {
+    if area.contains(mark) { not is_print(dots, mark, scale) }
+  } by {
+    total_of_part(dots, area, mark)
+  }
+}
+
+// A line has the same ink in any area that has all of that ink.
+proof fn ink_carries_over(dots: Dots, from: Rect, to: Rect, axis: Axis, line: Int) {
+  require Lines { dots, area: from, axis }.has_ink(line), has_ink_of(to, dots, from)
+  claim Lines { dots, area: to, axis }.has_ink(line)
+
+  if axis == :rows {
+    clean_row(dots, line, from.columns.start, from.columns.end)
+    clean_row(dots, line, to.columns.start, to.columns.end)
+  } else {
+    clean_column(dots, line, from.rows.start, from.rows.end)
+    clean_column(dots, line, to.rows.start, to.rows.end)
+  }
+}
+
+spec fn has_ink_of(box: Rect, dots: Dots, area: Rect) -> Bool {
+  every y in area.rows.start..area.rows.end {
+    every x in area.columns.start..area.columns.end {
+      if dots.has(x, y) {
+        box.columns.start <= x < box.columns.end and box.rows.start <= y < box.rows.end
+      }
+    }
+  }
+}
+
+proof fn stays_unbroken(dots: Dots, from: Rect, to: Rect, axis: Axis, run: Span, gap: Int) {
+  require Lines { dots, area: from, axis }.is_unbroken(run, gap), has_ink_of(to, dots, from)
+  claim Lines { dots, area: to, axis }.is_unbroken(run, gap)
+
+  (before, after) = (Lines { dots, area: from, axis }, Lines { dots, area: to, axis })
+  prove every line in run.start..run.end {
+    if before.has_ink(line) { after.has_ink(line) }
+  } by {
+    ink_carries_over(dots, from, to, axis, line)
+  }
+
+  prove every at in run.start..run.end - gap { not after.are_clean(at, at + gap) } by {
+    prove not before.are_clean(at, at + gap)
+  }
+}
+
+proof fn lies_in_one_run(lines: Lines, runs: [Span], gap: Gap, span: Span) {
+  require lines.have_runs(runs, gap), lines.is_unbroken(span, gap)
+  claim any run in runs { run.contains(span) }
+
+  prove lines.has_ink(span.start) and lines.has_ink(span.end - 1)
+  prove any run in runs { run.start <= span.start < run.end }
+
+  if runs.find_where(run => run.start <= span.start < run.end) is some(at) {
+    run = runs[at]
+    prove every other in runs { other.start < other.end }
+    prove every k, other in runs { other.end <= run.end or run.end + gap <= other.start } by {
+      cases k < at
+      cases k == at
+    }
+
+    prove lines.are_clean(run.end, run.end + gap)
+    prove span.end <= run.end or run.end < span.end - gap
+    prove run.contains(span)
+  }
+}
+
+spec fn are_cuts(dots: Dots, area: Rect, gap: Gap, rows: [Span], columns: [Span]) -> Bool {
+  Lines { dots, area, axis: :rows }.have_runs(rows, gap)
+    and Lines { dots, area, axis: :columns }.have_runs(columns, gap)
+}
+
+proof fn runs_lie_in_order(lines: Lines, runs: [Span], gap: Gap) {
+  require lines.have_runs(runs, gap)
+  claim every run in runs {
+    lines.span().contains(run) and runs[0].start <= run.start < run.end <= runs[runs.size - 1].end
+  }
+
+  prove every run in runs { lines.has_ink(run.start) and run.start < run.end }
+}
+
+proof fn cuts_miss_print(dots: Dots, area: Rect, scale: Scale, rows: [Span], columns: [Span]) {
+  require are_cuts(dots, area, scale.gap, rows, columns)
+  claim every run in rows { area.rows.contains(run) }
+  claim every run in columns {
+    area.columns.contains(run)
+      and columns[0].start <= run.start
+      and run.end <= columns[columns.size - 1].end
+  }
+
+  claim every mark: Rect {
+    if area.contains(mark) and is_print(dots, mark, scale) {
+      (any run in rows { run.contains(mark.rows) })
+        and any run in columns { run.contains(mark.columns) }
+    }
+  } by {
+    stays_unbroken(dots, mark, area, :rows, mark.rows, scale.gap)
+    stays_unbroken(dots, mark, area, :columns, mark.columns, scale.gap)
+    lies_in_one_run(Lines { dots, area, axis: :rows }, rows, scale.gap, mark.rows)
+    lies_in_one_run(Lines { dots, area, axis: :columns }, columns, scale.gap, mark.columns)
+  }
+
+  runs_lie_in_order(Lines { dots, area, axis: :rows }, rows, scale.gap)
+  runs_lie_in_order(Lines { dots, area, axis: :columns }, columns, scale.gap)
+}
+
+proof fn uncut_ink_is_print(dots: Dots, area: Rect, scale: Scale, rows: [Span], columns: [Span]) {
+  require are_cuts(dots, area, scale.gap, rows, columns), dots.total(area) > scale.speck
+  claim if rows.size == 1 and columns.size == 1 {
+    is_print(dots, Rect { columns: columns[0], rows: rows[0] }, scale)
+  }
+
+  if rows.size == 1 and columns.size == 1 {
+    mark = Rect { columns: columns[0], rows: rows[0] }
+    (across, down) = (Lines { dots, area, axis: :columns }, Lines { dots, area, axis: :rows })
+    runs_lie_in_order(down, rows, scale.gap)
+    runs_lie_in_order(across, columns, scale.gap)
+    prove every y in area.rows.start..area.rows.end {
+      every x in area.columns.start..area.columns.end {
+        if dots.has(x, y) {
+          mark.columns.start <= x < mark.columns.end and mark.rows.start <= y < mark.rows.end
+        }
+      }
+    } by {
+      clean_row(dots, y, area.columns.start, area.columns.end)
+      clean_column(dots, x, area.rows.start, area.rows.end)
+      prove down.has_ink(y) and across.has_ink(x)
+    }
+
+    stays_unbroken(dots, area, mark, :rows, mark.rows, scale.gap)
+    stays_unbroken(dots, area, mark, :columns, mark.columns, scale.gap)
+    total_of_part(dots, area, mark)
+    clean_box(dots, area.columns.start, area.columns.end, area.rows.start, mark.rows.start)
+    clean_box(dots, area.columns.start, area.columns.end, mark.rows.end, area.rows.end)
+    clean_box(dots, area.columns.start, mark.columns.start, mark.rows.start, mark.rows.end)
+    clean_box(dots, mark.columns.end, area.columns.end, mark.rows.start, mark.rows.end)
+  }
+}
