@@ -1,3 +1,8 @@
+fn decode(file: [u8]) -> Image {
+  Header { width, height, white, size } = check_file(file, file.size)
+  Image { width, height, white, pixels: file[size..] }
+}
+
 test "reads the size, the white and the pixels" {
   image = decode("P5\n3 2\n255\nabcdef")
   expect image.bounds() == Rect(0, 0, 3, 2)

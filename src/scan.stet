@@ -3,7 +3,7 @@
 import io
 import system { Disk }
 import ./geometry { Span }
-import ./pgm { Header, Image }
+import ./pgm { Header, Image, is_pgm }
 import ./tiles { tile_height }
 
 const piece_bytes = 64 * 1024
@@ -17,13 +17,23 @@ pub type Scan { pub readonly header: Header, source: Source }
 pub data Disturbed {}
 
 pub fn Scan.of(take bytes: List<u8>) -> Scan {
-  _ = pgm.decode(bytes)
-  Scan { header: pgm.read_header(bytes), source: :loaded(bytes) }
+  claim if succeeds { is_pgm(bytes, result.header) }
+
+  Scan { header: pgm.check_file(bytes, bytes.size), source: :loaded(bytes) }
 }
 
 // Returns none unless it's a sound file that's worth reading in pieces. Loading any other says
 // what's wrong with it.
 pub fn Scan.open(path: Path) -> Scan? {
+  claim never uses files except [files.read]
+  claim every contents: List<u8> {
+    if result is some(scan)
+        and io.holds(path.display(), contents)
+        and contents.size == scan.header.file_size() {
+      is_pgm(contents, scan.header)
+    }
+  }
+
   {
     file = io.open(path)
     stat = file.stat()
@@ -31,9 +41,7 @@ pub fn Scan.open(path: Path) -> Scan? {
 
     var start = [u8(0); 1024]
     size = file.read_at(0, edit start)
-    header = pgm.read_header(start[..size])
-    if stat.size != header.size + header.width * header.height { return none }
-    Scan { header, source: :open(file, stat) }
+    Scan { header: pgm.check_file(start[..size], stat.size), source: :open(file, stat) }
   } catch _ {
     none
   }
@@ -59,8 +67,6 @@ fn Scan.fail_if_changed(self) {
   if now != when_opened { fail Disturbed {} }
 }
 
-fn Scan.file_size(self) -> Int { @header.size + @header.width * @header.height }
-
 // A byte comes from the system's file cache in about a microsecond, and from a disk in tens.
 const slowest_cached_read = 20us
 
@@ -71,7 +77,7 @@ pub fn Scan.bring_into_cache(self) {
 
   var buffer: List<u8> = [0]
   start = Clock.monotonic()
-  @read(@file_size() - 1, 1, edit buffer, _ => {})
+  @read(@header.file_size() - 1, 1, edit buffer, _ => {})
   if Clock.monotonic() - start > slowest_cached_read {
     @copy_to(_ => {})
   }
@@ -104,7 +110,7 @@ pub fn Scan.each_piece<E>(self, rows: Span, f: fn(Image) fails E) {
 
 // Passes `add` all of the file's bytes, in order.
 pub fn Scan.copy_to<E>(self, add: fn([u8]) fails E) {
-  size = @file_size()
+  size = @header.file_size()
   var buffer = List<u8>()
   for at in 0..size by piece_bytes { @read(at, min(size - at, piece_bytes), edit buffer, add) }
   @fail_if_changed()

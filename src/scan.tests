@@ -35,7 +35,7 @@ fn copy_of(scan: Scan) -> List<u8> {
 test "the pieces add up to the file, whether it's open or loaded" {
   (width, height) = each((500, 600), (9000, 35))
   file = large_file(width, height)
-  pixels = pgm.decode(file).pixels
+  pixels = file[file.size - width * height..]
   scan = if each(true, false) { opened(file) else panic("it's sound") } else { Scan.of(file) }
   expect copy_of(scan) == file
   expect pixels_in(scan, Span { start: 0, end: height }) == pixels
