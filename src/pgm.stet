@@ -19,6 +19,9 @@ pub data Header { width: Side, height: Side, white: u8, size: Size }
 
 pub fn Header.bounds(self) -> Rect { Rect(0, 0, @width, @height) }
 
+// Where row `y` starts in the file.
+pub fn Header.offset(self, y: Int) -> Int { @size + y * @width }
+
 pub fn Header.file_size(self) -> Int { @size + @width * @height }
 
 // The pixels are borrowed from the file's bytes.

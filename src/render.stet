@@ -35,14 +35,15 @@ pub fn write_page<E>(scan: Scan, placement: Placement, shade: u8, add: fn([u8]) 
 
   paper = List.filled(window.width(), shade)
   for _ in window.rows.start..crop.rows.start { add(paper) }
-  scan.each_piece(crop.rows, piece => {
-    for row in piece.pixels.chunks(piece.width) {
+  var pieces = scan.pieces(crop.rows)
+  while pieces.advance() {
+    for row in pieces.image().pixels.chunks(scan.header.width) {
       (left, middle, right) = draw_row(row, placement, paper)
       add(left)
       add(middle)
       add(right)
     }
-  })
+  }
 
   for _ in crop.rows.end..window.rows.end { add(paper) }
 }

@@ -16,8 +16,20 @@ pub type Scan { pub readonly header: Header, source: Source }
 // was loaded whole never fails with this.
 pub data Disturbed {}
 
+// Whether the file's bytes are `contents`, going by all that has been read of it. A proof can't
+// know that a file stays as it is, so this is the condition of each claim about what comes from a
+// scan.
+pub spec fn Scan.holds(self, contents: [u8]) -> Bool {
+  contents.size == @header.size + @header.width * @header.height and match @source {
+    :loaded(bytes) => bytes == contents
+    :open(file, _) => every Disk.read_at(handle, at, into) returned answer {
+      handle != file.handle or answer != :ok(into.size) or appears_at(contents, into, at)
+    }
+  }
+}
+
 pub fn Scan.of(take bytes: List<u8>) -> Scan {
-  claim if succeeds { is_pgm(bytes, result.header) }
+  claim if succeeds { is_pgm(bytes, result.header) and result.holds(bytes) }
 
   Scan { header: pgm.check_file(bytes, bytes.size), source: :loaded(bytes) }
 }
@@ -47,18 +59,29 @@ pub fn Scan.open(path: Path) -> Scan? {
   }
 }
 
-// Calls `f` with `size` bytes of the file from `at` on, which it may read into `buffer`.
-fn Scan.read<E>(self, at: Size, size: Size, edit buffer: List<u8>, f: fn([u8]) fails E) {
-  match @source {
-    :loaded(bytes) => f(bytes[at..at + size])
-    :open(file, _) => {
-      buffer.grow_to(size, 0)
-
-      // `file.read_at` would take an uncached piece through another thread, and a buffer there.
-      if Disk.read_at(file.handle, at, edit buffer[..size]) != :ok(size) { fail Disturbed {} }
-      f(buffer[..size])
+// Reads `size` bytes of the file from `at` on into `buffer`, unless they're in memory already.
+fn Scan.fetch(self, at: Size, size: Size, edit buffer: List<u8>) {
+  claim every contents: List<u8> {
+    if succeeds and @holds(contents) and at + size <= contents.size {
+      @fetched(at, size, buffer) == contents[at..at + size]
     }
   }
+
+  :open(file, _) = @source else return
+  buffer.grow_to(size, 0)
+
+  // `file.read_at` would take an uncached piece through another thread, and a buffer there.
+  if Disk.read_at(file.handle, at, edit buffer[..size]) != :ok(size) { fail Disturbed {} }
+}
+
+fn Scan.fetched(self, at: Size, size: Size, buffer: [u8]) -> [u8] {
+  if @source is :loaded(bytes) { bytes[at..at + size] } else { buffer[..size] }
+}
+
+// Calls `f` with `size` bytes of the file from `at` on, which it may read into `buffer`.
+fn Scan.read<E>(self, at: Size, size: Size, edit buffer: List<u8>, f: fn([u8]) fails E) {
+  @fetch(at, size, edit buffer)
+  f(@fetched(at, size, buffer))
 }
 
 fn Scan.fail_if_changed(self) {
@@ -77,7 +100,7 @@ pub fn Scan.bring_into_cache(self) {
 
   var buffer: List<u8> = [0]
   start = Clock.monotonic()
-  @read(@header.file_size() - 1, 1, edit buffer, _ => {})
+  @fetch(@header.file_size() - 1, 1, edit buffer)
   if Clock.monotonic() - start > slowest_cached_read {
     @copy_to(_ => {})
   }
@@ -86,26 +109,63 @@ pub fn Scan.bring_into_cache(self) {
 // Calls `f` with the pixels of each of `rows`.
 pub fn Scan.each_row<E>(self, rows: [Int], f: fn([u8]) fails E) {
   var buffer = List<u8>()
-  for y in rows {
-    @read(@header.size + y * @header.width, @header.width, edit buffer, f)
-  }
+  for y in rows { @read(@header.offset(y), @header.width, edit buffer, f) }
 
   @fail_if_changed()
 }
 
-// Calls `f` with each piece of `rows`. All but the last are whole tiles high.
-pub fn Scan.each_piece<E>(self, rows: Span, f: fn(Image) fails E) {
-  (width, white) = (@header.width, @header.white)
-  most_rows = max(piece_bytes / (width * tile_height), 1) * tile_height
-  var buffer = List<u8>()
-  for top in rows.start..rows.end by most_rows {
-    height = min(rows.end - top, most_rows)
-    @read(@header.size + top * width, height * width, edit buffer, pixels => {
-      f(Image { width, height, white, pixels })
-    })
+// Reads a scan's rows up to `end`. `rows` are those of the latest piece.
+pub type Pieces {
+  pub readonly scan: read Scan,
+  pub readonly rows: Span,
+  pub readonly end: Int,
+  buffer: List<u8>,
+}
+  claim 0 <= @rows.start <= @rows.end <= @end <= @scan.header.height
+
+pub fn Scan.pieces(self, rows: Span) -> Pieces {
+  require 0 <= rows.start <= rows.end <= @header.height
+
+  Pieces {
+    scan: self,
+    rows: Span { start: rows.start, end: rows.start },
+    end: rows.end,
+    buffer: [],
+  }
+}
+
+// Reads the next piece, or returns false if there's none. All but the last are whole tiles high.
+pub fn Pieces.advance(edit self) -> Bool {
+  claim if succeeds {
+    @rows.start == old @rows.end and result == (@rows.start < @end)
   }
 
-  @fail_if_changed()
+  claim if succeeds and result { @rows.start < @rows.end }
+  claim every contents: List<u8> {
+    if succeeds and result and @scan.holds(contents) {
+      @image().pixels == contents[@scan.header.offset(@rows.start)..@scan.header.offset(@rows.end)]
+    }
+  }
+
+  // Reading doesn't end without a look at whether the file has changed.
+  claim if succeeds and not result { Scan.fail_if_changed returned _ }
+
+  (header, top) = (@scan.header, @rows.end)
+  most_rows = max(piece_bytes / (header.width * tile_height), 1) * tile_height
+  @rows = Span { start: top, end: min(top + most_rows, @end) }
+  if top == @end {
+    @scan.fail_if_changed()
+    return false
+  }
+
+  @scan.fetch(header.offset(top), @rows.size() * header.width, edit @buffer)
+  true
+}
+
+pub fn Pieces.image(self) -> Image {
+  (header, height) = (@scan.header, @rows.size())
+  pixels = @scan.fetched(header.offset(@rows.start), height * header.width, @buffer)
+  Image { width: header.width, height, white: header.white, pixels }
 }
 
 // Passes `add` all of the file's bytes, in order.

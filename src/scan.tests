@@ -17,11 +17,11 @@ fn opened(bytes: [u8]) -> Scan? {
 }
 
 fn pixels_in(scan: Scan, rows: Span) -> List<u8> {
-  var pixels = List<u8>()
-  scan.each_piece(rows, piece => {
-    expect pixels.size % (piece.width * tile_height) == 0
-    pixels.extend(piece.pixels)
-  })
+  var pixels = List<u8>(), pieces = scan.pieces(rows)
+  while pieces.advance() {
+    expect pixels.size % (scan.header.width * tile_height) == 0
+    pixels.extend(pieces.image().pixels)
+  }
 
   pixels
 }

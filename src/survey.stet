@@ -1,9 +1,11 @@
 // Judges a sheet: where the print is on each of its pages, which of them are blank, and whether any
 // of that is in doubt.
+import ./dots { Dots }
 import ./fold { find_fold }
 import ./geometry { Rect, Span }
 import ./ink { Ink }
 import ./marks { Scale, find_print }
+import ./pgm { Header, Image }
 import ./sampling { Paper, ink_level }
 import ./scan { Scan }
 import ./shadow { find_frame }
@@ -36,12 +38,52 @@ pub type Verdict = doubtful(Doubt) | single(Page) | double(left: Page, right: Pa
 // picture.
 const max_specks_on_blank = 100
 
+spec fn dots_in(file: [u8], header: Header, level: u8) -> Dots {
+  require header.size <= file.size
+
+  Dots { pixels: file[header.size..], width: header.width, level }
+}
+
+fn add_to_each(edit inks: List<Ink>, piece: Image) {
+  claim inks.size == old inks.size
+  claim every at, ink in inks { ink.dots() == (old inks)[at].dots().with_rows(piece.pixels) }
+
+  for edit ink in inks { ink.add(piece) }
+}
+
 // Returns the ink at each level, from one reading of the scan.
 fn read_inks(scan: Scan, levels: [u8]) -> List<Ink> {
+  claim if succeeds { result.size == levels.size }
+  claim every contents: List<u8> {
+    if succeeds and scan.holds(contents) {
+      every at, ink in result { ink.dots() == dots_in(contents, scan.header, levels[at]) }
+    }
+  }
+
   var inks = levels.map(level => Ink(scan.header.width, scan.header.height, level))
-  scan.each_piece(scan.header.bounds().rows, piece => {
-    for edit ink in inks { ink.add(piece) }
-  })
+  var pieces = scan.pieces(scan.header.bounds().rows)
+  while pieces.advance() {
+    invariant inks.size == levels.size
+    invariant every contents: List<u8> {
+      if scan.holds(contents) {
+        every at, ink in inks {
+          ink.dots()
+            == dots_in(contents[..scan.header.offset(pieces.rows.end)], scan.header, levels[at])
+        }
+      }
+    }
+
+    piece = pieces.image()
+    spec (start, end) = (scan.header.offset(pieces.rows.start), scan.header.offset(pieces.rows.end))
+    prove scan.header.size <= start <= end <= scan.header.file_size()
+    prove every contents: List<u8> {
+      if scan.holds(contents) {
+        contents[..end][scan.header.size..] == contents[..start][scan.header.size..] + piece.pixels
+      }
+    }
+
+    add_to_each(edit inks, piece)
+  }
 
   inks
 }
