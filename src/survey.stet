@@ -4,7 +4,7 @@ import ./dots { Dots }
 import ./fold { find_fold }
 import ./geometry { Rect, Span }
 import ./ink { Ink }
-import ./marks { Scale, find_print }
+import ./marks { Scale, find_print, has_no_print, is_print_box }
 import ./pgm { Header, Image }
 import ./sampling { Paper, ink_level }
 import ./scan { Scan }
@@ -123,7 +123,27 @@ fn Sheet.confirm_blank(edit self, area: Rect) {
   if ink.count(frame) > max_specks_on_blank * @scale.speck { fail Doubt.many_specks }
 }
 
+// The print of a page that has some is the smallest box around all the marks in its frame.
+pub spec fn has_its_print(page: Page, dots: Dots, scale: Scale) -> Bool {
+  if page is :printed(content) { is_print_box(content.print, dots, content.frame, scale) }
+}
+
+pub spec fn pages_have_their_print(verdict: Verdict, dots: Dots, scale: Scale) -> Bool {
+  match verdict {
+    :doubtful(_) => true
+    :single(page) => has_its_print(page, dots, scale)
+    :double(left, right) => has_its_print(left, dots, scale) and has_its_print(right, dots, scale)
+  }
+}
+
 fn Sheet.page(edit self, area: Rect) -> Page {
+  claim if succeeds { has_its_print(result, @ink.dots(), @scale) }
+
+  // A blank page has no print in its frame.
+  claim if succeeds and result is :blank {
+    find_frame(@ink, area, @scale.gap) is some(frame) and has_no_print(@ink.dots(), frame, @scale)
+  }
+
   frame = @clear_frame(@ink, area)
   print = find_print(@ink, frame, @scale) else {
     @confirm_blank(area)
@@ -137,6 +157,8 @@ fn Sheet.page(edit self, area: Rect) -> Page {
 }
 
 fn Sheet.verdict(edit self, is_double: Bool) -> Verdict {
+  claim if succeeds { pages_have_their_print(result, @ink.dots(), @scale) }
+
   bounds = @scan.header.bounds()
   if not is_double { return :single(@page(bounds)) }
 
@@ -147,13 +169,24 @@ fn Sheet.verdict(edit self, is_double: Bool) -> Verdict {
   :double(left, right)
 }
 
+fn scale_of(header: Header, is_double: Bool, speck: u32?) -> Scale {
+  Scale.for_page(if is_double { header.width / 2 } else { header.width }, header.height, speck)
+}
+
 // `speck` is the most dark pixels that a speck may have, or none to go by the page's size.
 pub fn judge(scan: Scan, paper: Paper, is_double: Bool, speck: u32?) -> Verdict {
+  claim never uses files except [files.read]
+  claim every contents: List<u8> {
+    if succeeds and scan.holds(contents) {
+      dots = dots_in(contents, scan.header, ink_level(paper.shade))
+      pages_have_their_print(result, dots, scale_of(scan.header, is_double, speck))
+    }
+  }
+
   header = scan.header
   if 2 * Int(paper.shade) < header.white { return :doubtful(:too_dark) }
 
-  page_width: Int = if is_double { header.width / 2 } else { header.width }
-  scale = Scale.for_page(page_width, header.height, speck)
+  scale = scale_of(header, is_double, speck)
   var levels: List<u8> = [ink_level(paper.shade)]
   if paper.may_have_blank_page(is_double) { levels.extend(closer_levels(paper.shade)) }
   var inks = read_inks(scan, levels)
