@@ -90,10 +90,18 @@ fn page_name(index: Int, sheet_count: Int, part: Part) -> Text {
 }
 
 fn save_page(path: Path, scan: Scan, paper: u8, fate: Fate) {
+  // A doubtful sheet is saved byte for byte.
+  claim every contents: List<u8> {
+    if succeeds and fate is :kept_whole(_) and scan.holds(contents) {
+      saving.has_saved(path, contents)
+    }
+  }
+
   match fate {
     :dropped => {}
-    :kept_whole(_) => saving.save(path, add => scan.copy_to(add))
-    :cropped(placement) => saving.save(path, add => write_page(scan, placement, paper, add))
+    :kept_whole(_) => saving.save(path, (edit out) => scan.copy_to(edit out))
+    :cropped(placement) =>
+      saving.save(path, (edit out) => write_page(scan, placement, paper, edit out))
   }
 }
 

@@ -1,5 +1,6 @@
 // Writes a placed page as a PGM file, a row at a time, so that no page is ever built in memory.
 import ./layout { Placement }
+import ./saving { Output }
 import ./scan { Scan }
 
 // Returns the three parts of the window's row that lies on `row` of the scan. `paper` is a row of
@@ -29,21 +30,21 @@ spec fn pixel_at(parts: ([u8], [u8], [u8]), at: Int) -> u8 {
   }
 }
 
-pub fn write_page<E>(scan: Scan, placement: Placement, shade: u8, add: fn([u8]) fails E) {
+pub fn write_page(scan: Scan, placement: Placement, shade: u8, edit out: Output) {
   (window, crop) = (placement.window, placement.crop)
-  add("P5\n{window.width()} {window.height()}\n{scan.header.white}\n")
+  out.add("P5\n{window.width()} {window.height()}\n{scan.header.white}\n")
 
   paper = List.filled(window.width(), shade)
-  for _ in window.rows.start..crop.rows.start { add(paper) }
+  for _ in window.rows.start..crop.rows.start { out.add(paper) }
   var pieces = scan.pieces(crop.rows)
   while pieces.advance() {
     for row in pieces.image().pixels.chunks(scan.header.width) {
       (left, middle, right) = draw_row(row, placement, paper)
-      add(left)
-      add(middle)
-      add(right)
+      out.add(left)
+      out.add(middle)
+      out.add(right)
     }
   }
 
-  for _ in crop.rows.end..window.rows.end { add(paper) }
+  for _ in crop.rows.end..window.rows.end { out.add(paper) }
 }

@@ -1,12 +1,17 @@
+import io
+import system { FakeDisk }
 import ./geometry { Rect }
 import ./layout { place_alone }
+import ./saving
 import ./survey { Content }
+
+with Fs, Disk, FileInfo, FileControl = FakeDisk.new()
 
 fn page_file(frame: Rect, print: Rect, margin: u16) -> Text? {
   scan = Scan.of(copy "P5 4 3 200 abcdefghijkl".bytes)
-  var file = List<u8>()
-  write_page(scan, place_alone(Content { frame, print }, margin), '.', bytes => file.extend(bytes))
-  file.into_text()
+  placement = place_alone(Content { frame, print }, margin)
+  saving.save("page", (edit out) => write_page(scan, placement, '.', edit out))
+  io.read("page").into_text()
 }
 
 test "a page has the scan's pixels and its white" {

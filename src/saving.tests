@@ -6,8 +6,8 @@ with Fs, Disk, FileInfo, FileControl = FakeDisk.new()
 test "a file is written in whole blocks, however its bytes arrive" {
   var rng = random.new(1)
   bytes = rng.bytes(2 * block_bytes + 5)
-  save("page", add => {
-    for piece in bytes.chunks(each(1000, block_bytes, bytes.size)) { add(piece) }
+  save("page", (edit out) => {
+    for piece in bytes.chunks(each(1000, block_bytes, bytes.size)) { out.add(piece) }
   })
 
   expect io.read("page") == bytes

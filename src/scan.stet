@@ -4,6 +4,7 @@ import io
 import system { Disk }
 import ./geometry { Span }
 import ./pgm { Header, Image, is_pgm }
+import ./saving { Output }
 import ./tiles { tile_height }
 
 const piece_bytes = 64 * 1024
@@ -78,12 +79,6 @@ fn Scan.fetched(self, at: Size, size: Size, buffer: [u8]) -> [u8] {
   if @source is :loaded(bytes) { bytes[at..at + size] } else { buffer[..size] }
 }
 
-// Calls `f` with `size` bytes of the file from `at` on, which it may read into `buffer`.
-fn Scan.read<E>(self, at: Size, size: Size, edit buffer: List<u8>, f: fn([u8]) fails E) {
-  @fetch(at, size, edit buffer)
-  f(@fetched(at, size, buffer))
-}
-
 fn Scan.fail_if_changed(self) {
   :open(file, when_opened) = @source else return
   now = file.stat() catch _ { fail Disturbed {} }
@@ -98,18 +93,22 @@ const slowest_cached_read = 20us
 pub fn Scan.bring_into_cache(self) {
   if @source is :loaded(_) { return }
 
+  size = @header.file_size()
   var buffer: List<u8> = [0]
   start = Clock.monotonic()
-  @fetch(@header.file_size() - 1, 1, edit buffer)
-  if Clock.monotonic() - start > slowest_cached_read {
-    @copy_to(_ => {})
-  }
+  @fetch(size - 1, 1, edit buffer)
+  if Clock.monotonic() - start <= slowest_cached_read { return }
+
+  for at in 0..size by piece_bytes { @fetch(at, min(size - at, piece_bytes), edit buffer) }
 }
 
 // Calls `f` with the pixels of each of `rows`.
 pub fn Scan.each_row<E>(self, rows: [Int], f: fn([u8]) fails E) {
   var buffer = List<u8>()
-  for y in rows { @read(@header.offset(y), @header.width, edit buffer, f) }
+  for y in rows {
+    @fetch(@header.offset(y), @header.width, edit buffer)
+    f(@fetched(@header.offset(y), @header.width, buffer))
+  }
 
   @fail_if_changed()
 }
@@ -168,10 +167,25 @@ pub fn Pieces.image(self) -> Image {
   Image { width: header.width, height, white: header.white, pixels }
 }
 
-// Passes `add` all of the file's bytes, in order.
-pub fn Scan.copy_to<E>(self, add: fn([u8]) fails E) {
+// Adds all of the file's bytes, in order.
+pub fn Scan.copy_to(self, edit out: Output) {
+  claim every contents: List<u8> {
+    if succeeds and @holds(contents) { out.added == old out.added + contents }
+  }
+
+  claim if succeeds { Scan.fail_if_changed returned _ }
+
   size = @header.file_size()
   var buffer = List<u8>()
-  for at in 0..size by piece_bytes { @read(at, min(size - at, piece_bytes), edit buffer, add) }
+  for at in 0..size by piece_bytes {
+    invariant every contents: List<u8> {
+      if @holds(contents) { out.added == old out.added + contents[..at] }
+    }
+
+    count = min(size - at, piece_bytes)
+    @fetch(at, count, edit buffer)
+    out.add(@fetched(at, count, buffer))
+  }
+
   @fail_if_changed()
 }

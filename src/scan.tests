@@ -27,9 +27,8 @@ fn pixels_in(scan: Scan, rows: Span) -> List<u8> {
 }
 
 fn copy_of(scan: Scan) -> List<u8> {
-  var bytes = List<u8>()
-  scan.copy_to(piece => bytes.extend(piece))
-  bytes
+  saving.save("copy", (edit out) => scan.copy_to(edit out))
+  io.read("copy")
 }
 
 test "the pieces add up to the file, whether it's open or loaded" {
