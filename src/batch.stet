@@ -8,7 +8,7 @@ import ./geometry { Span }
 import ./sampling { Paper }
 import ./pgm
 import ./plan { Fate, Neighbor, Part, have_one_size, outcomes }
-import ./render { write_page }
+import ./render { placed_page, write_page }
 import ./report { Entry }
 import ./saving
 import ./scan { Disturbed, Scan }
@@ -96,6 +96,17 @@ fn save_page(path: Path, scan: Scan, paper: u8, fate: Fate) {
       saving.has_saved(path, contents)
     }
   }
+
+  // A cropped page has the scan's pixels in its crop, and paper all around them.
+  claim every contents: List<u8> {
+    if succeeds and fate is :cropped(placement) and scan.holds(contents) {
+      saving.has_saved(path, placed_page(contents, scan, placement, paper).bytes())
+    }
+  }
+
+  // It doesn't succeed without a look at whether the scan has changed.
+  claim if succeeds and fate is not :dropped { Scan.fail_if_changed returned _ }
+  claim if fate is :dropped { saving.save never called }
 
   match fate {
     :dropped => {}
