@@ -1,5 +1,7 @@
 // Trims a folder of scans. Each opening is read, judged and written by itself, on any core, so a
 // book of any length needs memory for only a few sheets.
+part proofs/batch
+
 import cores
 import io
 import ./book { Side, in_reading_order, openings }
@@ -7,7 +9,7 @@ import ./early_sync
 import ./geometry { Span }
 import ./sampling { Paper }
 import ./pgm
-import ./plan { Fate, Neighbor, Part, have_one_size, outcomes }
+import ./plan { Fate, Neighbor, Outcome, Part, have_one_size, outcomes }
 import ./render { placed_page, write_page }
 import ./report { Entry }
 import ./saving
@@ -89,6 +91,8 @@ fn page_name(index: Int, sheet_count: Int, part: Part) -> Text {
   "{(index + 1).zero_pad(max("{sheet_count}".size, 4))}{part.suffix}.pgm"
 }
 
+fn Job.page_path(self, name: Str) -> Path { "{@out}/{name}" }
+
 fn save_page(path: Path, scan: Scan, paper: u8, fate: Fate) {
   // A doubtful sheet is saved byte for byte.
   claim every contents: List<u8> {
@@ -116,38 +120,124 @@ fn save_page(path: Path, scan: Scan, paper: u8, fate: Fate) {
   }
 }
 
-fn Job.try_opening(self, names: [Text], opening: Span, reading: Reading) -> List<Entry> {
-  sheets = names[opening.start..opening.end].map(name => @examine(name, reading))
-  var entries = List<Entry>()
-  for at, examined in sheets {
-    index = opening.start + at
-    sheet = names[index]
-    match examined {
-      :unreadable(reason) =>
-        entries.push(Entry { sheet, part: :whole, result: :unreadable(reason) })
-      :judged(scan, paper, verdict) => for outcome in outcomes(
-        verdict,
-        neighbor_of(sheets, at),
-        @margin,
-      ) {
+spec fn has_entry(entries: [Entry], sheet: Str, part: Part) -> Bool {
+  any entry in entries { entry.sheet == sheet and entry.part == part }
+}
+
+// There's an entry for the whole sheet, or one for each of its halves.
+pub spec fn covers_sheet(entries: [Entry], sheet: Str) -> Bool {
+  has_entry(entries, sheet, :whole)
+    or (has_entry(entries, sheet, :left) and has_entry(entries, sheet, :right))
+}
+
+spec fn covers_sheets(entries: [Entry], names: [Text], opening: Span) -> Bool {
+  0 <= opening.start
+    and opening.end <= names.size
+    and every index in opening.start..opening.end { covers_sheet(entries, names[index]) }
+}
+
+// The entry is this outcome's. Unless the page was dropped, it was saved under the entry's name.
+spec fn Job.records(self, entry: Entry, outcome: Outcome, scan: Scan, paper: u8) -> Bool {
+  entry.part == outcome.part and entry.result == :done(outcome.fate) and match entry.page {
+    none => outcome.fate is :dropped
+    some(page) => outcome.fate is not :dropped
+      and save_page(@page_path(page), scan, paper, outcome.fate) returned _
+  }
+}
+
+fn Job.write_sheet(
+  self,
+  names: [Text],
+  index: Size,
+  examined: Sheet,
+  neighbor: Neighbor,
+) -> List<Entry> {
+  require index < names.size
+  claim if succeeds {
+    covers_sheet(result, names[index]) and every entry in result { entry.sheet == names[index] }
+  }
+
+  // Each outcome of the plan is carried out, and has its own entry.
+  claim if succeeds and examined is :judged(scan, paper, verdict) {
+    planned = outcomes(verdict, neighbor, @margin)
+    result.size == planned.size
+      and every at, entry in result { @records(entry, planned[at], scan, paper) }
+  }
+
+  claim if succeeds and examined is :unreadable(reason) {
+    result.size == 1 and result[0].result == :unreadable(reason)
+  }
+
+  sheet = names[index]
+  match examined {
+    :unreadable(reason) => [Entry { sheet, part: :whole, result: :unreadable(reason) }]
+    :judged(scan, paper, verdict) => {
+      planned = outcomes(verdict, neighbor, @margin)
+      var entries = List<Entry>()
+      for at, outcome in planned {
+        invariant entries.size == at
+        invariant every done, entry in entries {
+          entry.sheet == sheet and @records(entry, planned[done], scan, paper)
+        }
+
         name = page_name(index, names.size, outcome.part)
-        save_page("{@out}/{name}", scan, paper, outcome.fate)
+        save_page(@page_path(name), scan, paper, outcome.fate)
         page: Text? = if outcome.fate is :dropped { none } else { name }
         entries.push(Entry { sheet, part: outcome.part, result: :done(outcome.fate), page })
       }
+
+      entries
     }
+  }
+}
+
+fn Job.write_opening(self, names: [Text], opening: Span, sheets: [Sheet]) -> List<Entry> {
+  require 0 <= opening.start, opening.end == opening.start + sheets.size <= names.size
+  claim if succeeds { covers_sheets(result, names, opening) }
+
+  // Each sheet is written in its own place, beside its neighbor, and none of its entries is lost.
+  claim before Job.write_sheet(_, _, index, sheet, neighbor) {
+    opening.start <= index < opening.end
+      and identical(sheet, sheets[index - opening.start])
+      and neighbor == neighbor_of(sheets, index - opening.start)
+  }
+
+  claim if succeeds {
+    every Job.write_sheet returned made {
+      every entry in made { result.has(entry) }
+    }
+  }
+
+  claim if succeeds {
+    every entry in result {
+      any Job.write_sheet returned made { made.has(entry) }
+    }
+  }
+
+  var entries = List<Entry>()
+  for at, sheet in sheets {
+    entries.append(@write_sheet(names, opening.start + at, sheet, neighbor_of(sheets, at)))
   }
 
   entries
 }
 
+fn Job.try_opening(self, names: [Text], opening: Span, reading: Reading) -> List<Entry> {
+  claim if succeeds { covers_sheets(result, names, opening) }
+
+  sheets = names[opening.start..opening.end].map(name => @examine(name, reading))
+  @write_opening(names, opening, sheets)
+}
+
 // A page has to come from the very pixels that were judged. So if a scan changes between its
 // readings, its opening starts over, with copies in memory.
 fn Job.trim_opening(self, names: [Text], opening: Span) -> List<Entry> {
+  claim if succeeds { covers_sheets(result, names, opening) }
+
   @try_opening(names, opening, :in_pieces) catch Disturbed(_) {
     for index in opening.start..opening.end {
       for part in Part.all {
-        io.remove("{@out}/{page_name(index, names.size, part)}", durable: false)
+        io.remove(@page_path(page_name(index, names.size, part)), durable: false)
       }
     }
 
@@ -159,6 +249,10 @@ pub fn is_scan(name: Str) -> Bool { name.lower_ascii().ends_with(".pgm") }
 
 // Writes the pages of the scans among `names`, and returns the entries for all of the names.
 pub fn Job.trim(self, names: [Text]) -> List<Entry> {
+  claim if succeeds {
+    every name in names { covers_sheet(result, name) }
+  }
+
   sheets = in_reading_order(names.filter(name => is_scan(name)))
   groups = openings(cores.map(sheets, name => @has_two_pages(name)), @first_page)
   trimmed = early_sync.map(
@@ -168,7 +262,12 @@ pub fn Job.trim(self, names: [Text]) -> List<Entry> {
     entries => entries.filter_map(entry => entry.page),
   )
 
+  prove trimmed.size == groups.size
+  prove every at, entries in trimmed { covers_sheets(entries, sheets, groups[at]) }
+  proof every_sheet_is_covered(sheets, groups, trimmed)
+
   others = names.filter(name => not is_scan(name))
-  trimmed.flat_map(entries => entries)
-    + others.map(sheet => Entry { sheet, part: :whole, result: :not_a_scan })
+  skipped = others.map(sheet => Entry { sheet, part: :whole, result: :not_a_scan })
+  proof every_name_is_covered(names, sheets, trimmed.flat_map(entries => entries), others, skipped)
+  trimmed.flat_map(entries => entries) + skipped
 }
