@@ -52,6 +52,13 @@ fn load(path: Path, reading: Reading) -> Scan {
 }
 
 fn Job.examine(self, name: Str, reading: Reading) -> Sheet {
+  // The scan that's kept for writing is the one that was judged.
+  claim if succeeds and result is :judged(scan, shade, verdict) {
+    any judge(judged, paper, _, speck) returned found {
+      identical(judged, scan) and paper.shade == shade and speck == @speck and found == verdict
+    }
+  }
+
   scan = load("{@scans}/{name}", reading) catch e {
     return match e {
       io.Error(error) => :unreadable(error.unquoted())
@@ -225,6 +232,19 @@ fn Job.write_opening(self, names: [Text], opening: Span, sheets: [Sheet]) -> Lis
 fn Job.try_opening(self, names: [Text], opening: Span, reading: Reading) -> List<Entry> {
   claim if succeeds { covers_sheets(result, names, opening) }
 
+  // Each name's entries come from examining the scan of that name.
+  claim before Job.write_opening(_, _, _, sheets) {
+    every at, sheet in sheets {
+      any Job.examine(_, name, _) returned found {
+        name == names[opening.start + at] and identical(found, sheet)
+      }
+    }
+  }
+
+  claim if succeeds {
+    last Job.write_opening returned entries and result == entries
+  }
+
   sheets = names[opening.start..opening.end].map(name => @examine(name, reading))
   @write_opening(names, opening, sheets)
 }
@@ -233,6 +253,7 @@ fn Job.try_opening(self, names: [Text], opening: Span, reading: Reading) -> List
 // readings, its opening starts over, with copies in memory.
 fn Job.trim_opening(self, names: [Text], opening: Span) -> List<Entry> {
   claim if succeeds { covers_sheets(result, names, opening) }
+  claim if succeeds { last Job.try_opening returned entries and result == entries }
 
   @try_opening(names, opening, :in_pieces) catch Disturbed(_) {
     for index in opening.start..opening.end {
@@ -251,6 +272,16 @@ pub fn is_scan(name: Str) -> Bool { name.lower_ascii().ends_with(".pgm") }
 pub fn Job.trim(self, names: [Text]) -> List<Entry> {
   claim if succeeds {
     every name in names { covers_sheet(result, name) }
+  }
+
+  claim if succeeds {
+    every Job.trim_opening returned made {
+      every entry in made { result.has(entry) }
+    }
+  }
+
+  claim before Job.trim_opening(_, _, opening) {
+    any openings returned groups { groups.has(opening) }
   }
 
   sheets = in_reading_order(names.filter(name => is_scan(name)))
