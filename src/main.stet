@@ -31,21 +31,46 @@ type Failure = cannot_start(Text) | cannot_write(Text)
 // Pages from an earlier run would mix with this one's, and the scans themselves could be replaced.
 // The lock keeps out another run that also found the folder empty.
 fn claim_empty_folder(folder: Path) -> io.Lock {
+  claim before io.list_names(_) { io.lock returned _ }
+  claim if succeeds {
+    any io.list_names(listed) returned names { listed == folder and names.is_empty() }
+  }
+
   io.make_folders(folder)
   lock = io.lock("{folder}/", 0s)
   if not io.list_names(folder).is_empty() { fail io.error(folder, :not_empty) }
   lock
 }
 
+fn report_path(job: Job) -> Path { "{job.out}/report.tsv" }
+
 // The report comes last, so a folder that has one has all of its pages, even after a power cut.
 fn write_book(job: Job, names: [Text]) -> List<Entry> {
+  claim if succeeds {
+    Job.trim(_, names) returned result
+      and io.save(report_path(job), report.full_text(result), _) returned _
+  }
+
+  claim before io.sync_tree(_) { Job.trim returned _ }
+  claim before io.save(_, _, _) { io.sync_tree(job.out) returned _ }
+
   entries = job.trim(names)
   io.sync_tree(job.out)
-  io.save("{job.out}/report.tsv", report.full_text(entries))
+  io.save(report_path(job), report.full_text(entries))
   entries
 }
 
 fn run(job: Job) -> u8 {
+  // Nothing is written unless the output folder was found empty, with the lock held.
+  claim before write_book(written, _) { claim_empty_folder(written.out) returned _ }
+  claim never uses files except [files.read, claim_empty_folder, write_book]
+
+  // Every name in the scans' folder is trimmed, and the summary of that is printed.
+  claim before write_book(_, names) { io.list_names(job.scans) returned names }
+  claim if succeeds {
+    last write_book returned entries and io.write_stdout(report.summary(entries)) returned _
+  }
+
   names = io.list_names(job.scans) catch e { fail Failure.cannot_start("{e}") }
   if not names.any(name => is_scan(name)) {
     fail Failure.cannot_start("there are no .pgm files to trim")

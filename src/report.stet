@@ -1,4 +1,6 @@
 // The list of what became of every file: a line of tab-separated fields for each page.
+part proofs/report
+
 import printf
 import ./geometry { Rect }
 import ./layout { Placement }
@@ -21,6 +23,9 @@ fn describe(placement: Placement) -> Text {
 }
 
 fn Result.word(self) -> Str {
+  claim (result == "blank") == (self is :done(:dropped))
+  claim (result == "doubtful") == (self is :done(:kept_whole(_)))
+
   match self {
     :done(:cropped(_)) => "cropped"
     :done(:dropped) => "blank"
@@ -41,13 +46,61 @@ fn Result.note(self) -> Text {
 }
 
 // A tab or a line break in a name could pass for another field or another sheet.
-fn Entry.line(self) -> Text {
-  fields: List<Text> = [@sheet, @part.name, @result.word(), @page else "-", @result.note()]
-  fields.map(field => printf.replace_control_chars(field)).join("\t") + "\n"
+pub fn Entry.line(self) -> Text {
+  claim result.ends_with("\n")
+    and result.bytes.count_of('\n') == 1
+    and result.bytes.count_of('\t') == 4
+  claim result.starts_with(
+    "{printf.replace_control_chars(@sheet)}\t{@part.name}\t{@result.word()}\t"
+  )
+
+  sheet = printf.replace_control_chars(@sheet)
+  page = printf.replace_control_chars(@page else "-")
+  note = printf.replace_control_chars(@result.note())
+  "{sheet}\t{@part.name}\t{@result.word()}\t{page}\t{note}\n"
+}
+
+pub spec fn has_line(text: [u8], line: [u8]) -> Bool {
+  opaque
+
+  any at in 0..text.size {
+    (at == 0 or text[at - 1] == '\n') and appears_at(text, line, at)
+  }
+}
+
+fn lines_of(entries: [Entry]) -> Text {
+  claim every entry in entries { has_line(result, entry.line()) }
+  claim result.bytes.count_of('\n') == entries.size
+
+  var text = ""
+  for at, entry in entries {
+    invariant text.is_empty() or text.ends_with("\n")
+    invariant text.bytes.count_of('\n') == at
+    invariant every done in entries[..at] { has_line(text, done.line()) }
+
+    line = entry.line()
+    prove every done in entries[..at] { has_line(text + line, done.line()) } by {
+      keeps_line([], text, line, done.line())
+    }
+
+    proof last_line(text, line)
+    text.add(line)
+  }
+
+  text
 }
 
 pub fn full_text(entries: [Entry]) -> Text {
-  "sheet\tpart\tresult\tpage\tnote\n" + entries.map(entry => entry.line()).join("")
+  // Below its heading, it has a line for each entry and no others.
+  claim every entry in entries { has_line(result, entry.line()) }
+  claim result.bytes.count_of('\n') == 1 + entries.size
+
+  (heading, lines) = ("sheet\tpart\tresult\tpage\tnote\n", lines_of(entries))
+  prove every entry in entries { has_line(heading + lines, entry.line()) } by {
+    keeps_line(heading, lines, [], entry.line())
+  }
+
+  heading + lines
 }
 
 // Returns the entries that a person should look at.
@@ -63,9 +116,21 @@ fn notable(entries: [Entry]) -> List<Entry> {
 
 // Returns the lines of all but the cropped pages, and then the totals.
 pub fn summary(entries: [Entry]) -> Text {
+  claim every entry in entries {
+    if entry.result is :done(:dropped) | :done(:kept_whole(_)) | :unreadable(_) {
+      has_line(result, entry.line())
+    }
+  }
+
   totals = ["cropped", "blank", "doubtful", "unreadable", "skipped"].map(word => {
     "{entries.count(entry => entry.result.word() == word)} {word}"
   })
 
-  notable(entries).map(entry => entry.line()).join("") + totals.join(", ") + "\n"
+  (listed, ending) = (notable(entries), totals.join(", ") + "\n")
+  lines = lines_of(listed)
+  prove every entry in listed { has_line(lines + ending, entry.line()) } by {
+    keeps_line([], lines, ending, entry.line())
+  }
+
+  lines + ending
 }
