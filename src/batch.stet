@@ -98,6 +98,12 @@ fn page_name(index: Int, sheet_count: Int, part: Part) -> Text {
   "{(index + 1).zero_pad(max("{sheet_count}".size, 4))}{part.suffix}.pgm"
 }
 
+pub proof fn page_names_differ(a: Size, a_part: Part, b: Size, b_part: Part, sheet_count: Size) {
+  require a != b or a_part != b_part
+
+  claim page_name(a, sheet_count, a_part) != page_name(b, sheet_count, b_part)
+}
+
 fn Job.page_path(self, name: Str) -> Path { "{@out}/{name}" }
 
 fn save_page(path: Path, scan: Scan, paper: u8, fate: Fate) {

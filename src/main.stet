@@ -1,10 +1,16 @@
 // trim SCANS OUT
 import cli
+import file_changes
 import io
 import system
 import ./batch { Job, Sheets, is_scan }
 import ./book { Side }
 import ./report { Entry }
+import ./saving
+
+// The claims on what's saved can't be bypassed: only save_page saves a page, through an Output.
+claim never uses saving.save except [batch.save_page]
+claim never uses file_changes.Writer.add except [saving.Output.write, io.save]
 
 // Crops the scanned pages (binary PGM files) in the folder SCANS, and writes them to OUT, which has
 // to be new or empty. Lists the blank pages that it dropped and the doubtful sheets that it kept.
