@@ -1,4 +1,5 @@
 // These tests run the real main on a simulated machine.
+import random
 import sim
 import server/scenarios {
   CommandResult, check_concurrent, power_loss, read_file, read_file_bytes, run_command,
@@ -6,6 +7,8 @@ import server/scenarios {
 }
 import ./canvas { Canvas }
 import ./geometry { Rect }
+import ./plain
+import ./survey { Page, Verdict }
 
 fn sheet(width: Int, blocks: [Rect]) -> List<u8> {
   var scan = Canvas(width, 100)
@@ -187,4 +190,110 @@ fn black_page(width: Int, height: Int) -> List<u8> {
   var page = Canvas(width, height)
   page.paint(Rect(0, 0, width, height))
   page.file()
+}
+
+// Makes a single or a double sheet. Each page has text, nothing, or a small mark that's in doubt.
+fn any_sheet(edit rng: random.Rng) -> Canvas {
+  page_count = if rng.chance(0.25) { 2 } else { 1 }
+  var scan = Canvas(60 * page_count, 70)
+  scan.surround(scan.image().bounds().grown(-rng.below(4)))
+  for page in 0..page_count {
+    (left, top) = (60 * page + rng.between(13, 22), rng.between(13, 30))
+    match rng.below(6) {
+      0 => {}
+      1 => scan.paint(Rect(left, top, 2, 2))
+      else =>
+        scan.write(Rect(left, top, rng.between(16, 25), rng.between(5, 25)), u8(rng.below(150)))
+    }
+  }
+
+  scan
+}
+
+// What the report should say of a page, and the file that it should have.
+data Expected { line: Text, name: Text, file: List<u8>? }
+
+// Works out a book's pages by the plain version. A sheet that's none is unreadable.
+fn plain_book(sheets: [Canvas?], starts_on_left: Bool, margin: Int, speck: u32) -> List<Expected> {
+  verdicts: List<Verdict?> = sheets.map(scan => {
+    scan.map(found => plain.judge(found.image(), found.width > found.height, speck))
+  })
+
+  var book = List<Expected>(), is_left = starts_on_left
+  for at, scan in sheets {
+    (sheet, number) = ("s{at + 8}.pgm", (at + 1).zero_pad(4))
+    was_left = is_left
+    is_left = not is_left or (scan is some(found) and found.width > found.height)
+    (some(found), some(verdict)) = (scan, verdicts[at]) else {
+      book.push(Expected {
+        line: "{sheet}\twhole\tunreadable\t-",
+        name: "{number}.pgm",
+        file: none,
+      })
+
+      continue
+    }
+
+    beside = verdicts.get(if was_left { at + 1 } else { at - 1 })
+    facing = if beside is some(some(:single(page))) { page } else { Page.blank }
+    match verdict {
+      :doubtful(_) => book.push(Expected {
+        line: "{sheet}\twhole\tdoubtful\t{number}.pgm",
+        name: "{number}.pgm",
+        file: found.file(),
+      })
+      :single(page) => book.push(
+        plain_page(found, page, facing, was_left, margin, "{sheet}\twhole", "{number}.pgm")
+      )
+      :double(left, right) => {
+        book.push(plain_page(found, left, right, true, margin, "{sheet}\tleft", "{number}a.pgm"))
+        book.push(plain_page(found, right, left, false, margin, "{sheet}\tright", "{number}b.pgm"))
+      }
+    }
+  }
+
+  book
+}
+
+fn plain_page(
+  scan: Canvas,
+  page: Page,
+  facing: Page,
+  is_left: Bool,
+  margin: Int,
+  label: Str,
+  name: Str,
+) -> Expected {
+  :printed(content) = page else return Expected { line: "{label}\tblank\t-", name, file: none }
+  window = plain.window(content, facing, is_left, margin)
+  file = plain.page_file(scan.image(), window, content.frame, canvas.paper)
+  Expected { line: "{label}\tcropped\t{name}", name, file }
+}
+
+test "a book gets the plain version's pages and list" (seed: u32, starts_on_left: Bool)
+    with scenarios {
+  var rng = random.new(seed), sheets = List<Canvas?>()
+  for _ in 0..rng.between(1, 7) {
+    sheets.push(if rng.chance(0.1) { none } else { any_sheet(edit rng) })
+  }
+
+  (margin, speck) = (rng.below(20), u32(rng.below(6)))
+  expected = plain_book(sheets, starts_on_left, margin, speck)
+
+  scenarios.run(main, autostart: false, () => {
+    files = sheets.map(scan => scan?.file() else concat(["not a scan"]))
+    for at, file in files { write_file("in/s{at + 8}.pgm", file) }
+    first_page = if starts_on_left { "left" } else { "right" }
+    run = run_command("in out --margin {margin} --speck {speck} --first-page {first_page}")
+
+    expect run.exit_code == Int(sheets.any(scan => scan is none))
+    expect report_text().lines()[1..].map(line => copy line.cut_last('\t').0)
+      == expected.map(page => page.line)
+    for page in expected {
+      expect read_file_bytes("out/{page.name}") == page.file
+      expect run.stdout.contains(page.line) == not page.line.contains("cropped")
+    }
+
+    for at, file in files { expect read_file_bytes("in/s{at + 8}.pgm") == file }
+  })
 }

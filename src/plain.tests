@@ -236,9 +236,9 @@ fn cover(own: Span, other: Span) -> Span {
   moved
 }
 
-// Lays the facing page's print over this page, as when the book is closed, and crops around both.
-pub fn crop(content: Content, facing: Page, is_left: Bool, margin: Int) -> Rect {
-  :printed(other) = facing else return content.print.grown(margin).overlap(content.frame)
+// Lays the facing page's print over this page, as when the book is closed, and goes around both.
+pub fn window(content: Content, facing: Page, is_left: Bool, margin: Int) -> Rect {
+  :printed(other) = facing else return content.print.grown(margin)
   mirror = if is_left {
     content.frame.columns.start + other.frame.columns.end
   } else {
@@ -252,5 +252,22 @@ pub fn crop(content: Content, facing: Page, is_left: Bool, margin: Int) -> Rect 
     rows: cover(content.print.rows, laid.rows),
   }
 
-  block.grown(margin).overlap(content.frame)
+  block.grown(margin)
+}
+
+pub fn crop(content: Content, facing: Page, is_left: Bool, margin: Int) -> Rect {
+  window(content, facing, is_left, margin).overlap(content.frame)
+}
+
+// Returns the file of a page that shows `area` of the image, with paper for all outside `inside`.
+pub fn page_file(image: Image, area: Rect, inside: Rect, paper: u8) -> List<u8> {
+  var file = concat(["P5\n{area.width()} {area.height()}\n{image.white}\n"])
+  for y in area.rows.start..area.rows.end {
+    for x in area.columns.start..area.columns.end {
+      is_kept = inside.contains(Rect(x, y, 1, 1))
+      file.push(if is_kept { image.pixels[y * image.width + x] } else { paper })
+    }
+  }
+
+  file
 }
