@@ -138,6 +138,34 @@ test "the pages and the report survive a power cut" with scenarios {
   })
 }
 
+test "whatever fails during a run, a report comes with all of its pages, and no scan changes"
+    with scenarios {
+  with_book(() => {
+    names = ["0001.pgm", "0003.pgm", "0004.pgm", "0005.pgm", "0006b.pgm", "0007.pgm", "report.tsv"]
+    scans = ["s1.pgm", "s2.pgm", "s3.pgm", "s8.pgm", "s9.pgm", "s10.PGM", "s11.pgm"]
+    before = scans.map(name => read_file_bytes("in/{name}"))
+    expect run_command("in sound --margin 5").exit_code == 0
+
+    run = simulate(() => run_command("in out --margin 5"))
+    power_loss()
+    expect scans.map(name => read_file_bytes("in/{name}")) == before
+    if run.exit_code == 0 {
+      expect read_file("out/report.tsv") == read_file("sound/report.tsv")
+    }
+
+    report = read_file("out/report.tsv") else return
+    if report.contains("unreadable") {
+      // A scan that couldn't be read has no page, and the one that faces it has another size.
+      expect names.all(
+        name => report.contains(name) == (read_file_bytes("out/{name}") is not none)
+          or name == "report.tsv"
+      )
+    } else {
+      expect names.all(name => read_file_bytes("out/{name}") == read_file_bytes("sound/{name}"))
+    }
+  })
+}
+
 test "a double page with a very long comment still stands alone" with scenarios {
   with_book(() => {
     double = sheet(160, [Rect(20, 20, 40, 10), Rect(100, 20, 40, 10)])
@@ -183,6 +211,26 @@ test "a scan that's rewritten during the run is trimmed as it was before or afte
     } else {
       expect pages == [black_page(100, 300), black_page(100, 300)]
     }
+  })
+}
+
+test "a doubtful scan that's rewritten during the run is kept as it was before or after"
+    with scenarios {
+  before = large_sheet(350, [Rect(50, 50, 3, 3)]).file()
+  after = large_sheet(350, [Rect(300, 380, 3, 3)]).file()
+  scenarios.run(main, autostart: false, files: [("in/s.pgm", before[..])], () => {
+    operation = each(1..=160)
+    (run, rewrite) = sim.pause_at_file_operation(
+      operation,
+      1m,
+      () => run_command("in out"),
+      _ => write_file("in/s.pgm", after),
+    )
+
+    if operation == 160 { expect rewrite is none }  // So the pauses span the whole run.
+    expect run.exit_code == 0 and run.stdout.contains("1 doubtful")
+    kept = read_file_bytes("out/0001.pgm")
+    expect kept == before or kept == after
   })
 }
 
