@@ -187,12 +187,7 @@ fn Job.write_sheet(
     :judged(scan, paper, verdict) => {
       planned = outcomes(verdict, neighbor, @margin)
       var entries = List<Entry>()
-      for at, outcome in planned {
-        invariant entries.size == at
-        invariant every done, entry in entries {
-          entry.sheet == sheet and @records(entry, planned[done], scan, paper)
-        }
-
+      for outcome in planned {
         name = page_name(index, names.size, outcome.part)
         save_page(@page_path(name), scan, paper, outcome.fate)
         page: Text? = if outcome.fate is :dropped { none } else { name }
@@ -299,8 +294,6 @@ pub fn Job.trim(self, names: [Text]) -> List<Entry> {
     entries => entries.filter_map(entry => entry.page),
   )
 
-  prove trimmed.size == groups.size
-  prove every at, entries in trimmed { covers_sheets(entries, sheets, groups[at]) }
   proof every_sheet_is_covered(sheets, groups, trimmed)
 
   others = names.filter(name => not is_scan(name))

@@ -70,11 +70,6 @@ pub fn openings(is_double: [Bool], first_page: Side) -> List<Span> {
 
   var found = List<Span>(), start = 0
   while start < is_double.size {
-    invariant start == 0
-      or start >= is_double.size
-      or is_double[start]
-      or side_at(is_double, first_page, start) == :left
-
     is_left_page = not is_double[start] and (start > 0 or first_page == :left)
     has_partner = is_left_page and start + 1 < is_double.size and not is_double[start + 1]
     end = if has_partner { start + 2 } else { start + 1 }

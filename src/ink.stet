@@ -6,8 +6,7 @@ part proofs/ink, proofs/counts, proofs/profile, proofs/runs
 
 import masks
 import ./dots {
-  Dots, Lines, box_splits_across, box_splits_down, clean_box, clean_column, clean_row,
-  column_splits, row_splits,
+  Dots, Lines, box_splits_across, box_splits_down, clean_box, clean_column, clean_row, row_splits,
 }
 import ./geometry { Rect, Span }
 import ./pgm { Image, Side }
@@ -66,12 +65,7 @@ inline fn dark_bits(pixels: [u8], at: Size, level: u8) -> u64 {
   if at + tile_width <= pixels.size { return masks.bitmask_x64(k => pixels[at + k] < level) }
 
   var bits: u64 = 0
-  for k, pixel in pixels[at..] {
-    invariant every j in 0..64 { has_bit(bits, j) == (j < k and pixels[at + j] < level) }
-
-    bits |= u64(pixel < level) << k
-  }
-
+  for k, pixel in pixels[at..] { bits |= u64(pixel < level) << k }
   bits
 }
 
@@ -105,9 +99,7 @@ pub simd fn Ink.add(edit self, piece: Image) {
           (in_any != 0 or tile[row] == 0) and (in_all != ~u64(0) or tile[row] == ~u64(0))
         }
 
-        proof dark_in_piece(@dots(), @rows_added, pixels, piece.height, left, top + y)
         bits = dark_bits(pixels, (top + y) * width + left, level) & on_sheet
-        prove word_shows(bits, dots, left, @rows_added + top + y)
         tile[y] = bits
         in_any |= bits
         in_all &= bits
@@ -123,8 +115,6 @@ pub simd fn Ink.add(edit self, piece: Image) {
       }
 
       @grid.push(number)
-      prove every row in 0..height { @tiles.all[number][row] == tile[row] }
-      prove tile_shows(@tiles.all[number], dots, @height, left, @rows_added + top)
       proof one_more_tile(grid, tiles, number, @tiles.all, dots, @height, left, @rows_added + top)
     }
   }
@@ -152,9 +142,6 @@ inline fn tally(edit tallies: Tallies, bits: u64) {
 
   spec before = tallies
   for k in 0..8 { tallies[k] +%= (bits >> k) & 0x0101_0101_0101_0101 }
-  prove every k in 0..8 {
-    tallies[k] == before[k] +% ((bits >> k) & 0x0101_0101_0101_0101)
-  }
 
   prove every k in 0..64 {
     tallied(tallies, k) == tallied(before, k) + Int(has_bit(bits, k))
@@ -183,7 +170,6 @@ pub simd fn Ink.profile(self, area: Rect) -> Profile {
   for first in down.start..down.end by tiles_per_tally {
     spec band = band_at(area, first)
 
-    invariant rows_reach(rows, dots, area, band, across.start * tile_width, band.start)
     invariant columns_reach(columns, dots, area, band, area.columns.start)
 
     for x in across.start..across.end {
@@ -205,7 +191,6 @@ pub simd fn Ink.profile(self, area: Rect) -> Profile {
         )
 
         number = @grid[y * stride + x]
-        prove number == @number_at(x, y)
         proof tile_at(self, x, y)
         if number == clean {
           proof past_clean_tile(rows, tallies, self, area, band, x, y)
@@ -215,10 +200,10 @@ pub simd fn Ink.profile(self, area: Rect) -> Profile {
         tile = @tiles.get(number)
         top = y * tile_height
         for row in max(top, area.rows.start)..min(top + tile_height, area.rows.end) {
+          // The band's rows above this one are counted across the tile, and tallied.
           invariant rows_reach(rows, dots, area, band, left, row)
           invariant tallies_reach(tallies, dots, area, left, band.start, row)
 
-          prove word_shows(tile[row - top], dots, left, row)
           bits = tile[row - top] & wanted
           proof ones_in_word(tile[row - top], wanted, dots, area.columns, left, row)
           proof row_counted(rows, dots, area, band, left, row)
@@ -240,7 +225,6 @@ pub simd fn Ink.profile(self, area: Rect) -> Profile {
         }
       }
 
-      prove tallies_reach(tallies, dots, area, left, band.start, band.end)
       for column in max(left, area.columns.start)..min(left + tile_width, area.columns.end) {
         invariant columns_reach(columns, dots, area, band, column)
 
@@ -278,7 +262,6 @@ pub simd fn Ink.count(self, area: Rect, limit: Int = Int.max_value()) -> Int {
       invariant count == ink_before(dots, area, across.start + at, y)
 
       spec x = across.start + at
-      prove number == @number_at(x, y)
       proof count_step(self, area, x, y)
       if number == clean { continue }
 
@@ -327,17 +310,12 @@ inline fn add_lines(
   var starts = bits & ~(bits <<% 1), lasts = bits & ~(bits >> 1)
   spec var done = 0
   while starts != 0 {
-    invariant 0 <= done <= count and edges_from(starts, lasts, bits, done)
+    // The stretches before bit `done` are in the runs, and the others are still to come.
     invariant lines.have_runs_before(first + done, runs, gap)
+    invariant 0 <= done <= count and edges_from(starts, lasts, bits, done)
 
     proof next_stretch(starts, lasts, bits, done)
     (start, end) = (first + masks.first_set_bit(starts), first + masks.first_set_bit(lasts) + 1)
-    prove every line in first + done..start { not lines.has_ink(line) } by {
-      prove not has_bit(bits, line - first)
-    }
-
-    prove every line in start..end { lines.has_ink(line) } by { prove has_bit(bits, line - first) }
-    prove has_bit(bits, end - 1 - first)
 
     spec before = runs
     if runs.last() is some(last) and start - last.end < gap {
@@ -353,11 +331,6 @@ inline fn add_lines(
   }
 
   proof no_more_stretches(lasts, bits, done)
-  prove every line in first + done..first + count { not lines.has_ink(line) } by {
-    prove not has_bit(bits, line - first)
-  }
-
-  proof past_clean_lines(lines, first + done, first + count, runs, gap)
 }
 
 // Joins the stretches that are less than `gap` apart. This is far quicker than a profile, since it
@@ -374,7 +347,8 @@ pub simd fn Ink.runs(self, area: Rect, gap: Gap) -> Runs {
   var in_columns = List.filled(across.size(), u64(0))
   spec dots = @dots()
   for y in down.start..down.end {
-    invariant runs.columns.is_empty() and rows.have_runs_before(y * tile_height, runs.rows, gap)
+    // The rows above are in runs, and each column's bit says whether it has ink there.
+    invariant rows.have_runs_before(y * tile_height, runs.rows, gap)
     invariant every at, word in in_columns {
       columns_seen(
         word,
@@ -389,31 +363,15 @@ pub simd fn Ink.runs(self, area: Rect, gap: Gap) -> Runs {
     top = y * tile_height
     wanted_rows = bits_in(area.rows, top)
     var is_wanted: Tile = [0; tile_height], in_rows: Tile = [0; tile_height]
-    for k in 0..tile_height {
-      invariant every j in 0..k {
-        is_wanted[j] == if has_bit(wanted_rows, j) { ~u64(0) } else { 0 }
-      }
-
-      is_wanted[k] = 0 -% ((wanted_rows >> k) & 1)
-    }
+    for k in 0..tile_height { is_wanted[k] = 0 -% ((wanted_rows >> k) & 1) }
 
     spec (start, end) = (clamped(area.rows, top), clamped(area.rows, top + tile_height))
     for at, number in @grid[y * @across()..][across.start..across.end] {
       spec x = across.start + at
 
+      // Each of these rows has been seen as far as this tile.
       invariant every k in 0..tile_height {
         row_seen(in_rows[k], dots, area, top + k, x * tile_width)
-      }
-
-      invariant every other, word in in_columns {
-        columns_seen(
-          word,
-          dots,
-          area,
-          (across.start + other) * tile_width,
-          area.rows.start,
-          if other < at { end } else { start },
-        )
       }
 
       spec left = x * tile_width
@@ -428,11 +386,6 @@ pub simd fn Ink.runs(self, area: Rect, gap: Gap) -> Runs {
       tile = @tiles.get(number)
       var in_any: u64 = 0
       for k in 0..tile_height {
-        invariant columns_seen(in_any, dots, area, left, start, clamped(area.rows, top + k))
-        invariant every j in 0..tile_height {
-          row_seen(in_rows[j], dots, area, top + j, if j < k { left + tile_width } else { left })
-        }
-
         bits = tile[k] & is_wanted[k] & wanted
         prove if area.rows.start <= top + k < area.rows.end {
           word_shows(tile[k], dots, left, top + k) and bits == tile[k] & wanted
@@ -456,14 +409,10 @@ pub simd fn Ink.runs(self, area: Rect, gap: Gap) -> Runs {
 
   proof past_the_end(rows, down.end * tile_height, runs.rows, gap)
   for at, bits in in_columns {
-    invariant rows.have_runs(runs.rows, gap)
-    invariant columns.have_runs_before((across.start + at) * tile_width, runs.columns, gap)
-
     left = (across.start + at) * tile_width
     prove columns_seen(bits, dots, area, left, area.rows.start, area.rows.end)
     add_lines(edit runs.columns, left, bits, gap, proof_only(columns), proof_only(tile_width))
   }
 
-  proof past_the_end(columns, across.end * tile_width, runs.columns, gap)
   runs
 }

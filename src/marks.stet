@@ -65,9 +65,10 @@ pub fn find_print(ink: Ink, area: Rect, scale: Scale) -> Print? {
   spec dots = ink.dots()
   var found: Print? = none, pending = Deque<Rect>()
   pending.push_back(area)
-  prove pending.items()[0] == area
   while pending.pop_front() is some(part) {
     invariant every part in pending.items() { area.contains(part) }
+
+    // No cut goes through print, so each mark is in the box, or whole in a part that's still to do.
     invariant every mark: Rect {
       if area.contains(mark) and is_print(dots, mark, scale) {
         (found is some(print) and print.box.contains(mark))

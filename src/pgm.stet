@@ -92,8 +92,6 @@ fn skip_blanks(bytes: [u8], start: Size) -> Size {
 
   var is_in_comment = false
   for at in start..bytes.size {
-    invariant blanks_end(bytes, at, is_in_comment) == blanks_end(bytes, start, false)
-
     byte = bytes[at]
     is_in_comment = byte == '#' or (is_in_comment and byte is not '\n' | '\r')
     if not is_in_comment and not byte.is_space() { return at }
@@ -116,11 +114,7 @@ fn read_number(bytes: [u8], edit at: Size) -> Side {
 
   start = skip_blanks(bytes, at)
   var end = start
-  while end < bytes.size and bytes[end].is_digit() {
-    invariant digits_end(bytes, end) == digits_end(bytes, start)
-
-    end += 1
-  }
+  while end < bytes.size and bytes[end].is_digit() { end += 1 }
 
   if end >= bytes.size { fail Problem.cut_short }
   if start == at { fail Problem.bad_header }

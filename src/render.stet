@@ -75,10 +75,6 @@ pub fn write_page(scan: Scan, placement: Placement, shade: u8, edit out: Output)
 
   paper = List.filled(window.width(), shade)
   for y in window.rows.start..crop.rows.start {
-    invariant every file: List<u8> {
-      out.added == old out.added + placed_page(file, scan, placement, shade).bytes_before(y)
-    }
-
     prove every file: List<u8> {
       grows_by(placed_page(file, scan, placement, shade), y, paper)
     } by {
@@ -127,8 +123,6 @@ pub fn write_page(scan: Scan, placement: Placement, shade: u8, edit out: Output)
 
     prove every file: List<u8> {
       grows_by(placed_page(file, scan, placement, shade), y, paper)
-    } by {
-      paper_row(placed_page(file, scan, placement, shade), y, paper)
     }
 
     out.add(paper)

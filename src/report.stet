@@ -75,8 +75,6 @@ fn lines_of(entries: [Entry]) -> Text {
   var text = ""
   for at, entry in entries {
     invariant text.is_empty() or text.ends_with("\n")
-    invariant text.bytes.count_of('\n') == at
-    invariant every done in entries[..at] { has_line(text, done.line()) }
 
     line = entry.line()
     prove every done in entries[..at] { has_line(text + line, done.line()) } by {
@@ -128,9 +126,7 @@ pub fn summary(entries: [Entry]) -> Text {
 
   (listed, ending) = (notable(entries), totals.join(", ") + "\n")
   lines = lines_of(listed)
-  prove every entry in listed { has_line(lines + ending, entry.line()) } by {
-    keeps_line([], lines, ending, entry.line())
-  }
+  prove every entry in listed { has_line(lines + ending, entry.line()) }
 
   lines + ending
 }

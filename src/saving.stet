@@ -25,8 +25,6 @@ pub fn Output.add(edit self, bytes: [u8]) {
 
   var rest = bytes
   loop {
-    invariant @added + rest == old @added + bytes
-
     room = block_bytes - @writer.position() % block_bytes
     if rest.size < room { return @write(rest) }
 

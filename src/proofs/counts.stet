@@ -26,13 +26,6 @@ proof fn tile_at(ink: Ink, x: Int, y: Int) {
       y * tile_height,
     )
   }
-
-  place_of(x, y, tiles_across(ink.width))
-}
-
-proof fn one_bit_less(word: u64, k: Int) {
-  require 0 <= k < 64
-  claim (word >> k).count_ones() == (word >> k >> 1).count_ones() + Int(has_bit(word, k)) by bits
 }
 
 proof fn ones_from(bits: u64, dots: Dots, columns: Span, left: Int, y: Int, k: Int) {
@@ -45,7 +38,6 @@ proof fn ones_from(bits: u64, dots: Dots, columns: Span, left: Int, y: Int, k: I
   claim (bits >> k).count_ones()
     == dots.in_row(y, clamped(columns, left + k), clamped(columns, left + 64))
 
-  one_bit_less(bits, k)
   row_splits(
     dots,
     y,
@@ -55,10 +47,7 @@ proof fn ones_from(bits: u64, dots: Dots, columns: Span, left: Int, y: Int, k: I
   )
   prove dots.in_row(y, clamped(columns, left + k), clamped(columns, left + k + 1))
     == Int(has_bit(bits, k))
-  if k < 63 {
-    prove bits >> k >> 1 == bits >> (k + 1) by bits
-    ones_from(bits, dots, columns, left, y, k + 1)
-  }
+  if k < 63 { ones_from(bits, dots, columns, left, y, k + 1) }
 }
 
 proof fn ones_in_word(word: u64, wanted: u64, dots: Dots, columns: Span, left: Int, y: Int) {
@@ -98,13 +87,6 @@ proof fn ones_in_tile(
 proof fn clean_tile(tile: Tile, dots: Dots, height: Int, left: Int, top: Int) {
   require tile_shows(tile, dots, height, left, top), every row in 0..tile_height { tile[row] == 0 }
   claim dots.is_clean(left, left + tile_width, top, min(top + tile_height, height))
-
-  prove every y in top..min(top + tile_height, height) {
-    every x in left..left + tile_width { not dots.has(x, y) }
-  } by {
-    prove word_shows(tile[y - top], dots, left, y)
-    prove not has_bit(tile[y - top], x - left)
-  }
 }
 
 // The ink of `area` that's above the tiles at `y`, or level with them and left of the one at `x`.
@@ -153,8 +135,6 @@ proof fn count_step(ink: Ink, area: Rect, x: Int, y: Int) {
   box_splits_across(dots, start, left, right, top, bottom)
   box_splits_across(dots, start, right, end, top, bottom)
   box_splits_down(dots, start, end, area.rows.start, top, bottom)
-  box_splits_down(dots, start, end, area.rows.start, bottom, area.rows.end)
-  tile_at(ink, x, y)
   if ink.number_at(x, y) == clean {
     clean_tile(ink.tiles.all[0], dots, ink.height, x * tile_width, y * tile_height)
     clean_box(dots, left, right, top, bottom)

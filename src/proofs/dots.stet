@@ -46,7 +46,6 @@ pub proof fn empty_box(dots: Dots, left: Int, right: Int, top: Int, bottom: Int)
 pub proof fn clean_row(dots: Dots, y: Int, left: Int, right: Int) {
   claim (dots.in_row(y, left, right) == 0) == every x in left..right { not dots.has(x, y) }
 
-  count_range(range_list(left, right), x => dots.has(x, y))
   prove every x in left..right { range_list(left, right)[x - left] == x }
 }
 
@@ -54,22 +53,12 @@ pub proof fn clean_box(dots: Dots, left: Int, right: Int, top: Int, bottom: Int)
   decreases bottom - top
   claim if dots.is_clean(left, right, top, bottom) { dots.in_box(left, right, top, bottom) == 0 }
 
-  if top < bottom {
-    clean_box(dots, left, right, top, bottom - 1)
-    clean_row(dots, bottom - 1, left, right)
-  }
-}
-
-pub proof fn column_splits(dots: Dots, x: Int, top: Int, middle: Int, bottom: Int) {
-  require top <= middle <= bottom
-  claim dots.in_column(x, top, bottom)
-    == dots.in_column(x, top, middle) + dots.in_column(x, middle, bottom)
+  if top < bottom { clean_box(dots, left, right, top, bottom - 1) }
 }
 
 pub proof fn clean_column(dots: Dots, x: Int, top: Int, bottom: Int) {
   claim (dots.in_column(x, top, bottom) == 0) == every y in top..bottom { not dots.has(x, y) }
 
-  count_range(range_list(top, bottom), y => dots.has(x, y))
   prove every y in top..bottom { range_list(top, bottom)[y - top] == y }
 }
 

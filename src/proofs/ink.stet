@@ -27,11 +27,6 @@ spec fn grid_shows(grid: [u32], tiles: [Tile], dots: Dots, height: Int) -> Bool 
   }
 }
 
-proof fn place_of(x: Int, y: Int, across: Int) {
-  require 0 <= x < across, y >= 0
-  claim (y * across + x) % across == x and (y * across + x) / across == y
-}
-
 proof fn one_more_tile(
   grid: [u32],
   tiles: [Tile],
@@ -47,24 +42,6 @@ proof fn one_more_tile(
   require grid.size == top / tile_height * tiles_across(dots.width) + left / tile_width
   require number < more.size, tile_shows(more[number], dots, height, left, top)
   claim grid_shows(grid + [number], more, dots, height)
-
-  place_of(left / tile_width, top / tile_height, tiles_across(dots.width))
-}
-
-proof fn more_rows_change_no_word(
-  word: u64,
-  dots: Dots,
-  rows: Int,
-  piece: [u8],
-  left: Int,
-  y: Int,
-) {
-  require dots.pixels.size == rows * dots.width, y < rows, word_shows(word, dots, left, y)
-  claim word_shows(word, dots.with_rows(piece), left, y)
-
-  prove every k in 0..64 {
-    dots.with_rows(piece).has(left + k, y) == dots.has(left + k, y)
-  }
 }
 
 proof fn more_rows_change_no_tile(
@@ -92,20 +69,5 @@ proof fn more_rows_change_no_tile(
     (tile, left, top) = (tiles[number], place % across * tile_width, place / across * tile_height)
     prove place / across < rows / tile_height
     prove tile_shows(tile, dots, height, left, top)
-    prove every row in 0..min(tile_height, height - top) {
-      word_shows(tile[row], more, left, top + row)
-    } by {
-      more_rows_change_no_word(tile[row], dots, rows, piece, left, top + row)
-    }
-  }
-}
-
-proof fn dark_in_piece(dots: Dots, rows: Int, piece: [u8], height: Int, left: Int, y: Int) {
-  require rows >= 0, dots.pixels.size == rows * dots.width, piece.size == height * dots.width
-  require 0 <= y < height, 0 <= left < dots.width
-  claim every k in 0..64 {
-    at = y * dots.width + left + k
-    dots.with_rows(piece).has(left + k, rows + y)
-      == (left + k < dots.width and at < piece.size and piece[at] < dots.level)
   }
 }

@@ -16,8 +16,6 @@ proof fn total_of_part(dots: Dots, area: Rect, part: Rect) {
 
   (left, right, top, bottom) =
     (area.columns.start, area.columns.end, part.rows.start, part.rows.end)
-  box_splits_down(dots, left, right, area.rows.start, top, area.rows.end)
-  box_splits_down(dots, left, right, top, bottom, area.rows.end)
   box_splits_across(dots, left, part.columns.start, right, top, bottom)
   box_splits_across(dots, part.columns.start, part.columns.end, right, top, bottom)
 }
@@ -40,10 +38,8 @@ proof fn ink_carries_over(dots: Dots, from: Rect, to: Rect, axis: Axis, line: In
 
   if axis == :rows {
     clean_row(dots, line, from.columns.start, from.columns.end)
-    clean_row(dots, line, to.columns.start, to.columns.end)
   } else {
     clean_column(dots, line, from.rows.start, from.rows.end)
-    clean_column(dots, line, to.rows.start, to.rows.end)
   }
 }
 
@@ -67,45 +63,22 @@ proof fn stays_unbroken(dots: Dots, from: Rect, to: Rect, axis: Axis, run: Span,
   } by {
     ink_carries_over(dots, from, to, axis, line)
   }
-
-  prove every at in run.start..run.end - gap { not after.are_clean(at, at + gap) } by {
-    prove not before.are_clean(at, at + gap)
-  }
 }
 
 proof fn lies_in_one_run(lines: Lines, runs: [Span], gap: Gap, span: Span) {
   require lines.have_runs(runs, gap), lines.is_unbroken(span, gap)
   claim any run in runs { run.contains(span) }
 
-  prove lines.has_ink(span.start) and lines.has_ink(span.end - 1)
-  prove any run in runs { run.start <= span.start < run.end }
-
   if runs.find_where(run => run.start <= span.start < run.end) is some(at) {
     run = runs[at]
-    prove every other in runs { other.start < other.end }
-    prove every k, other in runs { other.end <= run.end or run.end + gap <= other.start } by {
-      cases k < at
-      cases k == at
-    }
 
     prove lines.are_clean(run.end, run.end + gap)
-    prove span.end <= run.end or run.end < span.end - gap
-    prove run.contains(span)
   }
 }
 
 spec fn are_cuts(dots: Dots, area: Rect, gap: Gap, rows: [Span], columns: [Span]) -> Bool {
   Lines { dots, area, axis: :rows }.have_runs(rows, gap)
     and Lines { dots, area, axis: :columns }.have_runs(columns, gap)
-}
-
-proof fn runs_lie_in_order(lines: Lines, runs: [Span], gap: Gap) {
-  require lines.have_runs(runs, gap)
-  claim every run in runs {
-    lines.span().contains(run) and runs[0].start <= run.start < run.end <= runs[runs.size - 1].end
-  }
-
-  prove every run in runs { lines.has_ink(run.start) and run.start < run.end }
 }
 
 proof fn cuts_miss_print(dots: Dots, area: Rect, scale: Scale, rows: [Span], columns: [Span]) {
@@ -124,13 +97,9 @@ proof fn cuts_miss_print(dots: Dots, area: Rect, scale: Scale, rows: [Span], col
     }
   } by {
     stays_unbroken(dots, mark, area, :rows, mark.rows, scale.gap)
-    stays_unbroken(dots, mark, area, :columns, mark.columns, scale.gap)
     lies_in_one_run(Lines { dots, area, axis: :rows }, rows, scale.gap, mark.rows)
     lies_in_one_run(Lines { dots, area, axis: :columns }, columns, scale.gap, mark.columns)
   }
-
-  runs_lie_in_order(Lines { dots, area, axis: :rows }, rows, scale.gap)
-  runs_lie_in_order(Lines { dots, area, axis: :columns }, columns, scale.gap)
 }
 
 proof fn uncut_ink_is_print(dots: Dots, area: Rect, scale: Scale, rows: [Span], columns: [Span]) {
@@ -141,9 +110,6 @@ proof fn uncut_ink_is_print(dots: Dots, area: Rect, scale: Scale, rows: [Span], 
 
   if rows.size == 1 and columns.size == 1 {
     mark = Rect { columns: columns[0], rows: rows[0] }
-    (across, down) = (Lines { dots, area, axis: :columns }, Lines { dots, area, axis: :rows })
-    runs_lie_in_order(down, rows, scale.gap)
-    runs_lie_in_order(across, columns, scale.gap)
     prove every y in area.rows.start..area.rows.end {
       every x in area.columns.start..area.columns.end {
         if dots.has(x, y) {
@@ -153,7 +119,6 @@ proof fn uncut_ink_is_print(dots: Dots, area: Rect, scale: Scale, rows: [Span], 
     } by {
       clean_row(dots, y, area.columns.start, area.columns.end)
       clean_column(dots, x, area.rows.start, area.rows.end)
-      prove down.has_ink(y) and across.has_ink(x)
     }
 
     stays_unbroken(dots, area, mark, :rows, mark.rows, scale.gap)

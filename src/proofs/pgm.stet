@@ -19,8 +19,6 @@ proof fn same_number(start: [u8], file: [u8], at: Int, number: Int) {
 
   same_blanks(start, file, at, false)
   same_digits(start, file, blanks_end(start, at, false))
-  (from, to) = (blanks_end(start, at, false), number_end(start, at))
-  prove file[from..to] == start[from..to]
 }
 
 proof fn more_bytes_change_no_header(start: [u8], file: [u8], header: Header) {
@@ -28,6 +26,4 @@ proof fn more_bytes_change_no_header(start: [u8], file: [u8], header: Header) {
   claim has_header(file, header)
 
   same_number(start, file, 2, header.width)
-  same_number(start, file, number_end(start, 2), header.height)
-  same_number(start, file, number_end(start, number_end(start, 2)), header.white)
 }

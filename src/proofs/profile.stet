@@ -88,11 +88,6 @@ proof fn bytes_add(word: u64, bits: u64, at: Int) {
     == byte_of(word, at) + Int(has_bit(bits, 8 * at)) by bits
 }
 
-proof fn shifted_bit(bits: u64, k: Int) {
-  require 0 <= k < 64
-  claim has_bit(bits >> (k % 8), 8 * (k / 8)) == has_bit(bits, k) by bits
-}
-
 proof fn one_tally(before: Tallies, after: Tallies, bits: u64, k: Int) {
   require 0 <= k < 64, every j in 0..64 { tallied(before, j) < 255 }
   require after[k % 8] == before[k % 8] +% ((bits >> (k % 8)) & 0x0101_0101_0101_0101)
@@ -103,7 +98,6 @@ proof fn one_tally(before: Tallies, after: Tallies, bits: u64, k: Int) {
   }
 
   bytes_add(before[k % 8], bits >> (k % 8), k / 8)
-  shifted_bit(bits, k)
 }
 
 proof fn row_counted(rows: [Int], dots: Dots, area: Rect, band: Band, left: Int, y: Int) {
@@ -121,8 +115,6 @@ proof fn row_counted(rows: [Int], dots: Dots, area: Rect, band: Band, left: Int,
     left,
     y + 1,
   )
-
-  row_splits(dots, y, area.columns.start, from, to)
 }
 
 proof fn column_counted(columns: [Int], dots: Dots, area: Rect, band: Band, x: Int) {
@@ -137,8 +129,6 @@ proof fn column_counted(columns: [Int], dots: Dots, area: Rect, band: Band, x: I
     band,
     x + 1,
   )
-
-  column_splits(dots, x, area.rows.start, band.start, band.end)
 }
 
 proof fn row_tallied(
@@ -159,11 +149,6 @@ proof fn row_tallied(
   }
 
   claim tallies_reach(after, dots, area, left, top, y + 1)
-
-  prove every k in 0..64 {
-    dots.in_column(left + k, top, y + 1)
-      == dots.in_column(left + k, top, y) + Int(dots.has(left + k, y))
-  }
 }
 
 proof fn past_clean_tile(
@@ -188,19 +173,16 @@ proof fn past_clean_tile(
     tallies_reach(tallies, dots, area, left, band.start, bottom)
 
   (from, to) = (clamped(area.columns, left), clamped(area.columns, left + tile_width))
-  tile_at(ink, x, y)
   clean_tile(ink.tiles.all[0], dots, ink.height, left, y * tile_height)
   prove every row in top..bottom {
     dots.in_row(row, area.columns.start, to) == dots.in_row(row, area.columns.start, from)
   } by {
     clean_row(dots, row, from, to)
-    row_splits(dots, row, area.columns.start, from, to)
   }
 
   prove every k in 0..64 {
     dots.in_column(left + k, band.start, bottom) == dots.in_column(left + k, band.start, top)
   } by {
     clean_column(dots, left + k, top, bottom)
-    column_splits(dots, left + k, band.start, top, bottom)
   }
 }

@@ -21,7 +21,6 @@ proof fn paper_row(page: PlacedPage, y: Int, paper: [u8]) {
   claim grows_by(page, y, paper)
 
   next_row(page, y)
-  prove page.row(y) == paper
 }
 
 proof fn scanned_row(page: PlacedPage, rows: Span, pixels: [u8], y: Int, paper: [u8]) {
@@ -38,7 +37,4 @@ proof fn scanned_row(page: PlacedPage, rows: Span, pixels: [u8], y: Int, paper: 
   claim grows_by(page, y, drawn(pixels[(y - rows.start) * width..][..width], page.placement, paper))
 
   next_row(page, y)
-  row = pixels[(y - rows.start) * width..][..width]
-  prove every x in 0..width { page.file.get(page.header.size + y * width + x) == row[x] }
-  prove page.row(y) == drawn(row, page.placement, paper)
 }

@@ -4,18 +4,9 @@ part of report
 proof fn keeps_line(before: [u8], text: [u8], after: [u8], line: [u8]) {
   require has_line(text, line), before.is_empty() or before[before.size - 1] == '\n'
   claim has_line(before + text + after, line)
-
-  all = before + text + after
-  prove every at in 0..text.size {
-    if (at == 0 or text[at - 1] == '\n') and appears_at(text, line, at) { has_line(all, line) }
-  } by {
-    prove appears_at(all, line, before.size + at)
-  }
 }
 
 proof fn last_line(text: [u8], line: [u8]) {
   require line.size > 0, text.is_empty() or text[text.size - 1] == '\n'
   claim has_line(text + line, line)
-
-  prove appears_at(text + line, line, text.size)
 }

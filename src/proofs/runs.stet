@@ -37,7 +37,6 @@ proof fn next_stretch(starts: u64, lasts: u64, bits: u64, done: Int) {
   )
 
   clear_until_start(starts, lasts, bits, done)
-  prove start <= last
   prove every k in start..last + 1 { has_bit(bits, k) } by { prove not has_bit(lasts, k - 1) }
 }
 
@@ -59,14 +58,6 @@ proof fn one_more_run(lines: Lines, done: Int, runs: [Span], gap: Gap, stretch: 
   require lines.have_runs_before(done, runs, gap), comes_next(lines, done, stretch)
   require if runs.last() is some(last) { stretch.start - last.end >= gap }
   claim lines.have_runs_before(stretch.end, runs + [stretch], gap)
-
-  prove every at in stretch.start..stretch.end { not lines.are_clean(at, at + gap) } by {
-    prove lines.has_ink(at)
-  }
-
-  prove lines.is_unbroken(stretch, gap)
-  prove every run in runs { run.start < run.end }
-  prove (runs + [stretch])[runs.size] == stretch
 }
 
 proof fn longer_run(lines: Lines, done: Int, runs: [Span], gap: Gap, stretch: Span) {
@@ -77,26 +68,12 @@ proof fn longer_run(lines: Lines, done: Int, runs: [Span], gap: Gap, stretch: Sp
   spec longer = Span { start: last.start, end: stretch.end }
   claim lines.have_runs_before(stretch.end, runs.with_item_at(runs.size - 1, longer), gap)
 
-  prove lines.is_unbroken(last, gap)
-  prove every at in longer.start..longer.end - gap { not lines.are_clean(at, at + gap) } by {
-    prove lines.has_ink(last.end - 1) and lines.has_ink(max(at, stretch.start))
-  }
-
-  prove lines.is_unbroken(longer, gap)
-  prove runs.with_item_at(runs.size - 1, longer)[runs.size - 1] == longer
-}
-
-proof fn past_clean_lines(lines: Lines, done: Int, end: Int, runs: [Span], gap: Int) {
-  require lines.have_runs_before(done, runs, gap), done <= end
-  require every line in done..end { not lines.has_ink(line) }
-  claim lines.have_runs_before(end, runs, gap)
+  prove every at in longer.start..longer.end - gap { not lines.are_clean(at, at + gap) }
 }
 
 proof fn past_the_end(lines: Lines, done: Int, runs: [Span], gap: Int) {
   require lines.have_runs_before(done, runs, gap), done >= lines.span().end
   claim lines.have_runs(runs, gap)
-
-  prove every run in runs { lines.has_ink(run.end - 1) }
 }
 
 // The word has a bit for each column of the area from `left` on that has ink between two rows.
@@ -135,8 +112,6 @@ proof fn columns_join(
   prove every k in 0..64 {
     dots.in_column(left + k, top, bottom)
       == dots.in_column(left + k, top, middle) + dots.in_column(left + k, middle, bottom)
-  } by {
-    column_splits(dots, left + k, top, middle, bottom)
   }
 }
 
@@ -211,13 +186,8 @@ proof fn nothing_seen(in_rows: Tile, in_columns: u64, ink: Ink, area: Rect, x: I
   prove every row in start..end {
     dots.in_row(row, area.columns.start, to) == dots.in_row(row, area.columns.start, from)
   } by {
-    clean_row(dots, row, from, to)
     row_splits(dots, row, area.columns.start, from, to)
   }
 
-  prove every k in 0..64 { dots.in_column(left + k, start, end) == 0 } by {
-    clean_column(dots, left + k, start, end)
-  }
-
-  columns_join(in_columns, 0, dots, area, left, area.rows.start, start, end)
+  prove every k in 0..64 { dots.in_column(left + k, start, end) == 0 }
 }
