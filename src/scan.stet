@@ -39,6 +39,10 @@ pub fn Scan.of(take bytes: List<u8>) -> Scan {
 // what's wrong with it.
 pub fn Scan.open(path: Path) -> Scan? {
   claim never uses files except [files.read]
+  claim if result is some(scan) {
+    any io.File.stat returned stat { stat.size == scan.header.file_size() }
+  }
+
   claim every contents: List<u8> {
     if result is some(scan)
         and io.holds(path.display(), contents)

@@ -159,6 +159,14 @@ fn Sheet.page(edit self, area: Rect) -> Page {
 fn Sheet.verdict(edit self, is_double: Bool) -> Verdict {
   claim if succeeds { pages_have_their_print(result, @ink.dots(), @scale) }
 
+  // No page is called blank without being looked at.
+  claim if succeeds and result is :single(page) { Sheet.page returned page }
+  claim if succeeds and result is :double(left, right) {
+    Sheet.page.calls.size == 2
+      and Sheet.page.calls[0].result == left
+      and Sheet.page.calls[1].result == right
+  }
+
   bounds = @scan.header.bounds()
   if not is_double { return :single(@page(bounds)) }
 
@@ -182,6 +190,8 @@ pub fn judge(scan: Scan, paper: Paper, is_double: Bool, speck: u32?) -> Verdict 
       pages_have_their_print(result, dots, scale_of(scan.header, is_double, speck))
     }
   }
+
+  claim if succeeds and result is not :doubtful(_) { Sheet.verdict returned result }
 
   header = scan.header
   if 2 * Int(paper.shade) < header.white { return :doubtful(:too_dark) }
