@@ -177,6 +177,12 @@ fn Job.write_sheet(
       and every at, entry in result { @records(entry, planned[at], scan, paper) }
   }
 
+  claim if succeeds {
+    every entry in result {
+      entry.page is none or entry.page == page_name(index, names.size, entry.part)
+    }
+  }
+
   claim if succeeds and examined is :unreadable(reason) {
     result.size == 1 and result[0].result == :unreadable(reason)
   }
