@@ -98,3 +98,27 @@ test "a double page isn't split through print" {
   sheet.write(Rect(60, 40, 120, 77))
   expect double(sheet) == :doubtful(:no_fold)
 }
+
+test "a mark that lies across a clean fold isn't two specks" {
+  var sheet = bordered(240)
+  sheet.paint(Rect(118, 80, 4, 1))
+  expect double(sheet) == :doubtful(:print_at_edge)
+}
+
+test "a page number in the columns of a skewed binding isn't lost with them" {
+  var sheet = bordered(480)
+  for y in 0..160 { sheet.paint(Rect(230 + y / 8, y, 2, 1)) }
+  expect double(sheet) == :double(:blank, :blank)
+
+  sheet.paint(Rect(233, 135, 2, 5))
+  expect double(sheet) == :doubtful(:print_at_edge)
+}
+
+test "a mark outside the frame isn't shadow just because it touches the fold" {
+  var sheet = Canvas(240, 160)
+  sheet.fold_corner(30)  // This puts the middle of the frame at column 136.
+  expect double(sheet) == :double(:blank, :blank)
+
+  sheet.paint(Rect(135, 15, 1, 6))
+  expect double(sheet) == :doubtful(:print_at_edge)
+}
