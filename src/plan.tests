@@ -195,3 +195,64 @@ test "a tiny or noisy image gets the plain version's verdict" (
   image = Image { ..sheet.image(), white: max(white, 1) }
   expect sheet.verdict(is_double, white: image.white) == plain.judge(image, is_double)
 }
+
+// Makes an empty sheet with crooked borders and a dog-ear. If it's double, it may have a skewed
+// binding.
+fn shadowed_sheet(edit rng: random.Rng, is_double: Bool) -> Canvas {
+  var sheet = Canvas(if is_double { 480 } else { 100 }, 120)
+  sheet.surround(sheet.image().bounds().grown(4 - rng.below(12)), rng.between(-1, 1))
+  sheet.fold_corner(rng.below(26))
+  if is_double {
+    (left, width, drift) = (rng.between(230, 245), rng.below(4), rng.between(-22, 22))
+    for y in 0..120 { sheet.paint(Rect(left + y * drift / 120, y, width, 1)) }
+  }
+
+  sheet
+}
+
+// Places a mark that's more than a speck, anywhere that's two gaps clear of the shadows and the
+// edges. Half of them are near the middle, where a fold may be.
+fn clear_mark(edit rng: random.Rng, sheet: Canvas) -> Rect {
+  (ink, middle) = (sheet.ink(), sheet.width / 2)
+  reach = if rng.chance(0.5) { 20 } else { middle }
+  loop {
+    (x, y) = (middle + rng.between(-reach, reach), rng.below(sheet.height))
+    mark = Rect(x, y, rng.between(3, 4), rng.between(1, 3))
+    if sheet.image().bounds().contains(mark.grown(8)) and ink.count(mark.grown(8)) == 0 {
+      return mark
+    }
+  }
+}
+
+test "a dark mark that's clear of the shadows is kept, wherever it is" (
+  seed: u32,
+  is_double: Bool,
+) {
+  var rng = random.new(seed)
+  empty = shadowed_sheet(edit rng, is_double)
+  expect empty.verdict(is_double) is :single(:blank) | :double(:blank, :blank)
+
+  for _ in 0..10 {
+    var sheet = copy empty
+    if rng.chance(0.5) { sheet.write(Rect(40, 45, 30, 30)) }
+    if is_double and rng.chance(0.5) { sheet.write(Rect(300, 45, 100, 30)) }
+    mark = clear_mark(edit rng, sheet)
+    sheet.paint(mark)
+
+    verdict = sheet.verdict(is_double)
+    expect verdict is :doubtful(_) or crops(verdict, 0).any(crop => crop.contains(mark))
+  }
+}
+
+test "a faint mark that's clear of the shadows makes an empty sheet doubtful, wherever it is" (
+  seed: u32,
+  is_double: Bool,
+) {
+  var rng = random.new(seed)
+  empty = shadowed_sheet(edit rng, is_double)
+  for _ in 0..10 {
+    var sheet = copy empty
+    sheet.paint(clear_mark(edit rng, empty), 195)
+    expect sheet.verdict(is_double) == :doubtful(:faint_marks)
+  }
+}
