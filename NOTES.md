@@ -31,13 +31,14 @@ Sizes are in *gaps*. A gap is 1/150 of a page's shorter side, and at least 4 pix
   much on the way. A plain black bar that's printed to the edge counts as shadow, and so can a small
   mark within a gap or two of a shadow.
 - The fold is in the middle fifth of a double page. A wide single page with a clean middle is split
-  there too, unless `--sheets single` is given.
+  there too, unless `--sheets single` is given. Ink that runs along the fold for a quarter of the
+  sheet's height is the binding's shadow, so a narrow picture there that's nearly as tall as the
+  sheet is cropped off.
 - A sheet is doubtful if its paper is darker than half of white, a shadow can't be told from print,
-  print lies outside the frame or within a gap of it, a double page has no clear fold, or a page has
-  no mark that's four gaps long, as with a lone page number.
-- A speck outside the frame is counted together with any ink that's within a gap or two of it, inside
-  the frame too. The two halves of a double page are judged apart, so a mark that lies across the
-  fold counts as two, and each may be a speck.
+  print lies outside the frame or within a gap of its edge or the fold, a double page has no clear
+  fold, or a page has no mark that's four gaps long, as with a lone page number.
+- A speck that's outside the frame, or within a gap of the fold, is counted together with any ink
+  that's within a gap or two of it, inside the frame and across the fold too.
 - A page is blank only if it also has no mark that's an eighth darker or lighter than its paper, and
   no more ink than 100 of the largest specks. Otherwise its sheet is doubtful.
 - Where a margin reaches into shadow or off the sheet, it's filled with the shade of the paper.

@@ -118,17 +118,21 @@ fn joined_ink(group: [(Int, Int)], amounts: Map<(Int, Int), Int>) -> Int {
   joined.keys().sum(cell => amounts[cell])
 }
 
-// Gives each cell with ink outside the frame a label, and lets neighbors take the lower one until
-// nothing changes.
-pub fn has_stray_print(ink: Ink, area: Rect, inside: Rect, scale: Scale) -> Bool {
+// Gives a label to each cell with ink outside the frame or in the gutter, and lets neighbors take
+// the lower one until nothing changes.
+pub fn has_stray_print(ink: Ink, area: Rect, inside: Rect, gutter: Span?, scale: Scale) -> Bool {
   var amounts = Map<(Int, Int), Int>(), outside = Set<(Int, Int)>(), at_edge = Set<(Int, Int)>()
-  for y in area.rows.start..area.rows.end {
-    for x in area.columns.start..area.columns.end {
-      cell = ((x - area.columns.start) / scale.gap, (y - area.rows.start) / scale.gap)
+  var in_gutter = Set<(Int, Int)>()
+  for y in 0..ink.image.height {
+    for x in 0..ink.image.width {
+      cell = (x / scale.gap, y / scale.gap)
       pixel = Rect(x, y, 1, 1)
+      is_in_gutter = gutter is some(columns) and columns.contains(pixel.columns)
+      is_outside = is_in_gutter or (area.contains(pixel) and not inside.contains(pixel))
       if is_dark(ink, x, y) { amounts.increment(cell) }
-      if is_dark(ink, x, y) and not inside.contains(pixel) { outside.add(cell) }
-      if not area.contains(pixel.grown(scale.gap)) { at_edge.add(cell) }
+      if is_dark(ink, x, y) and is_outside { outside.add(cell) }
+      if is_in_gutter { in_gutter.add(cell) }
+      if not ink.image.bounds().contains(pixel.grown(scale.gap)) { at_edge.add(cell) }
     }
   }
 
@@ -148,7 +152,10 @@ pub fn has_stray_print(ink: Ink, area: Rect, inside: Rect, scale: Scale) -> Bool
 
   cells.filter(cell => labels[cell] == cell).any(label => {
     group = cells.filter(cell => labels[cell] == label)
-    not group.any(cell => at_edge.has(cell)) and joined_ink(group, amounts) > scale.speck
+    along_fold = group.filter(cell => in_gutter.has(cell)).group_by(cell => cell.1).size
+    is_binding = 4 * along_fold * scale.gap >= ink.image.height
+    is_shadow = is_binding or group.any(cell => at_edge.has(cell))
+    not is_shadow and joined_ink(group, amounts) > scale.speck
   })
 }
 
@@ -174,10 +181,10 @@ pub fn fold(ink: Ink, inside: Rect, gap: Int) -> Span? {
   if widest.size() >= 2 * gap { Span { start: center, end: center } } else { none }
 }
 
-fn page(image: Image, paper: u8, area: Rect, scale: Scale) -> Page {
+fn page(image: Image, paper: u8, area: Rect, gutter: Span?, scale: Scale) -> Page {
   ink = Ink { image, level: u8((3 * Int(paper)).ceil_div(4)) }
   inside = frame(ink, area, scale.gap) else fail Doubt.unclear_shadow
-  if has_stray_print(ink, area, inside, scale) { fail Doubt.print_at_edge }
+  if has_stray_print(ink, area, inside, gutter, scale) { fail Doubt.print_at_edge }
   if print(ink, inside, scale) is some(found) {
     if not inside.grown(-scale.gap).contains(found.box) { fail Doubt.print_at_edge }
     if not found.has_large_mark { fail Doubt.small_marks }
@@ -193,7 +200,8 @@ fn page(image: Image, paper: u8, area: Rect, scale: Scale) -> Page {
     }
   }
 
-  has_marks = has_stray_print(faint, area, clear, scale) or print(faint, clear, scale) is not none
+  has_marks =
+    has_stray_print(faint, area, clear, gutter, scale) or print(faint, clear, scale) is not none
   if has_marks or light > scale.speck { fail Doubt.faint_marks }
   if total(faint, clear) > 100 * scale.speck { fail Doubt.many_specks }
   :blank
@@ -211,13 +219,16 @@ fn pages(image: Image, is_double: Bool, speck: u32?) -> Verdict {
   gap = max(4, min(height, if is_double { width / 2 } else { width }) / 150)
   var scale = Scale { gap, speck: gap * gap / 8 }
   if speck is some(chosen) { scale.speck = chosen }
-  if not is_double { return :single(page(image, paper, image.bounds(), scale)) }
+  if not is_double {
+    return :single(page(image, paper, image.bounds(), none, scale))
+  }
 
   ink = Ink { image, level: u8((3 * Int(paper)).ceil_div(4)) }
   inside = frame(ink, image.bounds(), gap) else fail Doubt.unclear_shadow
   split = fold(ink, inside, gap) else fail Doubt.no_fold
-  left = page(image, paper, Rect(0, 0, split.start, height), scale)
-  :double(left, page(image, paper, Rect(split.end, 0, width - split.end, height), scale))
+  gutter = Span { start: split.start - gap, end: split.end + gap }
+  left = page(image, paper, Rect(0, 0, split.start, height), gutter, scale)
+  :double(left, page(image, paper, Rect(split.end, 0, width - split.end, height), gutter, scale))
 }
 
 pub fn judge(image: Image, is_double: Bool, speck: u32? = none) -> Verdict {

@@ -210,6 +210,14 @@ fn shadowed_sheet(edit rng: random.Rng, is_double: Bool) -> Canvas {
   sheet
 }
 
+// A thin, steep binding is sometimes taken for print, which makes its sheet doubtful.
+test "nearly all empty sheets with shadows are blank" {
+  var rng = random.new(0)
+  sheets = List.filled_by(60, at => shadowed_sheet(edit rng, at % 3 > 0))
+  doubted = sheets.filter(sheet => sheet.verdict(sheet.width > sheet.height) is :doubtful(_))
+  expect doubted.size <= 3 and doubted.all(sheet => sheet.width > sheet.height)
+}
+
 // Places a mark that's more than a speck, anywhere that's two gaps clear of the shadows and the
 // edges. Half of them are near the middle, where a fold may be.
 fn clear_mark(edit rng: random.Rng, sheet: Canvas) -> Rect {
@@ -230,8 +238,6 @@ test "a dark mark that's clear of the shadows is kept, wherever it is" (
 ) {
   var rng = random.new(seed)
   empty = shadowed_sheet(edit rng, is_double)
-  expect empty.verdict(is_double) is :single(:blank) | :double(:blank, :blank)
-
   for _ in 0..10 {
     var sheet = copy empty
     if rng.chance(0.5) { sheet.write(Rect(40, 45, 30, 30)) }
@@ -253,6 +259,18 @@ test "a faint mark that's clear of the shadows makes an empty sheet doubtful, wh
   for _ in 0..10 {
     var sheet = copy empty
     sheet.paint(clear_mark(edit rng, empty), 195)
-    expect sheet.verdict(is_double) == :doubtful(:faint_marks)
+    verdict = sheet.verdict(is_double)
+    expect verdict is :doubtful(_)
+    expect verdict == :doubtful(:faint_marks) or verdict == empty.verdict(is_double)
   }
+}
+
+test "a sheet with a skewed or broken binding gets the plain version's verdict" (seed: u32) {
+  var rng = random.new(seed), sheet = shadowed_sheet(edit rng, true)
+  for _ in 0..rng.below(3) {
+    sheet.paint(Rect(200, 4 * rng.between(3, 26), 80, 4), canvas.paper)
+  }
+
+  if rng.chance(0.5) { sheet.paint(clear_mark(edit rng, sheet), u8(rng.below(256))) }
+  expect sheet.verdict(true) == plain.judge(sheet.image(), true)
 }

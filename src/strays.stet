@@ -1,33 +1,30 @@
 // Finds print that's stranded outside the frame. A frame is a rectangle, so to leave out a wedge or
-// a dog-ear it leaves out some paper too, and a page number there would be lost. Shadow is joined
-// to the page's edge, and such print isn't.
+// a dog-ear it leaves out some paper too, and a page number there would be lost. So would one in
+// the columns of a skewed binding. Shadow is joined to the sheet's edge or runs along its fold, and
+// such print does neither.
 import ./geometry { Rect, Span }
 import ./ink { Gap, Ink }
 import ./marks { Scale }
 
-// Square cells of `size` pixels that cover the page, row by row, and which of them have ink outside
-// the frame.
-type Cells { page: Rect, size: Gap, across: Int, down: Int, is_inked: List<Bool> }
+// Square cells of `size` pixels that cover the sheet, row by row, and which of them have ink
+// outside the frame.
+type Cells { sheet: Rect, size: Gap, across: Int, down: Int, is_inked: List<Bool> }
 
-fn Cells.new(page: Rect, size: Gap) -> Cells {
-  across = page.width().ceil_div(size)
-  down = page.height().ceil_div(size)
-  Cells { page, size, across, down, is_inked: List.filled(across * down, false) }
+fn Cells.new(width: Int, height: Int, size: Gap) -> Cells {
+  (sheet, across, down) = (Rect(0, 0, width, height), width.ceil_div(size), height.ceil_div(size))
+  Cells { sheet, size, across, down, is_inked: List.filled(across * down, false) }
 }
 
-fn Cells.area(self, x: Int, y: Int) -> Rect {
-  Rect(@page.columns.start + x * @size, @page.rows.start + y * @size, @size, @size)
-}
+fn Cells.area(self, x: Int, y: Int) -> Rect { Rect(x * @size, y * @size, @size, @size) }
 
 fn Cells.add(edit self, ink: Ink, strip: Rect) {
-  left = @page.columns.start
   for y in 0..@down {
     band = Rect { ..strip, rows: strip.rows.overlap(@area(0, y).rows) }
     if band.height() <= 0 { continue }
 
     // No clean stretch inside a run is as wide as a cell, so each cell that it meets has ink.
     for run in ink.runs(band, @size).columns {
-      (first, end) = ((run.start - left) / @size, (run.end - left).ceil_div(@size))
+      (first, end) = (run.start / @size, run.end.ceil_div(@size))
       @is_inked[y * @across + first..y * @across + end].fill(true)
     }
   }
@@ -53,12 +50,22 @@ fn Cells.remove_group(edit self, first: Int) -> List<(Int, Int)> {
   group
 }
 
-// The frame's edge may cut a mark into two parts that would each pass for a speck. So this follows
-// a group's ink from cell to cell, inside the frame too.
+// A binding's shadow may be broken, or stop short of the edges, so a long piece of it counts too.
+fn Cells.is_shadow(self, group: [(Int, Int)], gutter: Span?) -> Bool {
+  interior = @sheet.grown(-@size)
+  if group.any(((x, y)) => not interior.contains(@area(x, y))) { return true }
+
+  columns = gutter else return false
+  in_gutter = group.filter(((x, y)) => @area(x, y).columns.overlap(columns).size() > 0)
+  4 * Set.of(in_gutter.map(((_, y)) => y)).size >= @down
+}
+
+// The frame's edge or the fold may cut a mark into two parts that would each pass for a speck. So
+// this follows a group's ink from cell to cell, all over the sheet.
 fn Cells.is_more_than_speck(self, ink: Ink, take group: List<(Int, Int)>, speck: Size) -> Bool {
   var seen = Set.of(group), count = 0
   while group.pop() is some((x, y)) {
-    in_cell = ink.count(@area(x, y).overlap(@page))
+    in_cell = ink.count(@area(x, y).overlap(@sheet))
     if in_cell == 0 { continue }
 
     count += in_cell
@@ -82,17 +89,20 @@ fn strips_around(frame: Rect, page: Rect) -> [Rect; 4] {
   ]
 }
 
-pub fn has_stray_print(ink: Ink, page: Rect, frame: Rect, scale: Scale) -> Bool {
+// `gutter` is the columns around the fold, if the page is half of a double one.
+pub fn has_stray_print(ink: Ink, page: Rect, frame: Rect, gutter: Span?, scale: Scale) -> Bool {
   require page.contains(frame)
 
-  var cells = Cells(page, scale.gap)
+  var cells = Cells(ink.width, ink.height, scale.gap)
   for strip in strips_around(frame, page) { cells.add(ink, strip) }
+  if gutter is some(columns) {
+    cells.add(ink, Rect { ..cells.sheet, columns }.overlap(cells.sheet))
+  }
 
-  interior = page.grown(-scale.gap)
   for cell in 0..cells.is_inked.size {
     if not cells.is_inked[cell] { continue }
     group = cells.remove_group(cell)
-    if group.any(((x, y)) => not interior.contains(cells.area(x, y))) { continue }
+    if cells.is_shadow(group, gutter) { continue }
     if cells.is_more_than_speck(ink, group, scale.speck) { return true }
   }
 

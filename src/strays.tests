@@ -10,7 +10,7 @@ fn dog_eared() -> Canvas {
 }
 
 fn has_stray(sheet: Canvas) -> Bool {
-  has_stray_print(sheet.ink(), Rect(0, 0, 120, 160), Rect(30, 30, 83, 123), Scale {
+  has_stray_print(sheet.ink(), Rect(0, 0, 120, 160), Rect(30, 30, 83, 123), none, Scale {
     gap: 4,
     speck: 2,
   })
@@ -39,6 +39,7 @@ test "matches the plain version" (seed: u32) {
   page = Rect(rng.below(5), rng.below(5), rng.between(60, 65), rng.between(60, 65))
   frame = Rect(rng.between(0, 25), rng.between(0, 25), 45, 45).overlap(page.grown(-rng.below(20)))
   scale = Scale { gap: rng.between(1, 6), speck: rng.below(30) }
-  expect has_stray_print(sheet.ink(), page, frame, scale)
-    == plain.has_stray_print(sheet.plain_ink(), page, frame, scale)
+  gutter: Span? = if rng.chance(0.5) { none } else { Span { start: rng.between(20, 35), end: 40 } }
+  expect has_stray_print(sheet.ink(), page, frame, gutter, scale)
+    == plain.has_stray_print(sheet.plain_ink(), page, frame, gutter, scale)
 }

@@ -14,7 +14,7 @@ import ./strays { has_stray_print }
 pub table Doubt  | message: Str {
   too_dark       | "the paper is too dark"
   unclear_shadow | "the shadow at an edge can't be told from print"
-  print_at_edge  | "there's print in or beside the border"
+  print_at_edge  | "there's print in or beside the border or the fold"
   no_fold        | "it's taken for a double page, but has no clear fold"
   small_marks    | "a page has only small marks"
   many_specks    | "a page has too many specks to be called blank"
@@ -104,18 +104,18 @@ fn Sheet.has_light_marks(self, frame: Rect) -> Bool {
   frame.width() * frame.height() - darker.count(frame) > @scale.speck
 }
 
-fn Sheet.clear_frame(self, ink: Ink, area: Rect) -> Rect {
+fn Sheet.clear_frame(self, ink: Ink, area: Rect, gutter: Span?) -> Rect {
   frame = find_frame(ink, area, @scale.gap) else fail Doubt.unclear_shadow
-  if has_stray_print(ink, area, frame, @scale) { fail Doubt.print_at_edge }
+  if has_stray_print(ink, area, frame, gutter, @scale) { fail Doubt.print_at_edge }
   frame
 }
 
 // A blank page is dropped, so it has to pass a second, closer look.
-fn Sheet.confirm_blank(edit self, area: Rect) {
+fn Sheet.confirm_blank(edit self, area: Rect, gutter: Span?) {
   if @closer_inks.is_empty() { @closer_inks = read_inks(@scan, closer_levels(@shade)) }
 
   ink = @closer_inks[0]
-  frame = @clear_frame(ink, area) catch _ { fail Doubt.faint_marks }
+  frame = @clear_frame(ink, area, gutter) catch _ { fail Doubt.faint_marks }
   if find_print(ink, frame, @scale) is not none or @has_light_marks(frame) {
     fail Doubt.faint_marks
   }
@@ -136,7 +136,7 @@ pub spec fn pages_have_their_print(verdict: Verdict, dots: Dots, scale: Scale) -
   }
 }
 
-fn Sheet.page(edit self, area: Rect) -> Page {
+fn Sheet.page(edit self, area: Rect, gutter: Span?) -> Page {
   claim if succeeds { has_its_print(result, @ink.dots(), @scale) }
 
   // A blank page has no print in its frame.
@@ -144,9 +144,9 @@ fn Sheet.page(edit self, area: Rect) -> Page {
     find_frame(@ink, area, @scale.gap) is some(frame) and has_no_print(@ink.dots(), frame, @scale)
   }
 
-  frame = @clear_frame(@ink, area)
+  frame = @clear_frame(@ink, area, gutter)
   print = find_print(@ink, frame, @scale) else {
-    @confirm_blank(area)
+    @confirm_blank(area, gutter)
     return :blank
   }
 
@@ -168,12 +168,16 @@ fn Sheet.verdict(edit self, is_double: Bool) -> Verdict {
   }
 
   bounds = @scan.header.bounds()
-  if not is_double { return :single(@page(bounds)) }
+  if not is_double { return :single(@page(bounds, none)) }
 
   frame = find_frame(@ink, bounds, @scale.gap) else fail Doubt.unclear_shadow
   fold = find_fold(@ink, frame, @scale.gap) else fail Doubt.no_fold
-  left = @page(Rect { ..bounds, columns: Span { start: 0, end: fold.start } })
-  right = @page(Rect { ..bounds, columns: Span { start: fold.end, end: bounds.columns.end } })
+
+  // A mark that lies across the fold has ink within a gap of it, even if the fold has no columns.
+  gutter = fold.grown(@scale.gap)
+  left = @page(Rect { ..bounds, columns: Span { start: 0, end: fold.start } }, gutter)
+  right =
+    @page(Rect { ..bounds, columns: Span { start: fold.end, end: bounds.columns.end } }, gutter)
   :double(left, right)
 }
 

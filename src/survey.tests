@@ -122,3 +122,14 @@ test "a mark outside the frame isn't shadow just because it touches the fold" {
   sheet.paint(Rect(135, 15, 1, 6))
   expect double(sheet) == :doubtful(:print_at_edge)
 }
+
+test "a binding that's broken, or stops short of the edges, is still shadow" {
+  var sheet = Canvas(240, 320)
+  shade = each(u8(20), 195)
+  sheet.paint(Rect(118, each(0, 8), 4, each(304, 312)), shade)
+  expect double(sheet) == :double(:blank, :blank)
+
+  sheet.paint(Rect(118, 0, 4, 320), shade)
+  for top in [100, 200] { sheet.paint(Rect(118, top, 4, 8), canvas.paper) }
+  expect double(sheet) == :double(:blank, :blank)
+}
