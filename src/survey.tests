@@ -133,3 +133,11 @@ test "a binding that's broken, or stops short of the edges, is still shadow" {
   for top in [100, 200] { sheet.paint(Rect(118, top, 4, 8), canvas.paper) }
   expect double(sheet) == :double(:blank, :blank)
 }
+
+test "white letters that are level with a dog-ear aren't blank" {
+  var sheet = Canvas(120, 160)
+  sheet.paint(Rect(0, 0, 120, 160), 150)
+  sheet.fold_corner(30)
+  sheet.write(Rect(40, 15, 60, 5), 250)
+  expect single(sheet) == :doubtful(:faint_marks)
+}
