@@ -274,3 +274,16 @@ test "a sheet with a skewed or broken binding gets the plain version's verdict" 
   if rng.chance(0.5) { sheet.paint(clear_mark(edit rng, sheet), u8(rng.below(256))) }
   expect sheet.verdict(true) == plain.judge(sheet.image(), true)
 }
+
+test "a light mark that's clear of the shadows makes a gray sheet doubtful, wherever it is" (
+  seed: u32,
+  is_double: Bool,
+) {
+  var rng = random.new(seed), empty = shadowed_sheet(edit rng, is_double)
+  for edit pixel in empty.pixels { pixel = min(pixel, 200) }
+  for _ in 0..10 {
+    var sheet = copy empty
+    sheet.paint(clear_mark(edit rng, empty), u8(rng.between(226, 255)))
+    expect sheet.verdict(is_double) is :doubtful(_)
+  }
+}
