@@ -40,7 +40,8 @@ Sizes are in *gaps*. A gap is 1/150 of a page's shorter side, and at least 4 pix
 - A speck that's outside the frame, or within a gap of the fold, is counted together with any ink
   that's within a gap or two of it, inside the frame and across the fold too.
 - A page is blank only if it also has no mark that's an eighth darker or lighter than its paper, and
-  no more ink than 100 of the largest specks. Otherwise its sheet is doubtful.
+  no more ink in its frame than 100 of the largest specks. Otherwise its sheet is doubtful. All of a
+  page's light pixels count as one mark, even those on its border, but for the sheet's outermost gap.
 - Where a margin reaches into shadow or off the sheet, it's filled with the shade of the paper.
 - Blank, doubtful and unreadable sheets keep their places in the book, and a left-hand page follows
   a double one. A page that faces one of them, or nothing, gets just the margin around its own print.

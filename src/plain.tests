@@ -193,9 +193,11 @@ fn page(image: Image, paper: u8, area: Rect, gutter: Span?, scale: Scale) -> Pag
 
   faint = Ink { image, level: u8((7 * Int(paper)).ceil_div(8)) }
   clear = frame(faint, area, scale.gap) else fail Doubt.faint_marks
+  (columns, gap) = (area.columns.hull(gutter else area.columns), scale.gap)
+  (left, right) = (max(columns.start, gap), min(columns.end, image.width - gap))
   var light = 0
-  for y in clear.rows.start..clear.rows.end {
-    for x in clear.columns.start..clear.columns.end {
+  for y in min(clear.rows.start, gap)..max(clear.rows.end, image.height - gap) {
+    for x in min(clear.columns.start, left)..max(clear.columns.end, right) {
       if 8 * Int(image.pixels[y * image.width + x]) > 9 * Int(paper) { light += 1 }
     }
   }

@@ -98,10 +98,14 @@ fn closer_levels(shade: u8) -> List<u8> {
 // `closer_inks` are at the closer levels. Only a blank page needs them, so they may be unread.
 type Sheet { scan: read Scan, shade: u8, scale: Scale, ink: Ink, closer_inks: List<Ink> }
 
-// Looks for what's lighter than the paper, such as white letters on a gray cover.
-fn Sheet.has_light_marks(self, frame: Rect) -> Bool {
+// Looks for what's lighter than the paper, such as white letters on a gray cover. No shadow is
+// light, so this looks outside the frame too, short of the sliver of white that a scanner may leave
+// at the sheet's edge.
+fn Sheet.has_light_marks(self, area: Rect, frame: Rect, gutter: Span?) -> Bool {
   darker = @closer_inks.get(1) else return false
-  frame.width() * frame.height() - darker.count(frame) > @scale.speck
+  page = Rect { ..area, columns: area.columns.hull(gutter else area.columns) }
+  searched = frame.hull(page.overlap(@scan.header.bounds().grown(-@scale.gap)))
+  searched.width() * searched.height() - darker.count(searched) > @scale.speck
 }
 
 fn Sheet.clear_frame(self, ink: Ink, area: Rect, gutter: Span?) -> Rect {
@@ -116,7 +120,7 @@ fn Sheet.confirm_blank(edit self, area: Rect, gutter: Span?) {
 
   ink = @closer_inks[0]
   frame = @clear_frame(ink, area, gutter) catch _ { fail Doubt.faint_marks }
-  if find_print(ink, frame, @scale) is not none or @has_light_marks(frame) {
+  if find_print(ink, frame, @scale) is not none or @has_light_marks(area, frame, gutter) {
     fail Doubt.faint_marks
   }
 

@@ -141,3 +141,10 @@ test "white letters that are level with a dog-ear aren't blank" {
   sheet.write(Rect(40, 15, 60, 5), 250)
   expect single(sheet) == :doubtful(:faint_marks)
 }
+
+test "a sliver of white outside a gray sheet's border isn't a light mark" {
+  var sheet = bordered()
+  for edit pixel in sheet.pixels { pixel = min(pixel, 150) }
+  sheet.paint(Rect(0, 0, 3, 160), 255)
+  expect single(sheet) == :single(:blank)
+}
