@@ -178,6 +178,46 @@ test "a double page with a very long comment still stands alone" with scenarios 
   })
 }
 
+// A double page lies between single ones. The last two face each other, and so get one size.
+fn with_mixed_book(scene: fn()) {
+  full = sheet(80, [Rect(20, 20, 40, 60)])
+  short = sheet(80, [Rect(20, 20, 40, 10)])
+  double = sheet(160, [Rect(20, 20, 40, 10), Rect(100, 20, 40, 10)])
+  files: List<(Str, [u8])> = [
+    ("in/s1.pgm", short),
+    ("in/s2.pgm", double),
+    ("in/s3.pgm", short),
+    ("in/s4.pgm", full),
+  ]
+  scenarios.run(main, autostart: false, files: files, scene)
+}
+
+fn last_pages_match() -> Bool {
+  read_file_bytes("out/0003.pgm")?.size == read_file_bytes("out/0004.pgm")?.size
+}
+
+test "a double page that's still being saved as the run starts doesn't quietly upset the pairs"
+    with scenarios {
+  with_mixed_book(() => {
+    double = read_file_bytes("in/s2.pgm") else panic("it's in the book")
+    write_file("in/s2.pgm", "")
+    operation = each(1..=160)
+    (run, rewrite) = sim.pause_at_file_operation(
+      operation,
+      1m,
+      () => run_command("in out"),
+      _ => write_file("in/s2.pgm", double),
+    )
+
+    if operation == 160 { expect rewrite is none }  // So the pauses span the whole run.
+    if run.stdout.contains("s2.pgm\twhole\tunreadable") {
+      expect run.exit_code == 1 and operation > 1
+    } else {
+      expect run.exit_code == 0 and last_pages_match()
+    }
+  })
+}
+
 test "two runs at once don't mix their pages" with scenarios {
   with_book(() => check_concurrent("bad out --margin 1", "bad out --margin 2", busy: ["busy"]))
 }
