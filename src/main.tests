@@ -218,6 +218,14 @@ test "a double page that's still being saved as the run starts doesn't quietly u
   })
 }
 
+test "whatever fails during a run, facing pages match if it says that all went well"
+    with scenarios {
+  with_mixed_book(() => {
+    run = simulate(() => run_command("in out"))
+    if run.exit_code == 0 { expect last_pages_match() }
+  })
+}
+
 test "two runs at once don't mix their pages" with scenarios {
   with_book(() => check_concurrent("bad out --margin 1", "bad out --margin 2", busy: ["busy"]))
 }
