@@ -48,6 +48,9 @@ Sizes are in *gaps*. A gap is 1/150 of a page's shorter side, and at least 4 pix
 - Pages aren't straightened or scaled.
 - A scan that can't be read is listed, and isn't copied. That includes a 16-bit file, one with more
   bytes after its pixels, and a link that leads out of the folder.
+- Pages are paired from the headers as the run begins, and one that can't be read then counts as a
+  single page. A sheet that later turns out to have another number of pages is listed as unreadable.
+  Either way, the single pages after it may be paired wrongly until the run is repeated.
 - A large scan is read more than once. If its size or its time of change differs between the
   readings, it and the page that faces it are trimmed again from copies in memory. A change during
   the run that keeps both the size and the time isn't noticed.

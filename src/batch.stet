@@ -37,7 +37,7 @@ fn read_header(path: Path) -> pgm.Header {
 }
 
 fn Job.has_two_pages(self, name: Str) -> Bool {
-  // The failure is reported when the sheet's turn comes. Until then it holds its place in the book.
+  // A sheet that can't be read holds its place in the book, and `examine` checks this guess.
   header = read_header("{@scans}/{name}") catch _ { return @sheets == :double }
   @is_double(header.width, header.height)
 }
@@ -51,7 +51,13 @@ fn load(path: Path, reading: Reading) -> Scan {
   Scan.of(io.read(path))
 }
 
-fn Job.examine(self, name: Str, reading: Reading) -> Sheet {
+// `is_double` is what the sheet was taken for when the book's pages were paired.
+fn Job.examine(self, name: Str, is_double: Bool, reading: Reading) -> Sheet {
+  // A sheet isn't trimmed as anything else, since the pairs after it would be wrong without a word.
+  claim if succeeds and result is :judged(scan, _, _) {
+    @is_double(scan.header.width, scan.header.height) == is_double
+  }
+
   // The scan that's kept for writing is the one that was judged.
   claim if succeeds and result is :judged(scan, shade, verdict) {
     any judge(judged, paper, _, speck) returned found {
@@ -66,9 +72,13 @@ fn Job.examine(self, name: Str, reading: Reading) -> Sheet {
     }
   }
 
+  if @is_double(scan.header.width, scan.header.height) != is_double {
+    return :unreadable("it changed or couldn't be read as the run began")
+  }
+
   scan.bring_into_cache()
   paper = Paper.of(scan)
-  verdict = judge(scan, paper, @is_double(scan.header.width, scan.header.height), @speck)
+  verdict = judge(scan, paper, is_double, @speck)
   :judged(scan, paper.shade, verdict)
 }
 
@@ -236,14 +246,22 @@ fn Job.write_opening(self, names: [Text], opening: Span, sheets: [Sheet]) -> Lis
   entries
 }
 
-fn Job.try_opening(self, names: [Text], opening: Span, reading: Reading) -> List<Entry> {
+fn Job.try_opening(
+  self,
+  names: [Text],
+  is_double: [Bool],
+  opening: Span,
+  reading: Reading,
+) -> List<Entry> {
   claim if succeeds { covers_sheets(result, names, opening) }
 
   // Each name's entries come from examining the scan of that name.
   claim before Job.write_opening(_, _, _, sheets) {
     every at, sheet in sheets {
-      any Job.examine(_, name, _) returned found {
-        name == names[opening.start + at] and identical(found, sheet)
+      any Job.examine(_, name, was_double, _) returned found {
+        name == names[opening.start + at]
+          and was_double == is_double[opening.start + at]
+          and identical(found, sheet)
       }
     }
   }
@@ -252,24 +270,29 @@ fn Job.try_opening(self, names: [Text], opening: Span, reading: Reading) -> List
     last Job.write_opening returned entries and result == entries
   }
 
-  sheets = names[opening.start..opening.end].map(name => @examine(name, reading))
+  sheets = List.filled_by(opening.size(), at => {
+    @examine(names[opening.start + at], is_double[opening.start + at], reading)
+  })
+
   @write_opening(names, opening, sheets)
 }
 
 // A page has to come from the very pixels that were judged. So if a scan changes between its
 // readings, its opening starts over, with copies in memory.
-fn Job.trim_opening(self, names: [Text], opening: Span) -> List<Entry> {
+fn Job.trim_opening(self, names: [Text], is_double: [Bool], opening: Span) -> List<Entry> {
   claim if succeeds { covers_sheets(result, names, opening) }
   claim if succeeds { last Job.try_opening returned entries and result == entries }
 
-  @try_opening(names, opening, :in_pieces) catch Disturbed(_) {
+  @try_opening(names, is_double, opening, :in_pieces) catch Disturbed(_) {
     for index in opening.start..opening.end {
       for part in Part.all {
         io.remove(@page_path(page_name(index, names.size, part)), durable: false)
       }
     }
 
-    @try_opening(names, opening, :whole) catch Disturbed(_) { panic("the scans are in memory") }
+    @try_opening(names, is_double, opening, :whole) catch Disturbed(_) {
+      panic("the scans are in memory")
+    }
   }
 }
 
@@ -287,16 +310,19 @@ pub fn Job.trim(self, names: [Text]) -> List<Entry> {
     }
   }
 
-  claim before Job.trim_opening(_, _, opening) {
-    any openings returned groups { groups.has(opening) }
+  claim before Job.trim_opening(_, _, is_double, opening) {
+    any openings(paired, side) returned groups {
+      paired == is_double and side == @first_page and groups.has(opening)
+    }
   }
 
   sheets = in_reading_order(names.filter(name => is_scan(name)))
-  groups = openings(cores.map(sheets, name => @has_two_pages(name)), @first_page)
+  is_double = cores.map(sheets, name => @has_two_pages(name))
+  groups = openings(is_double, @first_page)
   trimmed = early_sync.map(
     groups,
     @out,
-    opening => @trim_opening(sheets, opening),
+    opening => @trim_opening(sheets, is_double, opening),
     entries => entries.filter_map(entry => entry.page),
   )
 
