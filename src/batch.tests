@@ -1,0 +1,16 @@
+import system { FakeDisk }
+import ./canvas { Canvas }
+
+with Fs, Disk, FileInfo, FileControl = FakeDisk.new()
+
+fn bytes_read() -> Int {
+  Disk.read_at.calls.sum(call => if call.result is :ok(size) { size } else { 0 })
+    + Disk.read_at_yielding.calls.sum(call => if call.result is :ok(size) { size } else { 0 })
+    + Fs.read.calls.sum(call => if call.result is :ok(bytes) { bytes.size } else { 0 })
+}
+
+test "a file of many sheets is refused without being read into memory" {
+  Fs.files["scan"] = List.filled(5, Canvas(200, 200).file()).join([])
+  expect load("scan", :in_pieces) fails pgm.Problem.extra_bytes
+  expect bytes_read() == 1024
+}
