@@ -35,16 +35,18 @@ pub fn Scan.of(take bytes: List<u8>) -> Scan {
   Scan { header: pgm.check_file(bytes, bytes.size), source: :loaded(bytes) }
 }
 
-// Returns none unless it's a sound file that's worth reading in pieces. Loading any other says
-// what's wrong with it.
+// Opens a sound file that's worth reading in pieces. It fails if a large file's start shows that it
+// isn't one sheet, since that file may not fit in memory. For any other it returns none, and
+// loading that file says what's wrong with it.
 pub fn Scan.open(path: Path) -> Scan? {
   claim never uses files except [files.read]
-  claim if result is some(scan) {
+  claim if succeeds and result is some(scan) {
     any io.File.stat returned stat { stat.size == scan.header.file_size() }
   }
 
   claim every contents: List<u8> {
-    if result is some(scan)
+    if succeeds
+        and result is some(scan)
         and io.holds(path.display(), contents)
         and contents.size == scan.header.file_size() {
       is_pgm(contents, scan.header)
@@ -58,8 +60,14 @@ pub fn Scan.open(path: Path) -> Scan? {
 
     var start = [u8(0); 1024]
     size = file.read_at(0, edit start)
-    Scan { header: pgm.check_file(start[..size], stat.size), source: :open(file, stat) }
-  } catch _ {
+    header = pgm.check_file(start[..size], stat.size) catch problem {
+      // The header may just be long, or be newer than the size.
+      if problem == :cut_short or file.stat() != stat { return none }
+      fail problem
+    }
+
+    Scan { header, source: :open(file, stat) }
+  } catch io.Error(_) {
     none
   }
 }

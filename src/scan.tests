@@ -50,8 +50,8 @@ test "a damaged or missing file isn't opened, nor one with a long header" {
   file = large_file()
   expect Scan.open("missing") is none
   expect opened(file[..file.size - 1]) is none
-  expect opened(concat([file, "x"])) is none
-  expect opened(concat(["P6", file[2..]])) is none
+  expect opened(concat([file, "x"])) fails :extra_bytes
+  expect opened(concat(["P6", file[2..]])) fails :not_pgm
   expect opened(concat(["P5#{"-".repeat(2000)}\n", file[2..]])) is none
 }
 
