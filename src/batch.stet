@@ -283,6 +283,13 @@ fn Job.trim_opening(self, names: [Text], is_double: [Bool], opening: Span) -> Li
   claim if succeeds { covers_sheets(result, names, opening) }
   claim if succeeds { last Job.try_opening returned entries and result == entries }
 
+  // Starting over removes only this opening's pages, and none that the last try wrote.
+  claim before io.remove(path, _) {
+    not (Job.try_opening returned _) and any index in opening.start..opening.end {
+      any part in Part.all { path == @page_path(page_name(index, names.size, part)) }
+    }
+  }
+
   @try_opening(names, is_double, opening, :in_pieces) catch Disturbed(_) {
     for index in opening.start..opening.end {
       for part in Part.all {

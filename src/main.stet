@@ -12,6 +12,9 @@ import ./saving
 claim never uses saving.save except [batch.save_page]
 claim never uses file_changes.Writer.add except [saving.Output.write, io.save]
 
+// Nor can the claim on which pages are removed.
+claim never uses io.remove except [batch.Job.trim_opening]
+
 // Crops the scanned pages (binary PGM files) in the folder SCANS, and writes them to OUT, which has
 // to be new or empty. Lists the blank pages that it dropped and the doubtful sheets that it kept.
 data Options {
