@@ -393,3 +393,43 @@ test "a book gets the plain version's pages and list" (seed: u32, starts_on_left
     for at, file in files { expect read_file_bytes("in/s{at + 8}.pgm") == file }
   })
 }
+
+// Makes a sheet that's 60 high and whose white is 127, with each block in its own shade.
+fn small_scan(width: Int, paper: u8, blocks: [(Rect, u8)]) -> List<u8> {
+  var scan = Canvas(width, 60)
+  scan.paint(scan.image().bounds(), paper)
+  for (block, shade) in blocks { scan.paint(block, shade) }
+  scan.file(127)
+}
+
+const dark_line = (Rect(10, 40, 20, 4), u8(33))
+
+test "hidden files are skipped, whatever they hold" with scenarios {
+  scenarios.run(main, autostart: false, () => {
+    for name in ["._scan1.pgm", "._scan2.pgm", ".DS_Store"] { write_file("in/{name}", "Mac OS X") }
+    write_file("in/.old.PGM", small_scan(40, 120, [dark_line]))
+    write_file("in/scan1.pgm", small_scan(40, 120, [dark_line]))
+    write_file("in/scan2.pgm", small_scan(40, 120, [(Rect(18, 40, 3, 4), 33)]))
+    expect run_command("in out --margin 6") == CommandResult {
+      stdout: """
+        scan2.pgm\twhole\tdoubtful\t0002.pgm\tkept whole: a page has only small marks
+        .DS_Store\twhole\tskipped\t-\tits name doesn't end in .pgm
+        ._scan1.pgm\twhole\tskipped\t-\tits name starts with a dot
+        ._scan2.pgm\twhole\tskipped\t-\tits name starts with a dot
+        .old.PGM\twhole\tskipped\t-\tits name starts with a dot
+        1 cropped, 0 blank, 1 doubtful, 0 unreadable, 4 skipped
+
+        """,
+    }
+
+    expect report_text().lines()[1]
+      == "scan1.pgm\twhole\tcropped\t0001.pgm\t32x16+4+34 at 0,0 on 32x16"
+  })
+}
+
+test "a folder whose only .pgm names are hidden is refused" with scenarios {
+  with_book(() => {
+    write_file("hidden/._scan1.pgm", "Mac OS X")
+    expect run_command("hidden out --margin 6") == refusal("there are no .pgm files to trim")
+  })
+}
