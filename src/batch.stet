@@ -317,6 +317,14 @@ pub fn Job.trim(self, names: [Text]) -> List<Entry> {
     }
   }
 
+  // The book has a place for each .pgm name that isn't hidden, and for no other.
+  claim before Job.trim_opening(_, book, _, _) {
+    every name: Text {
+      book.has(name)
+        == (names.has(name) and name.lower_ascii().ends_with(".pgm") and not name.starts_with("."))
+    }
+  }
+
   claim before Job.trim_opening(_, _, is_double, opening) {
     any openings(paired, side) returned groups {
       paired == is_double and side == @first_page and groups.has(opening)

@@ -433,3 +433,33 @@ test "a folder whose only .pgm names are hidden is refused" with scenarios {
     expect run_command("hidden out --margin 6") == refusal("there are no .pgm files to trim")
   })
 }
+
+test "hidden files change no page, page name or exit code" (seed: u32) with scenarios {
+  scenarios.run(main, autostart: false, () => {
+    var rng = random.new(seed), hidden = Set<Text>()
+    for folder in ["bare", "mixed"] { write_file("{folder}/notes.txt", "") }
+    for at in 0..rng.below(5) {
+      file = if rng.chance(0.1) { concat(["not a scan"]) } else { any_sheet(edit rng).file() }
+      for folder in ["bare", "mixed"] { write_file("{folder}/s.{at}.pgm", file) }
+    }
+
+    for _ in 0..rng.between(1, 4) {
+      stem = ["", ".", "._s.0", ".s.1", ".9", ".z"][rng.below(6)]
+      name = "{stem}{[".pgm", ".PGM", ".Pgm", ".txt"][rng.below(4)]}"
+      file = if rng.chance(0.5) { rng.bytes(rng.below(9)) } else { any_sheet(edit rng).file() }
+      write_file("mixed/{name}", file)
+      hidden.add(name)
+    }
+
+    (bare, mixed) = (run_command("bare sound --margin 5"), run_command("mixed out --margin 5"))
+    expect (mixed.exit_code, mixed.stderr) == (bare.exit_code, bare.stderr)
+    expected = read_file("sound/report.tsv") else return
+    report = report_text()
+    expect report.lines().filter(line => not line.starts_with(".")) == expected.lines()
+    for name in hidden { expect report.contains("\n{name}\twhole\tskipped\t") }
+    for line in expected.lines()[1..] {
+      page = line.split('\t').get(3) else panic("a line has five fields")
+      expect read_file_bytes("out/{page}") == read_file_bytes("sound/{page}")
+    }
+  })
+}
