@@ -19,9 +19,8 @@
 - **Is what's light or faint print?** It keeps a page from being dropped, but doesn't widen a crop.
   So a pale gray heading, or a white title on a gray cover, is cropped off a page that also has dark
   text. The alternative is to doubt such pages, along with those whose back shows through.
-- **Should a file that isn't a scan take a place in the book?** Any name that ends in .pgm does, since
-  it may be a damaged page. So the ._scan1.pgm that macOS leaves on a shared disk shifts the numbers
-  and the pairs. The alternative is to skip hidden names.
+- **Should a hidden file in the output folder be ignored too?** The ticket's rule is taken to be about
+  the scans' folder. An output folder that holds only a .DS_Store isn't empty, and is refused.
 - **May scans be changed during a run?** A change that keeps a large scan's size and time isn't
   noticed, and its page can mix old and new pixels. Noticing it would take a checksum of each reading.
 
@@ -33,6 +32,7 @@
 5. Every sheet or half of a sheet that's dropped is listed.
 6. Facing pages come out the same size, with matching margins.
 7. The scans are never changed, and no earlier output is overwritten.
+8. Hidden files among the scans change no page, page name or exit code.
 
 ## Other rules that a user would notice
 Sizes are in *gaps*. A gap is 1/150 of a page's shorter side, and at least 4 pixels, which makes it
@@ -68,7 +68,8 @@ Sizes are in *gaps*. A gap is 1/150 of a page's shorter side, and at least 4 pix
   Either way, the single pages after it may be paired wrongly until the run is repeated.
 - A large scan is read more than once. If its size or its time of change differs between the
   readings, it and the page that faces it are trimmed again from copies in memory.
-- A name that doesn't end in .pgm, in either case, is listed as skipped, and takes no place in the
-  book. Subfolders aren't searched.
+- A name that starts with a dot, or doesn't end in .pgm in either case, is listed as skipped, and
+  takes no place in the book. If both apply, its note is about the ending. A folder that has only
+  such names is refused. Subfolders aren't searched.
 - report.tsv is written last. A run that was stopped leaves pages with no report, and its folder has
   to be emptied before another try.

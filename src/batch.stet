@@ -11,7 +11,7 @@ import ./sampling { Paper }
 import ./pgm
 import ./plan { Fate, Neighbor, Outcome, Part, have_one_size, outcomes }
 import ./render { placed_page, write_page }
-import ./report { Entry }
+import ./report { Entry, Skip }
 import ./saving
 import ./scan { Disturbed, Scan }
 import ./survey { Verdict, judge }
@@ -303,7 +303,14 @@ fn Job.trim_opening(self, names: [Text], is_double: [Bool], opening: Span) -> Li
   }
 }
 
-pub fn is_scan(name: Str) -> Bool { name.lower_ascii().ends_with(".pgm") }
+fn ends_in_pgm(name: Str) -> Bool { name.lower_ascii().ends_with(".pgm") }
+
+pub fn is_scan(name: Str) -> Bool { ends_in_pgm(name) and not name.starts_with(".") }
+
+fn skipped_entry(name: Str) -> Entry {
+  skip: Skip = if ends_in_pgm(name) { :hidden } else { :not_pgm }
+  Entry { sheet: name, part: :whole, result: :not_a_scan(skip) }
+}
 
 // Writes the pages of the scans among `names`, and returns the entries for all of the names.
 pub fn Job.trim(self, names: [Text]) -> List<Entry> {
@@ -344,7 +351,7 @@ pub fn Job.trim(self, names: [Text]) -> List<Entry> {
   proof every_sheet_is_covered(sheets, groups, trimmed)
 
   others = names.filter(name => not is_scan(name))
-  skipped = others.map(sheet => Entry { sheet, part: :whole, result: :not_a_scan })
+  skipped = others.map(name => skipped_entry(name))
   proof every_name_is_covered(names, sheets, trimmed.flat_map(entries => entries), others, skipped)
   trimmed.flat_map(entries => entries) + skipped
 }

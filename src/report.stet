@@ -6,7 +6,13 @@ import ./geometry { Rect }
 import ./layout { Placement }
 import ./plan { Fate, Part }
 
-pub type Result = done(Fate) | unreadable(reason: Text) | not_a_scan
+// Why a name isn't a scan's.
+pub table Skip | message: Str {
+  not_pgm      | "its name doesn't end in .pgm"
+  hidden       | "its name starts with a dot"
+}
+
+pub type Result = done(Fate) | unreadable(reason: Text) | not_a_scan(Skip)
 
 // `page` is the name of the file that was written for it, if any.
 pub data Entry { sheet: Text, part: Part, result: Result, page: Text? = none }
@@ -31,7 +37,7 @@ fn Result.word(self) -> Str {
     :done(:dropped) => "blank"
     :done(:kept_whole(_)) => "doubtful"
     :unreadable(_) => "unreadable"
-    :not_a_scan => "skipped"
+    :not_a_scan(_) => "skipped"
   }
 }
 
@@ -41,7 +47,7 @@ fn Result.note(self) -> Text {
     :done(:dropped) => "dropped"
     :done(:kept_whole(doubt)) => "kept whole: {doubt.message}"
     :unreadable(reason) => reason
-    :not_a_scan => "its name doesn't end in .pgm"
+    :not_a_scan(skip) => skip.message
   }
 }
 
