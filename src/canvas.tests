@@ -22,6 +22,15 @@ pub fn Canvas.paint(edit self, area: Rect, shade: u8 = black) {
   }
 }
 
+// Paints all of an area but what's black.
+pub fn Canvas.paint_behind(edit self, area: Rect, shade: u8) {
+  for y in area.rows.start..area.rows.end {
+    for edit pixel in @pixels[y * @width + area.columns.start..y * @width + area.columns.end] {
+      if pixel != black { pixel = shade }
+    }
+  }
+}
+
 // Fills an area with lines of letters 5 pixels high, which touch all four of its sides.
 pub fn Canvas.write(edit self, area: Rect, shade: u8 = black) {
   (columns, rows) = (area.columns, area.rows)

@@ -181,24 +181,38 @@ pub fn fold(ink: Ink, inside: Rect, gap: Int) -> Span? {
   if widest.size() >= 2 * gap { Span { start: center, end: center } } else { none }
 }
 
+fn is_light(pixel: u8, paper: u8) -> Bool { 8 * Int(pixel) > 9 * Int(paper) }
+
+// Blackens the light pixels, whitens the rest, and takes that for ink.
+fn light_marks(image: Image, paper: u8, area: Rect, scale: Scale) -> List<Rect> {
+  pixels = image.pixels.map(pixel => if is_light(pixel, paper) { u8(0) } else { u8(255) })
+  print_marks(Ink { image: Image { ..image, pixels }, level: 128 }, area, scale)
+}
+
 fn page(image: Image, paper: u8, area: Rect, gutter: Span?, scale: Scale) -> Page {
   ink = Ink { image, level: u8((3 * Int(paper)).ceil_div(4)) }
+  faint = Ink { image, level: u8((7 * Int(paper)).ceil_div(8)) }
   inside = frame(ink, area, scale.gap) else fail Doubt.unclear_shadow
   if has_stray_print(ink, area, inside, gutter, scale) { fail Doubt.print_at_edge }
   if print(ink, inside, scale) is some(found) {
     if not inside.grown(-scale.gap).contains(found.box) { fail Doubt.print_at_edge }
     if not found.has_large_mark { fail Doubt.small_marks }
-    return :printed(Content { frame: inside, print: found.box })
+
+    var box = found.box
+    for mark in print_marks(faint, inside, scale) + light_marks(image, paper, inside, scale) {
+      if inside.contains(mark.grown(scale.gap)) { box = box.hull(mark) }
+    }
+
+    return :printed(Content { frame: inside, print: box })
   }
 
-  faint = Ink { image, level: u8((7 * Int(paper)).ceil_div(8)) }
   clear = frame(faint, area, scale.gap) else fail Doubt.faint_marks
   (columns, gap) = (area.columns.hull(gutter else area.columns), scale.gap)
   (left, right) = (max(columns.start, gap), min(columns.end, image.width - gap))
   var light = 0
   for y in min(clear.rows.start, gap)..max(clear.rows.end, image.height - gap) {
     for x in min(clear.columns.start, left)..max(clear.columns.end, right) {
-      if 8 * Int(image.pixels[y * image.width + x]) > 9 * Int(paper) { light += 1 }
+      if is_light(image.pixels[y * image.width + x], paper) { light += 1 }
     }
   }
 

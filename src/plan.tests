@@ -287,3 +287,66 @@ test "a light mark that's clear of the shadows makes a gray sheet doubtful, wher
     expect sheet.verdict(is_double) is :doubtful(_)
   }
 }
+
+// On paper of shade 200, this is more than an eighth darker or lighter, but isn't ink.
+fn pale_shade(edit rng: random.Rng) -> u8 {
+  u8([174, 226, rng.between(150, 174), rng.between(226, 255)][rng.below(4)])
+}
+
+fn block_in(edit rng: random.Rng, area: Rect, width: Int, height: Int) -> Rect {
+  left = rng.between(area.columns.start, area.columns.end - width)
+  Rect(left, rng.between(area.rows.start, area.rows.end - height), width, height)
+}
+
+fn meets(a: Rect, b: Rect) -> Bool { a.overlap(b).width() > 0 and a.overlap(b).height() > 0 }
+
+fn contents_of(verdict: Verdict) -> List<Content> {
+  outcomes(verdict, :nobody, 0).filter_map(outcome => {
+    if outcome.fate is :cropped(placement) { placement.content } else { none }
+  })
+}
+
+test "pale marks that are well inside a frame are kept, wherever they are" (
+  seed: u32,
+  is_double: Bool,
+) {
+  var rng = random.new(seed), sheet = shadowed_sheet(edit rng, is_double)
+  for edit pixel in sheet.pixels { pixel = min(pixel, 200) }
+  sheet.write(Rect(40, 45, 30, 30))
+  if is_double { sheet.write(Rect(300, 45, 100, 30)) }
+
+  var expected = contents_of(sheet.verdict(is_double))
+  var print = expected.map(content => content.print)
+  for edit content in expected {
+    for _ in 0..rng.between(1, 4) {
+      mark = block_in(edit rng, content.frame.grown(-10), rng.between(3, 20), rng.between(1, 10))
+      if print.any(other => meets(mark, other)) { continue }
+
+      sheet.paint(mark, pale_shade(edit rng))
+      print.push(mark)
+      content = Content { ..content, print: content.print.hull(mark) }
+    }
+  }
+
+  verdict = sheet.verdict(is_double)
+  expect print.all(mark => crops(verdict, 0).any(crop => crop.contains(mark)))
+  expect contents_of(verdict) == expected
+}
+
+test "pale marks, specks and shading get the plain version's verdict and crops" (seed: u32) {
+  var rng = random.new(seed), sample = ordinary_sample(edit rng)
+  for edit pixel in sample.sheet.pixels { pixel = min(pixel, 200) }
+  bounds = sample.sheet.image().bounds()
+  for _ in 0..rng.below(16) {
+    longest = [2, 8, 30][rng.below(3)]
+    blot = block_in(edit rng, bounds, rng.between(1, longest), rng.between(1, longest))
+    shade = if rng.chance(0.2) { u8([175, 225][rng.below(2)]) } else { pale_shade(edit rng) }
+    sample.sheet.paint_behind(blot, shade)
+  }
+
+  speck = u32(rng.below(6))
+  verdict = sample.sheet.verdict(sample.is_double, speck)
+  expected = plain.judge(sample.sheet.image(), sample.is_double, speck)
+  expect verdict == expected
+  expect crops(verdict, 5) == plain_crops(expected, 5)
+}
