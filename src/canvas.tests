@@ -5,6 +5,7 @@ import ./sampling { Paper }
 import ./pgm { Image, Side }
 import ./plain
 import ./scan { Scan }
+import ./shades { Shades }
 import ./survey { Verdict, judge }
 
 pub const paper: u8 = 240
@@ -63,8 +64,10 @@ pub fn Canvas.image(self) -> Image {
   Image { width: @width, height: @height, white: 255, pixels: @pixels }
 }
 
-pub fn Canvas.ink(self, level: u8 = 180) -> Ink {
-  var ink = Ink(@width, @height, level)
+pub fn Canvas.ink(self, level: u8 = 180) -> Ink { @ink_in(:darker_than(level)) }
+
+pub fn Canvas.ink_in(self, shades: Shades) -> Ink {
+  var ink = Ink(@width, @height, shades)
   ink.add(@image())
   ink
 }

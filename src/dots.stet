@@ -3,14 +3,15 @@
 part proofs/dots
 
 import ./geometry { Rect, Span }
+import ./shades { Shades }
 
-// The dark pixels among `pixels`, which are an image's rows from the top.
-pub spec data Dots { pixels: List<u8>, width: Int, level: u8 }
+// Those of `pixels` that have one of `shades`. The pixels are an image's rows from the top.
+pub spec data Dots { pixels: List<u8>, width: Int, shades: Shades }
 
 pub spec fn Dots.has(self, x: Int, y: Int) -> Bool {
   opaque
 
-  0 <= x < @width and y >= 0 and @pixels.get(y * @width + x) is some(pixel) and pixel < @level
+  0 <= x < @width and y >= 0 and @pixels.get(y * @width + x) is some(pixel) and @shades.has(pixel)
 }
 
 pub spec fn Dots.with_rows(self, more: [u8]) -> Dots { Dots { ..self, pixels: @pixels + more } }

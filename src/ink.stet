@@ -10,14 +10,15 @@ import ./dots {
 }
 import ./geometry { Rect, Span }
 import ./pgm { Image, Side }
+import ./shades { Shades }
 import ./tiles { Tile, Tiles, clean, solid, tile_height, tile_width }
 
-// An image's ink is the pixels that are darker than `level`. `grid` has the number of the tile at
-// each place, row by row.
+// An image's ink is the pixels that have one of `shades`, so it can be white on a gray cover.
+// `grid` has the number of the tile at each place, row by row.
 pub type Ink {
   pub readonly width: Side,
   pub readonly height: Side,
-  pub readonly level: u8,
+  pub readonly shades: Shades,
   rows_added: Size,
   grid: List<u32>,
   tiles: Tiles,
@@ -25,27 +26,27 @@ pub type Ink {
 }
   claim @pixels.size == @rows_added * @width and @rows_added <= @height
   claim @grid.size == (@rows_added + tile_height - 1) / tile_height * tiles_across(@width)
-  // A bit is set if its pixel is dark, and only then.
+  // A bit is set if its pixel is ink, and only then.
   claim grid_shows(
     @grid,
     @tiles.all,
-    Dots { pixels: @pixels, width: @width, level: @level },
+    Dots { pixels: @pixels, width: @width, shades: @shades },
     @height,
   )
   claim @rows_added % tile_height == 0 or @rows_added == @height
 
-pub spec fn Ink.dots(self) -> Dots { Dots { pixels: @pixels, width: @width, level: @level } }
+pub spec fn Ink.dots(self) -> Dots { Dots { pixels: @pixels, width: @width, shades: @shades } }
 
 // The ink in each row of an area from the top, and in each of its columns from the left.
 pub data Profile { rows: List<Int>, columns: List<Int> }
 
 // Returns the ink of an image whose rows are yet to be added.
-pub fn Ink.new(width: Side, height: Side, level: u8) -> Ink {
-  claim result.dots() == Dots { pixels: [], width, level } and result.height == height
+pub fn Ink.new(width: Side, height: Side, shades: Shades) -> Ink {
+  claim result.dots() == Dots { pixels: [], width, shades } and result.height == height
 
   var grid = List<u32>()
   grid.reserve(width.ceil_div(tile_width) * height.ceil_div(tile_height))
-  Ink { width, height, level, rows_added: 0, grid, tiles: Tiles(), pixels: proof_only([]) }
+  Ink { width, height, shades, rows_added: 0, grid, tiles: Tiles(), pixels: proof_only([]) }
 }
 
 fn Ink.across(self) -> Int { @width.ceil_div(tile_width) }
@@ -57,15 +58,22 @@ inline fn bits_in(span: Span, first: Int) -> u64 {
   (~u64(0) <<% max(span.start - first, 0)) & (~u64(0) >> max(first + 64 - span.end, 0))
 }
 
-inline fn dark_bits(pixels: [u8], at: Size, level: u8) -> u64 {
+inline fn ink_bits(pixels: [u8], at: Size, shades: Shades) -> u64 {
   claim every k in 0..64 {
-    has_bit(result, k) == (at + k < pixels.size and pixels[at + k] < level)
+    has_bit(result, k) == (at + k < pixels.size and shades.has(pixels[at + k]))
   }
 
-  if at + tile_width <= pixels.size { return masks.bitmask_x64(k => pixels[at + k] < level) }
+  match shades {
+    :darker_than(level) => bits_where(pixels, at, pixel => pixel < level)
+    :lighter_than(level) => bits_where(pixels, at, pixel => pixel > level)
+  }
+}
+
+inline fn bits_where(pixels: [u8], at: Size, is_ink: fn(u8) -> Bool) -> u64 {
+  if at + tile_width <= pixels.size { return masks.bitmask_x64(k => is_ink(pixels[at + k])) }
 
   var bits: u64 = 0
-  for k, pixel in pixels[at..] { bits |= u64(pixel < level) << k }
+  for k, pixel in pixels[at..] { bits |= u64(is_ink(pixel)) << k }
   bits
 }
 
@@ -80,7 +88,7 @@ pub simd fn Ink.add(edit self, piece: Image) {
   spec across = tiles_across(@width)
   proof more_rows_change_no_tile(@grid, @tiles.all, @dots(), @height, @rows_added, piece.pixels)
 
-  (pixels, width, level) = (piece.pixels, piece.width, @level)
+  (pixels, width, shades) = (piece.pixels, piece.width, @shades)
   var tile: Tile = [0; tile_height]
   for top in 0..piece.height by tile_height {
     invariant @grid.size == (@rows_added + top) / tile_height * across
@@ -99,7 +107,7 @@ pub simd fn Ink.add(edit self, piece: Image) {
           (in_any != 0 or tile[row] == 0) and (in_all != ~u64(0) or tile[row] == ~u64(0))
         }
 
-        bits = dark_bits(pixels, (top + y) * width + left, level) & on_sheet
+        bits = ink_bits(pixels, (top + y) * width + left, shades) & on_sheet
         tile[y] = bits
         in_any |= bits
         in_all &= bits

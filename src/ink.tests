@@ -44,12 +44,21 @@ test "matches the plain version on any area and level" (seed: u32, level: u8) {
   expect sheet.ink(level).profile(area) == plain.profile(sheet.plain_ink(level), area)
 }
 
+test "light pixels are counted as the dark ones of the negative are" (seed: u32, level: u8) {
+  var rng = random.new(seed)
+  sheet = noise(rng.between(1, 140), rng.between(1, 40), seed)
+  negative = Canvas { ..sheet, pixels: sheet.pixels.map(pixel => 255 - pixel) }
+  area = any_area(sheet.image().bounds(), edit rng)
+  expect sheet.ink_in(:lighter_than(level)).profile(area)
+    == plain.profile(negative.plain_ink(255 - level), area)
+}
+
 test "counts across clean, solid and mixed tiles, however the rows were added" (seed: u32) {
   var rng = random.new(seed), sheet = Canvas(rng.between(60, 260), rng.between(1, 70))
   bounds = sheet.image().bounds()
   for _ in 0..rng.below(4) { sheet.paint(any_area(bounds, edit rng)) }
 
-  var ink = Ink(sheet.width, sheet.height, 180)
+  var ink = Ink(sheet.width, sheet.height, :darker_than(180))
   for pixels in sheet.pixels.chunks(rng.between(1, 3) * tile_height * sheet.width) {
     ink.add(Image { width: sheet.width, height: pixels.size / sheet.width, white: 255, pixels })
   }

@@ -8,6 +8,7 @@ import ./marks { Scale, find_print, has_no_print, is_print_box }
 import ./pgm { Header, Image }
 import ./sampling { Paper, ink_level }
 import ./scan { Scan }
+import ./shades { Shades }
 import ./shadow { find_frame }
 import ./strays { has_stray_print }
 
@@ -38,10 +39,10 @@ pub type Verdict = doubtful(Doubt) | single(Page) | double(left: Page, right: Pa
 // picture.
 const max_specks_on_blank = 100
 
-spec fn dots_in(file: [u8], header: Header, level: u8) -> Dots {
+spec fn dots_in(file: [u8], header: Header, shades: Shades) -> Dots {
   require header.size <= file.size
 
-  Dots { pixels: file[header.size..], width: header.width, level }
+  Dots { pixels: file[header.size..], width: header.width, shades }
 }
 
 fn add_to_each(edit inks: List<Ink>, piece: Image) {
@@ -51,24 +52,24 @@ fn add_to_each(edit inks: List<Ink>, piece: Image) {
   for edit ink in inks { ink.add(piece) }
 }
 
-// Returns the ink at each level, from one reading of the scan.
-fn read_inks(scan: Scan, levels: [u8]) -> List<Ink> {
-  claim if succeeds { result.size == levels.size }
+// Returns the ink of each kind, from one reading of the scan.
+fn read_inks(scan: Scan, kinds: [Shades]) -> List<Ink> {
+  claim if succeeds { result.size == kinds.size }
   claim every contents: List<u8> {
     if succeeds and scan.holds(contents) {
-      every at, ink in result { ink.dots() == dots_in(contents, scan.header, levels[at]) }
+      every at, ink in result { ink.dots() == dots_in(contents, scan.header, kinds[at]) }
     }
   }
 
-  var inks = levels.map(level => Ink(scan.header.width, scan.header.height, level))
+  var inks = kinds.map(shades => Ink(scan.header.width, scan.header.height, shades))
   var pieces = scan.pieces(scan.header.bounds().rows)
   while pieces.advance() {
-    invariant inks.size == levels.size
+    invariant inks.size == kinds.size
     invariant every contents: List<u8> {
       if scan.holds(contents) {
         every at, ink in inks {
           ink.dots()
-            == dots_in(contents[..scan.header.offset(pieces.rows.end)], scan.header, levels[at])
+            == dots_in(contents[..scan.header.offset(pieces.rows.end)], scan.header, kinds[at])
         }
       }
     }
@@ -88,24 +89,24 @@ fn read_inks(scan: Scan, levels: [u8]) -> List<Ink> {
   inks
 }
 
-// Returns the level of faint ink, which is an eighth darker than the paper. The level of what's an
-// eighth lighter follows it, if a pixel can be that light.
-fn closer_levels(shade: u8) -> List<u8> {
-  faint = shade - shade / 8
-  if u8.of(Int(shade) + shade / 8 + 1) is some(light) { [faint, light] } else { [faint] }
+// Returns the faint shades, which are more than an eighth darker than the paper. The light ones,
+// which are more than an eighth lighter, follow them if a pixel can be that light.
+fn pale_shades(paper: u8) -> List<Shades> {
+  (faint, light) = (Shades.darker_than(paper - paper / 8), Int(paper) + paper / 8)
+  if light < 255 { [faint, :lighter_than(u8(light))] } else { [faint] }
 }
 
-// `closer_inks` are at the closer levels. Only a blank page needs them, so they may be unread.
+// `closer_inks` have the pale shades. Only a blank page needs them, so they may be unread.
 type Sheet { scan: read Scan, shade: u8, scale: Scale, ink: Ink, closer_inks: List<Ink> }
 
 // Looks for what's lighter than the paper, such as white letters on a gray cover. No shadow is
 // light, so this looks outside the frame too, short of the sliver of white that a scanner may leave
 // at the sheet's edge.
 fn Sheet.has_light_marks(self, area: Rect, frame: Rect, gutter: Span?) -> Bool {
-  darker = @closer_inks.get(1) else return false
+  light = @closer_inks.get(1) else return false
   page = Rect { ..area, columns: area.columns.hull(gutter else area.columns) }
   searched = frame.hull(page.overlap(@scan.header.bounds().grown(-@scale.gap)))
-  searched.width() * searched.height() - darker.count(searched) > @scale.speck
+  light.count(searched) > @scale.speck
 }
 
 fn Sheet.clear_frame(self, ink: Ink, area: Rect, gutter: Span?) -> Rect {
@@ -116,7 +117,7 @@ fn Sheet.clear_frame(self, ink: Ink, area: Rect, gutter: Span?) -> Rect {
 
 // A blank page is dropped, so it has to pass a second, closer look.
 fn Sheet.confirm_blank(edit self, area: Rect, gutter: Span?) {
-  if @closer_inks.is_empty() { @closer_inks = read_inks(@scan, closer_levels(@shade)) }
+  if @closer_inks.is_empty() { @closer_inks = read_inks(@scan, pale_shades(@shade)) }
 
   ink = @closer_inks[0]
   frame = @clear_frame(ink, area, gutter) catch _ { fail Doubt.faint_marks }
@@ -194,7 +195,7 @@ pub fn judge(scan: Scan, paper: Paper, is_double: Bool, speck: u32?) -> Verdict 
   claim never uses files except [files.read]
   claim every contents: List<u8> {
     if succeeds and scan.holds(contents) {
-      dots = dots_in(contents, scan.header, ink_level(paper.shade))
+      dots = dots_in(contents, scan.header, :darker_than(ink_level(paper.shade)))
       pages_have_their_print(result, dots, scale_of(scan.header, is_double, speck))
     }
   }
@@ -205,9 +206,9 @@ pub fn judge(scan: Scan, paper: Paper, is_double: Bool, speck: u32?) -> Verdict 
   if 2 * Int(paper.shade) < header.white { return :doubtful(:too_dark) }
 
   scale = scale_of(header, is_double, speck)
-  var levels: List<u8> = [ink_level(paper.shade)]
-  if paper.may_have_blank_page(is_double) { levels.extend(closer_levels(paper.shade)) }
-  var inks = read_inks(scan, levels)
+  var kinds: List<Shades> = [:darker_than(ink_level(paper.shade))]
+  if paper.may_have_blank_page(is_double) { kinds.extend(pale_shades(paper.shade)) }
+  var inks = read_inks(scan, kinds)
   ink = inks.remove(0)
   var sheet = Sheet { scan, shade: paper.shade, scale, ink, closer_inks: inks }
   sheet.verdict(is_double) catch Doubt(doubt) { :doubtful(doubt) }
