@@ -7,7 +7,7 @@ import io
 import ./book { Side, in_reading_order, openings }
 import ./early_sync
 import ./geometry { Span }
-import ./sampling { Paper }
+import ./sampling { paper_shade }
 import ./pgm
 import ./plan { Fate, Neighbor, Outcome, Part, have_one_size, outcomes }
 import ./render { placed_page, write_page }
@@ -61,7 +61,7 @@ fn Job.examine(self, name: Str, is_double: Bool, reading: Reading) -> Sheet {
   // The scan that's kept for writing is the one that was judged.
   claim if succeeds and result is :judged(scan, shade, verdict) {
     any judge(judged, paper, _, speck) returned found {
-      identical(judged, scan) and paper.shade == shade and speck == @speck and found == verdict
+      identical(judged, scan) and paper == shade and speck == @speck and found == verdict
     }
   }
 
@@ -77,9 +77,9 @@ fn Job.examine(self, name: Str, is_double: Bool, reading: Reading) -> Sheet {
   }
 
   scan.bring_into_cache()
-  paper = Paper.of(scan)
+  paper = paper_shade(scan)
   verdict = judge(scan, paper, is_double, @speck)
-  :judged(scan, paper.shade, verdict)
+  :judged(scan, paper, verdict)
 }
 
 fn neighbor_of(sheets: [Sheet], at: Int) -> Neighbor {

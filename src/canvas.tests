@@ -1,7 +1,7 @@
 // Paints sheets for the tests.
 import ./geometry { Rect }
 import ./ink { Ink }
-import ./sampling { Paper }
+import ./sampling { paper_shade }
 import ./pgm { Image, Side }
 import ./plain
 import ./scan { Scan }
@@ -80,5 +80,5 @@ pub fn Canvas.file(self, white: u8 = 255) -> List<u8> {
 
 pub fn Canvas.verdict(self, is_double: Bool, speck: u32? = none, white: u8 = 255) -> Verdict {
   scan = Scan.of(@file(white))
-  judge(scan, Paper.of(scan), is_double, speck)
+  judge(scan, paper_shade(scan), is_double, speck)
 }

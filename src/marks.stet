@@ -48,37 +48,91 @@ pub spec fn holds_all_print(box: Rect, dots: Dots, area: Rect, scale: Scale) -> 
   }
 }
 
-// The box holds every mark in the area that's print, and no smaller one does.
-pub spec fn is_print_box(box: Rect, dots: Dots, area: Rect, scale: Scale) -> Bool {
-  holds_all_print(box, dots, area, scale) and every other: Rect {
-    if holds_all_print(other, dots, area, scale) { other.contains(box) }
+// The mark lies in `inner`, and so does any larger one in the area that it's a part of.
+pub spec fn stays_in(inner: Rect, mark: Rect, dots: Dots, area: Rect, scale: Scale) -> Bool {
+  opaque
+
+  every whole: Rect {
+    if area.contains(whole) and whole.contains(mark) and is_print(dots, whole, scale) {
+      inner.contains(whole)
+    }
+  }
+}
+
+pub spec fn holds_inner_print(
+  box: Rect,
+  dots: Dots,
+  area: Rect,
+  inner: Rect,
+  scale: Scale,
+) -> Bool {
+  every mark: Rect {
+    if area.contains(mark)
+        and is_print(dots, mark, scale)
+        and stays_in(inner, mark, dots, area, scale) {
+      box.contains(mark)
+    }
   }
 }
 
 // Returns none if the area has nothing but specks.
 pub fn find_print(ink: Ink, area: Rect, scale: Scale) -> Print? {
+  // The box holds every mark in the area that's print, and no smaller one does.
   claim match result {
-    some(print) => is_print_box(print.box, ink.dots(), area, scale)
+    some(print) => every box: Rect {
+      box.contains(print.box) == holds_all_print(box, ink.dots(), area, scale)
+    }
     none => has_no_print(ink.dots(), area, scale)
   }
 
+  add_marks(none, ink, area, area, scale)
+}
+
+// Widens `print` to the pale marks that are at least a gap inside the frame. The others are
+// shading.
+pub fn add_pale_print(print: Print, pale: Ink, frame: Rect, scale: Scale) -> Print {
+  claim every box: Rect {
+    box.contains(result.box)
+      == (box.contains(print.box)
+        and holds_inner_print(box, pale.dots(), frame, frame.grown(-scale.gap), scale))
+  }
+
+  add_marks(print, pale, frame, frame.grown(-scale.gap), scale) else panic("it began with print")
+}
+
+spec fn holds_found(box: Rect, found: Print?) -> Bool {
+  if found is some(print) { box.contains(print.box) }
+}
+
+// Cuts `area` into marks, and adds those that are more than a speck and lie in `inner` to `known`.
+fn add_marks(known: Print?, ink: Ink, area: Rect, inner: Rect, scale: Scale) -> Print? {
+  claim every box: Rect {
+    holds_found(box, result)
+      == (holds_found(box, known) and holds_inner_print(box, ink.dots(), area, inner, scale))
+  }
+
   spec dots = ink.dots()
-  var found: Print? = none, pending = Deque<Rect>()
+  var found = known, pending = Deque<Rect>()
   pending.push_back(area)
   while pending.pop_front() is some(part) {
-    invariant every part in pending.items() { area.contains(part) }
+    invariant every part in pending.items() {
+      area.contains(part) and is_cut_out(part, dots, area, scale)
+    }
 
     // No cut goes through print, so each mark is in the box, or whole in a part that's still to do.
     invariant every mark: Rect {
-      if area.contains(mark) and is_print(dots, mark, scale) {
+      if area.contains(mark)
+          and is_print(dots, mark, scale)
+          and stays_in(inner, mark, dots, area, scale) {
         (found is some(print) and print.box.contains(mark))
           or pending.items().any(part => part.contains(mark))
       }
     }
 
-    invariant every other: Rect {
-      if found is some(print) and holds_all_print(other, dots, area, scale) {
-        other.contains(print.box)
+    invariant if known is some(before) { found is some(print) and print.box.contains(before.box) }
+    invariant every box: Rect {
+      if holds_found(box, known) and holds_inner_print(box, dots, area, inner, scale) {
+        holds_found(box, found)
       }
     }
 
@@ -99,7 +153,8 @@ pub fn find_print(ink: Ink, area: Rect, scale: Scale) -> Print? {
       push_ends_first(edit pending, columns.map(run => Rect { columns: run, rows: rows[0] }))
     } else {
       proof uncut_ink_is_print(dots, part, scale, rows, columns)
-      found = with_mark(found, Rect { columns: columns[0], rows: rows[0] }, scale)
+      mark = Rect { columns: columns[0], rows: rows[0] }
+      if inner.contains(mark) { found = with_mark(found, mark, scale) }
     }
   }
 

@@ -1,11 +1,9 @@
 import random
 import ./canvas { Canvas }
 import ./geometry { Rect }
-import ./sampling { Paper }
 import ./pgm { Image }
 import ./plain
-import ./scan { Scan }
-import ./survey { Content, judge }
+import ./survey { Content }
 
 const wide = Page.printed(Content { frame: Rect(0, 0, 100, 100), print: Rect(10, 20, 80, 30) })
 const tall = Page.printed(Content { frame: Rect(0, 0, 100, 100), print: Rect(30, 10, 20, 70) })
@@ -148,14 +146,6 @@ test "a sheet that's read in several pieces gets the plain version's verdict" {
   sample = if rng.chance(0.5) { ordinary_sample(edit rng) } else { spoiled_sample(edit rng) }
   sheet = enlarged(sample.sheet, 3)
   expect sheet.verdict(sample.is_double) == plain.judge(sheet.image(), sample.is_double)
-}
-
-test "a wrong guess at which halves are empty changes no verdict" (seed: u32, is_bare: Bool) {
-  var rng = random.new(seed)
-  sample = spoiled_sample(edit rng)
-  scan = Scan.of(sample.sheet.file())
-  guess = Paper { ..Paper.of(scan), is_left_bare: is_bare, is_right_bare: is_bare }
-  expect judge(scan, guess, sample.is_double, none) == sample.sheet.verdict(sample.is_double)
 }
 
 test "an ordinary sheet isn't doubtful, loses its blank pages and keeps all its print" (seed: u32) {

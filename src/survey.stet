@@ -4,9 +4,11 @@ import ./dots { Dots }
 import ./fold { find_fold }
 import ./geometry { Rect, Span }
 import ./ink { Ink }
-import ./marks { Scale, find_print, has_no_print, is_print_box }
+import ./marks {
+  Scale, add_pale_print, find_print, has_no_print, holds_all_print, holds_inner_print,
+}
 import ./pgm { Header, Image }
-import ./sampling { Paper, ink_level }
+import ./sampling { ink_level }
 import ./scan { Scan }
 import ./shades { Shades }
 import ./shadow { find_frame }
@@ -96,16 +98,18 @@ fn pale_shades(paper: u8) -> List<Shades> {
   if light < 255 { [faint, :lighter_than(u8(light))] } else { [faint] }
 }
 
-// `closer_inks` have the pale shades. Only a blank page needs them, so they may be unread.
-type Sheet { scan: read Scan, shade: u8, scale: Scale, ink: Ink, closer_inks: List<Ink> }
+// `pale_inks` has the faint pixels, and then the light ones if there can be any.
+type Sheet { bounds: Rect, scale: Scale, ink: Ink, pale_inks: List<Ink> }
+
+spec fn Sheet.pale_dots(self) -> List<Dots> { @pale_inks.map(ink => ink.dots()) }
 
 // Looks for what's lighter than the paper, such as white letters on a gray cover. No shadow is
 // light, so this looks outside the frame too, short of the sliver of white that a scanner may leave
 // at the sheet's edge.
 fn Sheet.has_light_marks(self, area: Rect, frame: Rect, gutter: Span?) -> Bool {
-  light = @closer_inks.get(1) else return false
+  light = @pale_inks.get(1) else return false
   page = Rect { ..area, columns: area.columns.hull(gutter else area.columns) }
-  searched = frame.hull(page.overlap(@scan.header.bounds().grown(-@scale.gap)))
+  searched = frame.hull(page.overlap(@bounds.grown(-@scale.gap)))
   light.count(searched) > @scale.speck
 }
 
@@ -116,10 +120,8 @@ fn Sheet.clear_frame(self, ink: Ink, area: Rect, gutter: Span?) -> Rect {
 }
 
 // A blank page is dropped, so it has to pass a second, closer look.
-fn Sheet.confirm_blank(edit self, area: Rect, gutter: Span?) {
-  if @closer_inks.is_empty() { @closer_inks = read_inks(@scan, pale_shades(@shade)) }
-
-  ink = @closer_inks[0]
+fn Sheet.confirm_blank(self, area: Rect, gutter: Span?) {
+  ink = @pale_inks[0]
   frame = @clear_frame(ink, area, gutter) catch _ { fail Doubt.faint_marks }
   if find_print(ink, frame, @scale) is not none or @has_light_marks(area, frame, gutter) {
     fail Doubt.faint_marks
@@ -128,21 +130,35 @@ fn Sheet.confirm_blank(edit self, area: Rect, gutter: Span?) {
   if ink.count(frame) > max_specks_on_blank * @scale.speck { fail Doubt.many_specks }
 }
 
-// The print of a page that has some is the smallest box around all the marks in its frame.
-pub spec fn has_its_print(page: Page, dots: Dots, scale: Scale) -> Bool {
-  if page is :printed(content) { is_print_box(content.print, dots, content.frame, scale) }
-}
-
-pub spec fn pages_have_their_print(verdict: Verdict, dots: Dots, scale: Scale) -> Bool {
-  match verdict {
-    :doubtful(_) => true
-    :single(page) => has_its_print(page, dots, scale)
-    :double(left, right) => has_its_print(left, dots, scale) and has_its_print(right, dots, scale)
+// The print of a page that has some is the smallest box around all the dark marks in its frame, and
+// all the pale ones that stay a gap inside it.
+pub spec fn has_its_print(page: Page, dark: Dots, pale: [Dots], scale: Scale) -> Bool {
+  if page is :printed(content) {
+    (frame, inner) = (content.frame, content.frame.grown(-scale.gap))
+    every box: Rect {
+      box.contains(content.print)
+        == (holds_all_print(box, dark, frame, scale)
+          and every dots in pale { holds_inner_print(box, dots, frame, inner, scale) })
+    }
   }
 }
 
-fn Sheet.page(edit self, area: Rect, gutter: Span?) -> Page {
-  claim if succeeds { has_its_print(result, @ink.dots(), @scale) }
+pub spec fn pages_have_their_print(
+  verdict: Verdict,
+  dark: Dots,
+  pale: [Dots],
+  scale: Scale,
+) -> Bool {
+  match verdict {
+    :doubtful(_) => true
+    :single(page) => has_its_print(page, dark, pale, scale)
+    :double(left, right) =>
+      has_its_print(left, dark, pale, scale) and has_its_print(right, dark, pale, scale)
+  }
+}
+
+fn Sheet.page(self, area: Rect, gutter: Span?) -> Page {
+  claim if succeeds { has_its_print(result, @ink.dots(), @pale_dots(), @scale) }
 
   // A blank page has no print in its frame.
   claim if succeeds and result is :blank {
@@ -150,7 +166,7 @@ fn Sheet.page(edit self, area: Rect, gutter: Span?) -> Page {
   }
 
   frame = @clear_frame(@ink, area, gutter)
-  print = find_print(@ink, frame, @scale) else {
+  var print = find_print(@ink, frame, @scale) else {
     @confirm_blank(area, gutter)
     return :blank
   }
@@ -158,11 +174,15 @@ fn Sheet.page(edit self, area: Rect, gutter: Span?) -> Page {
   // Print that comes this close may go on under the shadow or across the fold.
   if not frame.contains(print.box.grown(@scale.gap)) { fail Doubt.print_at_edge }
   if not print.has_large_mark { fail Doubt.small_marks }
+
+  for pale in @pale_inks { print = add_pale_print(print, pale, frame, @scale) }
   :printed(Content { frame, print: print.box })
 }
 
-fn Sheet.verdict(edit self, is_double: Bool) -> Verdict {
-  claim if succeeds { pages_have_their_print(result, @ink.dots(), @scale) }
+fn Sheet.verdict(self, is_double: Bool) -> Verdict {
+  claim if succeeds {
+    pages_have_their_print(result, @ink.dots(), @pale_dots(), @scale)
+  }
 
   // No page is called blank without being looked at.
   claim if succeeds and result is :single(page) { Sheet.page returned page }
@@ -172,7 +192,7 @@ fn Sheet.verdict(edit self, is_double: Bool) -> Verdict {
       and Sheet.page.calls[1].result == right
   }
 
-  bounds = @scan.header.bounds()
+  bounds = @bounds
   if not is_double { return :single(@page(bounds, none)) }
 
   frame = find_frame(@ink, bounds, @scale.gap) else fail Doubt.unclear_shadow
@@ -190,26 +210,26 @@ fn scale_of(header: Header, is_double: Bool, speck: u32?) -> Scale {
   Scale.for_page(if is_double { header.width / 2 } else { header.width }, header.height, speck)
 }
 
-// `speck` is the most dark pixels that a speck may have, or none to go by the page's size.
-pub fn judge(scan: Scan, paper: Paper, is_double: Bool, speck: u32?) -> Verdict {
+// `paper` is the paper's shade. `speck` is the most pixels that a speck may have, or none to go by
+// the page's size.
+pub fn judge(scan: Scan, paper: u8, is_double: Bool, speck: u32?) -> Verdict {
   claim never uses files except [files.read]
   claim every contents: List<u8> {
     if succeeds and scan.holds(contents) {
-      dots = dots_in(contents, scan.header, :darker_than(ink_level(paper.shade)))
-      pages_have_their_print(result, dots, scale_of(scan.header, is_double, speck))
+      dark = dots_in(contents, scan.header, :darker_than(ink_level(paper)))
+      pale = pale_shades(paper).map(shades => dots_in(contents, scan.header, shades))
+      pages_have_their_print(result, dark, pale, scale_of(scan.header, is_double, speck))
     }
   }
 
   claim if succeeds and result is not :doubtful(_) { Sheet.verdict returned result }
 
   header = scan.header
-  if 2 * Int(paper.shade) < header.white { return :doubtful(:too_dark) }
+  if 2 * Int(paper) < header.white { return :doubtful(:too_dark) }
 
   scale = scale_of(header, is_double, speck)
-  var kinds: List<Shades> = [:darker_than(ink_level(paper.shade))]
-  if paper.may_have_blank_page(is_double) { kinds.extend(pale_shades(paper.shade)) }
-  var inks = read_inks(scan, kinds)
+  var inks = read_inks(scan, [Shades.darker_than(ink_level(paper))] + pale_shades(paper))
   ink = inks.remove(0)
-  var sheet = Sheet { scan, shade: paper.shade, scale, ink, closer_inks: inks }
+  sheet = Sheet { bounds: header.bounds(), scale, ink, pale_inks: inks }
   sheet.verdict(is_double) catch Doubt(doubt) { :doubtful(doubt) }
 }

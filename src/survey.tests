@@ -148,3 +148,63 @@ test "a sliver of white outside a gray sheet's border isn't a light mark" {
   sheet.paint(Rect(0, 0, 3, 160), 255)
   expect single(sheet) == :single(:blank)
 }
+
+const text = Rect(45, 70, 30, 14)
+
+// Returns the print of a bordered sheet of shade 160 that has `text`, and these marks behind it.
+fn print_with(marks: [(Rect, u8)]) -> Rect? {
+  var sheet = Canvas(120, 160)
+  sheet.paint(Rect(0, 0, 120, 160), 160)
+  for (mark, shade) in marks { sheet.paint(mark, shade) }
+  sheet.surround(Rect(6, 6, 108, 148))
+  sheet.write(text)
+  if single(sheet) is :single(:printed(content)) { content.print } else { none }
+}
+
+test "a pale mark is print if it's more than an eighth from the paper, and more than a speck" {
+  (mark, shade) = (Rect(20, 30, each(2, 3), 1), u8(each(139, 140, 180, 181)))
+  is_print = mark.width() == 3 and shade is 139 | 181
+  expect print_with([(mark, shade)]) == if is_print { text.hull(mark) } else { text }
+}
+
+test "a pale mark is shading if it's less than a gap from any edge of the frame" {
+  space = each(3, 4)
+  mark = each(
+    Rect(10 + space, 40, 3, 3),
+    Rect(107 - space, 40, 3, 3),
+    Rect(30, 10 + space, 3, 3),
+    Rect(30, 147 - space, 3, 3),
+  )
+
+  expect print_with([(mark, u8(each(130, 250)))]) == if space == 4 { text.hull(mark) } else { text }
+}
+
+test "a pale mark joins shading of its own kind that's less than a gap away" {
+  (shade, other) = each((u8(130), u8(250)), (u8(250), u8(130)))
+  (shading, near, far) = (Rect(0, 0, 15, 160), Rect(18, 40, 9, 3), Rect(19, 40, 9, 3))
+  expect print_with([(shading, shade), (near, shade)]) == text
+  expect print_with([(shading, shade), (near, other)]) == text.hull(near)
+  expect print_with([(shading, shade), (far, shade)]) == text.hull(far)
+}
+
+test "a pale mark joins shading that no straight cut can part it from" {
+  (left, top, mark) = (Rect(0, 0, 15, 160), Rect(0, 0, 120, 15), Rect(40, 40, 9, 3))
+  expect print_with([(left, 130), (top, 130), (mark, 130)]) == text
+}
+
+test "ink is faint too, so a faint pixel beside it is print, and a light one isn't" {
+  edge = Rect(44, 70, 1, 1)
+  expect print_with([(edge, 130)]) == text.hull(edge)
+  expect print_with([(edge, 250)]) == text
+}
+
+test "dark print that joins shading is still print" {
+  expect print_with([(Rect(0, 60, 50, 30), 130)]) == text
+}
+
+test "a large pale mark doesn't settle the doubt about a small dark one" {
+  var sheet = bordered()
+  sheet.paint(Rect(60, 100, 3, 5))
+  sheet.paint(Rect(30, 40, 60, 30), 200)
+  expect single(sheet) == :doubtful(:small_marks)
+}

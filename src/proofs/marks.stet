@@ -130,3 +130,19 @@ proof fn uncut_ink_is_print(dots: Dots, area: Rect, scale: Scale, rows: [Span], 
     clean_box(dots, mark.columns.end, area.columns.end, mark.rows.start, mark.rows.end)
   }
 }
+
+spec fn meet(a: Rect, b: Rect) -> Bool {
+  max(a.columns.start, b.columns.start) < min(a.columns.end, b.columns.end)
+    and max(a.rows.start, b.rows.start) < min(a.rows.end, b.rows.end)
+}
+
+// No mark in the area lies across an edge of `part`.
+spec fn is_cut_out(part: Rect, dots: Dots, area: Rect, scale: Scale) -> Bool {
+  opaque
+
+  every mark: Rect {
+    if area.contains(mark) and is_print(dots, mark, scale) and meet(mark, part) {
+      part.contains(mark)
+    }
+  }
+}
