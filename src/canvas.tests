@@ -1,6 +1,6 @@
 // Paints sheets for the tests.
 import ./geometry { Rect }
-import ./ink { Ink }
+import ./ink { Ink, Inks }
 import ./sampling { paper_shade }
 import ./pgm { Image, Side }
 import ./plain
@@ -67,9 +67,9 @@ pub fn Canvas.image(self) -> Image {
 pub fn Canvas.ink(self, level: u8 = 180) -> Ink { @ink_in(:darker_than(level)) }
 
 pub fn Canvas.ink_in(self, shades: Shades) -> Ink {
-  var ink = Ink(@width, @height, shades)
-  ink.add(@image())
-  ink
+  var inks = Inks(@width, @height, [shades])
+  inks.add(@image())
+  inks.finish()[0]
 }
 
 pub fn Canvas.plain_ink(self, level: u8 = 180) -> plain.Ink { plain.Ink { image: @image(), level } }

@@ -19,13 +19,12 @@ pub type Ink {
   pub readonly width: Side,
   pub readonly height: Side,
   pub readonly shades: Shades,
-  rows_added: Size,
   grid: List<u32>,
-  tiles: Tiles,
+  tiles: Frozen<Tiles>,
   pub readonly pixels: ProofOnly<List<u8>>,
 }
-  claim @pixels.size == @rows_added * @width and @rows_added <= @height
-  claim @grid.size == (@rows_added + tile_height - 1) / tile_height * tiles_across(@width)
+  claim @pixels.size == @height * @width
+  claim @grid.size == (@height + tile_height - 1) / tile_height * tiles_across(@width)
   // A bit is set if its pixel is ink, and only then.
   claim grid_shows(
     @grid,
@@ -33,20 +32,71 @@ pub type Ink {
     Dots { pixels: @pixels, width: @width, shades: @shades },
     @height,
   )
-  claim @rows_added % tile_height == 0 or @rows_added == @height
 
 pub spec fn Ink.dots(self) -> Dots { Dots { pixels: @pixels, width: @width, shades: @shades } }
 
 // The ink in each row of an area from the top, and in each of its columns from the left.
 pub data Profile { rows: List<Int>, columns: List<Int> }
 
-// Returns the ink of an image whose rows are yet to be added.
-pub fn Ink.new(width: Side, height: Side, shades: Shades) -> Ink {
-  claim result.dots() == Dots { pixels: [], width, shades } and result.height == height
+data Layer { shades: Shades, grid: List<u32> }
 
-  var grid = List<u32>()
-  grid.reserve(width.ceil_div(tile_width) * height.ceil_div(tile_height))
-  Ink { width, height, shades, rows_added: 0, grid, tiles: Tiles(), pixels: proof_only([]) }
+// Sorts an image's pixels into several kinds of ink, as its rows are added. They share their tiles,
+// since many are the same in each.
+pub type Inks {
+  pub readonly width: Side,
+  pub readonly height: Side,
+  rows_added: Size,
+  layers: List<Layer>,
+  tiles: Tiles,
+  pub readonly pixels: ProofOnly<List<u8>>,
+}
+  claim @pixels.size == @rows_added * @width and @rows_added <= @height
+  claim every layer in @layers {
+    layer.shows(
+      Raster { pixels: @pixels, width: @width, height: @height },
+      @tiles.all,
+      (@rows_added + tile_height - 1) / tile_height * tiles_across(@width),
+    )
+  }
+  claim @rows_added % tile_height == 0 or @rows_added == @height
+
+pub spec fn Inks.kinds(self) -> List<Shades> { @layers.map(layer => layer.shades) }
+
+pub fn Inks.new(width: Side, height: Side, kinds: [Shades]) -> Inks {
+  claim result.kinds() == kinds and result.pixels.is_empty() and result.width == width
+
+  layers = kinds.map(shades => {
+    var grid = List<u32>()
+    grid.reserve(width.ceil_div(tile_width) * height.ceil_div(tile_height))
+    Layer { shades, grid }
+  })
+
+  Inks { width, height, rows_added: 0, layers, tiles: Tiles(), pixels: proof_only([]) }
+}
+
+// Returns the ink of each kind.
+pub fn Inks.finish(take self) -> List<Ink> {
+  require @rows_added == @height
+  claim result.size == (old self).kinds().size
+  claim every at, ink in result {
+    ink.dots() == Dots { pixels: old @pixels, width: old @width, shades: (old self).kinds()[at] }
+  }
+
+  Inks { width, height, layers, tiles, pixels, .. } = take self
+  shared_tiles = Frozen.of(tiles)
+  var inks = List<Ink>()
+  for layer in take layers {
+    inks.push(Ink {
+      width,
+      height,
+      shades: layer.shades,
+      grid: layer.grid,
+      tiles: shared_tiles,
+      pixels,
+    })
+  }
+
+  inks
 }
 
 fn Ink.across(self) -> Int { @width.ceil_div(tile_width) }
@@ -58,18 +108,11 @@ inline fn bits_in(span: Span, first: Int) -> u64 {
   (~u64(0) <<% max(span.start - first, 0)) & (~u64(0) >> max(first + 64 - span.end, 0))
 }
 
-inline fn ink_bits(pixels: [u8], at: Size, shades: Shades) -> u64 {
+inline fn ink_bits(pixels: [u8], at: Size, is_ink: fn(u8) -> Bool) -> u64 {
   claim every k in 0..64 {
-    has_bit(result, k) == (at + k < pixels.size and shades.has(pixels[at + k]))
+    has_bit(result, k) == (at + k < pixels.size and is_ink(pixels[at + k]))
   }
 
-  match shades {
-    :darker_than(level) => bits_where(pixels, at, pixel => pixel < level)
-    :lighter_than(level) => bits_where(pixels, at, pixel => pixel > level)
-  }
-}
-
-inline fn bits_where(pixels: [u8], at: Size, is_ink: fn(u8) -> Bool) -> u64 {
   if at + tile_width <= pixels.size { return masks.bitmask_x64(k => is_ink(pixels[at + k])) }
 
   var bits: u64 = 0
@@ -77,58 +120,135 @@ inline fn bits_where(pixels: [u8], at: Size, is_ink: fn(u8) -> Bool) -> u64 {
   bits
 }
 
+// Returns the number of the tile that has the piece's ink from `left` and `top` on.
+inline fn add_tile(
+  edit tiles: Tiles,
+  piece: Image,
+  left: Size,
+  top: Size,
+  is_ink: fn(u8) -> Bool,
+) -> u32 {
+  claim (old tiles.all).is_prefix_of(tiles.all) and result < tiles.all.size
+  claim every y in 0..min(piece.height - top, tile_height) {
+    every k in 0..64 {
+      has_bit(tiles.all[result][y], k)
+        == (left + k < piece.width and is_ink(piece.pixels[(top + y) * piece.width + left + k]))
+    }
+  }
+
+  (pixels, width) = (piece.pixels, piece.width)
+  on_sheet = bits_in(Span { start: 0, end: width }, left)
+  var tile: Tile = [0; tile_height], in_any: u64 = 0, in_all = ~u64(0)
+  for y in 0..min(piece.height - top, tile_height) {
+    invariant every row in 0..y {
+      every k in 0..64 {
+        has_bit(tile[row], k)
+          == (left + k < width and is_ink(pixels[(top + row) * width + left + k]))
+      }
+    }
+
+    invariant every row in 0..y {
+      (in_any != 0 or tile[row] == 0) and (in_all != ~u64(0) or tile[row] == ~u64(0))
+    }
+
+    bits = ink_bits(pixels, (top + y) * width + left, is_ink) & on_sheet
+    tile[y] = bits
+    in_any |= bits
+    in_all &= bits
+  }
+
+  if in_any == 0 { clean } else if in_all == ~u64(0) { solid } else { tiles.store(tile) }
+}
+
+// This chooses the comparison once for a tile, and not for each of its rows.
+inline fn add_tile_of(
+  edit tiles: Tiles,
+  piece: Image,
+  left: Size,
+  top: Size,
+  shades: Shades,
+) -> u32 {
+  claim (old tiles.all).is_prefix_of(tiles.all) and result < tiles.all.size
+  claim tile_shows(
+    tiles.all[result],
+    Dots { pixels: piece.pixels, width: piece.width, shades },
+    piece.height,
+    left,
+    top,
+  )
+
+  match shades {
+    :darker_than(level) => add_tile(edit tiles, piece, left, top, pixel => pixel < level)
+    :lighter_than(level) => add_tile(edit tiles, piece, left, top, pixel => pixel > level)
+  }
+}
+
 // Adds the image's next rows. All but the last of the pieces have to be whole tiles high.
-pub simd fn Ink.add(edit self, piece: Image) {
+pub simd fn Inks.add(edit self, piece: Image) {
   require piece.width == @width, @rows_added + piece.height <= @height
   require piece.height % tile_height == 0 or @rows_added + piece.height == @height
-  claim @dots() == (old self).dots().with_rows(piece.pixels)
-  claim @height == old @height
+  claim @pixels == old @pixels + piece.pixels
+  claim @kinds() == (old self).kinds() and @width == old @width
 
-  spec dots = @dots().with_rows(piece.pixels)
-  spec across = tiles_across(@width)
-  proof more_rows_change_no_tile(@grid, @tiles.all, @dots(), @height, @rows_added, piece.pixels)
+  spec sheet = Raster { pixels: @pixels + piece.pixels, width: @width, height: @height }
+  spec (across, kinds) = (tiles_across(@width), @kinds())
+  prove every layer in @layers {
+    layer.shows(sheet, @tiles.all, @rows_added / tile_height * across)
+  } by {
+    more_rows_change_no_tile(
+      layer.grid,
+      @tiles.all,
+      Dots { pixels: @pixels, width: @width, shades: layer.shades },
+      @height,
+      @rows_added,
+      piece.pixels,
+    )
+  }
 
-  (pixels, width, shades) = (piece.pixels, piece.width, @shades)
-  var tile: Tile = [0; tile_height]
   for top in 0..piece.height by tile_height {
-    invariant @grid.size == (@rows_added + top) / tile_height * across
-    invariant grid_shows(@grid, @tiles.all, dots, @height)
+    invariant @kinds() == kinds
+    invariant every layer in @layers {
+      layer.shows(sheet, @tiles.all, (@rows_added + top) / tile_height * across)
+    }
 
-    height = min(piece.height - top, tile_height)
-    for left in 0..width by tile_width {
-      invariant @grid.size == (@rows_added + top) / tile_height * across + left / tile_width
-      invariant grid_shows(@grid, @tiles.all, dots, @height)
+    for left in 0..piece.width by tile_width {
+      spec place = (@rows_added + top) / tile_height * across + left / tile_width
 
-      on_sheet = bits_in(Span { start: 0, end: width }, left)
-      var in_any: u64 = 0, in_all = ~u64(0)
-      for y in 0..height {
-        invariant every row in 0..y { word_shows(tile[row], dots, left, @rows_added + top + row) }
-        invariant every row in 0..y {
-          (in_any != 0 or tile[row] == 0) and (in_all != ~u64(0) or tile[row] == ~u64(0))
-        }
+      invariant @kinds() == kinds
+      invariant every layer in @layers { layer.shows(sheet, @tiles.all, place) }
 
-        bits = ink_bits(pixels, (top + y) * width + left, shades) & on_sheet
-        tile[y] = bits
-        in_any |= bits
-        in_all &= bits
+      for at in 0..@layers.size {
+        invariant @kinds() == kinds
+        invariant every k, layer in @layers { layer.shows(sheet, @tiles.all, place + Int(k < at)) }
+
+        spec tiles = @tiles.all
+        number = add_tile_of(edit @tiles, piece, left, top, @layers[at].shades)
+        proof more_tiles_change_no_layer(@layers, sheet, tiles, @tiles.all)
+        proof tile_in_piece(
+          @tiles.all[number],
+          Dots { pixels: @pixels, width: @width, shades: @layers[at].shades },
+          @height,
+          @rows_added,
+          piece,
+          left,
+          top,
+        )
+        proof one_more_tile(
+          @layers[at].grid,
+          @tiles.all,
+          number,
+          sheet.dots(@layers[at].shades),
+          @height,
+          left,
+          @rows_added + top,
+        )
+        @layers[at].grid.push(number)
       }
-
-      spec (grid, tiles) = (@grid, @tiles.all)
-      number = if in_any == 0 {
-        clean
-      } else if in_all == ~u64(0) {
-        solid
-      } else {
-        @tiles.store(tile)
-      }
-
-      @grid.push(number)
-      proof one_more_tile(grid, tiles, number, @tiles.all, dots, @height, left, @rows_added + top)
     }
   }
 
   @rows_added += piece.height
-  @pixels = proof_only(dots.pixels)
+  @pixels = proof_only(sheet.pixels)
 }
 
 // Returns the places of the tiles that `span` meets, if they're `size` apart.

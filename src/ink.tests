@@ -53,18 +53,22 @@ test "light pixels are counted as the dark ones of the negative are" (seed: u32,
     == plain.profile(negative.plain_ink(255 - level), area)
 }
 
-test "counts across clean, solid and mixed tiles, however the rows were added" (seed: u32) {
+test "counts across clean, solid, mixed and shared tiles, however the rows were added" (seed: u32) {
   var rng = random.new(seed), sheet = Canvas(rng.between(60, 260), rng.between(1, 70))
   bounds = sheet.image().bounds()
+  for _ in 0..rng.below(3) { sheet.paint(any_area(bounds, edit rng), 200) }
   for _ in 0..rng.below(4) { sheet.paint(any_area(bounds, edit rng)) }
 
-  var ink = Ink(sheet.width, sheet.height, :darker_than(180))
+  levels: List<u8> = [180, 210]
+  var inks = Inks(sheet.width, sheet.height, levels.map(level => Shades.darker_than(level)))
   for pixels in sheet.pixels.chunks(rng.between(1, 3) * tile_height * sheet.width) {
-    ink.add(Image { width: sheet.width, height: pixels.size / sheet.width, white: 255, pixels })
+    inks.add(Image { width: sheet.width, height: pixels.size / sheet.width, white: 255, pixels })
   }
 
-  for area in [bounds, any_area(bounds, edit rng)] {
-    expect ink.profile(area) == plain.profile(sheet.plain_ink(), area)
+  for at, ink in inks.finish() {
+    for area in [bounds, any_area(bounds, edit rng)] {
+      expect ink.profile(area) == plain.profile(sheet.plain_ink(levels[at]), area)
+    }
   }
 }
 

@@ -146,6 +146,7 @@ fn add_marks(known: Print?, ink: Ink, area: Rect, inner: Rect, scale: Scale) -> 
 
     Runs { rows, columns } = ink.runs(part, scale.gap)
     proof cuts_miss_print(dots, part, scale, rows, columns)
+    proof pieces_are_cut_out(dots, area, part, scale, rows, columns)
     if rows.size > 1 {
       all_columns = columns[0].hull(columns[columns.size - 1])
       push_ends_first(edit pending, rows.map(run => Rect { columns: all_columns, rows: run }))
@@ -154,6 +155,7 @@ fn add_marks(known: Print?, ink: Ink, area: Rect, inner: Rect, scale: Scale) -> 
     } else {
       proof uncut_ink_is_print(dots, part, scale, rows, columns)
       mark = Rect { columns: columns[0], rows: rows[0] }
+      proof whole_mark(dots, area, inner, mark, scale)
       if inner.contains(mark) { found = with_mark(found, mark, scale) }
     }
   }

@@ -3,7 +3,7 @@
 import ./dots { Dots }
 import ./fold { find_fold }
 import ./geometry { Rect, Span }
-import ./ink { Ink }
+import ./ink { Ink, Inks }
 import ./marks {
   Scale, add_pale_print, find_print, has_no_print, holds_all_print, holds_inner_print,
 }
@@ -47,13 +47,6 @@ spec fn dots_in(file: [u8], header: Header, shades: Shades) -> Dots {
   Dots { pixels: file[header.size..], width: header.width, shades }
 }
 
-fn add_to_each(edit inks: List<Ink>, piece: Image) {
-  claim inks.size == old inks.size
-  claim every at, ink in inks { ink.dots() == (old inks)[at].dots().with_rows(piece.pixels) }
-
-  for edit ink in inks { ink.add(piece) }
-}
-
 // Returns the ink of each kind, from one reading of the scan.
 fn read_inks(scan: Scan, kinds: [Shades]) -> List<Ink> {
   claim if succeeds { result.size == kinds.size }
@@ -63,16 +56,13 @@ fn read_inks(scan: Scan, kinds: [Shades]) -> List<Ink> {
     }
   }
 
-  var inks = kinds.map(shades => Ink(scan.header.width, scan.header.height, shades))
+  var inks = Inks(scan.header.width, scan.header.height, kinds)
   var pieces = scan.pieces(scan.header.bounds().rows)
   while pieces.advance() {
-    invariant inks.size == kinds.size
+    invariant inks.kinds() == kinds and inks.width == scan.header.width
     invariant every contents: List<u8> {
       if scan.holds(contents) {
-        every at, ink in inks {
-          ink.dots()
-            == dots_in(contents[..scan.header.offset(pieces.rows.end)], scan.header, kinds[at])
-        }
+        inks.pixels == contents[..scan.header.offset(pieces.rows.end)][scan.header.size..]
       }
     }
 
@@ -85,10 +75,10 @@ fn read_inks(scan: Scan, kinds: [Shades]) -> List<Ink> {
       }
     }
 
-    add_to_each(edit inks, piece)
+    inks.add(piece)
   }
 
-  inks
+  inks.finish()
 }
 
 // Returns the faint shades, which are more than an eighth darker than the paper. The light ones,

@@ -31,17 +31,19 @@ pub inline fn Tiles.get(self, number: u32) -> read Tile {
   @blocks[number / block_size][number % block_size]
 }
 
-// Returns the tile's number.
+// Returns the tile's number. A tile that's stored twice in a row is kept only once.
 pub inline fn Tiles.store(edit self, tile: Tile) -> u32 {
-  claim result == old @all.size and @all == old @all + [tile]
+  claim (old @all).is_prefix_of(@all) and result < @all.size and @all[result] == tile
 
-  if @blocks[@blocks.size - 1].size == block_size {
+  count = (@blocks.size - 1) * block_size + @blocks[@blocks.size - 1].size
+  if @get(u32(count - 1)) == tile { return u32(count - 1) }
+
+  if count % block_size == 0 {
     @blocks.push([])
     @blocks[@blocks.size - 1].reserve(block_size)
   }
 
-  last = @blocks.size - 1
-  @blocks[last].push(tile)
+  @blocks[@blocks.size - 1].push(tile)
   @all = proof_only(@all + [tile])
-  u32(last * block_size + @blocks[last].size - 1)
+  u32(count)
 }

@@ -27,21 +27,54 @@ spec fn grid_shows(grid: [u32], tiles: [Tile], dots: Dots, height: Int) -> Bool 
   }
 }
 
+// An image's size, and its rows so far.
+spec data Raster { pixels: List<u8>, width: Int, height: Int }
+
+spec fn Raster.dots(self, shades: Shades) -> Dots {
+  Dots { pixels: @pixels, width: @width, shades }
+}
+
+// The layer has the ink of the sheet's first `count` places.
+spec fn Layer.shows(self, sheet: Raster, tiles: [Tile], count: Int) -> Bool {
+  @grid.size == count and grid_shows(@grid, tiles, sheet.dots(@shades), sheet.height)
+}
+
+proof fn more_tiles_change_no_layer(layers: [Layer], sheet: Raster, tiles: [Tile], more: [Tile]) {
+  require tiles.is_prefix_of(more)
+  require every layer in layers { layer.shows(sheet, tiles, layer.grid.size) }
+  claim every layer in layers { layer.shows(sheet, more, layer.grid.size) }
+}
+
+// A piece's tile is that of the whole image, `rows` further down.
+proof fn tile_in_piece(
+  tile: Tile,
+  above: Dots,
+  height: Int,
+  rows: Size,
+  piece: Image,
+  left: Size,
+  top: Size,
+) {
+  require above.width == piece.width, above.pixels.size == rows * piece.width
+  require top + tile_height <= piece.height or rows + piece.height == height
+  require tile_shows(tile, Dots { ..above, pixels: piece.pixels }, piece.height, left, top)
+  claim tile_shows(tile, above.with_rows(piece.pixels), height, left, rows + top)
+}
+
 proof fn one_more_tile(
   grid: [u32],
   tiles: [Tile],
   number: u32,
-  more: [Tile],
   dots: Dots,
   height: Int,
   left: Int,
   top: Int,
 ) {
-  require grid_shows(grid, tiles, dots, height), tiles.is_prefix_of(more)
+  require grid_shows(grid, tiles, dots, height)
   require 0 <= left < dots.width, left % tile_width == 0, top >= 0, top % tile_height == 0
   require grid.size == top / tile_height * tiles_across(dots.width) + left / tile_width
-  require number < more.size, tile_shows(more[number], dots, height, left, top)
-  claim grid_shows(grid + [number], more, dots, height)
+  require number < tiles.size, tile_shows(tiles[number], dots, height, left, top)
+  claim grid_shows(grid + [number], tiles, dots, height)
 }
 
 proof fn more_rows_change_no_tile(

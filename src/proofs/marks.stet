@@ -146,3 +146,37 @@ spec fn is_cut_out(part: Rect, dots: Dots, area: Rect, scale: Scale) -> Bool {
     }
   }
 }
+
+proof fn pieces_are_cut_out(
+  dots: Dots,
+  area: Rect,
+  part: Rect,
+  scale: Scale,
+  rows: [Span],
+  columns: [Span],
+) {
+  require is_cut_out(part, dots, area, scale), are_cuts(dots, part, scale.gap, rows, columns)
+  claim every down in rows {
+    every across in columns {
+      is_cut_out(Rect { columns: across, rows: down }, dots, area, scale)
+    }
+  }
+
+  claim if columns.size > 0 {
+    every down in rows {
+      is_cut_out(
+        Rect { columns: columns[0].hull(columns[columns.size - 1]), rows: down },
+        dots,
+        area,
+        scale,
+      )
+    }
+  }
+
+  cuts_miss_print(dots, part, scale, rows, columns)
+}
+
+proof fn whole_mark(dots: Dots, area: Rect, inner: Rect, mark: Rect, scale: Scale) {
+  require area.contains(mark), is_print(dots, mark, scale), is_cut_out(mark, dots, area, scale)
+  claim stays_in(inner, mark, dots, area, scale) == inner.contains(mark)
+}
