@@ -84,6 +84,12 @@ fn read_inks(scan: Scan, kinds: [Shades]) -> List<Ink> {
 // Returns the faint shades, which are more than an eighth darker than the paper. The light ones,
 // which are more than an eighth lighter, follow them if a pixel can be that light.
 fn pale_shades(paper: u8) -> List<Shades> {
+  claim 1 <= result.size <= 2
+  claim every pixel: u8 { result[0].has(pixel) == (8 * Int(pixel) < 7 * Int(paper)) }
+  claim every pixel: u8 {
+    (result.size == 2 and result[1].has(pixel)) == (8 * Int(pixel) > 9 * Int(paper))
+  }
+
   (faint, light) = (Shades.darker_than(paper - paper / 8), Int(paper) + paper / 8)
   if light < 255 { [faint, :lighter_than(u8(light))] } else { [faint] }
 }
