@@ -11,7 +11,7 @@ import ./ink { Gap, Ink, Runs }
 // The sizes that marks and shadows are judged by.
 pub data Scale {
   gap: Gap,     // Ink is separate from other ink if this many clean lines lie between them.
-  speck: Size,  // A speck has at most this many dark pixels.
+  speck: Size,  // A speck has at most this many pixels.
 }
 
 // A scan doesn't say its resolution, so the sizes follow the page's. On a letter page at 300 dpi,

@@ -1,4 +1,4 @@
-// What a grid of samples tells about a sheet, before the rest of it is read.
+// Finds the paper's shade from a grid of samples, before the rest of the sheet is read.
 import ./pgm { Side }
 import ./scan { Scan }
 

@@ -1,4 +1,4 @@
-// Why the tiles hold the dark pixels.
+// Why the tiles hold the ink.
 part of ink
 
 spec fn tiles_across(width: Int) -> Int { (width + tile_width - 1) / tile_width }
