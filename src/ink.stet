@@ -206,7 +206,6 @@ pub simd fn Inks.add(edit self, piece: Image) {
   }
 
   for top in 0..piece.height by tile_height {
-    invariant @kinds() == kinds
     invariant every layer in @layers {
       layer.shows(sheet, @tiles.all, (@rows_added + top) / tile_height * across)
     }
@@ -218,7 +217,7 @@ pub simd fn Inks.add(edit self, piece: Image) {
       invariant every layer in @layers { layer.shows(sheet, @tiles.all, place) }
 
       for at in 0..@layers.size {
-        invariant @kinds() == kinds
+        // The layers before this one have their tile for this place.
         invariant every k, layer in @layers { layer.shows(sheet, @tiles.all, place + Int(k < at)) }
 
         spec tiles = @tiles.all

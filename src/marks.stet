@@ -129,6 +129,7 @@ fn add_marks(known: Print?, ink: Ink, area: Rect, inner: Rect, scale: Scale) -> 
       }
     }
 
+    // The box keeps what was known, and is no larger than that and the marks need.
     invariant if known is some(before) { found is some(print) and print.box.contains(before.box) }
     invariant every box: Rect {
       if holds_found(box, known) and holds_inner_print(box, dots, area, inner, scale) {

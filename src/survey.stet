@@ -59,23 +59,13 @@ fn read_inks(scan: Scan, kinds: [Shades]) -> List<Ink> {
   var inks = Inks(scan.header.width, scan.header.height, kinds)
   var pieces = scan.pieces(scan.header.bounds().rows)
   while pieces.advance() {
-    invariant inks.kinds() == kinds and inks.width == scan.header.width
     invariant every contents: List<u8> {
       if scan.holds(contents) {
         inks.pixels == contents[..scan.header.offset(pieces.rows.end)][scan.header.size..]
       }
     }
 
-    piece = pieces.image()
-    spec (start, end) = (scan.header.offset(pieces.rows.start), scan.header.offset(pieces.rows.end))
-    prove scan.header.size <= start <= end <= scan.header.file_size()
-    prove every contents: List<u8> {
-      if scan.holds(contents) {
-        contents[..end][scan.header.size..] == contents[..start][scan.header.size..] + piece.pixels
-      }
-    }
-
-    inks.add(piece)
+    inks.add(pieces.image())
   }
 
   inks.finish()
