@@ -21,7 +21,7 @@ data Options {
   scans: cli.File,
   out: cli.File,
   margin: u16 = 60,           // the space to leave around the print
-  speck: u32?,                // the most dark pixels in a speck (36 on a letter page at 300 dpi)
+  speck: u32?,                // the most pixels in a speck (36 on a letter page at 300 dpi)
   sheets: Sheets = :auto,     // the pages on a sheet, where auto takes a wide sheet as double
   first_page: Side = :right,  // the side of the book that the first single page is on
 }
