@@ -1,26 +1,27 @@
 # Notes
 
 ## Open questions about the spec
-- **Should pale print be kept where shading goes around it?** The ticket has pale pixels form marks
-  just as ink does, which is by straight cuts. So shading that runs along two neighboring sides of a
-  frame is one mark with all that lies in its angle, and pale print there can be cropped off though
-  it's far from the shading. The alternative is to follow the shading from pixel to pixel.
-- **Should a hidden file in the output folder be ignored too?** The ticket's rule is taken to be about
-  the scans' folder. An output folder that holds only a .DS_Store isn't empty, and is refused.
+- **Should the fold be looked for on dark paper?** The ticket says that a settled page raises no doubt
+  there, and that a doubt about finding the fold still counts. So once both halves are settled, the
+  fold is looked for as on any paper. The alternative is to ask for a `fold` line on every dark sheet.
 
 ## Rules that must always hold
 1. The ink counts and the crop rectangles are exactly those of the plain version.
 2. A crop never cuts through anything that was classified as print, pale or dark.
 3. Every pixel that's kept has the value that it had in the scan.
-4. A doubtful sheet is always kept.
-5. Every sheet or half of a sheet that's dropped is listed.
+4. A doubtful sheet is always kept, byte for byte, ignored pixels too.
+5. A page is dropped only if it was judged or decided blank, and is always listed.
 6. Facing pages come out the same size, with matching margins.
 7. The scans are never changed, and no earlier output is overwritten.
 8. Hidden files among the scans change no page, page name or exit code.
+9. Ignored pixels never reach a cropped page or affect one.
+10. A decision changes only the sheets that it names and the pages facing them, except that `single`
+    and `fold` can change later pairs.
 
 ## Other rules that a user would notice
 Sizes are in *gaps*. A gap is 1/150 of a page's shorter side, and at least 4 pixels, which makes it
-1.4 mm on a letter page.
+1.4 mm on a letter page. The rules for judging are about pages that no decision settles, and about
+what's left of a sheet once its ignored pixels are cut off. That gives its size, edges and paper.
 
 - Ink is what's more than a quarter darker than the sheet's own paper. A pixel is faint if it's more
   than an eighth darker, as ink is too, and light if it's more than an eighth lighter.
@@ -39,9 +40,9 @@ Sizes are in *gaps*. A gap is 1/150 of a page's shorter side, and at least 4 pix
 - Outside the frame, print of any size counts as shadow if it comes within a gap or two of one. It's
   cropped off, and a page with nothing else is dropped as blank.
 - The fold is in the middle fifth of a double page. A wide single page with a clean middle is split
-  there too, unless `--sheets single` is given. Ink that runs along the fold for a quarter of the
-  sheet's height is the binding's shadow, so a narrow picture there that's nearly as tall as the
-  sheet is cropped off.
+  there too, unless `--sheets single` or a decision says otherwise. Ink that runs along the fold for
+  a quarter of the sheet's height is the binding's shadow, so a narrow picture there that's nearly as
+  tall as the sheet is cropped off.
 - A sheet is doubtful if its paper is darker than half of white, a shadow can't be told from print,
   print lies outside the frame or within a gap of its edge or the fold, a double page has no clear
   fold, or a page has no dark mark that's four gaps long, as with a lone page number.
@@ -61,13 +62,25 @@ Sizes are in *gaps*. A gap is 1/150 of a page's shorter side, and at least 4 pix
   bytes after its pixels, one with a comment right after its header's last number, and a link that
   leads out of the folder.
 - Pages are paired from the headers as the run begins, and one that can't be read then counts as a
-  single page. A sheet that later turns out to have another number of pages is listed as unreadable.
-  Either way, the single pages after it may be paired wrongly until the run is repeated.
+  single page, unless `--sheets` or a decision says otherwise. A sheet that later turns out to have
+  another number of pages is listed as unreadable. Either way, the single pages after it may be
+  paired wrongly until the run is repeated.
 - Scans mustn't be changed during a run, since a large one is read more than once. If its size or its
   time of change differs between the readings, it and the page that faces it are trimmed again from
   copies in memory. A change that keeps both isn't noticed, and the page can mix old and new pixels.
 - A name that starts with a dot, or doesn't end in .pgm in either case, is listed as skipped, and
   takes no place in the book. If both apply, its note is about the ending. A folder that has only
   such names is refused. Subfolders aren't searched.
+- A hidden file in the output folder makes it not empty.
 - report.tsv is written last. A run that was stopped leaves pages with no report, and its folder has
   to be emptied before another try.
+- Pairing follows `single` and `fold` even if the scan is unreadable, or a decision doesn't fit it.
+- Where a fold is found in a binding's shadow, the darkest columns belong to neither half, so `print`
+  there doesn't fit. With `fold X`, every column belongs to a half.
+- `print` that's off its sheet, in ignored pixels or across a decided fold is always listed as not
+  fitting. Across a fold that has to be found, it's listed so only once the fold is found. Dark paper
+  under an unsettled half, or a doubt about the fold, comes first.
+- Ink within a gap of the fold can put an unsettled half in doubt, even from the settled half's side.
+- A decision is in lower case, with one space before its numbers and no others. A line of spaces or
+  tabs isn't empty, and a byte order mark is part of the first name, so both make a bad line.
+- A scan whose name has a tab or a line feed can't be named in a decision, though `*` covers it.
