@@ -5,6 +5,7 @@ part proofs/batch
 import cores
 import io
 import ./book { Side, in_reading_order, openings }
+import ./decisions { Decisions }
 import ./early_sync
 import ./geometry { Span }
 import ./sampling { paper_shade }
@@ -19,7 +20,15 @@ import ./survey { Verdict, judge }
 // How many pages a sheet has. With `auto`, one that's wider than it's tall has two.
 pub type Sheets = auto | single | double
 
-pub data Job { scans: Path, out: Path, margin: u16, speck: u32?, sheets: Sheets, first_page: Side }
+pub data Job {
+  scans: Path,
+  out: Path,
+  margin: u16,
+  speck: u32?,
+  sheets: Sheets,
+  first_page: Side,
+  decisions: Decisions,
+}
 
 fn Job.is_double(self, width: Int, height: Int) -> Bool {
   match @sheets {
@@ -60,8 +69,12 @@ fn Job.examine(self, name: Str, is_double: Bool, reading: Reading) -> Sheet {
 
   // The scan that's kept for writing is the one that was judged.
   claim if succeeds and result is :judged(scan, shade, verdict) {
-    any judge(judged, paper, _, speck) returned found {
-      identical(judged, scan) and paper == shade and speck == @speck and found == verdict
+    any judge(judged, paper, _, speck, decided) returned found {
+      identical(judged, scan)
+        and paper == shade
+        and speck == @speck
+        and decided == @decisions.about(name)
+        and found == verdict
     }
   }
 
@@ -78,7 +91,7 @@ fn Job.examine(self, name: Str, is_double: Bool, reading: Reading) -> Sheet {
 
   scan.bring_into_cache()
   paper = paper_shade(scan)
-  verdict = judge(scan, paper, is_double, @speck)
+  verdict = judge(scan, paper, is_double, @speck, @decisions.about(name))
   :judged(scan, paper, verdict)
 }
 

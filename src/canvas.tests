@@ -1,4 +1,5 @@
 // Paints sheets for the tests.
+import ./decisions { Decided }
 import ./geometry { Rect }
 import ./ink { Ink, Inks }
 import ./sampling { paper_shade }
@@ -78,7 +79,13 @@ pub fn Canvas.file(self, white: u8 = 255) -> List<u8> {
   concat(["P5\n{@width} {@height}\n{white}\n", @pixels])
 }
 
-pub fn Canvas.verdict(self, is_double: Bool, speck: u32? = none, white: u8 = 255) -> Verdict {
+pub fn Canvas.verdict(
+  self,
+  is_double: Bool,
+  speck: u32? = none,
+  white: u8 = 255,
+  decided: Decided = Decided {},
+) -> Verdict {
   scan = Scan.of(@file(white))
-  judge(scan, paper_shade(scan), is_double, speck)
+  judge(scan, paper_shade(scan), is_double, speck, decided)
 }

@@ -5,6 +5,7 @@ import io
 import system
 import ./batch { Job, Sheets, is_scan }
 import ./book { Side }
+import ./decisions { BadLine, Decisions }
 import ./report { Entry }
 import ./saving
 
@@ -24,6 +25,7 @@ data Options {
   speck: u32?,                // the most pixels in a speck (36 on a letter page at 300 dpi)
   sheets: Sheets = :auto,     // the pages on a sheet, where auto takes a wide sheet as double
   first_page: Side = :right,  // the side of the book that the first single page is on
+  decisions: cli.File?,       // a file that settles sheets, with a line for each decision
 }
 
 Options is cli.Cli {
@@ -32,7 +34,8 @@ Options is cli.Cli {
   margin as "--margin PIXELS",
   speck as "--speck PIXELS",
   sheets as "--sheets",
-  first_page as "--first-page"
+  first_page as "--first-page",
+  decisions as "--decisions FILE"
 }
 
 type Failure = cannot_start(Text) | cannot_write(Text)
@@ -69,20 +72,40 @@ fn write_book(job: Job, names: [Text]) -> List<Entry> {
   entries
 }
 
-fn run(job: Job) -> u8 {
+fn read_decisions(file: cli.File?, scans: [Text]) -> Decisions {
+  path = file?.path() else return Decisions()
+  text = io.read(path) catch e { fail Failure.cannot_start("{e}") }
+  Decisions.parse(text, Set.of(scans)) catch BadLine(bad) {
+    fail Failure.cannot_start("{path.display()}: line {bad.number}: {bad.problem.message}")
+  }
+}
+
+fn run(options: Options) -> u8 {
   // Nothing is written unless the output folder was found empty, with the lock held.
   claim before write_book(written, _) { claim_empty_folder(written.out) returned _ }
   claim never uses files except [files.read, claim_empty_folder, write_book]
 
+  // The output folder isn't made until the decisions have been found sound.
+  claim before claim_empty_folder(_) { read_decisions returned _ }
+
   // Every name in the scans' folder is trimmed, and the summary of that is printed.
-  claim before write_book(_, names) { io.list_names(job.scans) returned names }
+  claim before write_book(job, names) { io.list_names(job.scans) returned names }
   claim if succeeds {
     last write_book returned entries and io.write_stdout(report.summary(entries)) returned _
   }
 
-  names = io.list_names(job.scans) catch e { fail Failure.cannot_start("{e}") }
-  if not names.any(name => is_scan(name)) {
-    fail Failure.cannot_start("there are no .pgm files to trim")
+  names = io.list_names(options.scans.path()) catch e { fail Failure.cannot_start("{e}") }
+  scans = names.filter(name => is_scan(name))
+  if scans.is_empty() { fail Failure.cannot_start("there are no .pgm files to trim") }
+
+  job = Job {
+    scans: options.scans.path(),
+    out: options.out.path(),
+    margin: options.margin,
+    speck: options.speck,
+    sheets: options.sheets,
+    first_page: options.first_page,
+    decisions: read_decisions(options.decisions, scans),
   }
 
   _lock = claim_empty_folder(job.out) catch e { fail Failure.cannot_start("{e}") }
@@ -93,16 +116,7 @@ fn run(job: Job) -> u8 {
 
 fn main() -> u8 {
   options = cli.read<Options>("trim") catch e { return cli.report(e) }
-  job = Job {
-    scans: options.scans.path(),
-    out: options.out.path(),
-    margin: options.margin,
-    speck: options.speck,
-    sheets: options.sheets,
-    first_page: options.first_page,
-  }
-
-  run(job) catch failure {
+  run(options) catch failure {
     match failure {
       :cannot_start(message) => io.report(2, "trim: {system.unquoted_line(message)}")
       :cannot_write(message) => {

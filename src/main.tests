@@ -2,7 +2,7 @@
 import random
 import sim
 import server/scenarios {
-  CommandResult, check_concurrent, power_loss, read_file, read_file_bytes, run_command,
+  CommandResult, check_concurrent, main_host, power_loss, read_file, read_file_bytes, run_command,
   set_disk_fault, write_file,
 }
 import ./canvas { Canvas }
@@ -535,5 +535,60 @@ test "shading, a faint speck and what's just an eighth darker don't widen a crop
       0 cropped, 0 blank, 2 doubtful, 0 unreadable, 1 skipped
 
       """
+  })
+}
+
+const paragraph = (Rect(10, 10, 20, 30), u8(33))
+const smudge = (Rect(18, 40, 4, 4), u8(33))
+
+fn run_with_decisions(scans: [List<u8>], lines: Str) -> CommandResult {
+  for at, scan in scans { write_file("in/scan{at + 1}.pgm", scan) }
+  write_file("decisions.tsv", lines)
+  run_command("--margin 6 --decisions decisions.tsv in out")
+}
+
+fn has_made_output() -> Bool {
+  var is_there = false
+  main_host().edit_disk(disk => { is_there = disk.folders.has("out") })
+  is_there
+}
+
+test "a sheet is kept whole if that was decided" with scenarios {
+  scenarios.run(main, autostart: false, () => {
+    scans = [small_scan(40, 120, []), small_scan(80, 120, [paragraph])]
+    expect run_with_decisions(scans, "scan2.pgm\twhole\tkeep\nscan1.pgm\twhole\tkeep\n")
+      == CommandResult {
+        stdout: """
+          scan1.pgm\twhole\tdoubtful\t0001.pgm\tkept whole: as decided
+          scan2.pgm\twhole\tdoubtful\t0002.pgm\tkept whole: as decided
+          0 cropped, 0 blank, 2 doubtful, 0 unreadable, 0 skipped
+
+          """,
+      }
+
+    expect has_made_output()
+    for at, scan in scans { expect read_file_bytes("out/000{at + 1}.pgm") == scan }
+  })
+}
+
+test "a bad line is given by its number, and nothing is created" with scenarios {
+  (lines, message) = each(
+    ("\n.old.pgm\twhole\tkeep", "line 2: it names no sheet of the book"),
+    ("notes.txt\twhole\tkeep", "line 1: it names no sheet of the book"),
+  )
+
+  scenarios.run(main, autostart: false, () => {
+    for name in [".old.pgm", "notes.txt"] { write_file("in/{name}", small_scan(40, 120, [])) }
+    scans = [small_scan(80, 120, [paragraph]), small_scan(40, 120, [smudge])]
+    expect run_with_decisions(scans, lines) == refusal("decisions.tsv: {message}")
+    expect not has_made_output()
+  })
+}
+
+test "a file of decisions that can't be read is refused, and nothing is created" with scenarios {
+  with_book(() => {
+    expect run_command("in out --decisions x") == refusal("\"x\": no such file or folder")
+    expect run_command("in out --decisions bad").exit_code == 2
+    expect not has_made_output()
   })
 }

@@ -1,5 +1,6 @@
 // Judges a sheet: where the print is on each of its pages, which of them are blank, and whether any
 // of that is in doubt.
+import ./decisions { Decided }
 import ./dots { Dots }
 import ./fold { find_fold }
 import ./geometry { Rect, Span }
@@ -22,6 +23,7 @@ pub table Doubt  | message: Str {
   small_marks    | "a page has only small marks"
   many_specks    | "a page has too many specks to be called blank"
   faint_marks    | "a page has only faint marks"
+  as_decided     | "as decided"
 }
 
 // The print on a page, and the shadowless frame that it may be cropped from.
@@ -198,7 +200,7 @@ fn scale_of(header: Header, is_double: Bool, speck: u32?) -> Scale {
 
 // `paper` is the paper's shade. `speck` is the most pixels that a speck may have, or none to go by
 // the page's size.
-pub fn judge(scan: Scan, paper: u8, is_double: Bool, speck: u32?) -> Verdict {
+pub fn judge(scan: Scan, paper: u8, is_double: Bool, speck: u32?, decided: Decided) -> Verdict {
   claim never uses files except [files.read]
   claim every contents: List<u8> {
     if succeeds and scan.holds(contents) {
@@ -209,6 +211,8 @@ pub fn judge(scan: Scan, paper: u8, is_double: Bool, speck: u32?) -> Verdict {
   }
 
   claim if succeeds and result is not :doubtful(_) { Sheet.verdict returned result }
+
+  if decided.is_kept { return :doubtful(:as_decided) }
 
   header = scan.header
   if 2 * Int(paper) < header.white { return :doubtful(:too_dark) }

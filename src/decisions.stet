@@ -1,0 +1,68 @@
+// Reads the file in which a user settles sheets. Each line has a scan's name, a part of that sheet
+// and a decision, with tabs between them.
+import ./plan { Part }
+
+type Decision = keep
+
+// All that was decided about one sheet.
+pub data Decided { is_kept: Bool = false }
+
+pub table Problem | message: Str {
+  too_few_fields  | "it needs a name, a part and a decision, with tabs between them"
+  bad_part        | "the part isn't whole, left or right"
+  bad_decision    | "the decision isn't keep"
+  needs_whole     | "that decision takes only the part whole"
+  unknown_name    | "it names no sheet of the book"
+  repeated        | "it repeats what was decided earlier"
+}
+
+pub data BadLine { number: Int, problem: Problem }
+
+fn parse_decision(field: Str) -> Decision? {
+  if field == "keep" { :keep } else { none }
+}
+
+fn Decided.add(edit self, part: Part, decision: Decision) {
+  if part != :whole { fail Problem.needs_whole }
+
+  match decision {
+    :keep => {
+      if @is_kept { fail Problem.repeated }
+      @is_kept = true
+    }
+  }
+}
+
+// What was decided about each sheet of a book.
+pub type Decisions { by_name: Map<Text, Decided> }
+
+pub fn Decisions.new() -> Decisions { Decisions { by_name: Map() } }
+
+pub fn Decisions.about(self, name: Str) -> Decided { @by_name.get(name) else Decided {} }
+
+// The line is bytes, since the fields that are ignored may be in any encoding.
+fn Decisions.add_line(edit self, line: [u8], sheets: Set<Text>) {
+  [name_field, part_field, decision_field, ..] =
+    line.split('\t').list() else fail Problem.too_few_fields
+
+  part = Part.from_name(part_field.utf8_lossy()) else fail Problem.bad_part
+  decision = parse_decision(decision_field.utf8_lossy()) else fail Problem.bad_decision
+  name = name_field.utf8() else fail Problem.unknown_name
+  if not sheets.has(name) { fail Problem.unknown_name }
+
+  @by_name.get_or_insert(name, Decided {}).add(part, decision)
+}
+
+// `sheets` are the names of the book's scans. Fails with the first line that's bad.
+pub fn Decisions.parse(file: [u8], sheets: Set<Text>) -> Decisions {
+  var decisions = Decisions(), number = 0
+  for ended in file.split('\n') {
+    number += 1
+    line = ended.strip_suffix("\r") else ended
+    if line.is_empty() { continue }
+
+    decisions.add_line(line, sheets) catch problem { fail BadLine { number, problem } }
+  }
+
+  decisions
+}

@@ -1,0 +1,48 @@
+fn parsed(file: [u8]) -> Decisions { Decisions.parse(file, Set.of(["a.pgm", "b c.pgm"])) }
+
+fn first_bad(file: [u8]) -> (Int, Problem)? {
+  _ = parsed(file) catch bad { return (bad.number, bad.problem) }
+  none
+}
+
+test "a line decides only the sheet that it names" {
+  decisions = parsed("b c.pgm\twhole\tkeep")
+  expect decisions.about("b c.pgm") == Decided { is_kept: true }
+  expect decisions.about("a.pgm") == Decided {}
+}
+
+test "empty lines, CRLF and further fields in any encoding change nothing" {
+  ending =
+    each(concat(["\n"]), concat(["\r\n\r\n"]), concat(["\t"]), concat(["\t1\t", [0xe9], "\n"]))
+  expect parsed(concat(["\n\r\na.pgm\twhole\tkeep", ending])) == parsed("a.pgm\twhole\tkeep")
+  expect parsed("") == Decisions()
+}
+
+test "a line of another form is bad" {
+  (line, problem) = each(
+    (" ", Problem.too_few_fields),
+    ("a.pgm\twhole", Problem.too_few_fields),
+    ("a.pgm whole keep", Problem.too_few_fields),
+    ("\t\t", Problem.bad_part),
+    ("a.pgm\tWhole\tkeep", Problem.bad_part),
+    ("a.pgm\twhole\t\tkeep", Problem.bad_decision),
+    ("a.pgm\twhole\tkeep ", Problem.bad_decision),
+    ("a.pgm\twhole\tkeep\r\r", Problem.bad_decision),
+    ("a.pgm\twhole\tdoubtful", Problem.bad_decision),
+    ("a.pgm\tleft\tkeep", Problem.needs_whole),
+  )
+
+  expect first_bad(line) == (1, problem)
+}
+
+test "a name has to be exactly a sheet's" {
+  name = each("", "A.pgm", "a", " a.pgm", "./a.pgm", "*", "\u{feff}a.pgm")
+  expect first_bad("{name}\twhole\tkeep") == (1, :unknown_name)
+  expect first_bad(concat([[0xff], "a.pgm\twhole\tkeep"])) == (1, :unknown_name)
+}
+
+test "the first bad line is given, counting the empty ones" {
+  expect first_bad("\na.pgm\twhole\tkeep\r\n\r\na.pgm\twhole\tkeep\nnonsense") == (4, :repeated)
+}
+
+test "no file makes it panic" (file: List<u8>) { _ = first_bad(file) }
