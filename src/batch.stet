@@ -145,11 +145,11 @@ fn save_page(path: Path, scan: Scan, paper: u8, fate: Fate) {
   }
 
   // It doesn't succeed without a look at whether the scan has changed.
-  claim if succeeds and fate is not :dropped { Scan.fail_if_changed returned _ }
-  claim if fate is :dropped { saving.save never called }
+  claim if succeeds and fate is not :dropped(_) { Scan.fail_if_changed returned _ }
+  claim if fate is :dropped(_) { saving.save never called }
 
   match fate {
-    :dropped => {}
+    :dropped(_) => {}
     :kept_whole(_) => saving.save(path, (edit out) => scan.copy_to(edit out))
     :cropped(placement) =>
       saving.save(path, (edit out) => write_page(scan, placement, paper, edit out))
@@ -175,8 +175,8 @@ spec fn covers_sheets(entries: [Entry], names: [Text], opening: Span) -> Bool {
 // The entry is this outcome's. Unless the page was dropped, it was saved under the entry's name.
 spec fn Job.records(self, entry: Entry, outcome: Outcome, scan: Scan, paper: u8) -> Bool {
   entry.part == outcome.part and entry.result == :done(outcome.fate) and match entry.page {
-    none => outcome.fate is :dropped
-    some(page) => outcome.fate is not :dropped
+    none => outcome.fate is :dropped(_)
+    some(page) => outcome.fate is not :dropped(_)
       and save_page(@page_path(page), scan, paper, outcome.fate) returned _
   }
 }
@@ -219,7 +219,7 @@ fn Job.write_sheet(
       for outcome in planned {
         name = page_name(index, names.size, outcome.part)
         save_page(@page_path(name), scan, paper, outcome.fate)
-        page: Text? = if outcome.fate is :dropped { none } else { name }
+        page: Text? = if outcome.fate is :dropped(_) { none } else { name }
         entries.push(Entry { sheet, part: outcome.part, result: :done(outcome.fate), page })
       }
 

@@ -2,15 +2,44 @@
 // and a decision, with tabs between them.
 import ./plan { Part }
 
-type Decision = keep
+// What a page was decided to be.
+pub type Choice = blank
+
+type Decision = keep | page(Choice)
 
 // All that was decided about one sheet.
-pub data Decided { is_kept: Bool = false }
+pub data Decided {
+  is_kept: Bool = false,
+  whole: Choice? = none,
+  left: Choice? = none,
+  right: Choice? = none,
+}
+
+// A choice for the whole sheet counts for both halves.
+pub fn Decided.choice(self, part: Part) -> Choice? {
+  match part {
+    :whole => @whole
+    :left => @left else @whole
+    :right => @right else @whole
+  }
+}
+
+pub fn Decided.settles_every_page(self) -> Bool {
+  @choice(:left) is not none and @choice(:right) is not none
+}
+
+pub fn Decided.drops_both_halves(self) -> Bool {
+  @choice(:left) is some(:blank) and @choice(:right) is some(:blank)
+}
+
+pub fn Decided.fits(self, is_double: Bool) -> Bool {
+  is_double or (@left is none and @right is none)
+}
 
 pub table Problem | message: Str {
   too_few_fields  | "it needs a name, a part and a decision, with tabs between them"
   bad_part        | "the part isn't whole, left or right"
-  bad_decision    | "the decision isn't keep"
+  bad_decision    | "the decision isn't keep or blank"
   needs_whole     | "that decision takes only the part whole"
   unknown_name    | "it names no sheet of the book"
   repeated        | "it repeats what was decided earlier"
@@ -19,16 +48,36 @@ pub table Problem | message: Str {
 pub data BadLine { number: Int, problem: Problem }
 
 fn parse_decision(field: Str) -> Decision? {
-  if field == "keep" { :keep } else { none }
+  match field {
+    "keep" => :keep
+    "blank" => :page(:blank)
+    else => none
+  }
+}
+
+// Whether a page of this part has its `keep` or its choice already.
+fn Decided.has_settled(self, part: Part) -> Bool {
+  @is_kept
+    or @whole is not none
+    or (part != :right and @left is not none)
+    or (part != :left and @right is not none)
 }
 
 fn Decided.add(edit self, part: Part, decision: Decision) {
-  if part != :whole { fail Problem.needs_whole }
+  if part != :whole and decision is not :page(_) { fail Problem.needs_whole }
 
   match decision {
     :keep => {
-      if @is_kept { fail Problem.repeated }
+      if @has_settled(:whole) { fail Problem.repeated }
       @is_kept = true
+    }
+    :page(choice) => {
+      if @has_settled(part) { fail Problem.repeated }
+      match part {
+        :whole => @whole = choice
+        :left => @left = choice
+        :right => @right = choice
+      }
     }
   }
 }

@@ -45,4 +45,13 @@ test "the first bad line is given, counting the empty ones" {
   expect first_bad("\na.pgm\twhole\tkeep\r\n\r\na.pgm\twhole\tkeep\nnonsense") == (4, :repeated)
 }
 
+test "a page is settled only once, and the whole sheet counts for both halves" {
+  lines = ["whole\tkeep", "whole\tblank", "left\tblank", "right\tblank"]
+  (first, second) = (each(0..4), each(0..4))
+  is_each_half = first + second == 5
+  expect first_bad("a.pgm\t{lines[first]}\na.pgm\t{lines[second]}")
+    == if is_each_half { none } else { (2, :repeated) }
+  expect first_bad("a.pgm\t{lines[first]}\nb c.pgm\t{lines[second]}") is none
+}
+
 test "no file makes it panic" (file: List<u8>) { _ = first_bad(file) }

@@ -539,6 +539,7 @@ test "shading, a faint speck and what's just an eighth darker don't widen a crop
 }
 
 const paragraph = (Rect(10, 10, 20, 30), u8(33))
+const faint_picture = (Rect(10, 10, 20, 30), u8(100))
 const smudge = (Rect(18, 40, 4, 4), u8(33))
 
 fn run_with_decisions(scans: [List<u8>], lines: Str) -> CommandResult {
@@ -573,6 +574,15 @@ test "a sheet is kept whole if that was decided" with scenarios {
 
 test "a bad line is given by its number, and nothing is created" with scenarios {
   (lines, message) = each(
+    (
+      "scan2.pgm\twhole\tblank\n\nscan02.pgm\twhole\tkeep\n",
+      "line 3: it names no sheet of the book",
+    ),
+    (
+      "scan1.pgm\tright\tblank\nscan1.pgm\twhole\tkeep\nscan1.pgm\twhole\tdoubtful\n",
+      "line 2: it repeats what was decided earlier",
+    ),
+    ("*\twhole\tblank\n", "line 1: it names no sheet of the book"),
     ("\n.old.pgm\twhole\tkeep", "line 2: it names no sheet of the book"),
     ("notes.txt\twhole\tkeep", "line 1: it names no sheet of the book"),
   )
@@ -590,5 +600,48 @@ test "a file of decisions that can't be read is refused, and nothing is created"
     expect run_command("in out --decisions x") == refusal("\"x\": no such file or folder")
     expect run_command("in out --decisions bad").exit_code == 2
     expect not has_made_output()
+  })
+}
+
+fn crop_notes() -> List<Text> {
+  report_text().lines().filter_map(line => line.cut_text("\tcropped\t").1.map(note => copy note))
+}
+
+test "pages that are decided blank are dropped and listed, unless they're unreadable"
+    with scenarios {
+  scenarios.run(main, autostart: false, () => {
+    scans = [
+      small_scan(40, 120, [smudge]),
+      small_scan(40, 120, []),
+      small_scan(40, 120, [smudge]),
+      small_scan(80, 120, [faint_picture]),
+      concat(["not a scan"]),
+      small_scan(40, 120, [paragraph]),
+    ]
+
+    lines = """
+      scan2.pgm\twhole\tkeep\r
+      \r
+      scan1.pgm\twhole\tblank\t0001.pgm\tonly a smudge\r
+      scan4.pgm\twhole\tblank\r
+      scan5.pgm\twhole\tblank\r
+
+      """
+    expect run_with_decisions(scans, lines) == CommandResult {
+      exit_code: 1,
+      stdout: """
+        scan1.pgm\twhole\tblank\t-\tdropped: as decided
+        scan2.pgm\twhole\tdoubtful\t0002.pgm\tkept whole: as decided
+        scan3.pgm\twhole\tdoubtful\t0003.pgm\tkept whole: a page has only small marks
+        scan4.pgm\tleft\tblank\t-\tdropped: as decided
+        scan4.pgm\tright\tblank\t-\tdropped: as decided
+        scan5.pgm\twhole\tunreadable\t-\tit isn't a binary PGM (P5) file
+        1 cropped, 3 blank, 2 doubtful, 1 unreadable, 0 skipped
+
+        """,
+    }
+
+    expect crop_notes() == ["0006.pgm\t32x42+4+4 at 0,0 on 32x42"]
+    expect read_file_bytes("out/0001.pgm") is none
   })
 }

@@ -8,7 +8,10 @@ pub table Part | suffix: Str {
   right        | "b"
 }
 
-pub type Fate = cropped(Placement) | dropped | kept_whole(Doubt)
+// Why a page counts as blank.
+pub type Ground = judged | decided
+
+pub type Fate = cropped(Placement) | dropped(Ground) | kept_whole(Doubt)
 
 pub data Outcome { part: Part, fate: Fate }
 
@@ -18,7 +21,8 @@ pub type Neighbor = nobody | on_left(Page) | on_right(Page)
 // A page is dropped only if it's blank, and otherwise its crop has all of its print.
 spec fn is_safe(fate: Fate, page: Page) -> Bool {
   match page {
-    :blank => fate is :dropped
+    :blank => fate is :dropped(:judged)
+    :decided_blank => fate is :dropped(:decided)
     :printed(content) => fate is :cropped(placement) and placement.crop.contains(content.print)
   }
 }
@@ -34,7 +38,12 @@ pub spec fn have_one_size(left: Fate, right: Fate) -> Bool {
 fn fate_of(page: Page, neighbor: Neighbor, margin: u16) -> Fate {
   claim is_safe(result, page)
 
-  :printed(content) = page else return :dropped
+  content = match page {
+    :blank => return :dropped(:judged)
+    :decided_blank => return :dropped(:decided)
+    :printed(found) => found
+  }
+
   match neighbor {
     :on_left(:printed(left)) => :cropped(place_facing(left, content, margin).1)
     :on_right(:printed(right)) => :cropped(place_facing(content, right, margin).0)

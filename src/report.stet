@@ -29,12 +29,12 @@ fn describe(placement: Placement) -> Text {
 }
 
 fn Result.word(self) -> Str {
-  claim (result == "blank") == (self is :done(:dropped))
+  claim (result == "blank") == (self is :done(:dropped(_)))
   claim (result == "doubtful") == (self is :done(:kept_whole(_)))
 
   match self {
     :done(:cropped(_)) => "cropped"
-    :done(:dropped) => "blank"
+    :done(:dropped(_)) => "blank"
     :done(:kept_whole(_)) => "doubtful"
     :unreadable(_) => "unreadable"
     :not_a_scan(_) => "skipped"
@@ -44,7 +44,8 @@ fn Result.word(self) -> Str {
 fn Result.note(self) -> Text {
   match self {
     :done(:cropped(placement)) => describe(placement)
-    :done(:dropped) => "dropped"
+    :done(:dropped(:judged)) => "dropped"
+    :done(:dropped(:decided)) => "dropped: as decided"
     :done(:kept_whole(doubt)) => "kept whole: {doubt.message}"
     :unreadable(reason) => reason
     :not_a_scan(skip) => skip.message
@@ -110,7 +111,7 @@ pub fn full_text(entries: [Entry]) -> Text {
 // Returns the entries that a person should look at.
 fn notable(entries: [Entry]) -> List<Entry> {
   claim every entry in entries {
-    if entry.result is :done(:dropped) | :done(:kept_whole(_)) | :unreadable(_) {
+    if entry.result is :done(:dropped(_)) | :done(:kept_whole(_)) | :unreadable(_) {
       result.has(entry)
     }
   }
@@ -121,7 +122,7 @@ fn notable(entries: [Entry]) -> List<Entry> {
 // Returns the lines of all but the cropped pages, and then the totals.
 pub fn summary(entries: [Entry]) -> Text {
   claim every entry in entries {
-    if entry.result is :done(:dropped) | :done(:kept_whole(_)) | :unreadable(_) {
+    if entry.result is :done(:dropped(_)) | :done(:kept_whole(_)) | :unreadable(_) {
       has_line(result, entry.line())
     }
   }

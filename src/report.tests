@@ -4,7 +4,7 @@ import ./survey { Content }
 fn sample() -> List<Entry> {
   placed = place_alone(Content { frame: Rect(10, 10, 80, 80), print: Rect(15, 30, 40, 20) }, 8)
   [
-    Entry { sheet: "a.pgm", part: :left, result: :done(:dropped) },
+    Entry { sheet: "a.pgm", part: :left, result: :done(:dropped(:judged)) },
     Entry { sheet: "a.pgm", part: :right, result: :done(:cropped(placed)), page: "0001b.pgm" },
     Entry { sheet: "b.pgm", part: :whole, result: :done(:kept_whole(:too_dark)), page: "0002.pgm" },
     Entry { sheet: "c\t\n.pgm", part: :whole, result: :unreadable("it's cut short") },

@@ -1,6 +1,6 @@
 // Judges a sheet: where the print is on each of its pages, which of them are blank, and whether any
 // of that is in doubt.
-import ./decisions { Decided }
+import ./decisions { Choice, Decided }
 import ./dots { Dots }
 import ./fold { find_fold }
 import ./geometry { Rect, Span }
@@ -9,6 +9,7 @@ import ./marks {
   Scale, add_pale_print, find_print, has_no_print, holds_all_print, holds_inner_print,
 }
 import ./pgm { Header, Image }
+import ./plan { Part }
 import ./sampling { ink_level }
 import ./scan { Scan }
 import ./shades { Shades }
@@ -24,6 +25,7 @@ pub table Doubt  | message: Str {
   many_specks    | "a page has too many specks to be called blank"
   faint_marks    | "a page has only faint marks"
   as_decided     | "as decided"
+  misfit         | "a decision doesn't fit it"
 }
 
 // The print on a page, and the shadowless frame that it may be cropped from.
@@ -35,9 +37,16 @@ fn lies_in(print: Span, frame: Span) -> Bool {
   0 <= frame.start <= print.start < print.end <= frame.end < 1 << 31
 }
 
-pub type Page = blank | printed(Content)
+pub type Page = blank | decided_blank | printed(Content)
 
 pub type Verdict = doubtful(Doubt) | single(Page) | double(left: Page, right: Page)
+
+pub spec fn Verdict.page(self, part: Part) -> Page? {
+  match (self, part) {
+    (:single(page), :whole) | (:double(page, _), :left) | (:double(_, page), :right) => page
+    else => none
+  }
+}
 
 // A page with more ink than this many of the largest specks may be a dotted grid or a light
 // picture.
@@ -131,21 +140,21 @@ pub spec fn has_its_print(page: Page, dark: Dots, pale: [Dots], scale: Scale) ->
   }
 }
 
-pub spec fn pages_have_their_print(
+pub spec fn unsettled_pages_have_their_print(
   verdict: Verdict,
+  decided: Decided,
   dark: Dots,
   pale: [Dots],
   scale: Scale,
 ) -> Bool {
-  match verdict {
-    :doubtful(_) => true
-    :single(page) => has_its_print(page, dark, pale, scale)
-    :double(left, right) =>
-      has_its_print(left, dark, pale, scale) and has_its_print(right, dark, pale, scale)
+  every part in Part.all {
+    if decided.choice(part) is none and verdict.page(part) is some(page) {
+      has_its_print(page, dark, pale, scale)
+    }
   }
 }
 
-fn Sheet.page(self, area: Rect, gutter: Span?) -> Page {
+fn Sheet.judge_page(self, area: Rect, gutter: Span?) -> Page {
   claim if succeeds { has_its_print(result, @ink.dots(), @pale_dots(), @scale) }
 
   // A blank page has no print in its frame.
@@ -167,12 +176,22 @@ fn Sheet.page(self, area: Rect, gutter: Span?) -> Page {
   :printed(Content { frame, print: print.box })
 }
 
-fn Sheet.verdict(self, is_double: Bool) -> Verdict {
+fn Sheet.page(self, area: Rect, gutter: Span?, choice: Choice?) -> Page {
+  // A page that no decision settles is judged.
+  claim if succeeds and choice is none { Sheet.judge_page(_, area, gutter) returned result }
+
+  match choice {
+    none => @judge_page(area, gutter)
+    some(:blank) => :decided_blank
+  }
+}
+
+fn Sheet.verdict(self, is_double: Bool, decided: Decided) -> Verdict {
   claim if succeeds {
-    pages_have_their_print(result, @ink.dots(), @pale_dots(), @scale)
+    unsettled_pages_have_their_print(result, decided, @ink.dots(), @pale_dots(), @scale)
   }
 
-  // No page is called blank without being looked at.
+  // No page is called blank without being looked at or decided.
   claim if succeeds and result is :single(page) { Sheet.page returned page }
   claim if succeeds and result is :double(left, right) {
     Sheet.page.calls.size == 2
@@ -181,16 +200,23 @@ fn Sheet.verdict(self, is_double: Bool) -> Verdict {
   }
 
   bounds = @bounds
-  if not is_double { return :single(@page(bounds, none)) }
+  if not is_double { return :single(@page(bounds, none, decided.choice(:whole))) }
 
   frame = find_frame(@ink, bounds, @scale.gap) else fail Doubt.unclear_shadow
   fold = find_fold(@ink, frame, @scale.gap) else fail Doubt.no_fold
 
   // A mark that lies across the fold has ink within a gap of it, even if the fold has no columns.
   gutter = fold.grown(@scale.gap)
-  left = @page(Rect { ..bounds, columns: Span { start: 0, end: fold.start } }, gutter)
-  right =
-    @page(Rect { ..bounds, columns: Span { start: fold.end, end: bounds.columns.end } }, gutter)
+  left = @page(
+    Rect { ..bounds, columns: Span { start: 0, end: fold.start } },
+    gutter,
+    decided.choice(:left),
+  )
+  right = @page(
+    Rect { ..bounds, columns: Span { start: fold.end, end: bounds.columns.end } },
+    gutter,
+    decided.choice(:right),
+  )
   :double(left, right)
 }
 
@@ -206,20 +232,34 @@ pub fn judge(scan: Scan, paper: u8, is_double: Bool, speck: u32?, decided: Decid
     if succeeds and scan.holds(contents) {
       dark = dots_in(contents, scan.header, :darker_than(ink_level(paper)))
       pale = pale_shades(paper).map(shades => dots_in(contents, scan.header, shades))
-      pages_have_their_print(result, dark, pale, scale_of(scan.header, is_double, speck))
+      unsettled_pages_have_their_print(
+        result,
+        decided,
+        dark,
+        pale,
+        scale_of(scan.header, is_double, speck),
+      )
     }
   }
 
-  claim if succeeds and result is not :doubtful(_) { Sheet.verdict returned result }
+  claim if succeeds and result is not :doubtful(_) and not decided.drops_both_halves() {
+    Sheet.verdict returned result
+  }
 
+  if not decided.fits(is_double) { return :doubtful(:misfit) }
   if decided.is_kept { return :doubtful(:as_decided) }
 
+  // This needs no fold.
+  if is_double and decided.drops_both_halves() { return :double(:decided_blank, :decided_blank) }
+
   header = scan.header
-  if 2 * Int(paper) < header.white { return :doubtful(:too_dark) }
+  if 2 * Int(paper) < header.white and not decided.settles_every_page() {
+    return :doubtful(:too_dark)
+  }
 
   scale = scale_of(header, is_double, speck)
   var inks = read_inks(scan, [Shades.darker_than(ink_level(paper))] + pale_shades(paper))
   ink = inks.remove(0)
   sheet = Sheet { bounds: header.bounds(), scale, ink, pale_inks: inks }
-  sheet.verdict(is_double) catch Doubt(doubt) { :doubtful(doubt) }
+  sheet.verdict(is_double, decided) catch Doubt(doubt) { :doubtful(doubt) }
 }

@@ -208,3 +208,51 @@ test "a large pale mark doesn't settle the doubt about a small dark one" {
   sheet.paint(Rect(30, 40, 60, 30), 200)
   expect single(sheet) == :doubtful(:small_marks)
 }
+
+// Has paper that's too dark to judge.
+fn dark(width: Int = 120) -> Canvas {
+  var sheet = Canvas(width, 160)
+  sheet.paint(Rect(0, 0, width, 160), 100)
+  sheet
+}
+
+// Has print right across its middle.
+fn foldless() -> Canvas {
+  var sheet = bordered(240)
+  sheet.write(Rect(60, 40, 120, 77))
+  sheet
+}
+
+test "a page that's decided blank raises no doubt, even on dark paper" {
+  sheet = each(dark(), foldless())
+  expect sheet.verdict(false, decided: Decided { whole: :blank }) == :single(:decided_blank)
+}
+
+test "dropping both halves needs no fold" {
+  (sheet, decided) = (
+    each(dark(240), foldless()),
+    each(Decided { whole: :blank }, Decided { left: :blank, right: :blank }),
+  )
+
+  expect sheet.verdict(true, decided: decided) == :double(:decided_blank, :decided_blank)
+}
+
+test "a doubt about an unsettled half, or about the fold, still keeps the sheet whole" {
+  var sheet = bordered(240)
+  sheet.paint(Rect(60, 100, 3, 5))
+  expect sheet.verdict(true, decided: Decided { left: :blank }) == :double(:decided_blank, :blank)
+
+  decided = Decided { right: :blank }
+  expect sheet.verdict(true, decided: decided) == :doubtful(:small_marks)
+  expect foldless().verdict(true, decided: decided) == :doubtful(:no_fold)
+  expect dark(240).verdict(true, decided: decided) == :doubtful(:too_dark)
+}
+
+test "a decision about half of a single sheet doesn't fit" {
+  decided = each(
+    Decided { left: :blank },
+    Decided { right: :blank },
+    Decided { left: :blank, right: :blank },
+  )
+  expect each(bordered(), dark()).verdict(false, decided: decided) == :doubtful(:misfit)
+}
