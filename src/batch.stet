@@ -30,8 +30,17 @@ pub data Job {
   decisions: Decisions,
 }
 
-fn Job.is_double(self, width: Int, height: Int) -> Bool {
-  match @sheets {
+// A decision overrules the option.
+fn Job.sheets_for(self, name: Str) -> Sheets {
+  match @decisions.about(name).split {
+    none => @sheets
+    some(:single) => :single
+    some(:fold(_)) => :double
+  }
+}
+
+fn Job.is_double(self, name: Str, width: Int, height: Int) -> Bool {
+  match @sheets_for(name) {
     :auto => width > height
     :single => false
     :double => true
@@ -47,8 +56,8 @@ fn read_header(path: Path) -> pgm.Header {
 
 fn Job.has_two_pages(self, name: Str) -> Bool {
   // A sheet that can't be read holds its place in the book, and `examine` checks this guess.
-  header = read_header("{@scans}/{name}") catch _ { return @sheets == :double }
-  @is_double(header.width, header.height)
+  header = read_header("{@scans}/{name}") catch _ { return @sheets_for(name) == :double }
+  @is_double(name, header.width, header.height)
 }
 
 type Reading = in_pieces | whole
@@ -64,7 +73,7 @@ fn load(path: Path, reading: Reading) -> Scan {
 fn Job.examine(self, name: Str, is_double: Bool, reading: Reading) -> Sheet {
   // A sheet isn't trimmed as anything else, since the pairs after it would be wrong without a word.
   claim if succeeds and result is :judged(scan, _, _) {
-    @is_double(scan.header.width, scan.header.height) == is_double
+    @is_double(name, scan.header.width, scan.header.height) == is_double
   }
 
   // The scan that's kept for writing is the one that was judged.
@@ -85,7 +94,7 @@ fn Job.examine(self, name: Str, is_double: Bool, reading: Reading) -> Sheet {
     }
   }
 
-  if @is_double(scan.header.width, scan.header.height) != is_double {
+  if @is_double(name, scan.header.width, scan.header.height) != is_double {
     return :unreadable("it changed or couldn't be read as the run began")
   }
 

@@ -1,14 +1,21 @@
 // Reads the file in which a user settles sheets. Each line has a scan's name, a part of that sheet
 // and a decision, with tabs between them.
+import ./geometry { Rect }
 import ./plan { Part }
+
+type Number = Int where 0 <= it <= 2_147_483_647
+
+// A sheet is one page, or it's two and the right one starts at this column.
+pub type Split = single | fold(Number)
 
 // What a page was decided to be.
 pub type Choice = blank
 
-type Decision = keep | page(Choice)
+type Decision = split(Split) | keep | page(Choice)
 
 // All that was decided about one sheet.
 pub data Decided {
+  split: Split? = none,
   is_kept: Bool = false,
   whole: Choice? = none,
   left: Choice? = none,
@@ -32,14 +39,15 @@ pub fn Decided.drops_both_halves(self) -> Bool {
   @choice(:left) is some(:blank) and @choice(:right) is some(:blank)
 }
 
-pub fn Decided.fits(self, is_double: Bool) -> Bool {
+pub fn Decided.fits(self, sheet: Rect, is_double: Bool) -> Bool {
+  if @split is some(:fold(x)) and not (sheet.columns.start < x < sheet.columns.end) { return false }
   is_double or (@left is none and @right is none)
 }
 
 pub table Problem | message: Str {
   too_few_fields  | "it needs a name, a part and a decision, with tabs between them"
   bad_part        | "the part isn't whole, left or right"
-  bad_decision    | "the decision isn't keep or blank"
+  bad_decision    | "the decision isn't single, fold X, keep or blank"
   needs_whole     | "that decision takes only the part whole"
   unknown_name    | "it names no sheet of the book"
   repeated        | "it repeats what was decided earlier"
@@ -47,10 +55,14 @@ pub table Problem | message: Str {
 
 pub data BadLine { number: Int, problem: Problem }
 
+fn parse_number(digits: Str) -> Number? { Number.of(try digits.parse_digits(10)) }
+
 fn parse_decision(field: Str) -> Decision? {
-  match field {
-    "keep" => :keep
-    "blank" => :page(:blank)
+  match field.cut(' ') {
+    ("single", none) => :split(:single)
+    ("fold", some(x)) => :split(:fold(try parse_number(x)))
+    ("keep", none) => :keep
+    ("blank", none) => :page(:blank)
     else => none
   }
 }
@@ -67,6 +79,10 @@ fn Decided.add(edit self, part: Part, decision: Decision) {
   if part != :whole and decision is not :page(_) { fail Problem.needs_whole }
 
   match decision {
+    :split(split) => {
+      if @split is not none { fail Problem.repeated }
+      @split = split
+    }
     :keep => {
       if @has_settled(:whole) { fail Problem.repeated }
       @is_kept = true

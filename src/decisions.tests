@@ -30,6 +30,8 @@ test "a line of another form is bad" {
     ("a.pgm\twhole\tkeep\r\r", Problem.bad_decision),
     ("a.pgm\twhole\tdoubtful", Problem.bad_decision),
     ("a.pgm\tleft\tkeep", Problem.needs_whole),
+    ("a.pgm\tleft\tsingle", Problem.needs_whole),
+    ("a.pgm\tright\tfold 5", Problem.needs_whole),
   )
 
   expect first_bad(line) == (1, problem)
@@ -52,6 +54,21 @@ test "a page is settled only once, and the whole sheet counts for both halves" {
   expect first_bad("a.pgm\t{lines[first]}\na.pgm\t{lines[second]}")
     == if is_each_half { none } else { (2, :repeated) }
   expect first_bad("a.pgm\t{lines[first]}\nb c.pgm\t{lines[second]}") is none
+}
+
+test "a number is digits, up to 2147483647" {
+  expect parse_decision("fold 0") == :split(:fold(0))
+  expect parse_decision("fold {"0".repeat(each(0, 30))}2147483647") == :split(:fold(2_147_483_647))
+  expect parse_number(
+    each("", "2147483648", "18446744073709551617", "-0", "+1", "1_0", "1.0", " 1", "٣")
+  ) is none
+  expect parse_decision(each("fold", "fold ", "fold  1", "fold 1 ", "fold1", "single 1")) is none
+}
+
+test "a sheet gets one single or fold, besides what settles its pages" {
+  (first, second) = (each("single", "fold 5"), each("single", "fold 5"))
+  expect first_bad("a.pgm\twhole\t{first}\na.pgm\twhole\tkeep\na.pgm\twhole\t{second}")
+    == (3, :repeated)
 }
 
 test "no file makes it panic" (file: List<u8>) { _ = first_bad(file) }

@@ -542,10 +542,10 @@ const paragraph = (Rect(10, 10, 20, 30), u8(33))
 const faint_picture = (Rect(10, 10, 20, 30), u8(100))
 const smudge = (Rect(18, 40, 4, 4), u8(33))
 
-fn run_with_decisions(scans: [List<u8>], lines: Str) -> CommandResult {
+fn run_with_decisions(scans: [List<u8>], lines: Str, options: Str = "") -> CommandResult {
   for at, scan in scans { write_file("in/scan{at + 1}.pgm", scan) }
   write_file("decisions.tsv", lines)
-  run_command("--margin 6 --decisions decisions.tsv in out")
+  run_command("--margin 6 --decisions decisions.tsv in out {options}".trim())
 }
 
 fn has_made_output() -> Bool {
@@ -643,5 +643,55 @@ test "pages that are decided blank are dropped and listed, unless they're unread
 
     expect crop_notes() == ["0006.pgm\t32x42+4+4 at 0,0 on 32x42"]
     expect read_file_bytes("out/0001.pgm") is none
+  })
+}
+
+test "halves are settled one at a time, and single and fold say what the pages are" with scenarios {
+  scenarios.run(main, autostart: false, () => {
+    scans = [
+      small_scan(80, 120, [faint_picture, (Rect(50, 10, 20, 30), 33)]),
+      small_scan(80, 120, [paragraph, (Rect(58, 40, 4, 4), 33)]),
+      small_scan(120, 120, [(Rect(8, 10, 20, 30), 33), (Rect(44, 10, 66, 30), 33)]),
+      small_scan(80, 120, [(Rect(10, 10, 60, 20), 33)]),
+      small_scan(40, 120, [paragraph]),
+    ]
+
+    lines = """
+      scan1.pgm\tleft\tblank
+      scan2.pgm\tleft\tblank
+      scan3.pgm\twhole\tfold 36
+      scan4.pgm\twhole\tsingle
+
+      """
+    expect run_with_decisions(scans, lines) == CommandResult {
+      stdout: """
+        scan1.pgm\tleft\tblank\t-\tdropped: as decided
+        scan2.pgm\twhole\tdoubtful\t0002.pgm\tkept whole: a page has only small marks
+        5 cropped, 1 blank, 1 doubtful, 0 unreadable, 0 skipped
+
+        """,
+    }
+
+    expect crop_notes() == [
+      "0001b.pgm\t32x42+44+4 at 0,0 on 32x42",
+      "0003a.pgm\t34x42+2+4 at 0,0 on 78x42",
+      "0003b.pgm\t78x42+38+4 at 0,0 on 78x42",
+      "0004.pgm\t72x42+4+4 at 0,0 on 72x42",
+      "0005.pgm\t36x42+0+4 at 36,0 on 72x42",
+    ]
+  })
+}
+
+test "pairing follows a fold over --sheets, even if it doesn't fit or the scan is unreadable"
+    with scenarios {
+  middle = each(small_scan(80, 120, []), small_scan(40, 120, []), concat(["not a scan"]))
+  scenarios.run(main, autostart: false, () => {
+    (short, full) = (small_scan(40, 120, [dark_line]), small_scan(40, 120, [paragraph]))
+    _ = run_with_decisions(
+      [short, middle, short, full],
+      "scan2.pgm\twhole\tfold 40",
+      "--sheets single",
+    )
+    expect crop_notes().map(note => copy note.last_bytes(5)) == ["32x16", "32x42", "32x42"]
   })
 }

@@ -186,6 +186,13 @@ fn Sheet.page(self, area: Rect, gutter: Span?, choice: Choice?) -> Page {
   }
 }
 
+fn Sheet.fold(self, decided: Decided) -> Span {
+  if decided.split is some(:fold(x)) { return Span { start: x, end: x } }
+
+  frame = find_frame(@ink, @bounds, @scale.gap) else fail Doubt.unclear_shadow
+  find_fold(@ink, frame, @scale.gap) else fail Doubt.no_fold
+}
+
 fn Sheet.verdict(self, is_double: Bool, decided: Decided) -> Verdict {
   claim if succeeds {
     unsettled_pages_have_their_print(result, decided, @ink.dots(), @pale_dots(), @scale)
@@ -202,8 +209,7 @@ fn Sheet.verdict(self, is_double: Bool, decided: Decided) -> Verdict {
   bounds = @bounds
   if not is_double { return :single(@page(bounds, none, decided.choice(:whole))) }
 
-  frame = find_frame(@ink, bounds, @scale.gap) else fail Doubt.unclear_shadow
-  fold = find_fold(@ink, frame, @scale.gap) else fail Doubt.no_fold
+  fold = @fold(decided)
 
   // A mark that lies across the fold has ink within a gap of it, even if the fold has no columns.
   gutter = fold.grown(@scale.gap)
@@ -246,7 +252,7 @@ pub fn judge(scan: Scan, paper: u8, is_double: Bool, speck: u32?, decided: Decid
     Sheet.verdict returned result
   }
 
-  if not decided.fits(is_double) { return :doubtful(:misfit) }
+  if not decided.fits(scan.header.bounds(), is_double) { return :doubtful(:misfit) }
   if decided.is_kept { return :doubtful(:as_decided) }
 
   // This needs no fold.

@@ -256,3 +256,30 @@ test "a decision about half of a single sheet doesn't fit" {
   )
   expect each(bordered(), dark()).verdict(false, decided: decided) == :doubtful(:misfit)
 }
+
+test "a decided fold is judged as one that was found there" {
+  var sheet = bordered(240)
+  sheet.write(Rect(140, 40, 70, 77))
+  :double(_, :printed(right)) = double(sheet) else panic("it has print and a clean fold")
+  expect sheet.verdict(true, decided: Decided { split: :fold(right.frame.columns.start) })
+    == double(sheet)
+  expect sheet.verdict(true, decided: Decided { split: :fold(137) }) == :doubtful(:print_at_edge)
+}
+
+test "a decided fold isn't looked for, so a settled half's shadow raises no doubt" {
+  var sheet = bordered(240)
+  sheet.paint(Rect(0, 0, 100, 160))
+  expect sheet.verdict(true, decided: Decided { left: :blank }) == :doubtful(:unclear_shadow)
+  expect sheet.verdict(true, decided: Decided { left: :blank, split: :fold(120) })
+    == :double(:decided_blank, :blank)
+}
+
+test "a fold fits if it leaves a column on each side, whatever else is decided" {
+  x = each(0, 1, 239, 240, 2_147_483_647)
+  decided = Decided {
+    ..each(Decided {}, Decided { is_kept: true }, Decided { whole: :blank }),
+    split: :fold(x),
+  }
+
+  expect (bordered(240).verdict(true, decided: decided) == :doubtful(:misfit)) == (x is not 1 | 239)
+}
