@@ -1,6 +1,7 @@
 // Reads the file in which a user settles sheets. Each line has a scan's name, a part of that sheet
 // and a decision, with tabs between them.
-import ./geometry { Rect }
+import ./fold { halves }
+import ./geometry { Rect, Span }
 import ./plan { Part }
 
 type Number = Int where 0 <= it <= 2_147_483_647
@@ -9,7 +10,7 @@ type Number = Int where 0 <= it <= 2_147_483_647
 pub type Split = single | fold(Number)
 
 // What a page was decided to be.
-pub type Choice = blank
+pub type Choice = blank | print(Rect)
 
 type Decision = split(Split) | keep | page(Choice)
 
@@ -39,15 +40,31 @@ pub fn Decided.drops_both_halves(self) -> Bool {
   @choice(:left) is some(:blank) and @choice(:right) is some(:blank)
 }
 
+fn fits_frame(choice: Choice?, frame: Rect) -> Bool {
+  if choice is some(:print(print)) { frame.contains(print) } else { true }
+}
+
+pub fn Decided.fits_halves(self, left: Rect, right: Rect) -> Bool {
+  fits_frame(@left, left) and fits_frame(@right, right)
+}
+
+// A fold that has yet to be found may still leave print outside its half.
 pub fn Decided.fits(self, sheet: Rect, is_double: Bool) -> Bool {
-  if @split is some(:fold(x)) and not (sheet.columns.start < x < sheet.columns.end) { return false }
-  is_double or (@left is none and @right is none)
+  if not is_double {
+    return @left is none and @right is none and fits_frame(@whole, sheet)
+  }
+
+  if @whole is some(:print(_)) { return false }
+
+  some(:fold(x)) = @split else return @fits_halves(sheet, sheet)
+  (left, right) = halves(sheet, Span { start: x, end: x })
+  left.width() > 0 and right.width() > 0 and @fits_halves(left, right)
 }
 
 pub table Problem | message: Str {
   too_few_fields  | "it needs a name, a part and a decision, with tabs between them"
   bad_part        | "the part isn't whole, left or right"
-  bad_decision    | "the decision isn't single, fold X, keep or blank"
+  bad_decision    | "the decision isn't single, fold X, keep, blank or print WxH+L+T"
   needs_whole     | "that decision takes only the part whole"
   unknown_name    | "it names no sheet of the book"
   repeated        | "it repeats what was decided earlier"
@@ -57,12 +74,22 @@ pub data BadLine { number: Int, problem: Problem }
 
 fn parse_number(digits: Str) -> Number? { Number.of(try digits.parse_digits(10)) }
 
+// Reads WxH+L+T.
+fn parse_rect(text: Str) -> Rect? {
+  [size, left, top] = text.split('+').list() else return none
+  [across, down] = size.split('x').list() else return none
+  (width, height) = (try parse_number(across), try parse_number(down))
+  if width == 0 or height == 0 { return none }
+  Rect(try parse_number(left), try parse_number(top), width, height)
+}
+
 fn parse_decision(field: Str) -> Decision? {
   match field.cut(' ') {
     ("single", none) => :split(:single)
     ("fold", some(x)) => :split(:fold(try parse_number(x)))
     ("keep", none) => :keep
     ("blank", none) => :page(:blank)
+    ("print", some(rect)) => :page(:print(try parse_rect(rect)))
     else => none
   }
 }

@@ -48,7 +48,8 @@ test "the first bad line is given, counting the empty ones" {
 }
 
 test "a page is settled only once, and the whole sheet counts for both halves" {
-  lines = ["whole\tkeep", "whole\tblank", "left\tblank", "right\tblank"]
+  choice = each("blank", "print 1x1+0+0")
+  lines = ["whole\tkeep", "whole\t{choice}", "left\tblank", "right\t{choice}"]
   (first, second) = (each(0..4), each(0..4))
   is_each_half = first + second == 5
   expect first_bad("a.pgm\t{lines[first]}\na.pgm\t{lines[second]}")
@@ -69,6 +70,28 @@ test "a sheet gets one single or fold, besides what settles its pages" {
   (first, second) = (each("single", "fold 5"), each("single", "fold 5"))
   expect first_bad("a.pgm\twhole\t{first}\na.pgm\twhole\tkeep\na.pgm\twhole\t{second}")
     == (3, :repeated)
+}
+
+test "print is a rectangle of at least one pixel" {
+  expect parse_decision("print 1x2+3+4") == :page(:print(Rect(3, 4, 1, 2)))
+  most = 2_147_483_647
+  expect parse_rect("{most}x{most}+{most}+{most}") == Rect(most, most, most, most)
+  expect parse_rect(
+    each(
+      "",
+      "0x1+0+0",
+      "1x0+0+0",
+      "1x1",
+      "1x1+0",
+      "1x1+0+0+0",
+      "1x1x1+0+0",
+      "1X1+0+0",
+      "1x1-1+0",
+      "1+1x0+0",
+      "1x1++0",
+      "1x1+0+2147483648",
+    )
+  ) is none
 }
 
 test "no file makes it panic" (file: List<u8>) { _ = first_bad(file) }

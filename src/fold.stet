@@ -65,3 +65,10 @@ pub fn find_fold(ink: Ink, frame: Rect, gap: Gap) -> Span? {
   center = clean.start + clean.size() / 2
   Span { start: center, end: center }
 }
+
+pub fn halves(sheet: Rect, fold: Span) -> (Rect, Rect) {
+  (
+    Rect { ..sheet, columns: Span { start: sheet.columns.start, end: fold.start } },
+    Rect { ..sheet, columns: Span { start: fold.end, end: sheet.columns.end } },
+  )
+}

@@ -2,7 +2,7 @@
 // of that is in doubt.
 import ./decisions { Choice, Decided }
 import ./dots { Dots }
-import ./fold { find_fold }
+import ./fold { find_fold, halves }
 import ./geometry { Rect, Span }
 import ./ink { Ink, Inks }
 import ./marks {
@@ -183,6 +183,7 @@ fn Sheet.page(self, area: Rect, gutter: Span?, choice: Choice?) -> Page {
   match choice {
     none => @judge_page(area, gutter)
     some(:blank) => :decided_blank
+    some(:print(print)) => :printed(Content { frame: area, print })
   }
 }
 
@@ -210,20 +211,12 @@ fn Sheet.verdict(self, is_double: Bool, decided: Decided) -> Verdict {
   if not is_double { return :single(@page(bounds, none, decided.choice(:whole))) }
 
   fold = @fold(decided)
+  (left, right) = halves(bounds, fold)
+  if not decided.fits_halves(left, right) { fail Doubt.misfit }
 
   // A mark that lies across the fold has ink within a gap of it, even if the fold has no columns.
   gutter = fold.grown(@scale.gap)
-  left = @page(
-    Rect { ..bounds, columns: Span { start: 0, end: fold.start } },
-    gutter,
-    decided.choice(:left),
-  )
-  right = @page(
-    Rect { ..bounds, columns: Span { start: fold.end, end: bounds.columns.end } },
-    gutter,
-    decided.choice(:right),
-  )
-  :double(left, right)
+  :double(@page(left, gutter, decided.choice(:left)), @page(right, gutter, decided.choice(:right)))
 }
 
 fn scale_of(header: Header, is_double: Bool, speck: u32?) -> Scale {

@@ -283,3 +283,49 @@ test "a fold fits if it leaves a column on each side, whatever else is decided" 
 
   expect (bordered(240).verdict(true, decided: decided) == :doubtful(:misfit)) == (x is not 1 | 239)
 }
+
+test "decided print raises no doubt, and has all of its sheet for a frame" {
+  (sheet, print) =
+    (each(bordered(240), dark(240), foldless()), each(Rect(0, 0, 240, 160), Rect(239, 159, 1, 1)))
+  expect sheet.verdict(false, decided: Decided { whole: :print(print) })
+    == :single(printed(Rect(0, 0, 240, 160), print))
+}
+
+test "a half's frame ends at the fold, which is found even on dark paper" {
+  var sheet = each(bordered(240), dark(240))
+  sheet.paint(Rect(118, 0, 6, 160))
+  (left, right) = (Rect(0, 0, 118, 160), Rect(124, 0, 116, 160))
+  expect sheet.verdict(true, decided: Decided { left: :print(left), right: :print(right) })
+    == :double(printed(left, left), printed(right, right))
+
+  decided = each(
+    Decided { left: :print(Rect(118, 9, 1, 1)), right: :blank },
+    Decided { left: :blank, right: :print(Rect(123, 9, 1, 1)) },
+  )
+
+  expect sheet.verdict(true, decided: decided) == :doubtful(:misfit)
+}
+
+test "settled halves with print still need their fold" {
+  decided = Decided { left: :print(Rect(20, 20, 9, 9)), right: :blank }
+  expect foldless().verdict(true, decided: decided) == :doubtful(:no_fold)
+  expect foldless().verdict(true, decided: Decided { ..decided, split: :fold(29) })
+    == :double(printed(Rect(0, 0, 29, 160), Rect(20, 20, 9, 9)), :decided_blank)
+}
+
+test "print that doesn't fit comes before a doubt about the other half" {
+  var sheet = bordered(240)
+  sheet.paint(Rect(60, 100, 3, 5))
+  expect sheet.verdict(true, decided: Decided { right: :print(Rect(90, 20, 90, 9)) })
+    == :doubtful(:misfit)
+}
+
+test "print that no fold could make fit comes before any other doubt" {
+  decided = each(
+    Decided { whole: :print(Rect(20, 20, 9, 9)) },
+    Decided { right: :print(Rect(200, 20, 9, 141)) },
+    Decided { left: :print(Rect(20, 20, 9, 9)), split: :fold(28) },
+  )
+
+  expect each(foldless(), dark(240)).verdict(true, decided: decided) == :doubtful(:misfit)
+}
