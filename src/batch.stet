@@ -99,8 +99,9 @@ fn Job.examine(self, name: Str, is_double: Bool, reading: Reading) -> Sheet {
   }
 
   scan.bring_into_cache()
-  paper = paper_shade(scan)
-  verdict = judge(scan, paper, is_double, @speck, @decisions.about(name))
+  decided = @decisions.about(name)
+  paper = paper_shade(scan, decided.area(scan.header.bounds()))
+  verdict = judge(scan, paper, is_double, @speck, decided)
   :judged(scan, paper, verdict)
 }
 

@@ -87,5 +87,5 @@ pub fn Canvas.verdict(
   decided: Decided = Decided {},
 ) -> Verdict {
   scan = Scan.of(@file(white))
-  judge(scan, paper_shade(scan), is_double, speck, decided)
+  judge(scan, paper_shade(scan, decided.area(scan.header.bounds())), is_double, speck, decided)
 }

@@ -6,21 +6,34 @@ import ./plan { Part }
 
 type Number = Int where 0 <= it <= 2_147_483_647
 
+// How many pixels are cut off each side of a sheet.
+pub data Ignored { left: Number, top: Number, right: Number, bottom: Number }
+
 // A sheet is one page, or it's two and the right one starts at this column.
 pub type Split = single | fold(Number)
 
 // What a page was decided to be.
 pub type Choice = blank | print(Rect)
 
-type Decision = split(Split) | keep | page(Choice)
+type Decision = ignore(Ignored) | split(Split) | keep | page(Choice)
 
 // All that was decided about one sheet.
 pub data Decided {
+  ignored: Ignored? = none,
   split: Split? = none,
   is_kept: Bool = false,
   whole: Choice? = none,
   left: Choice? = none,
   right: Choice? = none,
+}
+
+// Returns the part of a sheet that isn't ignored. If that's nothing, a side is 0 or less.
+pub fn Decided.area(self, sheet: Rect) -> Rect {
+  cut = @ignored else return sheet
+  Rect {
+    columns: Span { start: sheet.columns.start + cut.left, end: sheet.columns.end - cut.right },
+    rows: Span { start: sheet.rows.start + cut.top, end: sheet.rows.end - cut.bottom },
+  }
 }
 
 // A choice for the whole sheet counts for both halves.
@@ -50,29 +63,43 @@ pub fn Decided.fits_halves(self, left: Rect, right: Rect) -> Bool {
 
 // A fold that has yet to be found may still leave print outside its half.
 pub fn Decided.fits(self, sheet: Rect, is_double: Bool) -> Bool {
+  area = @area(sheet)
+  if area.width() <= 0 or area.height() <= 0 { return false }
   if not is_double {
-    return @left is none and @right is none and fits_frame(@whole, sheet)
+    return @left is none and @right is none and fits_frame(@whole, area)
   }
 
   if @whole is some(:print(_)) { return false }
 
-  some(:fold(x)) = @split else return @fits_halves(sheet, sheet)
-  (left, right) = halves(sheet, Span { start: x, end: x })
+  some(:fold(x)) = @split else return @fits_halves(area, area)
+  (left, right) = halves(area, Span { start: x, end: x })
   left.width() > 0 and right.width() > 0 and @fits_halves(left, right)
 }
 
 pub table Problem | message: Str {
   too_few_fields  | "it needs a name, a part and a decision, with tabs between them"
   bad_part        | "the part isn't whole, left or right"
-  bad_decision    | "the decision isn't single, fold X, keep, blank or print WxH+L+T"
+  bad_decision    | "the decision isn't ignore L,T,R,B, single, fold X, keep, blank or print WxH+L+T"
   needs_whole     | "that decision takes only the part whole"
   unknown_name    | "it names no sheet of the book"
+  needs_name      | "only ignore may name *"
   repeated        | "it repeats what was decided earlier"
 }
 
 pub data BadLine { number: Int, problem: Problem }
 
 fn parse_number(digits: Str) -> Number? { Number.of(try digits.parse_digits(10)) }
+
+// Reads L,T,R,B.
+fn parse_ignored(text: Str) -> Ignored? {
+  [left, top, right, bottom] = text.split(',').list() else return none
+  Ignored {
+    left: try parse_number(left),
+    top: try parse_number(top),
+    right: try parse_number(right),
+    bottom: try parse_number(bottom),
+  }
+}
 
 // Reads WxH+L+T.
 fn parse_rect(text: Str) -> Rect? {
@@ -85,6 +112,7 @@ fn parse_rect(text: Str) -> Rect? {
 
 fn parse_decision(field: Str) -> Decision? {
   match field.cut(' ') {
+    ("ignore", some(sides)) => :ignore(try parse_ignored(sides))
     ("single", none) => :split(:single)
     ("fold", some(x)) => :split(:fold(try parse_number(x)))
     ("keep", none) => :keep
@@ -106,6 +134,10 @@ fn Decided.add(edit self, part: Part, decision: Decision) {
   if part != :whole and decision is not :page(_) { fail Problem.needs_whole }
 
   match decision {
+    :ignore(ignored) => {
+      if @ignored is not none { fail Problem.repeated }
+      @ignored = ignored
+    }
     :split(split) => {
       if @split is not none { fail Problem.repeated }
       @split = split
@@ -125,12 +157,18 @@ fn Decided.add(edit self, part: Part, decision: Decision) {
   }
 }
 
+// No scan has this name, since it doesn't end in .pgm.
+const every_sheet = "*"
+
 // What was decided about each sheet of a book.
 pub type Decisions { by_name: Map<Text, Decided> }
 
 pub fn Decisions.new() -> Decisions { Decisions { by_name: Map() } }
 
-pub fn Decisions.about(self, name: Str) -> Decided { @by_name.get(name) else Decided {} }
+pub fn Decisions.about(self, name: Str) -> Decided {
+  own = @by_name.get(name) else Decided {}
+  Decided { ..own, ignored: own.ignored else @by_name.get(every_sheet)?.ignored }
+}
 
 // The line is bytes, since the fields that are ignored may be in any encoding.
 fn Decisions.add_line(edit self, line: [u8], sheets: Set<Text>) {
@@ -140,7 +178,8 @@ fn Decisions.add_line(edit self, line: [u8], sheets: Set<Text>) {
   part = Part.from_name(part_field.utf8_lossy()) else fail Problem.bad_part
   decision = parse_decision(decision_field.utf8_lossy()) else fail Problem.bad_decision
   name = name_field.utf8() else fail Problem.unknown_name
-  if not sheets.has(name) { fail Problem.unknown_name }
+  if name != every_sheet and not sheets.has(name) { fail Problem.unknown_name }
+  if name == every_sheet and decision is not :ignore(_) { fail Problem.needs_name }
 
   @by_name.get_or_insert(name, Decided {}).add(part, decision)
 }

@@ -30,6 +30,9 @@ test "a line of another form is bad" {
     ("a.pgm\twhole\tkeep\r\r", Problem.bad_decision),
     ("a.pgm\twhole\tdoubtful", Problem.bad_decision),
     ("a.pgm\tleft\tkeep", Problem.needs_whole),
+    ("*\tleft\tignore 1,2,3,4", Problem.needs_whole),
+    ("*\twhole\tsingle", Problem.needs_name),
+    ("*\twhole\tkeep", Problem.needs_name),
     ("a.pgm\tleft\tsingle", Problem.needs_whole),
     ("a.pgm\tright\tfold 5", Problem.needs_whole),
   )
@@ -38,7 +41,7 @@ test "a line of another form is bad" {
 }
 
 test "a name has to be exactly a sheet's" {
-  name = each("", "A.pgm", "a", " a.pgm", "./a.pgm", "*", "\u{feff}a.pgm")
+  name = each("", "A.pgm", "a", " a.pgm", "./a.pgm", "*.pgm", "\u{feff}a.pgm")
   expect first_bad("{name}\twhole\tkeep") == (1, :unknown_name)
   expect first_bad(concat([[0xff], "a.pgm\twhole\tkeep"])) == (1, :unknown_name)
 }
@@ -92,6 +95,27 @@ test "print is a rectangle of at least one pixel" {
       "1x1+0+2147483648",
     )
   ) is none
+}
+
+test "ignore has four numbers" {
+  expect parse_decision("ignore 1,2,3,4")
+    == :ignore(Ignored { left: 1, top: 2, right: 3, bottom: 4 })
+  expect parse_ignored(each("", "1,2,3", "1,2,3,4,", "1,2,3,4,5", "1,,3,4", "1, 2,3,4", "1,2,3,-4"))
+    is none
+}
+
+test "* covers each sheet that has no ignore of its own, in either order" {
+  lines = ["*\twhole\tignore 1,2,3,4", "a.pgm\twhole\tignore 0,0,0,0", "b c.pgm\twhole\tkeep"]
+  decisions = parsed(each(lines.join("\n"), lines.reversed().join("\n")))
+  sheet = Rect(0, 0, 10, 20)
+  expect decisions.about("a.pgm").area(sheet) == sheet
+  expect decisions.about("b c.pgm").area(sheet) == Rect(1, 2, 6, 14)
+  expect decisions.about("b c.pgm").is_kept
+}
+
+test "a name gets one ignore, and so does *" {
+  line = "{each("*", "a.pgm")}\twhole\tignore 1,2,3,4\n"
+  expect first_bad(line + line) == (2, :repeated)
 }
 
 test "no file makes it panic" (file: List<u8>) { _ = first_bad(file) }

@@ -15,6 +15,8 @@ pub fn Span.hull(self, other: Span) -> Span {
 // Moves both ends outward, or inward if `by` is negative.
 pub fn Span.grown(self, by: Int) -> Span { Span { start: @start - by, end: @end + by } }
 
+pub fn Span.moved(self, by: Int) -> Span { Span { start: @start + by, end: @end + by } }
+
 // Returns what both have in common. If that's nothing, its size is 0 or less.
 pub fn Span.overlap(self, other: Span) -> Span {
   Span { start: max(@start, other.start), end: min(@end, other.end) }
@@ -45,12 +47,17 @@ pub fn Rect.grown(self, by: Int) -> Rect {
   Rect { columns: @columns.grown(by), rows: @rows.grown(by) }
 }
 
+pub fn Rect.moved(self, right: Int, down: Int) -> Rect {
+  Rect { columns: @columns.moved(right), rows: @rows.moved(down) }
+}
+
 pub fn Rect.overlap(self, other: Rect) -> Rect {
   Rect { columns: @columns.overlap(other.columns), rows: @rows.overlap(other.rows) }
 }
 
 expect Rect(1, 2, 3, 4).overlap(Rect(0, 5, 2, 2)) == Rect(1, 5, 1, 1)
 expect Rect(1, 2, 3, 4).grown(2) == Rect(-1, 0, 7, 8)
+expect Rect(1, 2, 3, 4).moved(5, -1) == Rect(6, 1, 3, 4)
 expect Rect(1, 2, 3, 4).hull(Rect(0, 5, 2, 2)) == Rect(0, 2, 4, 5)
 expect Rect(1, 2, 3, 4).contains(Rect(1, 2, 3, 4))
 expect not Rect(1, 2, 3, 4).contains(Rect(1, 2, 3, 5))

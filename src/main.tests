@@ -582,7 +582,7 @@ test "a bad line is given by its number, and nothing is created" with scenarios 
       "scan1.pgm\tright\tblank\nscan1.pgm\twhole\tkeep\nscan1.pgm\twhole\tdoubtful\n",
       "line 2: it repeats what was decided earlier",
     ),
-    ("*\twhole\tblank\n", "line 1: it names no sheet of the book"),
+    ("*\twhole\tblank\n", "line 1: only ignore may name *"),
     ("\n.old.pgm\twhole\tkeep", "line 2: it names no sheet of the book"),
     ("notes.txt\twhole\tkeep", "line 1: it names no sheet of the book"),
   )
@@ -693,5 +693,89 @@ test "pairing follows a fold over --sheets, even if it doesn't fit or the scan i
       "--sheets single",
     )
     expect crop_notes().map(note => copy note.last_bytes(5)) == ["32x16", "32x42", "32x42"]
+  })
+}
+
+// Makes a sheet with three punch holes at column `x`, and these blocks.
+fn punched(x: Int, blocks: [Rect]) -> List<u8> {
+  var scan = Canvas(60, 80)
+  scan.paint(scan.image().bounds(), 120)
+  for y in [12, 38, 64] { scan.paint(Rect(x, y, 4, 4), 33) }
+  for block in blocks { scan.paint(block, 33) }
+  scan.file(127)
+}
+
+test "ignored punch holes don't widen a crop or put a back in doubt" with scenarios {
+  scenarios.run(main, autostart: false, () => {
+    scans = [
+      punched(6, [Rect(20, 20, 20, 30)]),
+      punched(50, []),
+      punched(6, []),
+      punched(50, [Rect(28, 60, 4, 4)]),
+    ]
+    lines = "scan3.pgm\twhole\tignore 0,0,16,0\n*\twhole\tignore 16,0,12,0\n"
+    expect run_with_decisions(scans, lines) == CommandResult {
+      stdout: """
+        scan2.pgm\twhole\tblank\t-\tdropped
+        scan3.pgm\twhole\tdoubtful\t0003.pgm\tkept whole: a page has only small marks
+        scan4.pgm\twhole\tdoubtful\t0004.pgm\tkept whole: a page has only small marks
+        1 cropped, 1 blank, 2 doubtful, 0 unreadable, 0 skipped
+
+        """,
+    }
+
+    expect crop_notes() == ["0001.pgm\t30x42+16+14 at 2,0 on 32x42"]
+    expect read_file_bytes("out/0004.pgm") == scans[3]
+  })
+}
+
+test "decided print gets its margins, and faces other pages as usual" with scenarios {
+  scenarios.run(main, autostart: false, () => {
+    scans = [
+      small_scan(40, 50, [(Rect(10, 10, 20, 8), 120)]),
+      small_scan(40, 120, [smudge]),
+      small_scan(40, 120, [paragraph]),
+    ]
+    lines = """
+      scan1.pgm\twhole\tprint 20x8+10+10
+      scan1.pgm\twhole\tignore 7,0,0,0
+      scan2.pgm\twhole\tprint 4x4+18+40
+
+      """
+    expect run_with_decisions(scans, lines)
+      == CommandResult { stdout: "3 cropped, 0 blank, 0 doubtful, 0 unreadable, 0 skipped\n" }
+    expect crop_notes() == [
+      "0001.pgm\t29x20+7+4 at 3,0 on 32x20",
+      "0002.pgm\t32x42+4+8 at 0,0 on 32x42",
+      "0003.pgm\t32x42+4+4 at 0,0 on 32x42",
+    ]
+  })
+}
+
+test "a sheet that a decision doesn't fit is kept whole" with scenarios {
+  scenarios.run(main, autostart: false, () => {
+    single = small_scan(40, 120, [paragraph])
+    double = small_scan(80, 120, [paragraph, (Rect(50, 10, 20, 30), 33)])
+    lines = """
+      scan1.pgm\tleft\tblank
+      scan2.pgm\twhole\tprint 20x30+10+10
+      scan3.pgm\twhole\tignore 20,0,20,0
+      scan3.pgm\twhole\tblank
+      scan4.pgm\twhole\tfold 40
+      scan5.pgm\tleft\tprint 31x30+10+10
+      scan6.pgm\twhole\tprint 40x60+0+1
+      scan7.pgm\twhole\tprint 40x60+0+0
+
+      """
+    misfits = [1, 2, 3, 4, 5, 6].map(n => {
+      "scan{n}.pgm\twhole\tdoubtful\t000{n}.pgm\tkept whole: a decision doesn't fit it\n"
+    })
+
+    expect run_with_decisions([single, double, single, single, double, single, single], lines)
+      == CommandResult {
+        stdout: "{misfits.join("")}1 cropped, 0 blank, 6 doubtful, 0 unreadable, 0 skipped\n",
+      }
+
+    expect crop_notes() == ["0007.pgm\t40x60+0+0 at 6,6 on 52x72"]
   })
 }

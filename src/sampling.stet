@@ -1,5 +1,5 @@
 // Finds the paper's shade from a grid of samples, before the rest of the sheet is read.
-import ./pgm { Side }
+import ./geometry { Rect, Span }
 import ./scan { Scan }
 
 const samples_across = 64
@@ -7,8 +7,12 @@ const samples_across = 64
 // Ink is a quarter darker than the paper.
 pub fn ink_level(shade: u8) -> u8 { shade - shade / 4 }
 
-fn sampled_lines(count: Side) -> List<Int> {
-  List.filled_by(samples_across, k => (2 * k + 1) * count / (2 * samples_across))
+fn sampled_lines(lines: Span) -> List<Int> {
+  if lines.size() <= 0 { return [] }
+  List.filled_by(
+    samples_across,
+    k => lines.start + (2 * k + 1) * lines.size() / (2 * samples_across),
+  )
 }
 
 fn shade_of(samples: [u8]) -> u8 {
@@ -24,11 +28,11 @@ fn shade_of(samples: [u8]) -> u8 {
   0
 }
 
-// Returns the paper's shade, which a tenth of the sheet reaches.
-pub fn paper_shade(scan: Scan) -> u8 {
+// Returns the paper's shade, which a tenth of `area` reaches.
+pub fn paper_shade(scan: Scan, area: Rect) -> u8 {
   var samples = List<u8>()
-  columns = sampled_lines(scan.header.width)
-  scan.each_row(sampled_lines(scan.header.height), row => {
+  columns = sampled_lines(area.columns)
+  scan.each_row(sampled_lines(area.rows), row => {
     for x in columns { samples.push(row[x]) }
   })
 

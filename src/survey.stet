@@ -4,12 +4,12 @@ import ./decisions { Choice, Decided }
 import ./dots { Dots }
 import ./fold { find_fold, halves }
 import ./geometry { Rect, Span }
-import ./ink { Ink, Inks }
+import ./ink { Ink }
 import ./marks {
   Scale, add_pale_print, find_print, has_no_print, holds_all_print, holds_inner_print,
 }
-import ./pgm { Header, Image }
 import ./plan { Part }
+import ./reading { dots_in, read_inks }
 import ./sampling { ink_level }
 import ./scan { Scan }
 import ./shades { Shades }
@@ -52,36 +52,6 @@ pub spec fn Verdict.page(self, part: Part) -> Page? {
 // picture.
 const max_specks_on_blank = 100
 
-spec fn dots_in(file: [u8], header: Header, shades: Shades) -> Dots {
-  require header.size <= file.size
-
-  Dots { pixels: file[header.size..], width: header.width, shades }
-}
-
-// Returns the ink of each kind, from one reading of the scan.
-fn read_inks(scan: Scan, kinds: [Shades]) -> List<Ink> {
-  claim if succeeds { result.size == kinds.size }
-  claim every contents: List<u8> {
-    if succeeds and scan.holds(contents) {
-      every at, ink in result { ink.dots() == dots_in(contents, scan.header, kinds[at]) }
-    }
-  }
-
-  var inks = Inks(scan.header.width, scan.header.height, kinds)
-  var pieces = scan.pieces(scan.header.bounds().rows)
-  while pieces.advance() {
-    invariant every contents: List<u8> {
-      if scan.holds(contents) {
-        inks.pixels == contents[..scan.header.offset(pieces.rows.end)][scan.header.size..]
-      }
-    }
-
-    inks.add(pieces.image())
-  }
-
-  inks.finish()
-}
-
 // Returns the faint shades, which are more than an eighth darker than the paper. The light ones,
 // which are more than an eighth lighter, follow them if a pixel can be that light.
 fn pale_shades(paper: u8) -> List<Shades> {
@@ -95,8 +65,14 @@ fn pale_shades(paper: u8) -> List<Shades> {
   if light < 255 { [faint, :lighter_than(u8(light))] } else { [faint] }
 }
 
+// The part of a scan that isn't ignored, which lies at `place` on it. Positions here are counted
+// from that part's own corner, but those in a decision or a page are the full scan's.
 // `pale_inks` has the faint pixels, and then the light ones if there can be any.
-type Sheet { bounds: Rect, scale: Scale, ink: Ink, pale_inks: List<Ink> }
+type Sheet { place: Rect, scale: Scale, ink: Ink, pale_inks: List<Ink> }
+
+fn Sheet.bounds(self) -> Rect { Rect(0, 0, @place.width(), @place.height()) }
+
+fn Sheet.on_scan(self, area: Rect) -> Rect { area.moved(@place.columns.start, @place.rows.start) }
 
 spec fn Sheet.pale_dots(self) -> List<Dots> { @pale_inks.map(ink => ink.dots()) }
 
@@ -106,7 +82,7 @@ spec fn Sheet.pale_dots(self) -> List<Dots> { @pale_inks.map(ink => ink.dots()) 
 fn Sheet.has_light_marks(self, area: Rect, frame: Rect, gutter: Span?) -> Bool {
   light = @pale_inks.get(1) else return false
   page = Rect { ..area, columns: area.columns.hull(gutter else area.columns) }
-  searched = frame.hull(page.overlap(@bounds.grown(-@scale.gap)))
+  searched = frame.hull(page.overlap(@bounds().grown(-@scale.gap)))
   light.count(searched) > @scale.speck
 }
 
@@ -128,12 +104,14 @@ fn Sheet.confirm_blank(self, area: Rect, gutter: Span?) {
 }
 
 // The print of a page that has some is the smallest box around all the dark marks in its frame, and
-// all the pale ones that stay a gap inside it.
-pub spec fn has_its_print(page: Page, dark: Dots, pale: [Dots], scale: Scale) -> Bool {
+// all the pale ones that stay a gap inside it. The dots are those that lie at `place` on the scan.
+pub spec fn has_its_print(page: Page, place: Rect, dark: Dots, pale: [Dots], scale: Scale) -> Bool {
   if page is :printed(content) {
-    (frame, inner) = (content.frame, content.frame.grown(-scale.gap))
+    (x, y) = (-place.columns.start, -place.rows.start)
+    (frame, print) = (content.frame.moved(x, y), content.print.moved(x, y))
+    inner = frame.grown(-scale.gap)
     every box: Rect {
-      box.contains(content.print)
+      box.contains(print)
         == (holds_all_print(box, dark, frame, scale)
           and every dots in pale { holds_inner_print(box, dots, frame, inner, scale) })
     }
@@ -143,19 +121,22 @@ pub spec fn has_its_print(page: Page, dark: Dots, pale: [Dots], scale: Scale) ->
 pub spec fn unsettled_pages_have_their_print(
   verdict: Verdict,
   decided: Decided,
+  place: Rect,
   dark: Dots,
   pale: [Dots],
   scale: Scale,
 ) -> Bool {
   every part in Part.all {
     if decided.choice(part) is none and verdict.page(part) is some(page) {
-      has_its_print(page, dark, pale, scale)
+      has_its_print(page, place, dark, pale, scale)
     }
   }
 }
 
 fn Sheet.judge_page(self, area: Rect, gutter: Span?) -> Page {
-  claim if succeeds { has_its_print(result, @ink.dots(), @pale_dots(), @scale) }
+  claim if succeeds {
+    has_its_print(result, @place, @ink.dots(), @pale_dots(), @scale)
+  }
 
   // A blank page has no print in its frame.
   claim if succeeds and result is :blank {
@@ -173,7 +154,7 @@ fn Sheet.judge_page(self, area: Rect, gutter: Span?) -> Page {
   if not print.has_large_mark { fail Doubt.small_marks }
 
   for pale in @pale_inks { print = add_pale_print(print, pale, frame, @scale) }
-  :printed(Content { frame, print: print.box })
+  :printed(Content { frame: @on_scan(frame), print: @on_scan(print.box) })
 }
 
 fn Sheet.page(self, area: Rect, gutter: Span?, choice: Choice?) -> Page {
@@ -183,20 +164,22 @@ fn Sheet.page(self, area: Rect, gutter: Span?, choice: Choice?) -> Page {
   match choice {
     none => @judge_page(area, gutter)
     some(:blank) => :decided_blank
-    some(:print(print)) => :printed(Content { frame: area, print })
+    some(:print(print)) => :printed(Content { frame: @on_scan(area), print })
   }
 }
 
 fn Sheet.fold(self, decided: Decided) -> Span {
-  if decided.split is some(:fold(x)) { return Span { start: x, end: x } }
+  if decided.split is some(:fold(x)) {
+    return Span { start: x, end: x }.moved(-@place.columns.start)
+  }
 
-  frame = find_frame(@ink, @bounds, @scale.gap) else fail Doubt.unclear_shadow
+  frame = find_frame(@ink, @bounds(), @scale.gap) else fail Doubt.unclear_shadow
   find_fold(@ink, frame, @scale.gap) else fail Doubt.no_fold
 }
 
 fn Sheet.verdict(self, is_double: Bool, decided: Decided) -> Verdict {
   claim if succeeds {
-    unsettled_pages_have_their_print(result, decided, @ink.dots(), @pale_dots(), @scale)
+    unsettled_pages_have_their_print(result, decided, @place, @ink.dots(), @pale_dots(), @scale)
   }
 
   // No page is called blank without being looked at or decided.
@@ -207,20 +190,20 @@ fn Sheet.verdict(self, is_double: Bool, decided: Decided) -> Verdict {
       and Sheet.page.calls[1].result == right
   }
 
-  bounds = @bounds
+  bounds = @bounds()
   if not is_double { return :single(@page(bounds, none, decided.choice(:whole))) }
 
   fold = @fold(decided)
   (left, right) = halves(bounds, fold)
-  if not decided.fits_halves(left, right) { fail Doubt.misfit }
+  if not decided.fits_halves(@on_scan(left), @on_scan(right)) { fail Doubt.misfit }
 
   // A mark that lies across the fold has ink within a gap of it, even if the fold has no columns.
   gutter = fold.grown(@scale.gap)
   :double(@page(left, gutter, decided.choice(:left)), @page(right, gutter, decided.choice(:right)))
 }
 
-fn scale_of(header: Header, is_double: Bool, speck: u32?) -> Scale {
-  Scale.for_page(if is_double { header.width / 2 } else { header.width }, header.height, speck)
+fn scale_of(area: Rect, is_double: Bool, speck: u32?) -> Scale {
+  Scale.for_page(if is_double { area.width() / 2 } else { area.width() }, area.height(), speck)
 }
 
 // `paper` is the paper's shade. `speck` is the most pixels that a speck may have, or none to go by
@@ -229,14 +212,16 @@ pub fn judge(scan: Scan, paper: u8, is_double: Bool, speck: u32?, decided: Decid
   claim never uses files except [files.read]
   claim every contents: List<u8> {
     if succeeds and scan.holds(contents) {
-      dark = dots_in(contents, scan.header, :darker_than(ink_level(paper)))
-      pale = pale_shades(paper).map(shades => dots_in(contents, scan.header, shades))
+      area = decided.area(scan.header.bounds())
+      dark = dots_in(contents, scan.header, area, :darker_than(ink_level(paper)))
+      pale = pale_shades(paper).map(shades => dots_in(contents, scan.header, area, shades))
       unsettled_pages_have_their_print(
         result,
         decided,
+        area,
         dark,
         pale,
-        scale_of(scan.header, is_double, speck),
+        scale_of(area, is_double, speck),
       )
     }
   }
@@ -256,9 +241,10 @@ pub fn judge(scan: Scan, paper: u8, is_double: Bool, speck: u32?, decided: Decid
     return :doubtful(:too_dark)
   }
 
-  scale = scale_of(header, is_double, speck)
-  var inks = read_inks(scan, [Shades.darker_than(ink_level(paper))] + pale_shades(paper))
+  area = decided.area(header.bounds())
+  scale = scale_of(area, is_double, speck)
+  var inks = read_inks(scan, area, [Shades.darker_than(ink_level(paper))] + pale_shades(paper))
   ink = inks.remove(0)
-  sheet = Sheet { bounds: header.bounds(), scale, ink, pale_inks: inks }
+  sheet = Sheet { place: area, scale, ink, pale_inks: inks }
   sheet.verdict(is_double, decided) catch Doubt(doubt) { :doubtful(doubt) }
 }

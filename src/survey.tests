@@ -1,4 +1,5 @@
 import ./canvas { Canvas }
+import ./decisions { Ignored }
 
 // The frame of a sheet that's 120 wide is Rect(10, 10, 100, 140).
 fn bordered(width: Int = 120) -> Canvas {
@@ -328,4 +329,17 @@ test "print that no fold could make fit comes before any other doubt" {
   )
 
   expect each(foldless(), dark(240)).verdict(true, decided: decided) == :doubtful(:misfit)
+}
+
+test "ignoring every pixel doesn't fit, and nor does a fold or print among ignored ones" {
+  sides = Ignored { left: 30, top: 5, right: 30, bottom: 5 }
+  decided = each(
+    Decided { ignored: Ignored { ..sides, right: 210 }, is_kept: true },
+    Decided { ignored: Ignored { ..sides, top: 2_147_483_647, bottom: 2_147_483_647 } },
+    Decided { ignored: sides, split: :fold(30) },
+    Decided { ignored: sides, split: :fold(210) },
+    Decided { ignored: sides, left: :print(Rect(29, 20, 9, 9)) },
+  )
+
+  expect bordered(240).verdict(true, decided: decided) == :doubtful(:misfit)
 }
