@@ -1,5 +1,6 @@
 // The plain version, which looks at one pixel at a time and skips no work. It shares the program's
 // types, but none of its logic.
+import ./decisions { Choice, Decided, Ignored }
 import ./geometry { Rect, Span }
 import ./ink { Profile }
 import ./marks { Print, Scale }
@@ -223,32 +224,98 @@ fn page(image: Image, paper: u8, area: Rect, gutter: Span?, scale: Scale) -> Pag
   :blank
 }
 
-fn pages(image: Image, is_double: Bool, speck: u32?) -> Verdict {
-  (width, height) = (Int(image.width), Int(image.height))
+pub fn paper_of(image: Image) -> u8 {
   samples = List.filled_by(4096, k => {
-    image.pixels[(k / 64 * 2 + 1) * height / 128 * width + (k % 64 * 2 + 1) * width / 128]
+    (x, y) = ((k % 64 * 2 + 1) * image.width / 128, (k / 64 * 2 + 1) * image.height / 128)
+    image.pixels[y * image.width + x]
   })
 
-  paper = samples.sorted()[4096 - 410]
-  if 2 * Int(paper) < image.white { fail Doubt.too_dark }
+  samples.sorted()[4096 - 410]
+}
+
+fn shifted(area: Rect, x: Int, y: Int) -> Rect {
+  Rect(area.columns.start + x, area.rows.start + y, area.width(), area.height())
+}
+
+// Returns the page as it was decided, if it was.
+fn settled(choice: Choice?, inside: Rect) -> Page? {
+  :print(box) = try choice else return :decided_blank
+  if not inside.contains(box) { fail Doubt.misfit }
+  :printed(Content { frame: inside, print: box })
+}
+
+// `image` is what's left of a scan once `x` columns and `y` rows are cut off its left and top.
+fn pages(image: Image, x: Int, y: Int, is_double: Bool, speck: u32?, decided: Decided) -> Verdict {
+  (width, height) = (Int(image.width), Int(image.height))
+  (on_left, on_right) = (decided.whole else decided.left, decided.whole else decided.right)
+  var split: Span? = none
+  if decided.split is some(:fold(column)) {
+    if column - x < 1 or column - x > width - 1 { fail Doubt.misfit }
+    split = Span { start: column - x, end: column - x }
+  }
+
+  if is_double and decided.whole is some(:print(_)) { fail Doubt.misfit }
+  if not is_double and (decided.left else decided.right) is not none { fail Doubt.misfit }
+  (left_end, right_start) = (split?.start else width, split?.end else 0)
+  only = settled(on_left, Rect(x, y, left_end, height))
+  _ = settled(on_right, Rect(x + right_start, y, width - right_start, height))
+
+  if decided.is_kept { fail Doubt.as_decided }
+  if not is_double and only is some(found) { return :single(found) }
+  if on_left == :blank and on_right == :blank { return :double(:decided_blank, :decided_blank) }
+
+  paper = paper_of(image)
+  if 2 * Int(paper) < image.white and (on_left is none or on_right is none) { fail Doubt.too_dark }
 
   gap = max(4, min(height, if is_double { width / 2 } else { width }) / 150)
   var scale = Scale { gap, speck: gap * gap / 8 }
   if speck is some(chosen) { scale.speck = chosen }
   if not is_double {
-    return :single(page(image, paper, image.bounds(), none, scale))
+    return :single(shifted_page(page(image, paper, image.bounds(), none, scale), x, y))
   }
 
-  ink = Ink { image, level: u8((3 * Int(paper)).ceil_div(4)) }
-  inside = frame(ink, image.bounds(), gap) else fail Doubt.unclear_shadow
-  split = fold(ink, inside, gap) else fail Doubt.no_fold
-  gutter = Span { start: split.start - gap, end: split.end + gap }
-  left = page(image, paper, Rect(0, 0, split.start, height), gutter, scale)
-  :double(left, page(image, paper, Rect(split.end, 0, width - split.end, height), gutter, scale))
+  if split is none {
+    ink = Ink { image, level: u8((3 * Int(paper)).ceil_div(4)) }
+    split = fold(ink, frame(ink, image.bounds(), gap) else fail Doubt.unclear_shadow, gap)
+  }
+
+  Span { start, end } = split else fail Doubt.no_fold
+  gutter = Span { start: start - gap, end: end + gap }
+  (left, right) = (Rect(0, 0, start, height), Rect(end, 0, width - end, height))
+  known = (settled(on_left, shifted(left, x, y)), settled(on_right, shifted(right, x, y)))
+  :double(
+    known.0 else shifted_page(page(image, paper, left, gutter, scale), x, y),
+    known.1 else shifted_page(page(image, paper, right, gutter, scale), x, y),
+  )
 }
 
-pub fn judge(image: Image, is_double: Bool, speck: u32? = none) -> Verdict {
-  pages(image, is_double, speck) catch doubt { :doubtful(doubt) }
+fn shifted_page(found: Page, x: Int, y: Int) -> Page {
+  :printed(content) = found else return found
+  :printed(Content { frame: shifted(content.frame, x, y), print: shifted(content.print, x, y) })
+}
+
+// Copies what isn't ignored to an image of its own, and passes that to `f`.
+pub fn with_cut<T: Owned>(image: Image, ignored: Ignored?, f: fn(Image) -> T) -> T? {
+  cut = ignored else return f(image)
+  (width, height) = (image.width - cut.left - cut.right, image.height - cut.top - cut.bottom)
+  if width < 1 or height < 1 { return none }
+  pixels = List.filled_by(width * height, at => {
+    image.pixels[(cut.top + at / width) * image.width + cut.left + at % width]
+  })
+
+  f(Image { width, height, white: image.white, pixels })
+}
+
+pub fn judge(
+  image: Image,
+  is_double: Bool,
+  speck: u32? = none,
+  decided: Decided = Decided {},
+) -> Verdict {
+  (x, y) = (decided.ignored?.left else 0, decided.ignored?.top else 0)
+  with_cut(image, decided.ignored, cut => {
+    pages(cut, x, y, is_double, speck, decided) catch doubt { Verdict.doubtful(doubt) }
+  }) else :doubtful(:misfit)
 }
 
 // Moves a stretch as long as `other` from where `other` lies until it covers `own`.

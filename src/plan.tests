@@ -1,5 +1,7 @@
 import random
 import ./canvas { Canvas }
+import ./deciding { any_decided, any_ignored }
+import ./decisions { Decided, Ignored }
 import ./geometry { Rect }
 import ./pgm { Image }
 import ./plain
@@ -339,4 +341,52 @@ test "pale marks, specks and shading get the plain version's verdict and crops" 
   expected = plain.judge(sample.sheet.image(), sample.is_double, speck)
   expect verdict == expected
   expect crops(verdict, 5) == plain_crops(expected, 5)
+}
+
+fn expect_plain_verdict(sheet: Canvas, decided: Decided) {
+  is_double = deciding.is_double(decided, sheet.image().bounds())
+  verdict = sheet.verdict(is_double, decided: decided)
+  expected = plain.judge(sheet.image(), is_double, decided: decided)
+  expect verdict == expected
+  expect crops(verdict, 9) == plain_crops(expected, 9)
+}
+
+test "verdicts and crop rectangles equal the plain version's with any decisions" (seed: u32) {
+  var rng = random.new(seed)
+  var sample = if rng.chance(0.6) { ordinary_sample(edit rng) } else { spoiled_sample(edit rng) }
+  if rng.chance(0.2) {
+    for edit pixel in sample.sheet.pixels { pixel /= 2 }
+  }
+
+  for _ in 0..3 {
+    expect_plain_verdict(sample.sheet, any_decided(edit rng, sample.sheet.image().bounds()))
+  }
+}
+
+test "a tiny sheet gets the plain version's verdict with any decisions" (seed: u32) {
+  var rng = random.new(seed), sheet = Canvas(rng.between(1, 40), rng.between(1, 40))
+  share = rng.float().powi(6)
+  for edit pixel in sheet.pixels {
+    pixel = if rng.chance(share) { u8(rng.below(256)) } else { 200 }
+  }
+
+  for _ in 0..20 {
+    expect_plain_verdict(sheet, any_decided(edit rng, sheet.image().bounds()))
+  }
+}
+
+test "a sheet that's cut and read in several pieces gets the plain version's verdict" {
+  var rng = random.new(each(0..12))
+  sheet = enlarged(ordinary_sample(edit rng).sheet, 3)
+  var ignored = any_ignored(edit rng, sheet.image().bounds())
+  if rng.chance(0.3) { (ignored.left, ignored.right) = (0, 0) }
+  expect_plain_verdict(sheet, Decided { ignored })
+}
+
+test "a gap and a speck go by the size of what isn't ignored" {
+  var sheet = Canvas(750, 750)
+  sheet.paint(Rect(300, 300, 3, 1))
+  ignored = Ignored { left: 0, top: 0, right: each(0, 1), bottom: 0 }
+  expect sheet.verdict(false, decided: Decided { ignored })
+    == if ignored.right == 0 { :single(:blank) } else { :doubtful(:small_marks) }
 }
