@@ -57,3 +57,24 @@ pub fn any_decided(edit rng: random.Rng, sheet: Rect) -> Decided {
 pub fn is_double(decided: Decided, sheet: Rect) -> Bool {
   if decided.split is some(split) { split != :single } else { sheet.width() > sheet.height() }
 }
+
+fn choice_text(choice: Choice) -> Text {
+  :print(box) = choice else return "blank"
+  "print {box.width()}x{box.height()}+{box.columns.start}+{box.rows.start}"
+}
+
+// Returns the lines that say this about `name`.
+pub fn lines_for(name: Str, decided: Decided) -> List<Text> {
+  var lines = List<Text>()
+  if decided.ignored is some(cut) {
+    lines.push("whole\tignore {cut.left},{cut.top},{cut.right},{cut.bottom}")
+  }
+
+  if decided.split is some(:single) { lines.push("whole\tsingle") }
+  if decided.split is some(:fold(x)) { lines.push("whole\tfold {x}") }
+  if decided.is_kept { lines.push("whole\tkeep") }
+  if decided.whole is some(choice) { lines.push("whole\t{choice_text(choice)}") }
+  if decided.left is some(choice) { lines.push("left\t{choice_text(choice)}") }
+  if decided.right is some(choice) { lines.push("right\t{choice_text(choice)}") }
+  lines.map(line => "{name}\t{line}")
+}

@@ -6,6 +6,8 @@ import server/scenarios {
   set_disk_fault, write_file,
 }
 import ./canvas { Canvas }
+import ./deciding { any_decided, any_ignored, lines_for }
+import ./decisions { Decided, Ignored }
 import ./geometry { Rect }
 import ./plain
 import ./survey { Page, Verdict }
@@ -310,16 +312,26 @@ fn any_sheet(edit rng: random.Rng) -> Canvas {
 data Expected { line: Text, name: Text, file: List<u8>? }
 
 // Works out a book's pages by the plain version. A sheet that's none is unreadable.
-fn plain_book(sheets: [Canvas?], starts_on_left: Bool, margin: Int, speck: u32) -> List<Expected> {
-  verdicts: List<Verdict?> = sheets.map(scan => {
-    scan.map(found => plain.judge(found.image(), found.width > found.height, speck))
+fn plain_book(
+  sheets: [Canvas?],
+  decided: [Decided],
+  starts_on_left: Bool,
+  margin: Int,
+  speck: u32,
+) -> List<Expected> {
+  is_double = List.filled_by(sheets.size, at => {
+    deciding.is_double(decided[at], sheets[at]?.image().bounds() else Rect(0, 0, 1, 1))
+  })
+
+  verdicts: List<Verdict?> = List.filled_by(sheets.size, at => {
+    sheets[at].map(found => plain.judge(found.image(), is_double[at], speck, decided[at]))
   })
 
   var book = List<Expected>(), is_left = starts_on_left
   for at, scan in sheets {
     (sheet, number) = ("s{at + 8}.pgm", (at + 1).zero_pad(4))
     was_left = is_left
-    is_left = not is_left or (scan is some(found) and found.width > found.height)
+    is_left = not is_left or is_double[at]
     (some(found), some(verdict)) = (scan, verdicts[at]) else {
       book.push(Expected {
         line: "{sheet}\twhole\tunreadable\t-",
@@ -332,6 +344,7 @@ fn plain_book(sheets: [Canvas?], starts_on_left: Bool, margin: Int, speck: u32) 
 
     beside = verdicts.get(if was_left { at + 1 } else { at - 1 })
     facing = if beside is some(some(:single(page))) { page } else { Page.blank }
+    paper = plain.with_cut(found.image(), decided[at].ignored, cut => plain.paper_of(cut))
     match verdict {
       :doubtful(_) => book.push(Expected {
         line: "{sheet}\twhole\tdoubtful\t{number}.pgm",
@@ -339,11 +352,15 @@ fn plain_book(sheets: [Canvas?], starts_on_left: Bool, margin: Int, speck: u32) 
         file: found.file(),
       })
       :single(page) => book.push(
-        plain_page(found, page, facing, was_left, margin, "{sheet}\twhole", "{number}.pgm")
+        plain_page(found, paper, page, facing, was_left, margin, "{sheet}\twhole", "{number}.pgm")
       )
       :double(left, right) => {
-        book.push(plain_page(found, left, right, true, margin, "{sheet}\tleft", "{number}a.pgm"))
-        book.push(plain_page(found, right, left, false, margin, "{sheet}\tright", "{number}b.pgm"))
+        book.push(
+          plain_page(found, paper, left, right, true, margin, "{sheet}\tleft", "{number}a.pgm")
+        )
+        book.push(
+          plain_page(found, paper, right, left, false, margin, "{sheet}\tright", "{number}b.pgm")
+        )
       }
     }
   }
@@ -353,6 +370,7 @@ fn plain_book(sheets: [Canvas?], starts_on_left: Bool, margin: Int, speck: u32) 
 
 fn plain_page(
   scan: Canvas,
+  paper: u8?,
   page: Page,
   facing: Page,
   is_left: Bool,
@@ -362,35 +380,159 @@ fn plain_page(
 ) -> Expected {
   :printed(content) = page else return Expected { line: "{label}\tblank\t-", name, file: none }
   window = plain.window(content, facing, is_left, margin)
-  file = plain.page_file(scan.image(), window, content.frame, canvas.paper)
+  file = plain.page_file(scan.image(), window, content.frame, paper else panic("it has pixels"))
   Expected { line: "{label}\tcropped\t{name}", name, file }
 }
 
-test "a book gets the plain version's pages and list" (seed: u32, starts_on_left: Bool)
-    with scenarios {
-  var rng = random.new(seed), sheets = List<Canvas?>()
+fn any_book(edit rng: random.Rng) -> List<Canvas?> {
+  var sheets = List<Canvas?>()
   for _ in 0..rng.between(1, 7) {
     sheets.push(if rng.chance(0.1) { none } else { any_sheet(edit rng) })
   }
 
+  sheets
+}
+
+fn write_scans(folder: Str, sheets: [Canvas?]) -> List<List<u8>> {
+  files = sheets.map(scan => scan?.file() else concat(["not a scan"]))
+  for at, file in files { write_file("{folder}/s{at + 8}.pgm", file) }
+  files
+}
+
+fn expect_plain_book(
+  edit rng: random.Rng,
+  sheets: [Canvas?],
+  decided: [Decided],
+  starts_on_left: Bool,
+  options: Str,
+) {
   (margin, speck) = (rng.below(20), u32(rng.below(6)))
-  expected = plain_book(sheets, starts_on_left, margin, speck)
+  expected = plain_book(sheets, decided, starts_on_left, margin, speck)
 
+  files = write_scans("in", sheets)
+  first_page = if starts_on_left { "left" } else { "right" }
+  run = run_command(
+    "in out --margin {margin} --speck {speck} --first-page {first_page} {options}".trim()
+  )
+
+  expect run.exit_code == Int(sheets.any(scan => scan is none))
+  expect report_text().lines()[1..].map(line => copy line.cut_last('\t').0)
+    == expected.map(page => page.line)
+  for page in expected {
+    expect read_file_bytes("out/{page.name}") == page.file
+    expect run.stdout.contains(page.line) == not page.line.contains("cropped")
+  }
+
+  for at, file in files { expect read_file_bytes("in/s{at + 8}.pgm") == file }
+}
+
+test "a book gets the plain version's pages and list" (seed: u32, starts_on_left: Bool)
+    with scenarios {
   scenarios.run(main, autostart: false, () => {
-    files = sheets.map(scan => scan?.file() else concat(["not a scan"]))
-    for at, file in files { write_file("in/s{at + 8}.pgm", file) }
-    first_page = if starts_on_left { "left" } else { "right" }
-    run = run_command("in out --margin {margin} --speck {speck} --first-page {first_page}")
+    var rng = random.new(seed)
+    sheets = any_book(edit rng)
+    expect_plain_book(edit rng, sheets, sheets.map(_ => Decided {}), starts_on_left, "")
+  })
+}
 
-    expect run.exit_code == Int(sheets.any(scan => scan is none))
-    expect report_text().lines()[1..].map(line => copy line.cut_last('\t').0)
-      == expected.map(page => page.line)
-    for page in expected {
-      expect read_file_bytes("out/{page.name}") == page.file
-      expect run.stdout.contains(page.line) == not page.line.contains("cropped")
+fn decide_about(edit rng: random.Rng, scan: Canvas?) -> Decided {
+  if rng.chance(0.3) { return Decided {} }
+  any_decided(edit rng, scan?.image().bounds() else Rect(0, 0, 60, 70))
+}
+
+// Writes the lines in any order. `for_all` is what the name * gets.
+fn write_decisions(edit rng: random.Rng, path: Str, decided: [Decided], for_all: Ignored? = none) {
+  var lines = lines_for("*", Decided { ignored: for_all })
+  for at, own in decided { lines.append(lines_for("s{at + 8}.pgm", own)) }
+  rng.shuffle(edit lines)
+  write_file(path, lines.join(["\n", "\r\n", "\ta remark\n\n"][rng.below(3)]))
+}
+
+test "a book with decisions gets the plain version's pages and list" (
+  seed: u32,
+  starts_on_left: Bool,
+) with scenarios {
+  scenarios.run(main, autostart: false, () => {
+    var rng = random.new(seed)
+    sheets = any_book(edit rng)
+    var decided = sheets.map(scan => decide_about(edit rng, scan)), for_all: Ignored? = none
+    if rng.chance(0.4) { for_all = any_ignored(edit rng, Rect(0, 0, 60, 70)) }
+    write_decisions(edit rng, "decisions", decided, for_all)
+    for edit own in decided { own.ignored = own.ignored else for_all }
+    expect_plain_book(edit rng, sheets, decided, starts_on_left, "--decisions decisions")
+  })
+}
+
+// Returns the lines of a folder's report about one sheet, and the files of its pages.
+fn outcome_in(folder: Str, at: Int) -> (List<Text>, List<List<u8>?>) {
+  report = read_file("{folder}/report.tsv") else panic("there's no report")
+  (
+    report.lines().filter(line => line.starts_with("s{at + 8}.pgm\t")).map(line => copy line),
+    ["", "a", "b"].map(part => read_file_bytes("{folder}/000{at + 1}{part}.pgm")),
+  )
+}
+
+test "ignored pixels change nothing but the copy of a doubtful sheet" (seed: u32) with scenarios {
+  scenarios.run(main, autostart: false, () => {
+    var rng = random.new(seed), sheets = any_book(edit rng)
+    decided = sheets.map(scan => decide_about(edit rng, scan))
+    for_all = any_ignored(edit rng, Rect(0, 0, 60, 70))
+    write_decisions(edit rng, "decisions", decided, for_all)
+    _ = write_scans("clean", sheets)
+    for at in 0..sheets.size {
+      edit scan = sheets[at] else continue
+      cut = decided[at].ignored else for_all
+      for k in 0..scan.pixels.size {
+        (x, y) = (k % scan.width, k / scan.width)
+        if not (cut.left <= x < scan.width - cut.right
+            and cut.top <= y < scan.height - cut.bottom) {
+          scan.pixels[k] = u8(rng.below(256))
+        }
+      }
     }
 
-    for at, file in files { expect read_file_bytes("in/s{at + 8}.pgm") == file }
+    noisy = write_scans("noisy", sheets)
+    expect run_command("clean before --margin 20 --decisions decisions")
+      == run_command("noisy after --margin 20 --decisions decisions")
+    for at, file in noisy {
+      var expected = outcome_in("before", at)
+      if expected.0[0].contains("doubtful") { expected.1[0] = file }
+      expect outcome_in("after", at) == expected
+    }
+  })
+}
+
+test "a decision changes only its sheet and the facing page, or later pairs if it's single or fold" (
+  seed: u32,
+) with scenarios {
+  scenarios.run(main, autostart: false, () => {
+    var rng = random.new(seed)
+    sheets = any_book(edit rng)
+    _ = write_scans("in", sheets)
+    var decided = sheets.map(scan => decide_about(edit rng, scan))
+    named = rng.below(sheets.size)
+    decided[named] = Decided {}
+    write_decisions(edit rng, "without", decided)
+    decided[named] = decide_about(edit rng, sheets[named])
+    write_decisions(edit rng, "with", decided)
+    _ = run_command("in before --margin 5 --decisions without")
+    _ = run_command("in after --margin 5 --decisions with")
+
+    // The first page is a right-hand one, and a left-hand one follows a double sheet.
+    var is_left = false
+    for at in 0..named {
+      bounds = sheets[at]?.image().bounds() else Rect(0, 0, 1, 1)
+      is_left = not is_left or deciding.is_double(decided[at], bounds)
+    }
+
+    facing = if is_left { named + 1 } else { named - 1 }
+    for at in 0..sheets.size {
+      if at == named or at == facing or (at > named and decided[named].split is not none) {
+        continue
+      }
+
+      expect outcome_in("after", at) == outcome_in("before", at)
+    }
   })
 }
 
