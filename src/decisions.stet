@@ -29,6 +29,18 @@ pub data Decided {
 
 // Returns the part of a sheet that isn't ignored. If that's nothing, a side is 0 or less.
 pub fn Decided.area(self, sheet: Rect) -> Rect {
+  claim every x: Int {
+    (result.columns.start <= x < result.columns.end)
+      == (x - sheet.columns.start >= (@ignored?.left else 0)
+        and sheet.columns.end - x > (@ignored?.right else 0))
+  }
+
+  claim every y: Int {
+    (result.rows.start <= y < result.rows.end)
+      == (y - sheet.rows.start >= (@ignored?.top else 0)
+        and sheet.rows.end - y > (@ignored?.bottom else 0))
+  }
+
   cut = @ignored else return sheet
   Rect {
     columns: Span { start: sheet.columns.start + cut.left, end: sheet.columns.end - cut.right },
@@ -172,6 +184,17 @@ pub fn Decisions.about(self, name: Str) -> Decided {
 
 // The line is bytes, since the fields that are ignored may be in any encoding.
 fn Decisions.add_line(edit self, line: [u8], sheets: Set<Text>) {
+  // A line changes only the sheet that it names, and * only what's ignored.
+  claim if succeeds {
+    every other: Text {
+      (before, after) = ((old self).about(other), @about(other))
+      named = line.cut('\t').0
+      named == other.bytes
+        or after == before
+        or (named == "*".bytes and after == Decided { ..before, ignored: after.ignored })
+    }
+  }
+
   [name_field, part_field, decision_field, ..] =
     line.split('\t').list() else fail Problem.too_few_fields
 

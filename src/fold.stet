@@ -6,6 +6,8 @@ import ./ink { Gap, Ink }
 // Returns the stretches of columns with more ink than `floor`. The first count is that of column
 // `origin`.
 fn inked_runs(counts: [Int], origin: Int, floor: Int) -> List<Span> {
+  claim every run in result { origin <= run.start < run.end <= origin + counts.size }
+
   var runs = List<Span>()
   for at, count in counts {
     if count <= floor { continue }
@@ -36,6 +38,11 @@ fn runs_top_to_bottom(ink: Ink, strip: Rect) -> Bool {
 }
 
 fn widest_clean_stretch(middle: Span, runs: [Span]) -> Span {
+  claim if middle.start <= middle.end
+      and every run in runs { middle.start <= run.start < run.end <= middle.end } {
+    middle.contains(result)
+  }
+
   var stretches = List<Span>(), start = middle.start
   for run in runs {
     stretches.push(Span { start, end: run.start })
@@ -49,6 +56,10 @@ fn widest_clean_stretch(middle: Span, runs: [Span]) -> Span {
 // Returns the columns that belong to neither page, which may be an empty span. The soft sides of a
 // binding's shadow stay with the pages, which trim them as they do any border.
 pub fn find_fold(ink: Ink, frame: Rect, gap: Gap) -> Span? {
+  claim if result is some(fold) and frame.width() > 0 {
+    frame.columns.contains(fold) and fold.start <= fold.end
+  }
+
   middle = frame.columns.grown(-(frame.width() * 2 / 5))
   counts = ink.profile(Rect { ..frame, columns: middle }).columns
 

@@ -1,4 +1,6 @@
 // Reads the ink of an area of a scan, as if the rest had been cut off.
+part proofs/reading
+
 import ./dots { Dots }
 import ./geometry { Rect, Span }
 import ./ink { Ink, Inks }
@@ -8,9 +10,15 @@ import ./shades { Shades }
 
 // Returns an area's pixels, row by row, from an image that's `width` wide.
 spec fn cut_out(pixels: [u8], width: Int, columns: Span, top: Int, bottom: Int) -> [u8] {
-  range_list(top, bottom).flat_map(y => {
-    range_list(columns.start, columns.end).map(x => pixels.get(y * width + x) else 0)
-  })
+  opaque
+
+  range_list(top, bottom).flat_map(y => cut_row(pixels, width, columns, y))
+}
+
+spec fn cut_row(pixels: [u8], width: Int, columns: Span, y: Int) -> [u8] {
+  opaque
+
+  range_list(columns.start, columns.end).map(x => pixels.get(y * width + x) else 0)
 }
 
 pub spec fn dots_in(file: [u8], header: Header, area: Rect, shades: Shades) -> Dots {
@@ -36,10 +44,17 @@ fn add_columns(edit inks: Inks, piece: Image, columns: Span, edit buffer: List<u
     == old inks.pixels + cut_out(piece.pixels, piece.width, columns, 0, piece.height)
   claim inks.kinds() == (old inks).kinds() and inks.width == old inks.width
 
-  if columns.size() == piece.width { return inks.add(piece) }
+  if columns.size() == piece.width {
+    proof whole_rows(piece.pixels, piece.width, piece.height)
+    return inks.add(piece)
+  }
 
   buffer.clear()
   for y in 0..piece.height {
+    invariant buffer == cut_out(piece.pixels, piece.width, columns, 0, y)
+
+    proof next_row(piece.pixels, piece.width, columns, 0, y)
+    proof row_is_slice(piece.pixels, piece.width, columns, y)
     buffer.extend(piece.pixels[y * piece.width + columns.start..y * piece.width + columns.end])
   }
 
@@ -71,6 +86,28 @@ pub fn read_inks(scan: Scan, area: Rect, kinds: [Shades]) -> List<Ink> {
           pieces.rows.end,
         )
       }
+    }
+
+    prove every contents: List<u8> {
+      if scan.holds(contents) {
+        cut_grows_by(
+          contents[scan.header.size..],
+          scan.header.width,
+          area,
+          pieces.rows.start,
+          pieces.rows.size(),
+          pieces.image().pixels,
+        )
+      }
+    } by {
+      next_piece(
+        contents[scan.header.size..],
+        scan.header.width,
+        area,
+        pieces.rows.start,
+        pieces.rows.size(),
+        pieces.image().pixels,
+      )
     }
 
     add_columns(edit inks, pieces.image(), area.columns, edit buffer)

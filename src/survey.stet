@@ -133,7 +133,28 @@ pub spec fn unsettled_pages_have_their_print(
   }
 }
 
+// Only a decision makes a page `decided_blank`. Decided print is kept as it was given.
+spec fn is_as_decided(page: Page, choice: Choice?) -> Bool {
+  match choice {
+    none => page is not :decided_blank
+    some(:blank) => page is :decided_blank
+    some(:print(print)) => page is :printed(content) and content.print == print
+  }
+}
+
+// Each page is as it was decided, and its frame has only pixels from `place`.
+pub spec fn follows_decisions(verdict: Verdict, decided: Decided, place: Rect) -> Bool {
+  every part in Part.all {
+    if verdict.page(part) is some(page) {
+      is_as_decided(page, decided.choice(part))
+        and (if page is :printed(content) { place.contains(content.frame) })
+    }
+  }
+}
+
 fn Sheet.judge_page(self, area: Rect, gutter: Span?) -> Page {
+  claim if succeeds { result is not :decided_blank }
+  claim if succeeds and result is :printed(content) { @on_scan(area).contains(content.frame) }
   claim if succeeds {
     has_its_print(result, @place, @ink.dots(), @pale_dots(), @scale)
   }
@@ -158,6 +179,9 @@ fn Sheet.judge_page(self, area: Rect, gutter: Span?) -> Page {
 }
 
 fn Sheet.page(self, area: Rect, gutter: Span?, choice: Choice?) -> Page {
+  claim if succeeds { is_as_decided(result, choice) }
+  claim if succeeds and result is :printed(content) { @on_scan(area).contains(content.frame) }
+
   // A page that no decision settles is judged.
   claim if succeeds and choice is none { Sheet.judge_page(_, area, gutter) returned result }
 
@@ -169,6 +193,10 @@ fn Sheet.page(self, area: Rect, gutter: Span?, choice: Choice?) -> Page {
 }
 
 fn Sheet.fold(self, decided: Decided) -> Span {
+  claim if succeeds and decided.split is not some(:fold(_)) {
+    0 <= result.start <= result.end <= @place.width()
+  }
+
   if decided.split is some(:fold(x)) {
     return Span { start: x, end: x }.moved(-@place.columns.start)
   }
@@ -178,6 +206,11 @@ fn Sheet.fold(self, decided: Decided) -> Span {
 }
 
 fn Sheet.verdict(self, is_double: Bool, decided: Decided) -> Verdict {
+  proved require if is_double and decided.split is some(:fold(x)) {
+    @place.columns.start < x < @place.columns.end
+  }
+
+  claim if succeeds { follows_decisions(result, decided, @place) }
   claim if succeeds {
     unsettled_pages_have_their_print(result, decided, @place, @ink.dots(), @pale_dots(), @scale)
   }
@@ -210,6 +243,11 @@ fn scale_of(area: Rect, is_double: Bool, speck: u32?) -> Scale {
 // the page's size.
 pub fn judge(scan: Scan, paper: u8, is_double: Bool, speck: u32?, decided: Decided) -> Verdict {
   claim never uses files except [files.read]
+  claim if succeeds {
+    follows_decisions(result, decided, decided.area(scan.header.bounds()))
+  }
+
+  claim if succeeds and decided.is_kept { result is :doubtful(_) }
   claim every contents: List<u8> {
     if succeeds and scan.holds(contents) {
       area = decided.area(scan.header.bounds())
