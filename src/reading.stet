@@ -51,10 +51,10 @@ fn add_columns(edit inks: Inks, piece: Image, columns: Span, edit buffer: List<u
 
   buffer.clear()
   for y in 0..piece.height {
+    // The buffer has the columns of the rows above this one.
     invariant buffer == cut_out(piece.pixels, piece.width, columns, 0, y)
 
     proof next_row(piece.pixels, piece.width, columns, 0, y)
-    proof row_is_slice(piece.pixels, piece.width, columns, y)
     buffer.extend(piece.pixels[y * piece.width + columns.start..y * piece.width + columns.end])
   }
 

@@ -18,11 +18,7 @@ proof fn whole_rows(pixels: [u8], width: Size, height: Int) {
   decreases height
   claim cut_out(pixels, width, Span { start: 0, end: width }, 0, height) == pixels[..height * width]
 
-  if height > 0 {
-    whole_rows(pixels, width, height - 1)
-    next_row(pixels, width, Span { start: 0, end: width }, 0, height - 1)
-    row_is_slice(pixels, width, Span { start: 0, end: width }, height - 1)
-  }
+  if height > 0 { whole_rows(pixels, width, height - 1) }
 }
 
 // The piece has the image's rows from `first` on, and adds `count` of them to the area.
@@ -47,9 +43,7 @@ proof fn next_piece(pixels: [u8], width: Int, area: Rect, first: Int, count: Int
 
   if count > 0 {
     next_piece(pixels, width, area, first, count - 1, piece)
-    next_row(pixels, width, area.columns, area.rows.start, first + count - 1)
     next_row(piece, width, area.columns, 0, count - 1)
     row_is_slice(pixels, width, area.columns, first + count - 1)
-    row_is_slice(piece, width, area.columns, count - 1)
   }
 }
