@@ -1,5 +1,6 @@
 // Reads the file in which a user settles sheets. Each line has a scan's name, a part of that sheet
 // and a decision, with tabs between them.
+import system
 import ./fold { halves }
 import ./geometry { Rect, Span }
 import ./plan { Part }
@@ -182,25 +183,26 @@ pub fn Decisions.about(self, name: Str) -> Decided {
   Decided { ..own, ignored: own.ignored else @by_name.get(every_sheet)?.ignored }
 }
 
-// The line is bytes, since the fields that are ignored may be in any encoding.
+// The line is bytes, since a scan's name and the further fields may be in any encoding.
 fn Decisions.add_line(edit self, line: [u8], sheets: Set<Text>) {
   // A line changes only the sheet that it names, and * only what's ignored.
   claim if succeeds {
     every other: Text {
       (before, after) = ((old self).about(other), @about(other))
-      named = line.cut('\t').0
-      named == other.bytes
+      named = system.decode_file_name(line.cut('\t').0)
+      named == other
         or after == before
-        or (named == "*".bytes and after == Decided { ..before, ignored: after.ignored })
+        or (named == "*" and after == Decided { ..before, ignored: after.ignored })
     }
   }
 
-  [name_field, part_field, decision_field, ..] =
-    line.split('\t').list() else fail Problem.too_few_fields
+  (name_field, some(after_name)) = line.cut('\t') else fail Problem.too_few_fields
+  (part_field, some(after_part)) = after_name.cut('\t') else fail Problem.too_few_fields
+  decision_field = after_part.cut('\t').0
 
   part = Part.from_name(part_field.utf8_lossy()) else fail Problem.bad_part
   decision = parse_decision(decision_field.utf8_lossy()) else fail Problem.bad_decision
-  name = name_field.utf8() else fail Problem.unknown_name
+  name = system.decode_file_name(name_field)
   if name != every_sheet and not sheets.has(name) { fail Problem.unknown_name }
   if name == every_sheet and decision is not :ignore(_) { fail Problem.needs_name }
 

@@ -46,6 +46,12 @@ test "a name has to be exactly a sheet's" {
   expect first_bad(concat([[0xff], "a.pgm\twhole\tkeep"])) == (1, :unknown_name)
 }
 
+test "a name that isn't UTF-8 is matched by its bytes" {
+  name = concat(["caf", [0xe9], ".pgm"])
+  listed = system.decode_file_name(name)
+  expect Decisions.parse(concat([name, "\twhole\tkeep"]), Set.of([listed])).about(listed).is_kept
+}
+
 test "the first bad line is given, counting the empty ones" {
   expect first_bad("\na.pgm\twhole\tkeep\r\n\r\na.pgm\twhole\tkeep\nnonsense") == (4, :repeated)
 }
