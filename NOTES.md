@@ -1,9 +1,10 @@
 # Notes
 
 ## Open questions about the spec
-- **Should the fold be looked for on dark paper?** The ticket says that a settled page raises no doubt
-  there, and that a doubt about finding the fold still counts. So once both halves are settled, the
-  fold is looked for as on any paper. The alternative is to ask for a `fold` line on every dark sheet.
+- **What should become of print that's wider or taller than `--page-size`?** The ticket has a larger
+  page lose the difference, but that would cut print, which rule 2 forbids. So the sheet is kept whole
+  and listed as doubtful, and every page that is cropped still has the size. The alternative is to
+  crop it to a larger page than was asked for, which breaks rule 11.
 
 ## Rules that must always hold
 1. The ink counts and the crop rectangles are exactly those of the plain version.
@@ -17,6 +18,7 @@
 9. Ignored pixels never reach a cropped page or affect one.
 10. A decision changes only the sheets that it names and the pages facing them, except that `single`
     and `fold` can change later pairs.
+11. With `--page-size`, every cropped page has that size.
 
 ## Other rules that a user would notice
 Sizes are in *gaps*. A gap is 1/150 of a page's shorter side, and at least 4 pixels, which makes it
@@ -57,6 +59,12 @@ what's left of a sheet once its ignored pixels are cut off. That gives its size,
 - Where a margin reaches into shadow or off the sheet, it's filled with the shade of the paper.
 - Blank, doubtful and unreadable sheets keep their places in the book, and a left-hand page follows
   a double one. A page that faces one of them, or nothing, gets just the margin around its own print.
+- `--page-size` starts from the page as it would be without the option. Left and right share the
+  difference in width equally, and top and bottom the difference in height. An odd pixel is gained or
+  lost at the bottom and the right, but at the left on the left one of two printed facing pages.
+- A sheet is doubtful too if a page's print, judged or decided, is wider or taller than `--page-size`.
+  A single page that faces it is still sized as one of a pair, unless that would cut its own print.
+  Then it starts from just the margin around that print, and so has it in the middle.
 - Pages aren't straightened or scaled.
 - A scan that can't be read is listed, and isn't copied. That includes a 16-bit file, one with more
   bytes after its pixels, one with a comment right after its header's last number, and a link that
@@ -80,6 +88,7 @@ what's left of a sheet once its ignored pixels are cut off. That gives its size,
 - `print` that's off its sheet, in ignored pixels or across a decided fold is always listed as not
   fitting. Across a fold that has to be found, it's listed so only once the fold is found. Dark paper
   under an unsettled half, or a doubt about the fold, comes first.
+- Once both halves are settled, the fold is looked for on dark paper too.
 - Ink within a gap of the fold can put an unsettled half in doubt, even from the settled half's side.
 - A decision is in lower case, with one space before its numbers and no others. A line of spaces or
   tabs isn't empty, and a byte order mark is part of the first name, so both make a bad line.
