@@ -100,3 +100,26 @@ pub fn place_facing(left: Content, right: Content, margin: u16) -> (Placement, P
     place_padded(right, left, right_inner, right_outer, margin),
   )
 }
+
+type Length = Int where 1 <= it <= 65_535
+
+// The size that every cropped page is to have.
+pub data PageSize { width: Length, height: Length }
+
+// Both ends move equally, but for an odd pixel, which is gained or lost at just one of them.
+fn resized_span(span: Span, size: Length, is_odd_at_start: Bool) -> Span {
+  half = (size - span.size()) / 2
+  start = if is_odd_at_start { span.end + half - size } else { span.start - half }
+  Span { start, end: start + size }
+}
+
+// Returns none if that would cut the print. An odd pixel goes at the bottom, and at the right
+// unless the page is mirrored.
+pub fn Placement.resized(self, size: PageSize, is_mirrored: Bool) -> Placement? {
+  window = Rect {
+    columns: resized_span(@window.columns, size.width, is_mirrored),
+    rows: resized_span(@window.rows, size.height, false),
+  }
+
+  if window.contains(@content.print) { place(@content, window) } else { none }
+}

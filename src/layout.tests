@@ -26,3 +26,34 @@ test "narrow print keeps its place in the mirror image of the facing page" {
   expect windows(Rect(30, 40, 150, 200), Rect(150, 40, 30, 200)).1 == Rect(35, 35, 160, 210)
   expect windows(Rect(40, 40, 30, 200), Rect(40, 40, 150, 200)).0 == Rect(25, 35, 160, 210)
 }
+
+// Without a size, this page is Rect(45, 95, 30, 40).
+fn resized(width: Length, height: Length, is_mirrored: Bool = false) -> Placement? {
+  place_alone(on_sheet(Rect(50, 100, 20, 30)), 5).resized(PageSize { width, height }, is_mirrored)
+}
+
+test "opposite sides gain or lose the same" {
+  is_mirrored = each(false, true)
+  expect resized(30, 40, is_mirrored)?.window == Rect(45, 95, 30, 40)
+  expect resized(36, 36, is_mirrored)?.window == Rect(42, 97, 36, 36)
+  expect resized(24, 44, is_mirrored)?.window == Rect(48, 93, 24, 44)
+}
+
+test "an odd pixel is gained or lost at the bottom and the right, or the left if mirrored" {
+  expect resized(33, 43)?.window == Rect(44, 94, 33, 43)
+  expect resized(27, 37)?.window == Rect(46, 96, 27, 37)
+  expect resized(33, 43, true)?.window == Rect(43, 94, 33, 43)
+  expect resized(27, 37, true)?.window == Rect(47, 96, 27, 37)
+}
+
+test "what's gained is cropped from the scan as far as the frame goes" {
+  expect resized(130, 60)?.window == Rect(-5, 85, 130, 60)
+  expect resized(130, 60)?.crop == Rect(10, 85, 115, 60)
+}
+
+test "a page may lose all of its margin, but none of its print" {
+  is_mirrored = each(false, true)
+  expect resized(20, 30, is_mirrored)?.window == Rect(50, 100, 20, 30)
+  expect resized(19, 30, is_mirrored) is none
+  expect resized(20, 29, is_mirrored) is none
+}
