@@ -10,8 +10,8 @@ import ./survey { Content }
 const wide = Page.printed(Content { frame: Rect(0, 0, 100, 100), print: Rect(10, 20, 80, 30) })
 const tall = Page.printed(Content { frame: Rect(0, 0, 100, 100), print: Rect(30, 10, 20, 70) })
 
-fn windows(verdict: Verdict, neighbor: Neighbor) -> List<Rect?> {
-  outcomes(verdict, neighbor, 5).map(outcome => {
+fn windows(verdict: Verdict, neighbor: Neighbor, size: PageSize? = none) -> List<Rect?> {
+  outcomes(verdict, neighbor, 5, size).map(outcome => {
     if outcome.fate is :cropped(placement) { placement.window } else { none }
   })
 }
@@ -25,6 +25,33 @@ test "facing pages are placed alike, whether they're on one sheet or two" {
 test "a page that faces a blank is placed alone" {
   expect windows(:double(:blank, tall), :nobody) == [none, Rect(25, 5, 30, 80)]
   expect windows(:single(tall), each(Neighbor.nobody, :on_right(:blank))) == [Rect(25, 5, 30, 80)]
+}
+
+test "only the left one of two printed pages has its odd pixel at the left" {
+  size = PageSize { width: 91, height: 81 }
+  (left, right) = (Rect(4, 5, 91, 81), Rect(5, 5, 91, 81))
+  expect windows(:double(wide, tall), :nobody, size) == [left, right]
+  expect windows(:single(wide), :on_right(tall), size) == [left]
+  expect windows(:single(tall), :on_left(wide), size) == [right]
+
+  alone = Rect(5, -5, 91, 81)
+  expect windows(:double(wide, :blank), :nobody, size) == [alone, none]
+  expect windows(:single(wide), each(Neighbor.nobody, :on_right(:decided_blank)), size) == [alone]
+}
+
+test "a sheet is kept whole if a page's print is larger than the size" {
+  size = each(PageSize { width: 79, height: 70 }, PageSize { width: 80, height: 29 })
+  verdict =
+    each(Verdict.single(wide), :double(wide, tall), :double(tall, wide), :double(:blank, wide))
+  expect outcomes(verdict, :nobody, 5, size)
+    == [Outcome { part: :whole, fate: :kept_whole(:too_large) }]
+}
+
+test "a page that faces too large a print stays opposite it, unless that would cut its own" {
+  expect windows(:single(tall), :on_left(wide), PageSize { width: 40, height: 70 })
+    == [Rect(30, 10, 40, 70)]
+  expect windows(:single(tall), :on_left(wide), PageSize { width: 38, height: 70 })
+    == [Rect(21, 10, 38, 70)]
 }
 
 // A sheet, and the print that was put on it.

@@ -26,6 +26,7 @@ pub table Doubt  | message: Str {
   faint_marks    | "a page has only faint marks"
   as_decided     | "as decided"
   misfit         | "a decision doesn't fit it"
+  too_large      | "a page's print is larger than the page size"
 }
 
 // The print on a page, and the shadowless frame that it may be cropped from.
