@@ -8,6 +8,7 @@ import ./book { Side, in_reading_order, openings }
 import ./decisions { Decisions }
 import ./early_sync
 import ./geometry { Span }
+import ./layout { PageSize }
 import ./sampling { paper_shade }
 import ./pgm
 import ./plan { Fate, Neighbor, Outcome, Part, have_one_size, outcomes }
@@ -24,6 +25,7 @@ pub data Job {
   scans: Path,
   out: Path,
   margin: u16,
+  page_size: PageSize?,
   speck: u32?,
   sheets: Sheets,
   first_page: Side,
@@ -205,7 +207,7 @@ fn Job.write_sheet(
 
   // Each outcome of the plan is carried out, and has its own entry.
   claim if succeeds and examined is :judged(scan, paper, verdict) {
-    planned = outcomes(verdict, neighbor, @margin)
+    planned = outcomes(verdict, neighbor, @margin, @page_size)
     result.size == planned.size
       and every at, entry in result { @records(entry, planned[at], scan, paper) }
   }
@@ -224,7 +226,7 @@ fn Job.write_sheet(
   match examined {
     :unreadable(reason) => [Entry { sheet, part: :whole, result: :unreadable(reason) }]
     :judged(scan, paper, verdict) => {
-      planned = outcomes(verdict, neighbor, @margin)
+      planned = outcomes(verdict, neighbor, @margin, @page_size)
       var entries = List<Entry>()
       for outcome in planned {
         name = page_name(index, names.size, outcome.part)

@@ -106,6 +106,22 @@ type Length = Int where 1 <= it <= 65_535
 // The size that every cropped page is to have.
 pub data PageSize { width: Length, height: Length }
 
+pub PageSize is Shown {
+  fn text(self) -> Text { "{@width}x{@height}" }
+}
+
+pub PageSize is FromText {
+  misfit = "must be WxH, as in 2100x3050, with each from 1 to 65535"
+
+  fn read(text: Str) -> PageSize? {
+    (across, some(down)) = text.cut('x') else return none
+    PageSize {
+      width: try Length.of(try across.parse_digits(10)),
+      height: try Length.of(try down.parse_digits(10)),
+    }
+  }
+}
+
 // Both ends move equally, but for an odd pixel, which is gained or lost at just one of them.
 fn resized_span(span: Span, size: Length, is_odd_at_start: Bool) -> Span {
   half = (size - span.size()) / 2

@@ -57,3 +57,14 @@ test "a page may lose all of its margin, but none of its print" {
   expect resized(19, 30, is_mirrored) is none
   expect resized(20, 29, is_mirrored) is none
 }
+
+test "a size is two numbers from 1 to 65535, with an x between them" {
+  expect PageSize.read("1x65535") == PageSize { width: 1, height: 65_535 }
+  expect PageSize.read("0000000000000000000000036x048") == PageSize { width: 36, height: 48 }
+  for text in [
+    "", "x", "36x", "x48", "36x0", "65536x48", "36x48x1", "+36x48", "36x 48", "3_6x48", "36x48\n",
+    "36x18446744073709551664",
+  ] {
+    expect PageSize.read(text) is none
+  }
+}

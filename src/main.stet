@@ -6,6 +6,7 @@ import system
 import ./batch { Job, Sheets, is_scan }
 import ./book { Side }
 import ./decisions { BadLine, Decisions }
+import ./layout { PageSize }
 import ./report { Entry }
 import ./saving
 
@@ -22,6 +23,7 @@ data Options {
   scans: cli.File,
   out: cli.File,
   margin: u16 = 60,           // the space to leave around the print
+  page_size: PageSize?,       // the width and height of every cropped page, in pixels
   speck: u32?,                // the most pixels in a speck (36 on a letter page at 300 dpi)
   sheets: Sheets = :auto,     // the pages on a sheet, where auto takes a wide sheet as double
   first_page: Side = :right,  // the side of the book that the first single page is on
@@ -32,6 +34,7 @@ Options is cli.Cli {
   scans as "SCANS",
   out as "OUT",
   margin as "--margin PIXELS",
+  page_size as "--page-size WxH",
   speck as "--speck PIXELS",
   sheets as "--sheets",
   first_page as "--first-page",
@@ -102,6 +105,7 @@ fn run(options: Options) -> u8 {
     scans: options.scans.path(),
     out: options.out.path(),
     margin: options.margin,
+    page_size: options.page_size,
     speck: options.speck,
     sheets: options.sheets,
     first_page: options.first_page,

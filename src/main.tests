@@ -921,3 +921,132 @@ test "a sheet that a decision doesn't fit is kept whole" with scenarios {
     expect crop_notes() == ["0007.pgm\t40x60+0+0 at 6,6 on 52x72"]
   })
 }
+
+fn run_with_size(scans: [List<u8>], size: Str) -> CommandResult {
+  for at, scan in scans { write_file("in/scan{at + 1}.pgm", scan) }
+  run_command("--margin 6 --page-size {size} in out")
+}
+
+fn printed(width: Int, blocks: [Rect]) -> List<u8> {
+  small_scan(width, 120, blocks.map(block => (block, u8(35))))
+}
+
+const full_block = Rect(10, 10, 20, 30)
+
+test "a title, facing pages and a lone page all get the size" with scenarios {
+  scenarios.run(main, autostart: false, () => {
+    (title, short) = (printed(40, [Rect(12, 26, 16, 6)]), printed(40, [Rect(10, 10, 20, 8)]))
+    full = printed(40, [full_block])
+    expect run_with_size([title, full, short, printed(40, []), full], "36x48") == CommandResult {
+      stdout: """
+        scan4.pgm\twhole\tblank\t-\tdropped
+        4 cropped, 1 blank, 0 doubtful, 0 unreadable, 0 skipped
+
+        """,
+    }
+
+    expect crop_notes() == [
+      "0001.pgm\t36x48+2+5 at 0,0 on 36x48",
+      "0002.pgm\t36x48+2+1 at 0,0 on 36x48",
+      "0003.pgm\t36x48+2+1 at 0,0 on 36x48",
+      "0005.pgm\t36x48+2+1 at 0,0 on 36x48",
+    ]
+  })
+}
+
+test "the left one of two facing pages loses its odd pixel at the left" with scenarios {
+  scenarios.run(main, autostart: false, () => {
+    expect run_with_size(List.filled(3, printed(40, [full_block])), "27x45")
+      == CommandResult { stdout: "3 cropped, 0 blank, 0 doubtful, 0 unreadable, 0 skipped\n" }
+    expect crop_notes() == [
+      "0001.pgm\t27x45+6+3 at 0,0 on 27x45",
+      "0002.pgm\t27x45+7+3 at 0,0 on 27x45",
+      "0003.pgm\t27x45+6+3 at 0,0 on 27x45",
+    ]
+  })
+}
+
+test "halves get the size, and one that faces a blank isn't mirrored" with scenarios {
+  scenarios.run(main, autostart: false, () => {
+    scans = [printed(80, [full_block, Rect(50, 10, 20, 30)]), printed(80, [full_block])]
+    expect run_with_size(scans, "35x39") == CommandResult {
+      stdout: """
+        scan2.pgm\tright\tblank\t-\tdropped
+        3 cropped, 1 blank, 0 doubtful, 0 unreadable, 0 skipped
+
+        """,
+    }
+
+    expect crop_notes() == [
+      "0001a.pgm\t35x39+2+5 at 0,0 on 35x39",
+      "0001b.pgm\t35x39+43+5 at 0,0 on 35x39",
+      "0002a.pgm\t35x39+3+5 at 0,0 on 35x39",
+    ]
+  })
+}
+
+test "what a page gains beyond its frame is paper, and not shadow" with scenarios {
+  scenarios.run(main, autostart: false, () => {
+    var scan = Canvas(50, 70), page = Canvas(60, 80)
+    scan.pixels.fill(120)
+    for block in [Rect(0, 0, 4, 70), Rect(20, 20, 20, 30)] { scan.paint(block, 35) }
+    expect run_with_size([scan.file(127)], "60x80")
+      == CommandResult { stdout: "1 cropped, 0 blank, 0 doubtful, 0 unreadable, 0 skipped\n" }
+    expect crop_notes() == ["0001.pgm\t42x70+8+0 at 8,5 on 60x80"]
+
+    page.pixels.fill(120)
+    page.paint(Rect(20, 25, 20, 30), 35)
+    expect read_file_bytes("out/0001.pgm") == page.file(127)
+  })
+}
+
+test "a page with decided print gets the size" with scenarios {
+  scenarios.run(main, autostart: false, () => {
+    full = printed(40, [full_block])
+    scans = [printed(40, [Rect(18, 48, 3, 4)]), full, full, concat(["not a scan"])]
+    lines = "scan1.pgm\twhole\tprint 4x4+18+48\nscan2.pgm\twhole\tblank\n"
+    expect run_with_decisions(scans, lines, "--page-size 30x40") == CommandResult {
+      exit_code: 1,
+      stdout: """
+        scan2.pgm\twhole\tblank\t-\tdropped: as decided
+        scan4.pgm\twhole\tunreadable\t-\tit isn't a binary PGM (P5) file
+        2 cropped, 1 blank, 0 doubtful, 1 unreadable, 0 skipped
+
+        """,
+    }
+
+    expect crop_notes()
+      == ["0001.pgm\t30x30+5+30 at 0,0 on 30x40", "0003.pgm\t30x40+5+5 at 0,0 on 30x40"]
+  })
+}
+
+test "print that's larger than the size is kept whole and listed, and the rest get the size"
+    with scenarios {
+  scenarios.run(main, autostart: false, () => {
+    (full, short) = (printed(40, [full_block]), printed(40, [Rect(10, 10, 20, 8)]))
+    scans = [short, full, short, printed(80, [full_block])]
+    note = "kept whole: a page's print is larger than the page size"
+    expect run_with_size(scans, "30x28") == CommandResult {
+      stdout: """
+        scan2.pgm\twhole\tdoubtful\t0002.pgm\t{note}
+        scan4.pgm\twhole\tdoubtful\t0004.pgm\t{note}
+        2 cropped, 0 blank, 2 doubtful, 0 unreadable, 0 skipped
+
+        """,
+    }
+
+    expect crop_notes()
+      == ["0001.pgm\t30x28+5+0 at 0,0 on 30x28", "0003.pgm\t30x28+5+0 at 0,0 on 30x28"]
+    expect read_file_bytes("out/0002.pgm") == scans[1]
+    expect read_file_bytes("out/0004.pgm") == scans[3]
+  })
+}
+
+test "a bad size is refused by the option's name, and nothing is created" with scenarios {
+  size = each("0x48", "36x65536", "36", "36X48", "-36x48", "--margin")
+  scenarios.run(main, autostart: false, () => {
+    run = run_with_size([printed(40, [full_block])], size)
+    expect run.exit_code == 2 and run.stdout == "" and run.stderr.contains("--page-size")
+    expect not has_made_output()
+  })
+}

@@ -17,3 +17,4 @@ code=0
 test "$code" = 2
 
 "$PROGRAM" --help | grep -q usage
+"$PROGRAM" --help | grep -q -e '--page-size WxH'
