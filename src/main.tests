@@ -318,6 +318,7 @@ fn plain_book(
   starts_on_left: Bool,
   margin: Int,
   speck: u32,
+  size: PageSize?,
 ) -> List<Expected> {
   is_double = List.filled_by(sheets.size, at => {
     deciding.is_double(decided[at], sheets[at]?.image().bounds() else Rect(0, 0, 1, 1))
@@ -345,21 +346,51 @@ fn plain_book(
     beside = verdicts.get(if was_left { at + 1 } else { at - 1 })
     facing = if beside is some(some(:single(page))) { page } else { Page.blank }
     paper = plain.with_cut(found.image(), decided[at].ignored, cut => plain.paper_of(cut))
-    match verdict {
+    match plain.verdict_at_size(verdict, size) {
       :doubtful(_) => book.push(Expected {
         line: "{sheet}\twhole\tdoubtful\t{number}.pgm",
         name: "{number}.pgm",
         file: found.file(),
       })
       :single(page) => book.push(
-        plain_page(found, paper, page, facing, was_left, margin, "{sheet}\twhole", "{number}.pgm")
+        plain_page(
+          found,
+          paper,
+          page,
+          facing,
+          was_left,
+          margin,
+          size,
+          "{sheet}\twhole",
+          "{number}.pgm",
+        )
       )
       :double(left, right) => {
         book.push(
-          plain_page(found, paper, left, right, true, margin, "{sheet}\tleft", "{number}a.pgm")
+          plain_page(
+            found,
+            paper,
+            left,
+            right,
+            true,
+            margin,
+            size,
+            "{sheet}\tleft",
+            "{number}a.pgm",
+          )
         )
         book.push(
-          plain_page(found, paper, right, left, false, margin, "{sheet}\tright", "{number}b.pgm")
+          plain_page(
+            found,
+            paper,
+            right,
+            left,
+            false,
+            margin,
+            size,
+            "{sheet}\tright",
+            "{number}b.pgm",
+          )
         )
       }
     }
@@ -375,11 +406,12 @@ fn plain_page(
   facing: Page,
   is_left: Bool,
   margin: Int,
+  size: PageSize?,
   label: Str,
   name: Str,
 ) -> Expected {
   :printed(content) = page else return Expected { line: "{label}\tblank\t-", name, file: none }
-  window = plain.window(content, facing, is_left, margin)
+  window = plain.window_at_size(content, facing, is_left, margin, size)
   file = plain.page_file(scan.image(), window, content.frame, paper else panic("it has pixels"))
   Expected { line: "{label}\tcropped\t{name}", name, file }
 }
@@ -405,9 +437,10 @@ fn expect_plain_book(
   decided: [Decided],
   starts_on_left: Bool,
   options: Str,
+  size: PageSize? = none,
 ) {
   (margin, speck) = (rng.below(20), u32(rng.below(6)))
-  expected = plain_book(sheets, decided, starts_on_left, margin, speck)
+  expected = plain_book(sheets, decided, starts_on_left, margin, speck, size)
 
   files = write_scans("in", sheets)
   first_page = if starts_on_left { "left" } else { "right" }
@@ -460,6 +493,33 @@ test "a book with decisions gets the plain version's pages and list" (
     write_decisions(edit rng, "decisions", decided, for_all)
     for edit own in decided { own.ignored = own.ignored else for_all }
     expect_plain_book(edit rng, sheets, decided, starts_on_left, "--decisions decisions")
+  })
+}
+
+// Most sizes are near that of a page's print, so that some of it fits and some doesn't.
+fn any_size(edit rng: random.Rng) -> PageSize {
+  (least, most) = if rng.chance(0.6) { (14, 28) } else { (1, 90) }
+  PageSize { width: rng.between(least, most), height: rng.between(least, most) }
+}
+
+test "a book with a page size gets the plain version's pages and list" (
+  seed: u32,
+  starts_on_left: Bool,
+) with scenarios {
+  scenarios.run(main, autostart: false, () => {
+    var rng = random.new(seed)
+    (sheets, size) = (any_book(edit rng), any_size(edit rng))
+    decided =
+      sheets.map(scan => if rng.chance(0.6) { Decided {} } else { decide_about(edit rng, scan) })
+    write_decisions(edit rng, "decisions", decided)
+    expect_plain_book(
+      edit rng,
+      sheets,
+      decided,
+      starts_on_left,
+      "--decisions decisions --page-size {size}",
+      size,
+    )
   })
 }
 

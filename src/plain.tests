@@ -3,6 +3,7 @@
 import ./decisions { Choice, Decided, Ignored }
 import ./geometry { Rect, Span }
 import ./ink { Profile }
+import ./layout { PageSize }
 import ./marks { Print, Scale }
 import ./pgm { Image }
 import ./survey { Content, Doubt, Page, Verdict }
@@ -351,6 +352,55 @@ pub fn window(content: Content, facing: Page, is_left: Bool, margin: Int) -> Rec
 
 pub fn crop(content: Content, facing: Page, is_left: Bool, margin: Int) -> Rect {
   window(content, facing, is_left, margin).overlap(content.frame)
+}
+
+// A sheet is doubtful if no page of this size could hold the print of one of its pages.
+pub fn verdict_at_size(verdict: Verdict, size: PageSize?) -> Verdict {
+  wanted = size else return verdict
+  found: List<Page> = match verdict {
+    :doubtful(_) => []
+    :single(only) => [only]
+    :double(left, right) => [left, right]
+  }
+
+  for one in found {
+    :printed(Content { print: box, .. }) = one else continue
+    if not Rect(box.columns.start, box.rows.start, wanted.width, wanted.height).contains(box) {
+      return :doubtful(:too_large)
+    }
+  }
+
+  verdict
+}
+
+// Gains or loses a line at a time, at each end in turn.
+fn stretched(span: Span, size: Int, begins_at_start: Bool) -> Span {
+  var now = span, is_at_start = begins_at_start
+  while now.size() != size {
+    step = if now.size() < size { 1 } else { -1 }
+    if is_at_start { now.start -= step } else { now.end += step }
+    is_at_start = not is_at_start
+  }
+
+  now
+}
+
+pub fn window_at_size(
+  content: Content,
+  facing: Page,
+  is_left: Bool,
+  margin: Int,
+  size: PageSize?,
+) -> Rect {
+  natural = window(content, facing, is_left, margin)
+  wanted = size else return natural
+  sized = Rect {
+    columns: stretched(natural.columns, wanted.width, is_left and facing is :printed(_)),
+    rows: stretched(natural.rows, wanted.height, false),
+  }
+
+  if sized.contains(content.print) or facing is not :printed(_) { return sized }
+  window_at_size(content, :blank, is_left, margin, size)
 }
 
 // Returns the file of a page that shows `area` of the image, with paper for all outside `inside`.

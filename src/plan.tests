@@ -54,6 +54,31 @@ test "a page that faces too large a print stays opposite it, unless that would c
     == [Rect(21, 10, 38, 70)]
 }
 
+fn any_content(edit rng: random.Rng) -> Content {
+  frame = Rect(rng.below(5), rng.below(5), rng.between(12, 30), rng.between(12, 30))
+  Content { frame, print: block_in(edit rng, frame, rng.between(1, 12), rng.between(1, 12)) }
+}
+
+test "facing pages of any size get the plain version's windows" (seed: u32) {
+  var rng = random.new(seed)
+  (own, other, margin) =
+    (any_content(edit rng), Page.printed(any_content(edit rng)), u16(rng.below(4)))
+  for k in 0..20 * 20 {
+    size = PageSize { width: 1 + k % 20, height: 1 + k / 20 }
+    is_doubtful = plain.verdict_at_size(:single(:printed(own)), size) is :doubtful(_)
+    for is_left in [true, false] {
+      neighbor: Neighbor = if is_left { :on_right(other) } else { :on_left(other) }
+      fate = outcomes(:single(:printed(own)), neighbor, margin, size)[0].fate
+      if is_doubtful {
+        expect fate == :kept_whole(:too_large)
+      } else {
+        expect fate is :cropped(placement)
+          and placement.window == plain.window_at_size(own, other, is_left, margin, size)
+      }
+    }
+  }
+}
+
 // A sheet, and the print that was put on it.
 data Sample { sheet: Canvas, is_double: Bool, print: List<Rect> }
 
