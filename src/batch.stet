@@ -11,7 +11,7 @@ import ./geometry { Span }
 import ./layout { PageSize }
 import ./sampling { paper_shade }
 import ./pgm
-import ./plan { Fate, Neighbor, Outcome, Part, have_one_size, outcomes }
+import ./plan { Fate, Neighbor, Outcome, Part, has_too_large_page, have_one_size, outcomes }
 import ./render { placed_page, write_page }
 import ./report { Entry, Skip }
 import ./saving
@@ -114,16 +114,19 @@ fn neighbor_of(sheets: [Sheet], at: Int) -> Neighbor {
 }
 
 // Two printed single pages that share an opening get one size, though each is planned by itself.
-pub proof fn facing_sheets_match(sheets: [Sheet], margin: u16) {
+// That leaves out a sheet that's kept whole for the size of its print.
+pub proof fn facing_sheets_match(sheets: [Sheet], margin: u16, size: PageSize?) {
   require sheets.size == 2
 
   claim if sheets[0] is :judged(_, _, left)
       and left is :single(:printed(_))
       and sheets[1] is :judged(_, _, right)
-      and right is :single(:printed(_)) {
+      and right is :single(:printed(_))
+      and not has_too_large_page(left, size)
+      and not has_too_large_page(right, size) {
     have_one_size(
-      outcomes(left, neighbor_of(sheets, 0), margin)[0].fate,
-      outcomes(right, neighbor_of(sheets, 1), margin)[0].fate,
+      outcomes(left, neighbor_of(sheets, 0), margin, size)[0].fate,
+      outcomes(right, neighbor_of(sheets, 1), margin, size)[0].fate,
     )
   }
 }

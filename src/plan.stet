@@ -1,4 +1,5 @@
 // Decides what becomes of each page of a judged sheet.
+import ./geometry { Span }
 import ./layout { PageSize, Placement, place_alone, place_facing }
 import ./survey { Doubt, Page, Verdict }
 
@@ -110,6 +111,13 @@ pub fn outcomes(
     have_one_size(result[0].fate, result[1].fate)
   }
 
+  // Every page that's cropped has the size that was asked for.
+  claim every outcome in result {
+    if size is some(wanted) and outcome.fate is :cropped(placement) {
+      placement.window.width() == wanted.width and placement.window.height() == wanted.height
+    }
+  }
+
   match verdict {
     :doubtful(doubt) => [Outcome { part: :whole, fate: :kept_whole(doubt) }]
     :single(page) => [Outcome { part: :whole, fate: fate_of(page, neighbor, margin, size) }]
@@ -122,5 +130,40 @@ pub fn outcomes(
       doubted = halves.first_where(half => half.fate is :kept_whole(_)) else return halves
       [Outcome { part: :whole, fate: doubted.fate }]
     }
+  }
+}
+
+// Both ends gain or lose the same, but that the chosen one may gain or lose a pixel more.
+spec fn shares_equally(before: Span, after: Span, is_odd_at_start: Bool) -> Bool {
+  (at_start, at_end) = (before.start - after.start, after.end - before.end)
+  (more, less) = if is_odd_at_start { (at_start, at_end) } else { (at_end, at_start) }
+  0 <= less <= more <= less + 1 or less - 1 <= more <= less <= 0
+}
+
+spec fn is_resized(before: Fate, after: Fate, is_left_of_print: Bool) -> Bool {
+  :cropped(a) = before else return after == before
+  after is :cropped(b)
+    and shares_equally(a.window.columns, b.window.columns, is_left_of_print)
+    and shares_equally(a.window.rows, b.window.rows, false)
+}
+
+// If the print of both pages of an opening fits, each is resized from what it is with no size.
+pub proof fn sides_share_the_difference(page: Page, other: Page, margin: u16, size: PageSize) {
+  require not is_too_large(page, size), not is_too_large(other, size)
+
+  claim every neighbor in [Neighbor.nobody, :on_left(other), :on_right(other)] {
+    is_resized(
+      outcomes(:single(page), neighbor, margin)[0].fate,
+      outcomes(:single(page), neighbor, margin, size)[0].fate,
+      neighbor is :on_right(:printed(_)),
+    )
+  }
+
+  claim every half in 0..2 {
+    is_resized(
+      outcomes(:double(page, other), :nobody, margin)[half].fate,
+      outcomes(:double(page, other), :nobody, margin, size)[half].fate,
+      half == 0 and other is :printed(_),
+    )
   }
 }
