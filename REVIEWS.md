@@ -77,3 +77,89 @@ README.md or NOTES.md names each of these, and each was seen. Should such a shee
 - **A black banner with one small white letter is dropped as blank.** It is listed.
 - **A wide single page in two columns becomes two pages,** with no warning, unless `--sheets single`
   or a decision says otherwise.
+
+## 2027-01-07, second review, at 2433777
+
+The code is the same as in the review above, so its bugs are still open. Tried on the built program:
+- Tinted paper, a white lid, dog-ears, dotted lines, where print lies on facing pages, and whites of
+  1, 3, 15 and 100.
+- 4,000 made-up scans at 75 to 300 dpi, with skew, noise, soft borders, bindings and dog-ears, checked
+  against where their dark print was drawn. None lost any, or panicked. One empty half, beside a noisy
+  binding that's barely dark enough to be ink, was kept as a page.
+- Decisions from a pipe or a link, odd paths and options, closed or full standard output, limits on
+  open files and file size, one core, and runs stopped by signals. Each failure had its exit code,
+  and no signal left a page half written under its own name.
+- Sheets 400,000 pixels long or wide, and marks nested over 100 deep. Each took under a second.
+
+Sheets are 2550x3300, and are otherwise written as above. The options are the defaults unless others
+are given. Every run exited with 0, and no sheet was listed as doubtful unless that's said.
+
+### Bug 4: white is taken for the paper once it covers a tenth of a tinted sheet, and print is lost
+**Input.** A form on paper of shade 200, with a heading at `1900x100+300+300` and nine white (255)
+boxes to fill in, at `1900x150+300+y` for y = 600, 850, ... 2600.
+
+**Right answer.** `2020x2570+240+240`, or doubtful. README.md says that a crop keeps print that's more
+than an eighth lighter than the paper, and NOTES.md goes by "the sheet's own paper". The boxes are
+over a quarter lighter, and far from any edge. With only the first two boxes, both are kept.
+
+**What it did.** With three boxes or more, the page is just its heading. Paper of 215 does the same.
+With `--page-size 2550x3300`, what lies beyond the frame is filled with 255, and not with 200.
+
+    whole	cropped	0001.pgm	2020x220+240+240 at 0,0 on 2020x220
+
+A white lid around a small page also misleads it, though that loses nothing. Take a sheet of 255 with
+a leaf at `1750x2480+400+400` and a title at `600x80+900+1000`. If the leaf's shade is 235, the page is
+720x200, and the leaf's empty back is dropped. At 215 the page is the whole leaf, 1870x2600, and the
+back is doubtful. At 185 the empty back is `cropped` to 1870x2600 as well, and so isn't pointed out.
+
+### Bug 5: a dog-ear loses pale print that's nowhere near it
+**Input.** Text at `1900x2600+300+400`, a gray running head of shade 190 at `900x40+800+150`, and a
+dog-ear at the top left: shade 15 wherever x + y < 250.
+
+**Right answer.** The head is kept, as it is without the dog-ear (`2020x2970+240+90`). Or the sheet is
+doubtful, as it is if the head is black or is all that's on the page. NOTES.md looks for pale print
+only in the frame, but README.md says that a crop keeps it, and none of the exceptions under "Limits"
+fits. The head is some 500 pixels from the shadow, joins no shading, and is four gaps from the frame.
+
+**What it did.** The head is cropped off.
+
+    whole	cropped	0001.pgm	2001x2720+259+340 at 19,0 on 2020x2720
+
+So is a gray note in the margin, at `100x600+100+1500` beside text at `1900x2600+400+400`, if the same
+dog-ear is at the bottom left, over a thousand pixels away.
+
+### Bug 6: a dog-ear moves the print on the facing page, so the margins don't match
+**Input.** Two sheets, with `--first-page left`. The first has text at `1900x2700+300+300`, and a
+dog-ear wherever x + y < 200. The second has the last lines of a chapter, at `1900x300+300+300`.
+
+**Right answer.** Both texts start at row 300, so both get a top margin of 60. Without the dog-ear,
+both crops are `2020x2820+240+240`. SPEC.md gives facing pages matching margins, and NOTES.md says
+that the smaller print keeps its place, "so the last lines of a chapter stay at the top of their page".
+
+**What it did.** The top margins are 60 and 269, so the last lines start 18 mm too low.
+
+    whole	cropped	0001.pgm	2020x2820+240+240 at 0,0 on 2020x2820
+    whole	cropped	0002.pgm	2020x2820+240+31 at 0,0 on 2020x2820
+
+It's the same on one double sheet, and with `--page-size`. A dog-ear at the bottom left moves a narrow
+title on the facing page sideways. With 100-pixel borders on both sheets and no dog-ear, a `print`
+decision that gives the last lines their exact rectangle moves them 117 pixels down.
+
+### For the owner to decide
+Each of these was seen, and may be meant.
+- **Dotted lines are cropped off with no warning.** Take 5x5 dots every 25 pixels from x = 300 to 2225,
+  on rows 600, 700, ... 2900. Alone, they're doubtful for having too many specks. Under a heading at
+  `400x60+300+300`, all 1,872 are lost and the page is 520x180. NOTES.md's rule for specks covers this,
+  but README.md's "Limits" doesn't name it.
+- **A first scan with no number becomes the last page.** `Scan.pgm` comes after `Scan 1.pgm` and
+  `Scan 10.pgm`, and `Image.pgm` after `Image (2).pgm`. That also changes which pages face each other.
+- **A single page that's scanned sideways can shift the pairs after it.** It counts as a double page
+  even when it's doubtful for having no fold. If it was a left-hand page, the later ones are matched
+  with the wrong neighbors, until it's decided `single`.
+- **A `keep` can be ignored without a word,** and its sheet dropped as blank. With `--decisions` given
+  twice, only the last file is read. And if a file's lines end in CR alone and its first line has a
+  fourth field, only that line counts.
+- **Names that aren't UTF-8 can't be told apart in the list.** `aé.pgm` and `aè.pgm` in Latin-1 are
+  both listed with U+FFFD for the letter, so a dropped sheet's line doesn't say which it was.
+- **Ctrl-C can leave a hidden `.saving~` file in the output folder.** After `rm pages/*`, the folder
+  looks empty, but the next run is refused.
