@@ -1,10 +1,7 @@
 # Notes
 
 ## Open questions about the spec
-- **What should become of print that's wider or taller than `--page-size`?** The ticket has a larger
-  page lose the difference, but that would cut print, which rule 2 forbids. So the sheet is kept whole
-  and listed as doubtful, and every page that is cropped still has the size. The alternative is to
-  crop it to a larger page than was asked for, which breaks rule 11.
+None.
 
 ## Rules that must always hold
 1. The ink counts and the crop rectangles are exactly those of the plain version.
