@@ -596,9 +596,9 @@ test "a decision changes only its sheet and the facing page, or later pairs if i
   })
 }
 
-// Makes a sheet that's 60 high and whose white is 127, with each block in its own shade.
-fn small_scan(width: Int, paper: u8, blocks: [(Rect, u8)]) -> List<u8> {
-  var scan = Canvas(width, 60)
+// Makes a sheet whose white is 127, with each block in its own shade.
+fn small_scan(width: Int, paper: u8, blocks: [(Rect, u8)], height: Int = 60) -> List<u8> {
+  var scan = Canvas(width, height)
   scan.paint(scan.image().bounds(), paper)
   for (block, shade) in blocks { scan.paint(block, shade) }
   scan.file(127)
@@ -1108,5 +1108,64 @@ test "a bad size is refused by the option's name, and nothing is created" with s
     run = run_with_size([printed(40, [full_block])], size)
     expect run.exit_code == 2 and run.stdout == "" and run.stderr.contains("--page-size")
     expect not has_made_output()
+  })
+}
+
+// Trims the scans, and expects a first sheet for each of `notes` to be kept byte for byte and
+// listed with it. Returns the rest of the list.
+fn list_after_doubts(scans: [List<u8>], notes: [Str]) -> Text {
+  for at, scan in scans { write_file("in/scan{at + 1}.pgm", scan) }
+  run = run_command("--margin 6 in out")
+  expect run.exit_code == 0
+
+  lines = run.stdout.lines()
+  for at, note in notes {
+    page = "000{at + 1}.pgm"
+    expect lines[at] == "scan{at + 1}.pgm\twhole\tdoubtful\t{page}\tkept whole: {note}"
+    expect read_file_bytes("out/{page}") == scans[at]
+  }
+
+  lines[notes.size..].join("\n")
+}
+
+const banner = Rect(0, 0, 60, 17)
+const body = (Rect(12, 36, 36, 40), u8(35))
+
+fn chapter_title(below: [(Rect, u8)]) -> List<u8> {
+  letters = List.filled_by(6, k => (Rect(12 + 7 * k, 7, 4, 6), u8(35)))
+  small_scan(60, 120, [(banner, u8(80))] + letters + below, 90)
+}
+
+test "black letters on a gray banner, and a photo at the edge, aren't taken for shadow"
+    with scenarios {
+  scenarios.run(main, autostart: false, () => {
+    photo: List<(Rect, u8)> = [
+      (banner, 76),
+      (Rect(4, 0, 14, 5), 48),
+      (Rect(28, 6, 26, 6), 40),
+      (Rect(8, 9, 18, 4), 52),
+    ]
+    scans = [chapter_title([]), chapter_title([body]), small_scan(60, 120, photo, 90)]
+    note = "the shadow at an edge can't be told from print"
+    expect list_after_doubts(scans, [note, note, note])
+      == "0 cropped, 0 blank, 3 doubtful, 0 unreadable, 0 skipped"
+  })
+}
+
+test "a deep shadow that's black, gray or fading is still cropped off" with scenarios {
+  scenarios.run(main, autostart: false, () => {
+    fading = List.filled_by(12, x => (Rect(x, 0, 1, 90), u8(35 + 7 * x)))
+    scans = [
+      small_scan(60, 120, [(banner, 35), body], 90),
+      small_scan(60, 120, [(banner, 80)], 90),
+      small_scan(60, 120, fading + [(Rect(22, 36, 28, 40), u8(35))], 90),
+    ]
+
+    expect list_after_doubts(scans, []) == """
+      scan2.pgm\twhole\tblank\t-\tdropped
+      2 cropped, 1 blank, 0 doubtful, 0 unreadable, 0 skipped
+      """
+    expect crop_notes()
+      == ["0001.pgm\t48x52+6+30 at 0,0 on 48x52", "0003.pgm\t40x52+16+30 at 0,0 on 40x52"]
   })
 }
