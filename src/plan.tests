@@ -442,3 +442,40 @@ test "a gap and a speck go by the size of what isn't ignored" {
   expect sheet.verdict(false, decided: Decided { ignored })
     == if ignored.right == 0 { :single(:blank) } else { :doubtful(:small_marks) }
 }
+
+fn is_doubtful_or_keeps(verdict: Verdict, marks: [Rect]) -> Bool {
+  verdict is :doubtful(_) or marks.all(mark => crops(verdict, 0).any(crop => crop.contains(mark)))
+}
+
+// Takes an area whose rows are counted in from the top of `sheet`, and moves it to one of the four
+// edges.
+fn at_edge(edge: Int, sheet: Rect, area: Rect) -> Rect {
+  (along, depths) = (area.columns, area.rows)
+  match edge {
+    0 => area
+    1 => Rect(along.start, sheet.height() - depths.end, along.size(), depths.size())
+    2 => Rect(depths.start, along.start, depths.size(), along.size())
+    else => Rect(sheet.width() - depths.end, along.start, depths.size(), along.size())
+  }
+}
+
+test "black print on a gray band is kept, whatever the band's edge, depth and shade" (
+  seed: u32,
+  is_double: Bool,
+) {
+  var rng = random.new(seed)
+  empty = shadowed_sheet(edit rng, is_double)
+  bounds = empty.image().bounds()
+  for edge in 0..4 {
+    var sheet = copy empty
+    (length, depth) = (if edge < 2 { sheet.width } else { sheet.height }, rng.between(20, 32))
+    sheet.paint_behind(at_edge(edge, bounds, Rect(0, 0, length, depth)), u8(rng.between(120, 239)))
+    if rng.chance(0.5) { sheet.write(Rect(42, 45, 16, 30)) }
+
+    // The mark is two gaps clear of the black borders.
+    on_band = block_in(edit rng, Rect(30, 18, 50, depth - 18), rng.between(12, 40), 2)
+    mark = at_edge(edge, bounds, on_band)
+    sheet.paint(mark, u8(rng.below(120)))
+    expect is_doubtful_or_keeps(sheet.verdict(is_double), [mark])
+  }
+}
