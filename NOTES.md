@@ -36,6 +36,10 @@ what's left of a sheet once its ignored pixels are cut off. That gives its size,
 - Shadow is ink that comes in from an edge, no further than a quarter of the page, and never grows
   much on the way. A plain black bar that's printed to the edge counts as shadow. So does
   a black tab with only small white type, which takes at most two gaps out of each of its lines.
+- A pixel is black if it's darker than half of the paper's shade. A shadow that's deeper than a
+  twentieth of its page can't be told from print if, past the outermost gap, one of its lines has over
+  two gaps more black pixels than a line further out. The gap of fringe that a frame also leaves out
+  isn't part of the shadow here.
 - Outside the frame, print of any size counts as shadow if it comes within a gap or two of one. It's
   cropped off, and a page with nothing else is dropped as blank.
 - The fold is in the middle fifth of a double page. A wide single page with a clean middle is split

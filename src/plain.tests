@@ -106,6 +106,26 @@ pub fn frame(ink: Ink, area: Rect, gap: Int) -> Rect? {
   Rect(area.columns.start + left, area.rows.start + top, width, height)
 }
 
+// Compares each line of a deep shadow with every line outside it, but for the outermost gap.
+fn hides_print(image: Image, paper: u8, area: Rect, inside: Rect, gap: Int) -> Bool {
+  counts = profile(Ink { image, level: u8(Int(paper).ceil_div(2)) }, area)
+  sides = [
+    (counts.columns, inside.columns.start - area.columns.start - gap),
+    (counts.columns.reversed(), area.columns.end - inside.columns.end - gap),
+    (counts.rows, inside.rows.start - area.rows.start - gap),
+    (counts.rows.reversed(), area.rows.end - inside.rows.end - gap),
+  ]
+
+  for (lines, depth) in sides {
+    for inner in gap..depth {
+      has_grown = lines[gap..inner].any(outer => lines[inner] - outer > 2 * gap)
+      if has_grown and depth > lines.size / 20 { return true }
+    }
+  }
+
+  false
+}
+
 // Adds up the ink of a group of cells, and of all the cells that ink joins to it.
 fn joined_ink(group: [(Int, Int)], amounts: Map<(Int, Int), Int>) -> Int {
   var joined = Set.of(group), size = 0
@@ -196,6 +216,7 @@ fn page(image: Image, paper: u8, area: Rect, gutter: Span?, scale: Scale) -> Pag
   faint = Ink { image, level: u8((7 * Int(paper)).ceil_div(8)) }
   inside = frame(ink, area, scale.gap) else fail Doubt.unclear_shadow
   if has_stray_print(ink, area, inside, gutter, scale) { fail Doubt.print_at_edge }
+  if hides_print(image, paper, area, inside, scale.gap) { fail Doubt.unclear_shadow }
   if print(ink, inside, scale) is some(found) {
     if not inside.grown(-scale.gap).contains(found.box) { fail Doubt.print_at_edge }
     if not found.has_large_mark { fail Doubt.small_marks }

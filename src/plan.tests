@@ -476,6 +476,8 @@ test "black print on a gray band is kept, whatever the band's edge, depth and sh
     on_band = block_in(edit rng, Rect(30, 18, 50, depth - 18), rng.between(12, 40), 2)
     mark = at_edge(edge, bounds, on_band)
     sheet.paint(mark, u8(rng.below(120)))
-    expect is_doubtful_or_keeps(sheet.verdict(is_double), [mark])
+    verdict = sheet.verdict(is_double)
+    expect is_doubtful_or_keeps(verdict, [mark])
+    expect verdict == plain.judge(sheet.image(), is_double)
   }
 }

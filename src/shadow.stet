@@ -90,3 +90,30 @@ pub fn find_frame(ink: Ink, area: Rect, gap: Gap) -> Rect? {
 
   if frame.width() > 0 and frame.height() > 0 { frame } else { none }
 }
+
+// A gray banner is ink from end to end, as a shadow is, so only its black pixels show what's
+// printed on it. This looks for them to grow inward in a shadow that's deeper than a twentieth of
+// the page. `frame` is what `find_frame` made of `area`.
+pub fn has_print_in_shadow(black: Ink, area: Rect, frame: Rect, gap: Gap) -> Bool {
+  for edge in Edge.all {
+    (lines, left_out) = match edge {
+      :left => (area.width(), frame.columns.start - area.columns.start)
+      :right => (area.width(), area.columns.end - frame.columns.end)
+      :top => (area.height(), frame.rows.start - area.rows.start)
+      :bottom => (area.height(), area.rows.end - frame.rows.end)
+    }
+
+    depth = left_out - gap  // The rest is the fringe.
+    if 20 * depth <= lines or depth <= gap { continue }
+
+    // The outermost gap may have a sliver of white.
+    counts = count_lines(black, area, edge, Span { start: gap, end: depth })
+    var lowest = counts[0]
+    for count in counts {
+      if count > lowest + 2 * gap { return true }
+      lowest = min(lowest, count)
+    }
+  }
+
+  false
+}

@@ -10,10 +10,10 @@ import ./marks {
 }
 import ./plan { Part }
 import ./reading { dots_in, read_inks }
-import ./sampling { ink_level }
+import ./sampling { black_level, ink_level }
 import ./scan { Scan }
 import ./shades { Shades }
-import ./shadow { find_frame }
+import ./shadow { find_frame, has_print_in_shadow }
 import ./strays { has_stray_print }
 
 pub table Doubt  | message: Str {
@@ -69,7 +69,7 @@ fn pale_shades(paper: u8) -> List<Shades> {
 // The part of a scan that isn't ignored, which lies at `place` on it. Positions here are counted
 // from that part's own corner, but those in a decision or a page are the full scan's.
 // `pale_inks` has the faint pixels, and then the light ones if there can be any.
-type Sheet { place: Rect, scale: Scale, ink: Ink, pale_inks: List<Ink> }
+type Sheet { place: Rect, scale: Scale, ink: Ink, black: Ink, pale_inks: List<Ink> }
 
 fn Sheet.bounds(self) -> Rect { Rect(0, 0, @place.width(), @place.height()) }
 
@@ -166,6 +166,8 @@ fn Sheet.judge_page(self, area: Rect, gutter: Span?) -> Page {
   }
 
   frame = @clear_frame(@ink, area, gutter)
+  if has_print_in_shadow(@black, area, frame, @scale.gap) { fail Doubt.unclear_shadow }
+
   var print = find_print(@ink, frame, @scale) else {
     @confirm_blank(area, gutter)
     return :blank
@@ -282,8 +284,10 @@ pub fn judge(scan: Scan, paper: u8, is_double: Bool, speck: u32?, decided: Decid
 
   area = decided.area(header.bounds())
   scale = scale_of(area, is_double, speck)
-  var inks = read_inks(scan, area, [Shades.darker_than(ink_level(paper))] + pale_shades(paper))
+  dark_shades: List<Shades> = [:darker_than(ink_level(paper)), :darker_than(black_level(paper))]
+  var inks = read_inks(scan, area, dark_shades + pale_shades(paper))
   ink = inks.remove(0)
-  sheet = Sheet { place: area, scale, ink, pale_inks: inks }
+  black = inks.remove(0)
+  sheet = Sheet { place: area, scale, ink, black, pale_inks: inks }
   sheet.verdict(is_double, decided) catch Doubt(doubt) { :doubtful(doubt) }
 }

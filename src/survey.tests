@@ -210,6 +210,33 @@ test "a large pale mark doesn't settle the doubt about a small dark one" {
   expect single(sheet) == :doubtful(:small_marks)
 }
 
+// Has a gray banner that's `depth` deep, with a mark on it. A twentieth of its height is 8.
+fn bannered(depth: Int, mark: Rect, shade: u8 = 119, width: Int = 120) -> Canvas {
+  var sheet = Canvas(width, 160)
+  sheet.paint(Rect(0, 0, width, depth), 160)
+  sheet.paint(mark, shade)
+  sheet
+}
+
+test "a deep shadow is in doubt if its black grows by more than two gaps, past the outermost one" {
+  (depth, top, length, shade) = (each(8, 9), each(4, 5, 7), each(8, 9), u8(each(119, 120)))
+  is_print = depth == 9 and top > 4 and length == 9 and shade == 119
+  expect single(bannered(depth, Rect(40, top, length, 1), shade))
+    == if is_print { :doubtful(:unclear_shadow) } else { :single(:blank) }
+}
+
+test "black that grows a little with each line of a shadow adds up" {
+  var sheet = bannered(30, Rect(0, 0, 120, 6))
+  for y in 10..30 { sheet.paint(Rect(40, y, y - 10, 1)) }
+  expect single(sheet) == :doubtful(:unclear_shadow)
+}
+
+test "print on a settled half's banner raises no doubt, though the fold has to be found" {
+  sheet = bannered(30, Rect(40, 10, 30, 5), width: 240)
+  expect double(sheet) == :doubtful(:unclear_shadow)
+  expect sheet.verdict(true, decided: Decided { left: :blank }) == :double(:decided_blank, :blank)
+}
+
 // Has paper that's too dark to judge.
 fn dark(width: Int = 120) -> Canvas {
   var sheet = Canvas(width, 160)
