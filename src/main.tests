@@ -1169,3 +1169,21 @@ test "a deep shadow that's black, gray or fading is still cropped off" with scen
       == ["0001.pgm\t48x52+6+30 at 0,0 on 48x52", "0003.pgm\t40x52+16+30 at 0,0 on 40x52"]
   })
 }
+
+// A table of contents, whose page numbers are further from their titles than from the facing page.
+fn contents_spread() -> List<u8> {
+  var blocks: List<Rect> = [Rect(105, 10, 85, 39)]
+  for y in 10..49 by 6 { blocks.extend([Rect(10, y, 50, 3), Rect(92, y, 3, 3)]) }
+  printed(200, blocks)
+}
+
+test "a spread isn't split beside its page numbers, but may still be split off center"
+    with scenarios {
+  scenarios.run(main, autostart: false, () => {
+    scans = [contents_spread(), printed(200, [Rect(24, 10, 80, 39), Rect(116, 10, 76, 39)])]
+    expect list_after_doubts(scans, ["it's taken for a double page, but has no clear fold"])
+      == "2 cropped, 0 blank, 1 doubtful, 0 unreadable, 0 skipped"
+    expect crop_notes()
+      == ["0002a.pgm\t92x51+18+4 at 0,0 on 92x51", "0002b.pgm\t88x51+110+4 at 4,0 on 92x51"]
+  })
+}
