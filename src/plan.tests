@@ -481,3 +481,24 @@ test "black print on a gray band is kept, whatever the band's edge, depth and sh
     expect verdict == plain.judge(sheet.image(), is_double)
   }
 }
+
+// The pages meet in the middle of the sheet, and have inner margins of at least a gap.
+test "print comes out on its own page, wherever a spread's columns lie" (seed: u32) {
+  var rng = random.new(seed)
+  for _ in 0..5 {
+    var sheet = Canvas(400, 60)
+    sheet.surround(sheet.image().bounds().grown(-rng.below(4)))
+    print = [Rect(20, 15, 176, 30), Rect(204, 15, 176, 30)].map(room => {
+      List.filled_by(rng.between(1, 5), k => {
+        block_in(edit rng, room, if k == 0 { rng.between(16, 150) } else { rng.between(1, 9) }, 20)
+      })
+    })
+
+    for block in print[0] + print[1] { sheet.paint(block) }
+    verdict = sheet.verdict(true)
+    if verdict is :doubtful(_) { continue }
+
+    kept = crops(verdict, 0)
+    for page, blocks in print { expect blocks.all(block => kept[page].contains(block)) }
+  }
+}
