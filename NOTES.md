@@ -1,7 +1,10 @@
 # Notes
 
 ## Open questions about the spec
-None.
+- **Should `print` or `blank` on both halves settle a fold that isn't clear?** A settled page raises
+  no doubt, but one about the fold is the sheet's, and a half's frame ends at the fold. So when two
+  clean stretches could be the fold, the sheet stays doubtful until it has `fold X` or both halves are
+  dropped, as when none could. The alternative is to put the fold between the two decided prints.
 
 ## Rules that must always hold
 1. The ink counts and the crop rectangles are exactly those of the plain version.
@@ -46,6 +49,8 @@ what's left of a sheet once its ignored pixels are cut off. That gives its size,
   there too, unless `--sheets single` or a decision says otherwise. Ink that runs along the fold for
   a quarter of the sheet's height is the binding's shadow, so a narrow picture there that's nearly as
   tall as the sheet is cropped off.
+- With no binding, the fold is the middle of the widest clean stretch there, or of the leftmost if
+  they tie. It isn't clear if another stretch that's two gaps wide comes nearer to the frame's middle.
 - A sheet is doubtful if its paper is darker than half of white, a shadow can't be told from print,
   print lies outside the frame or within a gap of its edge or the fold, a double page has no clear
   fold, or a page has no dark mark that's four gaps long, as with a lone page number.

@@ -1,5 +1,6 @@
 // Finds the fold of a double page, in the middle fifth of its frame. It's the shadow of the binding
-// if there's one, and otherwise the middle of the widest stretch of clean columns.
+// if there's one, and otherwise the middle of the widest stretch of clean columns. But if
+// another stretch is nearer to the middle, the widest may lie between two columns of one page.
 import ./geometry { Rect, Span }
 import ./ink { Gap, Ink }
 
@@ -37,10 +38,10 @@ fn runs_top_to_bottom(ink: Ink, strip: Rect) -> Bool {
   16 * ink.runs(strip, 1).rows.sum(run => run.size()) >= 15 * strip.height()
 }
 
-fn widest_clean_stretch(middle: Span, runs: [Span]) -> Span {
+fn clean_stretches(middle: Span, runs: [Span]) -> List<Span> {
   claim if middle.start <= middle.end
       and every run in runs { middle.start <= run.start < run.end <= middle.end } {
-    middle.contains(result)
+    every stretch in result { middle.contains(stretch) }
   }
 
   var stretches = List<Span>(), start = middle.start
@@ -50,7 +51,13 @@ fn widest_clean_stretch(middle: Span, runs: [Span]) -> Span {
   }
 
   stretches.push(Span { start, end: middle.end })
-  stretches.min_by(stretch => -stretch.size()) else panic("one was just added")
+  stretches
+}
+
+// Returns how near `stretch` comes to the middle of `columns`, in half pixels.
+fn distance_from_middle(stretch: Span, columns: Span) -> Int {
+  middle = columns.start + columns.end
+  max(max(2 * stretch.start - middle, middle - 2 * stretch.end), 0)
 }
 
 // Returns the columns that belong to neither page, which may be an empty span. The soft sides of a
@@ -71,9 +78,12 @@ pub fn find_fold(ink: Ink, frame: Rect, gap: Gap) -> Span? {
     if runs_top_to_bottom(ink, Rect { ..frame, columns: core }) { return core }
   }
 
-  clean = widest_clean_stretch(middle, runs)
-  if clean.size() < 2 * gap { return none }
-  center = clean.start + clean.size() / 2
+  stretches = clean_stretches(middle, runs).filter(stretch => stretch.size() >= 2 * gap)
+  widest = try stretches.min_by(stretch => -stretch.size())
+  distance = distance_from_middle(widest, frame.columns)
+  if stretches.any(other => distance_from_middle(other, frame.columns) < distance) { return none }
+
+  center = widest.start + widest.size() / 2
   Span { start: center, end: center }
 }
 

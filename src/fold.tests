@@ -37,6 +37,26 @@ test "a printed rule isn't the binding" {
   expect fold_of(sheet) == Span { start: 128, end: 128 }
 }
 
+// The middle fifth is columns 96 to 144, and is clean but for these columns of print.
+fn with_columns(columns: [(Int, Int)]) -> Canvas {
+  var sheet = Canvas(240, 160)
+  for (start, end) in columns { sheet.paint(Rect(start, 20, end - start, 120)) }
+  sheet
+}
+
+test "there's no fold if a stretch that's two gaps wide is nearer to the middle than the widest" {
+  expect fold_of(with_columns([(114, 116), (124, 144)])) is none
+  expect fold_of(with_columns([(114, 116), (123, 144)])) == Span { start: 105, end: 105 }
+  expect fold_of(with_columns([(114, 125), (140, 144)])) is none
+  expect fold_of(with_columns([(114, 126), (140, 144)])) == Span { start: 105, end: 105 }
+}
+
+test "a binding is the fold, whatever stretches are nearer to the middle" {
+  var sheet = with_columns([(114, 116), (124, 144)])
+  sheet.paint(Rect(110, 0, 2, 160))
+  expect fold_of(sheet) == Span { start: 110, end: 112 }
+}
+
 test "a picture across the middle leaves no fold" {
   var sheet = spread()
   sheet.paint(Rect(105, 0, 40, each(30, 160)))

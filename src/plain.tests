@@ -194,9 +194,20 @@ pub fn fold(ink: Ink, inside: Rect, gap: Int) -> Span? {
     if is_narrow and 16 * clean_rows <= inside.height() { return core }
   }
 
+  clean = groups(counts.map(count => Int(count <= gap / 2)), start, 1)
   var widest = Span { start, end: start }
-  for run in groups(counts.map(count => Int(count <= gap / 2)), start, 1) {
+  for run in clean {
     if run.size() > widest.size() { widest = run }
+  }
+
+  // Widens the frame's middle by half a pixel at a time, until it touches the widest stretch.
+  var low = inside.columns.start + inside.columns.end, high = low
+  while high < 2 * widest.start or 2 * widest.end < low {
+    if clean.any(run => run.size() >= 2 * gap and 2 * run.start <= high and low <= 2 * run.end) {
+      return none
+    }
+
+    (low, high) = (low - 1, high + 1)
   }
 
   center = (widest.start + widest.end) / 2
