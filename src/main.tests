@@ -1187,3 +1187,16 @@ test "a spread isn't split beside its page numbers, but may still be split off c
       == ["0002a.pgm\t92x51+18+4 at 0,0 on 92x51", "0002b.pgm\t88x51+110+4 at 4,0 on 92x51"]
   })
 }
+
+fn tinted_form(box_count: Int) -> List<u8> {
+  boxes = List.filled_by(box_count, k => (Rect(12, 24 + 14 * k, 36, 8), u8(126)))
+  small_scan(60, 100, boxes + [(Rect(12, 10, 36, 6), u8(35))], 90)
+}
+
+test "a tinted form isn't cropped to its heading when its boxes pass for the paper" with scenarios {
+  scenarios.run(main, autostart: false, () => {
+    expect list_after_doubts([tinted_form(4), tinted_form(1)], ["the paper's shade is unclear"])
+      == "1 cropped, 0 blank, 1 doubtful, 0 unreadable, 0 skipped"
+    expect crop_notes() == ["0002.pgm\t48x34+6+4 at 0,0 on 48x34"]
+  })
+}
