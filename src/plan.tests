@@ -502,3 +502,32 @@ test "print comes out on its own page, wherever a spread's columns lie" (seed: u
     for page, blocks in print { expect blocks.all(block => kept[page].contains(block)) }
   }
 }
+
+// Each of the tint and the white is more than an eighth from the other.
+test "white boxes on tinted paper are kept, whichever shade is taken for the paper" (
+  seed: u32,
+  is_double: Bool,
+) {
+  var rng = random.new(seed), sheet = shadowed_sheet(edit rng, is_double)
+  sheet.paint_behind(sheet.image().bounds(), u8(rng.between(130, 223)))
+
+  var print = List<Rect>()
+  rooms: List<Rect> = if is_double {
+    [Rect(36, 36, 170, 66), Rect(280, 36, 180, 66)]
+  } else {
+    [Rect(36, 36, 46, 66)]
+  }
+
+  for room in rooms {
+    boxes = List.filled_by(rng.below(8), _ => {
+      block_in(edit rng, room, rng.between(3, room.width()), rng.between(1, 30))
+    })
+
+    for box in boxes { sheet.paint(box, 255) }
+    heading = block_in(edit rng, room, 20, 5)
+    sheet.write(heading)
+    print.extend(boxes + [heading])
+  }
+
+  expect is_doubtful_or_keeps(sheet.verdict(is_double), print)
+}
