@@ -32,9 +32,11 @@ what's left of a sheet once its ignored pixels are cut off. That gives its size,
   and large smudges count as print.
 - In the frame of a page that's cropped, faint pixels form marks in the same way. Separately, so do
   light ones. Such a pale mark is print if it's more than a speck and at least a gap from every edge
-  of the frame. One that comes nearer is shading, and changes nothing.
-- A page's print is the smallest rectangle around its dark and pale print. Pale marks never make a
-  page with dark print doubtful, or settle a doubt about it.
+  of the frame. One that comes nearer is shading, and doesn't widen the crop.
+- A page's print is the smallest rectangle around its dark and pale print. Pale marks never settle
+  a doubt about dark print.
+- The paper's shade is the one that a tenth of the sheet reaches. It's unclear, and the sheet is
+  doubtful, if over a third of a printed page's frame is faint pixels that are outside its print.
 - Specks inside a crop stay, as every pixel there does.
 - Shadow is ink that comes in from an edge, no further than a quarter of the page, and never grows
   much on the way. A plain black bar that's printed to the edge counts as shadow. So does

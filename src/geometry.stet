@@ -55,6 +55,16 @@ pub fn Rect.overlap(self, other: Rect) -> Rect {
   Rect { columns: @columns.overlap(other.columns), rows: @rows.overlap(other.rows) }
 }
 
+// Cuts what's outside `inner` into the strips above it, below it, and to its left and right.
+pub fn Rect.strips_around(self, inner: Rect) -> [Rect; 4] {
+  [
+    Rect { ..self, rows: Span { start: @rows.start, end: inner.rows.start } },
+    Rect { ..self, rows: Span { start: inner.rows.end, end: @rows.end } },
+    Rect { ..inner, columns: Span { start: @columns.start, end: inner.columns.start } },
+    Rect { ..inner, columns: Span { start: inner.columns.end, end: @columns.end } },
+  ]
+}
+
 expect Rect(1, 2, 3, 4).overlap(Rect(0, 5, 2, 2)) == Rect(1, 5, 1, 1)
 expect Rect(1, 2, 3, 4).grown(2) == Rect(-1, 0, 7, 8)
 expect Rect(1, 2, 3, 4).moved(5, -1) == Rect(6, 1, 3, 4)

@@ -237,6 +237,10 @@ fn page(image: Image, paper: u8, area: Rect, gutter: Span?, scale: Scale) -> Pag
       if inside.contains(mark.grown(scale.gap)) { box = box.hull(mark) }
     }
 
+    if total(faint, inside) - total(faint, box) > inside.width() * inside.height() / 3 {
+      fail Doubt.unclear_paper
+    }
+
     return :printed(Content { frame: inside, print: box })
   }
 

@@ -529,5 +529,7 @@ test "white boxes on tinted paper are kept, whichever shade is taken for the pap
     print.extend(boxes + [heading])
   }
 
-  expect is_doubtful_or_keeps(sheet.verdict(is_double), print)
+  verdict = sheet.verdict(is_double)
+  expect is_doubtful_or_keeps(verdict, print)
+  expect verdict == plain.judge(sheet.image(), is_double)
 }

@@ -80,21 +80,12 @@ fn Cells.is_more_than_speck(self, ink: Ink, take group: List<(Int, Int)>, speck:
   false
 }
 
-fn strips_around(frame: Rect, page: Rect) -> [Rect; 4] {
-  [
-    Rect { ..page, rows: Span { start: page.rows.start, end: frame.rows.start } },
-    Rect { ..page, rows: Span { start: frame.rows.end, end: page.rows.end } },
-    Rect { ..frame, columns: Span { start: page.columns.start, end: frame.columns.start } },
-    Rect { ..frame, columns: Span { start: frame.columns.end, end: page.columns.end } },
-  ]
-}
-
 // `gutter` is the columns around the fold, if the page is half of a double one.
 pub fn has_stray_print(ink: Ink, page: Rect, frame: Rect, gutter: Span?, scale: Scale) -> Bool {
   require page.contains(frame)
 
   var cells = Cells(ink.width, ink.height, scale.gap)
-  for strip in strips_around(frame, page) { cells.add(ink, strip) }
+  for strip in page.strips_around(frame) { cells.add(ink, strip) }
   if gutter is some(columns) {
     cells.add(ink, Rect { ..cells.sheet, columns }.overlap(cells.sheet))
   }

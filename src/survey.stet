@@ -24,6 +24,7 @@ pub table Doubt  | message: Str {
   small_marks    | "a page has only small marks"
   many_specks    | "a page has too many specks to be called blank"
   faint_marks    | "a page has only faint marks"
+  unclear_paper  | "the paper's shade is unclear"
   as_decided     | "as decided"
   misfit         | "a decision doesn't fit it"
   too_large      | "a page's print is larger than the page size"
@@ -104,6 +105,19 @@ fn Sheet.confirm_blank(self, area: Rect, gutter: Span?) {
   if ink.count(frame) > max_specks_on_blank * @scale.speck { fail Doubt.many_specks }
 }
 
+// Returns the ink that's in the frame and outside the print.
+fn count_left_out(ink: Ink, frame: Rect, print: Rect) -> Int {
+  frame.strips_around(print).sum(strip => ink.count(strip))
+}
+
+// What a crop leaves out of a page is lost, so it has to look like bare paper.
+fn Sheet.confirm_print(self, frame: Rect, print: Rect) {
+  // If white boxes were taken for the paper, the tint around them is faint.
+  if 3 * count_left_out(@pale_inks[0], frame, print) > frame.width() * frame.height() {
+    fail Doubt.unclear_paper
+  }
+}
+
 // The print of a page that has some is the smallest box around all the dark marks in its frame, and
 // all the pale ones that stay a gap inside it. The dots are those that lie at `place` on the scan.
 pub spec fn has_its_print(page: Page, place: Rect, dark: Dots, pale: [Dots], scale: Scale) -> Bool {
@@ -178,6 +192,7 @@ fn Sheet.judge_page(self, area: Rect, gutter: Span?) -> Page {
   if not print.has_large_mark { fail Doubt.small_marks }
 
   for pale in @pale_inks { print = add_pale_print(print, pale, frame, @scale) }
+  @confirm_print(frame, print.box)
   :printed(Content { frame: @on_scan(frame), print: @on_scan(print.box) })
 }
 

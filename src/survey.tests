@@ -203,6 +203,20 @@ test "dark print that joins shading is still print" {
   expect print_with([(Rect(0, 60, 50, 30), 130)]) == text
 }
 
+test "the paper is in doubt if over a third of the frame is faint and outside the print" {
+  var sheet = Canvas(120, 160)
+  sheet.paint(Rect(0, 0, 40, 160), 200)
+  sheet.paint(Rect(50, 20, 60, 120), 200)
+  sheet.write(Rect(60, 40, 40, 77))
+  expect single(sheet) == :single(printed(Rect(0, 0, 120, 160), Rect(50, 20, 60, 120)))
+
+  sheet.paint(
+    each(Rect(40, 80, 1, 1), Rect(115, 80, 1, 1), Rect(80, 9, 1, 1), Rect(80, 150, 1, 1)),
+    200,
+  )
+  expect single(sheet) == :doubtful(:unclear_paper)
+}
+
 test "a large pale mark doesn't settle the doubt about a small dark one" {
   var sheet = bordered()
   sheet.paint(Rect(60, 100, 3, 5))
