@@ -1200,3 +1200,18 @@ test "a tinted form isn't cropped to its heading when its boxes pass for the pap
     expect crop_notes() == ["0002.pgm\t48x34+6+4 at 0,0 on 48x34"]
   })
 }
+
+// Has a heading, and then lines of dots that are each as large as a speck can be.
+fn dotted_page(dot_count: Int) -> List<u8> {
+  dots = List.filled_by(dot_count, k => (Rect(10 + k % 14 * 6, 30 + k / 14 * 8, 2, 1), u8(35)))
+  small_scan(100, 120, dots + [(Rect(10, 10, 30, 6), u8(35))], 120)
+}
+
+test "dotted lines under a heading aren't cropped off, though 100 specks are" with scenarios {
+  scenarios.run(main, autostart: false, () => {
+    note = "a page has too many specks outside its print"
+    expect list_after_doubts([dotted_page(101), dotted_page(100)], [note])
+      == "1 cropped, 0 blank, 1 doubtful, 0 unreadable, 0 skipped"
+    expect crop_notes() == ["0002.pgm\t42x18+4+4 at 0,0 on 42x18"]
+  })
+}
