@@ -1,7 +1,7 @@
 // Judges a sheet: where the print is on each of its pages, which of them are blank, and whether any
 // of that is in doubt.
 import ./decisions { Choice, Decided }
-import ./dots { Dots }
+import ./dots { Dots, strips_add_up }
 import ./fold { find_fold, halves }
 import ./geometry { Rect, Span }
 import ./ink { Ink }
@@ -107,11 +107,20 @@ fn Sheet.confirm_blank(self, area: Rect, gutter: Span?) {
 
 // Returns the ink that's in the frame and outside the print.
 fn count_left_out(ink: Ink, frame: Rect, print: Rect) -> Int {
-  frame.strips_around(print).sum(strip => ink.count(strip))
+  require frame.contains(print), print.width() > 0, print.height() > 0
+  claim result == ink.dots().total(frame) - ink.dots().total(print)
+
+  proof strips_add_up(ink.dots(), frame, print)
+  [above, below, left, right] = frame.strips_around(print)
+  ink.count(above) + ink.count(below) + ink.count(left) + ink.count(right)
 }
 
 // What a crop leaves out of a page is lost, so it has to look like bare paper.
 fn Sheet.confirm_print(self, frame: Rect, print: Rect) {
+  claim if succeeds {
+    is_bare_around(print, frame, @ink.dots(), @pale_inks[0].dots(), @scale)
+  }
+
   // If white boxes were taken for the paper, the tint around them is faint.
   if 3 * count_left_out(@pale_inks[0], frame, print) > frame.width() * frame.height() {
     fail Doubt.unclear_paper
@@ -133,6 +142,21 @@ pub spec fn has_its_print(page: Page, place: Rect, dark: Dots, pale: [Dots], sca
   }
 }
 
+// Outside the print, the frame has no more ink than 100 specks, and at most a third of it is faint.
+spec fn is_bare_around(print: Rect, frame: Rect, dark: Dots, faint: Dots, scale: Scale) -> Bool {
+  opaque
+
+  dark.total(frame) - dark.total(print) <= 100 * scale.speck
+    and 3 * (faint.total(frame) - faint.total(print)) <= frame.width() * frame.height()
+}
+
+spec fn leaves_little_out(page: Page, place: Rect, dark: Dots, pale: [Dots], scale: Scale) -> Bool {
+  :printed(content) = page else return true
+  (x, y) = (-place.columns.start, -place.rows.start)
+  pale.first() is some(faint)
+    and is_bare_around(content.print.moved(x, y), content.frame.moved(x, y), dark, faint, scale)
+}
+
 pub spec fn unsettled_pages_have_their_print(
   verdict: Verdict,
   decided: Decided,
@@ -144,6 +168,7 @@ pub spec fn unsettled_pages_have_their_print(
   every part in Part.all {
     if decided.choice(part) is none and verdict.page(part) is some(page) {
       has_its_print(page, place, dark, pale, scale)
+        and leaves_little_out(page, place, dark, pale, scale)
     }
   }
 }
@@ -172,6 +197,10 @@ fn Sheet.judge_page(self, area: Rect, gutter: Span?) -> Page {
   claim if succeeds and result is :printed(content) { @on_scan(area).contains(content.frame) }
   claim if succeeds {
     has_its_print(result, @place, @ink.dots(), @pale_dots(), @scale)
+  }
+
+  claim if succeeds {
+    leaves_little_out(result, @place, @ink.dots(), @pale_dots(), @scale)
   }
 
   // A blank page has no print in its frame.

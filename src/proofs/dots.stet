@@ -38,6 +38,25 @@ pub proof fn box_splits_across(
   }
 }
 
+pub proof fn strips_add_up(dots: Dots, outer: Rect, inner: Rect) {
+  require outer.contains(inner), inner.width() > 0, inner.height() > 0
+
+  spec strips = outer.strips_around(inner)
+  claim dots.total(outer)
+    == dots.total(inner)
+      + dots.total(strips[0])
+      + dots.total(strips[1])
+      + dots.total(strips[2])
+      + dots.total(strips[3])
+
+  (left, right) = (outer.columns.start, outer.columns.end)
+  (top, bottom) = (inner.rows.start, inner.rows.end)
+  box_splits_down(dots, left, right, outer.rows.start, top, outer.rows.end)
+  box_splits_down(dots, left, right, top, bottom, outer.rows.end)
+  box_splits_across(dots, left, inner.columns.start, right, top, bottom)
+  box_splits_across(dots, inner.columns.start, inner.columns.end, right, top, bottom)
+}
+
 pub proof fn empty_box(dots: Dots, left: Int, right: Int, top: Int, bottom: Int) {
   about dots.in_box(left, right, top, bottom)
   claim if right <= left or bottom <= top { dots.in_box(left, right, top, bottom) == 0 }
