@@ -37,7 +37,8 @@ what's left of a sheet once its ignored pixels are cut off. That gives its size,
   a doubt about dark print.
 - The paper's shade is the one that a tenth of the sheet reaches. It's unclear, and the sheet is
   doubtful, if over a third of a printed page's frame is faint pixels that are outside its print.
-- Specks inside a crop stay, as every pixel there does.
+- Specks inside a crop stay, as every pixel there does. A sheet is doubtful if a printed page's frame
+  has more ink outside its print than 100 of the largest specks. Ink in the margin counts too.
 - Shadow is ink that comes in from an edge, no further than a quarter of the page, and never grows
   much on the way. A plain black bar that's printed to the edge counts as shadow. So does
   a black tab with only small white type, which takes at most two gaps out of each of its lines.

@@ -241,6 +241,7 @@ fn page(image: Image, paper: u8, area: Rect, gutter: Span?, scale: Scale) -> Pag
       fail Doubt.unclear_paper
     }
 
+    if total(ink, inside) - total(ink, box) > 100 * scale.speck { fail Doubt.lost_specks }
     return :printed(Content { frame: inside, print: box })
   }
 

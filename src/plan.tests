@@ -186,6 +186,20 @@ test "each use of --speck turns from doubtful to blank where the plain version's
   expect (verdict == :single(:blank)) == (speck >= 6)
 }
 
+test "dots around the print get the plain version's verdict with any --speck" (seed: u32) {
+  var rng = random.new(seed), sample = ordinary_sample(edit rng)
+  (speck, share) = (u32(rng.between(1, 3)), rng.float())
+  for y in 15..125 by 5 {
+    for x in 15..sample.sheet.width - 15 by 7 {
+      shade = if rng.chance(0.8) { canvas.black } else { 200 }
+      if rng.chance(share) { sample.sheet.paint(Rect(x, y, speck, 1), shade) }
+    }
+  }
+
+  expect sample.sheet.verdict(sample.is_double, speck)
+    == plain.judge(sample.sheet.image(), sample.is_double, speck)
+}
+
 fn enlarged(sheet: Canvas, times: Int) -> Canvas {
   (width, height) = (sheet.width * times, sheet.height * times)
   pixels = List.filled_by(width * height, at => {

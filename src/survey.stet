@@ -25,6 +25,7 @@ pub table Doubt  | message: Str {
   many_specks    | "a page has too many specks to be called blank"
   faint_marks    | "a page has only faint marks"
   unclear_paper  | "the paper's shade is unclear"
+  lost_specks    | "a page has too many specks outside its print"
   as_decided     | "as decided"
   misfit         | "a decision doesn't fit it"
   too_large      | "a page's print is larger than the page size"
@@ -50,9 +51,8 @@ pub spec fn Verdict.page(self, part: Part) -> Page? {
   }
 }
 
-// A page with more ink than this many of the largest specks may be a dotted grid or a light
-// picture.
-const max_specks_on_blank = 100
+// More ink than this many of the largest specks may be dotted lines or a light picture.
+const max_specks_lost = 100
 
 // Returns the faint shades, which are more than an eighth darker than the paper. The light ones,
 // which are more than an eighth lighter, follow them if a pixel can be that light.
@@ -102,7 +102,7 @@ fn Sheet.confirm_blank(self, area: Rect, gutter: Span?) {
     fail Doubt.faint_marks
   }
 
-  if ink.count(frame) > max_specks_on_blank * @scale.speck { fail Doubt.many_specks }
+  if ink.count(frame) > max_specks_lost * @scale.speck { fail Doubt.many_specks }
 }
 
 // Returns the ink that's in the frame and outside the print.
@@ -125,6 +125,8 @@ fn Sheet.confirm_print(self, frame: Rect, print: Rect) {
   if 3 * count_left_out(@pale_inks[0], frame, print) > frame.width() * frame.height() {
     fail Doubt.unclear_paper
   }
+
+  if count_left_out(@ink, frame, print) > max_specks_lost * @scale.speck { fail Doubt.lost_specks }
 }
 
 // The print of a page that has some is the smallest box around all the dark marks in its frame, and
