@@ -1215,3 +1215,27 @@ test "dotted lines under a heading aren't cropped off, though 100 specks are" wi
     expect crop_notes() == ["0002.pgm\t42x18+4+4 at 0,0 on 42x18"]
   })
 }
+
+const dog_ear: List<(Rect, u8)> = List.filled_by(14, y => (Rect(0, y, 14 - y, 1), u8(35)))
+const running_head = (Rect(36, 8, 30, 4), u8(98))
+const tall_body = (Rect(24, 30, 50, 70), u8(35))
+
+fn tall_scan(blocks: [(Rect, u8)]) -> List<u8> { small_scan(90, 120, blocks, 120) }
+
+test "a gray running head that's level with a dog-ear isn't cropped off" with scenarios {
+  scenarios.run(main, autostart: false, () => {
+    scans = [
+      tall_scan(dog_ear + [running_head, tall_body]),
+      tall_scan(dog_ear + [tall_body]),
+      tall_scan(dog_ear),
+      tall_scan([running_head, tall_body]),
+    ]
+
+    expect list_after_doubts(scans, ["there's print in or beside the border or the fold"]) == """
+      scan3.pgm\twhole\tblank\t-\tdropped
+      2 cropped, 1 blank, 1 doubtful, 0 unreadable, 0 skipped
+      """
+    expect crop_notes()
+      == ["0002.pgm\t62x82+18+24 at 0,0 on 62x82", "0004.pgm\t62x104+18+2 at 0,0 on 62x104"]
+  })
+}
