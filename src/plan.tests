@@ -278,12 +278,12 @@ test "nearly all empty sheets with shadows are blank" {
 
 // Places a mark that's more than a speck, anywhere that's two gaps clear of the shadows and the
 // edges. Half of them are near the middle, where a fold may be.
-fn clear_mark(edit rng: random.Rng, sheet: Canvas) -> Rect {
+fn clear_mark(edit rng: random.Rng, sheet: Canvas, extra_size: Int = 0) -> Rect {
   (ink, middle) = (sheet.ink(), sheet.width / 2)
   reach = if rng.chance(0.5) { 20 } else { middle }
   loop {
     (x, y) = (middle + rng.between(-reach, reach), rng.below(sheet.height))
-    mark = Rect(x, y, rng.between(3, 4), rng.between(1, 3))
+    mark = Rect(x, y, rng.between(3, 4) + extra_size, rng.between(1, 3) + extra_size)
     if sheet.image().bounds().contains(mark.grown(8)) and ink.count(mark.grown(8)) == 0 {
       return mark
     }
@@ -546,4 +546,36 @@ test "white boxes on tinted paper are kept, whichever shade is taken for the pap
   verdict = sheet.verdict(is_double)
   expect is_doubtful_or_keeps(verdict, print)
   expect verdict == plain.judge(sheet.image(), is_double)
+}
+
+// Makes pixels faint all over the paper, but no more than a quarter of any square that's a gap
+// wide.
+fn add_grain(edit rng: random.Rng, edit sheet: Canvas) {
+  share = rng.float()
+  for y in 0..sheet.height by 2 {
+    for x in 0..sheet.width by 2 {
+      if rng.chance(share) { sheet.paint_behind(Rect(x, y, 1, 1), 200) }
+    }
+  }
+}
+
+// Within a gap inside a frame's edge, a faint mark is shading. Grain in a frame makes it so too.
+test "a faint mark on a printed page is kept, outside the frame as well as inside it" (
+  seed: u32,
+  is_double: Bool,
+) {
+  var rng = random.new(seed), page = shadowed_sheet(edit rng, is_double)
+  page.write(Rect(40, 45, 30, 30))
+  if is_double { page.write(Rect(300, 45, 100, 30)) }
+
+  frames = contents_of(page.verdict(is_double)).map(content => content.frame)
+  for _ in 0..20 {
+    mark = clear_mark(edit rng, page, extra_size: 4)
+    if frames.any(frame => meets(frame, mark) and not frame.grown(-4).contains(mark)) { continue }
+
+    var sheet = copy page
+    if not frames.any(frame => meets(frame, mark)) { add_grain(edit rng, edit sheet) }
+    sheet.paint(mark, u8(rng.between(180, 209)))
+    expect is_doubtful_or_keeps(sheet.verdict(is_double), [mark])
+  }
 }
