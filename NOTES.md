@@ -60,6 +60,11 @@ what's left of a sheet once its ignored pixels are cut off. That gives its size,
 - A doubtful sheet is kept whole and byte for byte, even if only one of its halves is in doubt.
 - A speck that's outside the frame, or within a gap of the fold, is counted together with any ink
   that's within a gap or two of it, inside the frame and across the fold too.
+- On a printed page, faint print outside the frame makes the sheet doubtful too. The sheet is cut into
+  squares that are a gap wide. Print fills over a quarter of one, beyond the grain, which is the faint
+  pixels of the emptiest square within two of it. It's also more than a speck. It counts as shadow if
+  squares that are over a quarter faint, or have ink, join it to one. The columns of a binding are
+  outside both frames, but a clean fold has none.
 - A page is blank only if it also has no mark that's an eighth darker or lighter than its paper, and
   no more ink in its frame than 100 of the largest specks. Otherwise its sheet is doubtful. All of a
   page's light pixels count as one mark, even those on its border, but for the sheet's outermost gap.

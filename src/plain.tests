@@ -140,25 +140,36 @@ fn joined_ink(group: [(Int, Int)], amounts: Map<(Int, Int), Int>) -> Int {
   joined.keys().sum(cell => amounts[cell])
 }
 
-// Gives a label to each cell with ink outside the frame or in the gutter, and lets neighbors take
-// the lower one until nothing changes.
-pub fn has_stray_print(ink: Ink, area: Rect, inside: Rect, gutter: Span?, scale: Scale) -> Bool {
-  var amounts = Map<(Int, Int), Int>(), outside = Set<(Int, Int)>(), at_edge = Set<(Int, Int)>()
-  var in_gutter = Set<(Int, Int)>()
-  for y in 0..ink.image.height {
-    for x in 0..ink.image.width {
-      cell = (x / scale.gap, y / scale.gap)
-      pixel = Rect(x, y, 1, 1)
-      is_in_gutter = gutter is some(columns) and columns.contains(pixel.columns)
-      is_outside = is_in_gutter or (area.contains(pixel) and not inside.contains(pixel))
-      if is_dark(ink, x, y) { amounts.increment(cell) }
-      if is_dark(ink, x, y) and is_outside { outside.add(cell) }
-      if is_in_gutter { in_gutter.add(cell) }
-      if not ink.image.bounds().contains(pixel.grown(scale.gap)) { at_edge.add(cell) }
+// Returns how many of the pixels that `is_wanted` picks are in each cell that has any.
+fn per_cell(image: Image, gap: Int, is_wanted: fn(Int, Int) -> Bool) -> Map<(Int, Int), Int> {
+  var amounts = Map<(Int, Int), Int>()
+  for y in 0..image.height {
+    for x in 0..image.width {
+      if is_wanted(x, y) { amounts.increment((x / gap, y / gap)) }
     }
   }
 
-  cells = outside.keys()
+  amounts
+}
+
+fn is_in_gutter(gutter: Span?, x: Int) -> Bool {
+  gutter is some(columns) and columns.start <= x < columns.end
+}
+
+// Returns the cells with ink that's in the gutter, or in the area and outside its frame.
+fn cells_outside(ink: Ink, area: Rect, inside: Rect, gutter: Span?, gap: Int) -> List<(Int, Int)> {
+  per_cell(ink.image, gap, (x, y) => {
+    pixel = Rect(x, y, 1, 1)
+    is_dark(ink, x, y)
+      and (is_in_gutter(gutter, x) or (area.contains(pixel) and not inside.contains(pixel)))
+  }).keys()
+}
+
+// Gives a label to each cell, and lets neighbors take the lower one until nothing changes. Returns
+// the groups that aren't shadow.
+fn strays(cells: [(Int, Int)], image: Image, gutter: Span?, gap: Int) -> List<List<(Int, Int)>> {
+  in_gutter = per_cell(image, gap, (x, _) => is_in_gutter(gutter, x))
+  at_edge = per_cell(image, gap, (x, y) => not image.bounds().contains(Rect(x, y, 1, 1).grown(gap)))
   var labels = Map.of(cells, cell => (cell, cell)), is_settled = false
   while not is_settled {
     is_settled = true
@@ -172,12 +183,45 @@ pub fn has_stray_print(ink: Ink, area: Rect, inside: Rect, gutter: Span?, scale:
     }
   }
 
-  cells.filter(cell => labels[cell] == cell).any(label => {
-    group = cells.filter(cell => labels[cell] == label)
+  firsts = cells.filter(cell => labels[cell] == cell)
+  firsts.map(label => cells.filter(cell => labels[cell] == label)).filter(group => {
     along_fold = group.filter(cell => in_gutter.has(cell)).group_by(cell => cell.1).size
-    is_binding = 4 * along_fold * scale.gap >= ink.image.height
-    is_shadow = is_binding or group.any(cell => at_edge.has(cell))
-    not is_shadow and joined_ink(group, amounts) > scale.speck
+    is_binding = 4 * along_fold * gap >= image.height
+    not is_binding and not group.any(cell => at_edge.has(cell))
+  })
+}
+
+pub fn has_stray_print(ink: Ink, area: Rect, inside: Rect, gutter: Span?, scale: Scale) -> Bool {
+  amounts = per_cell(ink.image, scale.gap, (x, y) => is_dark(ink, x, y))
+  cells = cells_outside(ink, area, inside, gutter, scale.gap)
+  strays(cells, ink.image, gutter, scale.gap).any(group => joined_ink(group, amounts) > scale.speck)
+}
+
+pub fn has_faint_stray_print(
+  ink: Ink,
+  faint: Ink,
+  area: Rect,
+  inside: Rect,
+  gutter: Span?,
+  scale: Scale,
+) -> Bool {
+  (image, gap) = (ink.image, scale.gap)
+  amounts = per_cell(image, gap, (x, y) => is_dark(faint, x, y))
+  var cells = Set.of(cells_outside(ink, area, inside, gutter, gap))
+  cells.extend(
+    cells_outside(faint, area, inside, gutter, gap).filter(cell => amounts[cell] > gap * gap / 4)
+  )
+
+  fold_columns = gutter.map(columns => Span { start: columns.start + gap, end: columns.end - gap })
+  unframed = cells_outside(faint, area, inside, fold_columns, gap)
+  strays(cells.keys(), image, gutter, gap).any(group => {
+    stands_out = group.filter(cell => unframed.has(cell)).any(((x, y)) => {
+      near = List.filled_by(25, k => (x + k % 5 - 2, y + k / 5 - 2))
+      whole = near.filter(((i, j)) => 0 <= i < image.width / gap and 0 <= j < image.height / gap)
+      whole.any(other => amounts[(x, y)] - (amounts.get(other) else 0) > gap * gap / 4)
+    })
+
+    stands_out and joined_ink(group, amounts) > scale.speck
   })
 }
 
@@ -231,6 +275,7 @@ fn page(image: Image, paper: u8, area: Rect, gutter: Span?, scale: Scale) -> Pag
   if print(ink, inside, scale) is some(found) {
     if not inside.grown(-scale.gap).contains(found.box) { fail Doubt.print_at_edge }
     if not found.has_large_mark { fail Doubt.small_marks }
+    if has_faint_stray_print(ink, faint, area, inside, gutter, scale) { fail Doubt.print_at_edge }
 
     var box = found.box
     for mark in print_marks(faint, inside, scale) + light_marks(image, paper, inside, scale) {

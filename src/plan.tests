@@ -579,3 +579,26 @@ test "a faint mark on a printed page is kept, outside the frame as well as insid
     expect is_doubtful_or_keeps(sheet.verdict(is_double), [mark])
   }
 }
+
+test "grain and the faint sides of shadows put no printed page in doubt" (
+  seed: u32,
+  is_double: Bool,
+) {
+  var rng = random.new(seed), sheet = shadowed_sheet(edit rng, is_double)
+  (shadows, bounds, reach) = (sheet.ink(), sheet.image().bounds(), rng.below(7))
+  sheet.write(Rect(40, 45, 30, 30))
+  if is_double { sheet.write(Rect(300, 45, 100, 30)) }
+  was_doubtful = sheet.verdict(is_double) is :doubtful(_)
+
+  for at in 0..sheet.pixels.size {
+    pixel = Rect(at % sheet.width, at / sheet.width, 1, 1)
+    is_grain = pixel.columns.start % 4 == 0 and pixel.rows.start % 2 == 0
+    if is_grain or shadows.count(pixel.grown(reach).overlap(bounds)) > 0 {
+      sheet.paint_behind(pixel, 200)
+    }
+  }
+
+  verdict = sheet.verdict(is_double)
+  expect (verdict is :doubtful(_)) == was_doubtful
+  expect verdict == plain.judge(sheet.image(), is_double)
+}

@@ -17,6 +17,8 @@ fn Cells.new(width: Int, height: Int, size: Gap) -> Cells {
 
 fn Cells.area(self, x: Int, y: Int) -> Rect { Rect(x * @size, y * @size, @size, @size) }
 
+fn Cells.count(self, ink: Ink, x: Int, y: Int) -> Int { ink.count(@area(x, y).overlap(@sheet)) }
+
 fn Cells.add(edit self, ink: Ink, strip: Rect) {
   for y in 0..@down {
     band = Rect { ..strip, rows: strip.rows.overlap(@area(0, y).rows) }
@@ -65,7 +67,7 @@ fn Cells.is_shadow(self, group: [(Int, Int)], gutter: Span?) -> Bool {
 fn Cells.is_more_than_speck(self, ink: Ink, take group: List<(Int, Int)>, speck: Size) -> Bool {
   var seen = Set.of(group), count = 0
   while group.pop() is some((x, y)) {
-    in_cell = ink.count(@area(x, y).overlap(@sheet))
+    in_cell = @count(ink, x, y)
     if in_cell == 0 { continue }
 
     count += in_cell
@@ -80,22 +82,83 @@ fn Cells.is_more_than_speck(self, ink: Ink, take group: List<(Int, Int)>, speck:
   false
 }
 
-// `gutter` is the columns around the fold, if the page is half of a double one.
-pub fn has_stray_print(ink: Ink, page: Rect, frame: Rect, gutter: Span?, scale: Scale) -> Bool {
+fn cells_outside(ink: Ink, page: Rect, frame: Rect, gutter: Span?, gap: Gap) -> Cells {
   require page.contains(frame)
 
-  var cells = Cells(ink.width, ink.height, scale.gap)
+  var cells = Cells(ink.width, ink.height, gap)
   for strip in page.strips_around(frame) { cells.add(ink, strip) }
   if gutter is some(columns) {
     cells.add(ink, Rect { ..cells.sheet, columns }.overlap(cells.sheet))
   }
 
-  for cell in 0..cells.is_inked.size {
-    if not cells.is_inked[cell] { continue }
-    group = cells.remove_group(cell)
-    if cells.is_shadow(group, gutter) { continue }
-    if cells.is_more_than_speck(ink, group, scale.speck) { return true }
+  cells
+}
+
+// Empties the cells, and returns the groups that aren't shadow.
+fn Cells.remove_strays(edit self, gutter: Span?) -> List<List<(Int, Int)>> {
+  var strays = List<List<(Int, Int)>>()
+  for cell in 0..@is_inked.size {
+    if not @is_inked[cell] { continue }
+    group = @remove_group(cell)
+    if not @is_shadow(group, gutter) { strays.push(group) }
   }
 
-  false
+  strays
+}
+
+// `gutter` is the columns within a gap of the fold, if the page is half of a double one.
+pub fn has_stray_print(ink: Ink, page: Rect, frame: Rect, gutter: Span?, scale: Scale) -> Bool {
+  var cells = cells_outside(ink, page, frame, gutter, scale.gap)
+  strays = cells.remove_strays(gutter)
+  strays.any(group => cells.is_more_than_speck(ink, group, scale.speck))
+}
+
+// Print fills over a quarter of a cell, beyond the `grain` pixels that the paper there would have.
+fn Cells.is_filled(self, faint: Ink, x: Int, y: Int, grain: Int = 0) -> Bool {
+  4 * (@count(faint, x, y) - grain) > @size * @size
+}
+
+// Grain thickens where a shadow fades, so it's measured in the emptiest cell that's near.
+fn Cells.grain_near(self, faint: Ink, x: Int, y: Int) -> Int {
+  var fewest = @count(faint, x, y)
+  for near_y in y - 2..=y + 2 {
+    for near_x in x - 2..=x + 2 {
+      if @sheet.contains(@area(near_x, near_y)) {
+        fewest = min(fewest, @count(faint, near_x, near_y))
+      }
+    }
+  }
+
+  fewest
+}
+
+// Grain would join any faint mark to a shadow, so faint pixels join only the cells that they fill.
+// Ink joins any, or a thin binding would fall into pieces.
+pub fn has_faint_stray_print(
+  ink: Ink,
+  faint: Ink,
+  page: Rect,
+  frame: Rect,
+  gutter: Span?,
+  scale: Scale,
+) -> Bool {
+  var cells = cells_outside(ink, page, frame, gutter, scale.gap)
+  for cell, is_faint in cells_outside(faint, page, frame, gutter, scale.gap).is_inked {
+    if is_faint and not cells.is_inked[cell] {
+      cells.is_inked[cell] = cells.is_filled(faint, cell % cells.across, cell / cells.across)
+    }
+  }
+
+  // The fold's own columns are outside both frames. The rest of the gutter may be inside one.
+  to_fold = Rect { ..page, columns: page.columns.hull(gutter?.grown(-scale.gap) else page.columns) }
+  strays = cells.remove_strays(gutter)
+  strays.any(group => {
+    has_print_outside = group.any(((x, y)) => {
+      area = cells.area(x, y)
+      faint.count(area.overlap(to_fold)) > faint.count(area.overlap(frame))
+        and cells.is_filled(faint, x, y, cells.grain_near(faint, x, y))
+    })
+
+    has_print_outside and cells.is_more_than_speck(faint, group, scale.speck)
+  })
 }

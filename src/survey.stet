@@ -14,7 +14,7 @@ import ./sampling { black_level, ink_level }
 import ./scan { Scan }
 import ./shades { Shades }
 import ./shadow { find_frame, has_print_in_shadow }
-import ./strays { has_stray_print }
+import ./strays { has_faint_stray_print, has_stray_print }
 
 pub table Doubt  | message: Str {
   too_dark       | "the paper is too dark"
@@ -221,6 +221,9 @@ fn Sheet.judge_page(self, area: Rect, gutter: Span?) -> Page {
   // Print that comes this close may go on under the shadow or across the fold.
   if not frame.contains(print.box.grown(@scale.gap)) { fail Doubt.print_at_edge }
   if not print.has_large_mark { fail Doubt.small_marks }
+  if has_faint_stray_print(@ink, @pale_inks[0], area, frame, gutter, @scale) {
+    fail Doubt.print_at_edge
+  }
 
   for pale in @pale_inks { print = add_pale_print(print, pale, frame, @scale) }
   @confirm_print(frame, print.box)

@@ -115,6 +115,25 @@ test "a page number in the columns of a skewed binding isn't lost with them" {
   expect double(sheet) == :doubtful(:print_at_edge)
 }
 
+test "a faint number in the columns of a skewed binding puts a printed page in doubt" {
+  var sheet = bordered(480)
+  for y in 0..160 { sheet.paint(Rect(230 + y / 8, y, 2, 1)) }
+  for left in [60, 300] { sheet.write(Rect(left, 40, 100, 77)) }
+  expect double(sheet) is :double(:printed(_), :printed(_))
+
+  sheet.paint(Rect(233, 135, 4, 5), 200)
+  decided = each(Decided {}, Decided { left: :blank }, Decided { right: :blank })
+  expect sheet.verdict(true, decided: decided) == :doubtful(:print_at_edge)
+}
+
+test "a faint mark at a clean fold is inside a frame, so it's shading" {
+  var sheet = bordered(240)
+  for left in [30, 150] { sheet.write(Rect(left, 40, 60, 77)) }
+  before = double(sheet)
+  sheet.paint(Rect(116, 80, 8, 8), 200)
+  expect before is :double(:printed(_), :printed(_)) and double(sheet) == before
+}
+
 test "a mark outside the frame isn't shadow just because it touches the fold" {
   var sheet = Canvas(240, 160)
   sheet.fold_corner(30)  // This puts the middle of the frame at column 136.
