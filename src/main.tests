@@ -1239,3 +1239,40 @@ test "a gray running head that's level with a dog-ear isn't cropped off" with sc
       == ["0002.pgm\t62x82+18+24 at 0,0 on 62x82", "0004.pgm\t62x104+18+2 at 0,0 on 62x104"]
   })
 }
+
+test "fold, blank and print settle the doubts about print that would leave its page"
+    with scenarios {
+  scenarios.run(main, autostart: false, () => {
+    scans = [
+      contents_spread(),
+      chapter_title([]),
+      tinted_form(4),
+      dotted_page(101),
+      tall_scan(dog_ear + [running_head, tall_body]),
+    ]
+
+    lines = """
+      scan1.pgm\twhole\tfold 100
+      scan2.pgm\twhole\tblank
+      scan3.pgm\twhole\tprint 36x64+12+10
+      scan4.pgm\twhole\tblank
+      scan5.pgm\twhole\tprint 50x92+24+8
+
+      """
+    expect run_with_decisions(scans, lines) == CommandResult {
+      stdout: """
+        scan2.pgm\twhole\tblank\t-\tdropped: as decided
+        scan4.pgm\twhole\tblank\t-\tdropped: as decided
+        4 cropped, 2 blank, 0 doubtful, 0 unreadable, 0 skipped
+
+        """,
+    }
+
+    expect crop_notes() == [
+      "0001a.pgm\t96x51+4+4 at 0,0 on 97x51",
+      "0001b.pgm\t96x51+100+4 at 1,0 on 97x51",
+      "0003.pgm\t48x76+6+4 at 0,0 on 48x76",
+      "0005.pgm\t62x104+18+2 at 0,0 on 62x104",
+    ]
+  })
+}
