@@ -10,7 +10,7 @@
 1. The ink counts and the crop rectangles are exactly those of the plain version.
 2. A crop never cuts through anything that was classified as print, pale or dark.
 3. Every pixel that's kept has the value that it had in the scan.
-4. A doubtful sheet is always kept, byte for byte, ignored pixels too.
+4. A doubtful sheet is always listed and kept, byte for byte, ignored pixels too.
 5. A page is dropped only if it was judged or decided blank, and is always listed.
 6. Facing pages come out the same size, with matching margins.
 7. The scans are never changed, and no earlier output is overwritten.
@@ -46,8 +46,8 @@ what's left of a sheet once its ignored pixels are cut off. That gives its size,
   twentieth of its page can't be told from print if, past the outermost gap, one of its lines has over
   two gaps more black pixels than a line further out. The gap of fringe that a frame also leaves out
   isn't part of the shadow here.
-- Outside the frame, print of any size counts as shadow if it comes within a gap or two of one. It's
-  cropped off, and a page with nothing else is dropped as blank.
+- Outside the frame, print of any size counts as shadow if it comes within a gap or two of one. Unless
+  it makes a deep shadow's black grow, it's cropped off, and a page with nothing else is dropped as blank.
 - The fold is in the middle fifth of a double page. A wide single page with a clean middle is split
   there too, unless `--sheets single` or a decision says otherwise. Ink that runs along the fold for
   a quarter of the sheet's height is the binding's shadow, so a narrow picture there that's nearly as
