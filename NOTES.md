@@ -38,7 +38,8 @@ what's left of a sheet once its ignored pixels are cut off. That gives its size,
 - The paper's shade is the one that a tenth of the sheet reaches. It's unclear, and the sheet is
   doubtful, if over a third of a printed page's frame is faint pixels that are outside its print.
 - Specks inside a crop stay, as every pixel there does. A sheet is doubtful if a printed page's frame
-  has more ink outside its print than 100 of the largest specks. Ink in the margin counts too.
+  has more ink outside its print than 100 of the largest specks. That includes ink that its crop's
+  margin would keep.
 - Shadow is ink that comes in from an edge, no further than a quarter of the page, and never grows
   much on the way. A plain black bar that's printed to the edge counts as shadow. So does
   a black tab with only small white type, which takes at most two gaps out of each of its lines.
@@ -47,7 +48,8 @@ what's left of a sheet once its ignored pixels are cut off. That gives its size,
   two gaps more black pixels than a line further out. The gap of fringe that a frame also leaves out
   isn't part of the shadow here.
 - Outside the frame, print of any size counts as shadow if it comes within a gap or two of one. Unless
-  it makes a deep shadow's black grow, it's cropped off, and a page with nothing else is dropped as blank.
+  it makes a deep shadow's black grow, it's cropped off, and a page with nothing else is dropped as
+  blank.
 - The fold is in the middle fifth of a double page. A wide single page with a clean middle is split
   there too, unless `--sheets single` or a decision says otherwise. Ink that runs along the fold for
   a quarter of the sheet's height is the binding's shadow, so a narrow picture there that's nearly as

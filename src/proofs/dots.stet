@@ -51,6 +51,8 @@ pub proof fn strips_add_up(dots: Dots, outer: Rect, inner: Rect) {
 
   (left, right) = (outer.columns.start, outer.columns.end)
   (top, bottom) = (inner.rows.start, inner.rows.end)
+
+  // Cut off the strips above and below, and then those at the sides of what's between them.
   box_splits_down(dots, left, right, outer.rows.start, top, outer.rows.end)
   box_splits_down(dots, left, right, top, bottom, outer.rows.end)
   box_splits_across(dots, left, inner.columns.start, right, top, bottom)
