@@ -1276,3 +1276,183 @@ test "fold, blank and print settle the doubts about print that would leave its p
     ]
   })
 }
+
+test "sheets are numbered and paired in the order of their names, in either case" with scenarios {
+  scenarios.run(main, autostart: false, () => {
+    write_file("in/scan10.PGM", printed(40, [Rect(18, 40, 3, 4)]))
+    write_file("in/scan9.pgm", printed(40, [Rect(10, 10, 20, 8)]))
+    for name in ["scan8.pgm", "scan100.pgm"] { write_file("in/{name}", printed(40, [full_block])) }
+    for name in ["scan.pgm", "scan 11.pgm"] { write_file("in/{name}", printed(40, [])) }
+    expect run_command("--margin 6 --first-page left in out") == CommandResult {
+      stdout: """
+        scan 11.pgm\twhole\tblank\t-\tdropped
+        scan.pgm\twhole\tblank\t-\tdropped
+        scan10.PGM\twhole\tdoubtful\t0005.pgm\tkept whole: a page has only small marks
+        3 cropped, 2 blank, 1 doubtful, 0 unreadable, 0 skipped
+
+        """,
+    }
+
+    expect crop_notes() == [3, 4, 6].map(n => "000{n}.pgm\t32x42+4+4 at 0,0 on 32x42")
+    expect read_file_bytes("out/0005.pgm") == read_file_bytes("in/scan10.PGM")
+  })
+}
+
+test "--sheets double splits a tall sheet at its binding, or doubts it" with scenarios {
+  scenarios.run(main, autostart: false, () => {
+    scans = [
+      small_scan(100, 120, [(Rect(48, 0, 4, 120), 35), (Rect(64, 20, 24, 60), 35)], 120),
+      small_scan(100, 120, [(Rect(10, 20, 80, 30), 35)], 120),
+    ]
+
+    expect run_with_decisions(scans, "", "--sheets double") == CommandResult {
+      stdout: """
+        scan1.pgm\tleft\tblank\t-\tdropped
+        scan2.pgm\twhole\tdoubtful\t0002.pgm\tkept whole: it's taken for a double page, but has no clear fold
+        1 cropped, 1 blank, 1 doubtful, 0 unreadable, 0 skipped
+
+        """,
+    }
+
+    expect crop_notes() == ["0001b.pgm\t36x72+58+14 at 0,0 on 36x72"]
+    expect read_file_bytes("out/0002.pgm") == scans[1]
+  })
+}
+
+test "--sheets single keeps a wide page in one piece, and --speck is exact" with scenarios {
+  scenarios.run(main, autostart: false, () => {
+    scans = [
+      printed(80, [full_block, Rect(50, 10, 20, 30)]),
+      printed(40, [Rect(18, 40, 3, 4)]),
+      printed(40, [Rect(18, 40, 3, 4), Rect(21, 40, 1, 1)]),
+    ]
+
+    expect run_with_decisions(scans, "", "--sheets single --speck 12") == CommandResult {
+      stdout: """
+        scan2.pgm\twhole\tblank\t-\tdropped
+        scan3.pgm\twhole\tdoubtful\t0003.pgm\tkept whole: a page has only small marks
+        1 cropped, 1 blank, 1 doubtful, 0 unreadable, 0 skipped
+
+        """,
+    }
+
+    expect crop_notes() == ["0001.pgm\t72x42+4+4 at 0,0 on 72x42"]
+    expect read_file_bytes("out/0003.pgm") == scans[2]
+  })
+}
+
+test "an empty page is blank down to half of white, and up to 100 specks" with scenarios {
+  scenarios.run(main, autostart: false, () => {
+    dots = List.filled_by(101, k => (Rect(10 + k % 14 * 6, 14 + k / 14 * 8, 2, 1), u8(35)))
+    scans = [
+      small_scan(40, 63, []),
+      small_scan(40, 64, []),
+      small_scan(100, 120, dots, 120),
+      small_scan(100, 120, dots[..100], 120),
+    ]
+
+    expect run_with_decisions(scans, "") == CommandResult {
+      stdout: """
+        scan1.pgm\twhole\tdoubtful\t0001.pgm\tkept whole: the paper is too dark
+        scan2.pgm\twhole\tblank\t-\tdropped
+        scan3.pgm\twhole\tdoubtful\t0003.pgm\tkept whole: a page has too many specks to be called blank
+        scan4.pgm\twhole\tblank\t-\tdropped
+        0 cropped, 2 blank, 2 doubtful, 0 unreadable, 0 skipped
+
+        """,
+    }
+
+    expect read_file_bytes("out/0001.pgm") == scans[0]
+    expect read_file_bytes("out/0003.pgm") == scans[2]
+  })
+}
+
+test "each kind of damage has its note, and a second run leaves the first one's pages"
+    with scenarios {
+  scenarios.run(main, autostart: false, () => {
+    sound = printed(40, [full_block])
+    scans = [
+      copy sound[..sound.size - 1],
+      concat([sound, "x"]),
+      concat(["P5\n1 1\n65535\nxx"]),
+      concat(["P5\n0 1\n127\n"]),
+      concat(["P5 # sheet 5", sound[2..]]),
+    ]
+
+    expect run_with_decisions(scans, "") == CommandResult {
+      exit_code: 1,
+      stdout: """
+        scan1.pgm\twhole\tunreadable\t-\tit's cut short
+        scan2.pgm\twhole\tunreadable\t-\tthere are more bytes after its pixels
+        scan3.pgm\twhole\tunreadable\t-\tit has more than 8 bits to a pixel
+        scan4.pgm\twhole\tunreadable\t-\tits header is damaged
+        1 cropped, 0 blank, 0 doubtful, 4 unreadable, 0 skipped
+
+        """,
+    }
+
+    expect crop_notes() == ["0005.pgm\t32x42+4+4 at 0,0 on 32x42"]
+    written = (report_text(), read_file_bytes("out/0005.pgm"))
+    expect run_command("--margin 6 in out") == refusal("\"out\": the folder isn't empty")
+    expect (report_text(), read_file_bytes("out/0005.pgm")) == written
+  })
+}
+
+test "print that just fills the size is cropped, and a pixel more is kept whole" with scenarios {
+  scenarios.run(main, autostart: false, () => {
+    scans = [
+      printed(40, [Rect(10, 10, 20, 29)]),
+      printed(40, [full_block]),
+      printed(40, [Rect(10, 10, 20, 8)]),
+      printed(80, [Rect(10, 10, 20, 8), Rect(50, 10, 21, 8)]),
+    ]
+
+    note = "kept whole: a page's print is larger than the page size"
+    expect run_with_size(scans, "20x29") == CommandResult {
+      stdout: """
+        scan2.pgm\twhole\tdoubtful\t0002.pgm\t{note}
+        scan4.pgm\twhole\tdoubtful\t0004.pgm\t{note}
+        2 cropped, 0 blank, 2 doubtful, 0 unreadable, 0 skipped
+
+        """,
+    }
+
+    expect crop_notes() == [1, 3].map(n => "000{n}.pgm\t20x29+10+10 at 0,0 on 20x29")
+    expect read_file_bytes("out/0002.pgm") == scans[1]
+    expect read_file_bytes("out/0004.pgm") == scans[3]
+  })
+}
+
+test "an unclear fold is settled only by fold, or by dropping both halves" with scenarios {
+  scenarios.run(main, autostart: false, () => {
+    scans = List.filled(4, contents_spread())
+    lines = """
+      scan1.pgm\tleft\tprint 85x39+10+10
+      scan1.pgm\tright\tprint 85x39+105+10
+      scan2.pgm\tleft\tprint 85x39+10+10
+      scan2.pgm\tright\tblank
+      scan3.pgm\tleft\tblank
+      scan3.pgm\tright\tblank
+      scan4.pgm\tleft\tprint 85x39+10+10
+      scan4.pgm\tright\tprint 85x39+105+10
+      scan4.pgm\twhole\tfold 100
+
+      """
+    note = "kept whole: it's taken for a double page, but has no clear fold"
+    expect run_with_decisions(scans, lines) == CommandResult {
+      stdout: """
+        scan1.pgm\twhole\tdoubtful\t0001.pgm\t{note}
+        scan2.pgm\twhole\tdoubtful\t0002.pgm\t{note}
+        scan3.pgm\tleft\tblank\t-\tdropped: as decided
+        scan3.pgm\tright\tblank\t-\tdropped: as decided
+        2 cropped, 2 blank, 2 doubtful, 0 unreadable, 0 skipped
+
+        """,
+    }
+
+    expect crop_notes()
+      == ["0004a.pgm\t96x51+4+4 at 0,0 on 97x51", "0004b.pgm\t96x51+100+4 at 1,0 on 97x51"]
+    expect read_file_bytes("out/0001.pgm") == scans[0]
+    expect read_file_bytes("out/0002.pgm") == scans[1]
+  })
+}
