@@ -9,14 +9,15 @@ import ./decisions { Decisions }
 import ./early_sync
 import ./geometry { Span }
 import ./layout { PageSize }
-import ./sampling { paper_shade }
 import ./pgm
-import ./plan { Fate, Neighbor, Outcome, Part, has_too_large_page, have_one_size, outcomes }
+import ./plan { Fate, Neighbor, Outcome, has_too_large_page, have_one_size, outcomes }
 import ./render { placed_page, write_page }
 import ./report { Entry, Skip }
+import ./sampling { paper_shade }
 import ./saving
 import ./scan { Disturbed, Scan }
-import ./survey { Verdict, judge }
+import ./survey { judge }
+import ./verdict { Part, Verdict }
 
 // How many pages a sheet has. With `auto`, one that's wider than it's tall has two.
 pub type Sheets = auto | single | double
@@ -64,7 +65,7 @@ fn Job.has_two_pages(self, name: Str) -> Bool {
 
 type Reading = in_pieces | whole
 
-type Sheet = judged(scan: Scan, paper: u8, verdict: Verdict) | unreadable(reason: Text)
+type Examined = judged(scan: Scan, paper: u8, verdict: Verdict) | unreadable(reason: Text)
 
 fn load(path: Path, reading: Reading) -> Scan {
   if reading == :in_pieces and take Scan.open(path) is some(scan) { return scan }
@@ -72,7 +73,7 @@ fn load(path: Path, reading: Reading) -> Scan {
 }
 
 // `is_double` is what the sheet was taken for when the book's pages were paired.
-fn Job.examine(self, name: Str, is_double: Bool, reading: Reading) -> Sheet {
+fn Job.examine(self, name: Str, is_double: Bool, reading: Reading) -> Examined {
   // A sheet isn't trimmed as anything else, since the pairs after it would be wrong without a word.
   claim if succeeds and result is :judged(scan, _, _) {
     @is_double(name, scan.header.width, scan.header.height) == is_double
@@ -107,7 +108,7 @@ fn Job.examine(self, name: Str, is_double: Bool, reading: Reading) -> Sheet {
   :judged(scan, paper, verdict)
 }
 
-fn neighbor_of(sheets: [Sheet], at: Int) -> Neighbor {
+fn neighbor_of(sheets: [Examined], at: Int) -> Neighbor {
   if sheets.get(at - 1) is some(:judged(_, _, :single(page))) { return :on_left(page) }
   if sheets.get(at + 1) is some(:judged(_, _, :single(page))) { return :on_right(page) }
   :nobody
@@ -115,7 +116,7 @@ fn neighbor_of(sheets: [Sheet], at: Int) -> Neighbor {
 
 // Two printed single pages that share an opening get one size, though each is planned by itself.
 // That leaves out a sheet that's kept whole for the size of its print.
-pub proof fn facing_sheets_match(sheets: [Sheet], margin: u16, size: PageSize?) {
+pub proof fn facing_sheets_match(sheets: [Examined], margin: u16, size: PageSize?) {
   require sheets.size == 2
 
   claim if sheets[0] is :judged(_, _, left)
@@ -200,7 +201,7 @@ fn Job.write_sheet(
   self,
   names: [Text],
   index: Size,
-  examined: Sheet,
+  examined: Examined,
   neighbor: Neighbor,
 ) -> List<Entry> {
   require index < names.size
@@ -243,7 +244,7 @@ fn Job.write_sheet(
   }
 }
 
-fn Job.write_opening(self, names: [Text], opening: Span, sheets: [Sheet]) -> List<Entry> {
+fn Job.write_opening(self, names: [Text], opening: Span, sheets: [Examined]) -> List<Entry> {
   require 0 <= opening.start, opening.end == opening.start + sheets.size <= names.size
   claim if succeeds { covers_sheets(result, names, opening) }
 

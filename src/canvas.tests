@@ -2,12 +2,13 @@
 import ./decisions { Decided }
 import ./geometry { Rect }
 import ./ink { Ink, Inks }
-import ./sampling { paper_shade }
 import ./pgm { Image, Side }
 import ./plain
+import ./sampling { paper_shade }
 import ./scan { Scan }
 import ./shades { Shades }
-import ./survey { Verdict, judge }
+import ./survey { judge }
+import ./verdict { Verdict }
 
 pub const paper: u8 = 240
 pub const black: u8 = 20

@@ -3,7 +3,7 @@
 import system
 import ./fold { halves }
 import ./geometry { Rect, Span }
-import ./plan { Part }
+import ./verdict { Part }
 
 type Number = Int where 0 <= it <= 2_147_483_647
 

@@ -1,7 +1,7 @@
 // Decides what's cropped from each page, so that margins are the same all through the book and
 // facing pages match.
 import ./geometry { Rect, Span }
-import ./survey { Content }
+import ./verdict { Content }
 
 // Where an output page lies on its sheet. The page is all of `window`. The pixels in `crop` come
 // from the scan, and the rest of the window, which is in shadow or off the sheet, is plain paper.

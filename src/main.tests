@@ -10,7 +10,7 @@ import ./deciding { any_decided, any_ignored, lines_for }
 import ./decisions { Decided, Ignored }
 import ./geometry { Rect }
 import ./plain
-import ./survey { Page, Verdict }
+import ./verdict { Page, Verdict }
 
 fn sheet(width: Int, blocks: [Rect]) -> List<u8> {
   var scan = Canvas(width, 100)

@@ -6,7 +6,7 @@ import ./ink { Profile }
 import ./layout { PageSize }
 import ./marks { Print, Scale }
 import ./pgm { Image }
-import ./survey { Content, Doubt, Page, Verdict }
+import ./verdict { Content, Doubt, Page, Verdict }
 
 // An image's ink is the pixels that are darker than `level`.
 pub data Ink { image: Image, level: u8 }

@@ -1,13 +1,7 @@
 // Decides what becomes of each page of a judged sheet.
 import ./geometry { Span }
 import ./layout { PageSize, Placement, place_alone, place_facing }
-import ./survey { Doubt, Page, Verdict }
-
-pub table Part | suffix: Str {
-  whole        | ""
-  left         | "a"
-  right        | "b"
-}
+import ./verdict { Doubt, Page, Part, Verdict }
 
 // Why a page counts as blank.
 pub type Ground = judged | decided

@@ -5,7 +5,7 @@ import ./decisions { Decided, Ignored }
 import ./geometry { Rect }
 import ./pgm { Image }
 import ./plain
-import ./survey { Content }
+import ./verdict { Content }
 
 const wide = Page.printed(Content { frame: Rect(0, 0, 100, 100), print: Rect(10, 20, 80, 30) })
 const tall = Page.printed(Content { frame: Rect(0, 0, 100, 100), print: Rect(30, 10, 20, 70) })

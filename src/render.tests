@@ -3,7 +3,7 @@ import system { FakeDisk }
 import ./geometry { Rect }
 import ./layout { place_alone }
 import ./saving
-import ./survey { Content }
+import ./verdict { Content }
 
 with Fs, Disk, FileInfo, FileControl = FakeDisk.new()
 

@@ -4,7 +4,8 @@ part proofs/report
 import printf
 import ./geometry { Rect }
 import ./layout { Placement }
-import ./plan { Fate, Part }
+import ./plan { Fate }
+import ./verdict { Part }
 
 // Why a name isn't a scan's.
 pub table Skip | message: Str {

@@ -1,5 +1,5 @@
 import ./layout { place_alone }
-import ./survey { Content }
+import ./verdict { Content }
 
 fn sample() -> List<Entry> {
   placed = place_alone(Content { frame: Rect(10, 10, 80, 80), print: Rect(15, 30, 40, 20) }, 8)
