@@ -4,12 +4,6 @@ import ./scan { Scan }
 
 const samples_across = 64
 
-// Ink is a quarter darker than the paper.
-pub fn ink_level(shade: u8) -> u8 { shade - shade / 4 }
-
-// Black is darker than half of the paper's shade.
-pub fn black_level(shade: u8) -> u8 { shade - shade / 2 }
-
 fn sampled_lines(lines: Span) -> List<Int> {
   if lines.size() <= 0 { return [] }
   List.filled_by(

@@ -5,11 +5,12 @@ import ./dots { Dots, strips_add_up }
 import ./fold { find_fold, halves }
 import ./geometry { Rect, Span }
 import ./ink { Ink }
+import ./levels { black_shades, faint_shades, ink_shades, is_too_dark, light_shades }
 import ./marks {
   Scale, add_pale_print, find_print, has_no_print, holds_all_print, holds_inner_print,
 }
+import ./pgm { Header }
 import ./reading { dots_in, read_inks }
-import ./sampling { black_level, ink_level }
 import ./scan { Scan }
 import ./shades { Shades }
 import ./shadow { find_frame, has_print_in_shadow }
@@ -19,35 +20,73 @@ import ./verdict { Content, Doubt, Page, Part, Verdict }
 // More ink than this many of the largest specks may be dotted lines or a light picture.
 const max_specks_lost = 100
 
-// Returns the faint shades, which are more than an eighth darker than the paper. The light ones,
-// which are more than an eighth lighter, follow them if a pixel can be that light.
-fn pale_shades(paper: u8) -> List<Shades> {
-  claim 1 <= result.size <= 2
-  claim every pixel: u8 { result[0].has(pixel) == (8 * Int(pixel) < 7 * Int(paper)) }
-  claim every pixel: u8 {
-    (result.size == 2 and result[1].has(pixel)) == (8 * Int(pixel) > 9 * Int(paper))
-  }
-
-  (faint, light) = (Shades.darker_than(paper - paper / 8), Int(paper) + paper / 8)
-  if light < 255 { [faint, :lighter_than(u8(light))] } else { [faint] }
-}
-
 // The part of a scan that isn't ignored, which lies at `place` on it. Positions here are counted
 // from that part's own corner, but those in a decision or a page are the full scan's.
-// `pale_inks` has the faint pixels, and then the light ones if there can be any.
-type Sheet { place: Rect, scale: Scale, ink: Ink, black: Ink, pale_inks: List<Ink> }
+// `light` is none if the paper is too bright for anything to be.
+type Sheet { place: Rect, scale: Scale, ink: Ink, black: Ink, faint: Ink, light: Ink? }
+
+// The same, as the plain counts see it.
+pub spec data SheetDots { place: Rect, scale: Scale, ink: Dots, faint: Dots, light: Dots? }
+
+spec fn Sheet.dots(self) -> SheetDots {
+  SheetDots {
+    place: @place,
+    scale: @scale,
+    ink: @ink.dots(),
+    faint: @faint.dots(),
+    light: @light.map(light => light.dots()),
+  }
+}
+
+// What lies at `place` on the scan whose bytes are `file`.
+pub spec fn dots_on(file: [u8], header: Header, place: Rect, paper: u8, scale: Scale) -> SheetDots {
+  require header.size <= file.size
+
+  SheetDots {
+    place,
+    scale,
+    ink: dots_in(file, header, place, ink_shades(paper)),
+    faint: dots_in(file, header, place, faint_shades(paper)),
+    light: light_shades(paper).map(shades => dots_in(file, header, place, shades)),
+  }
+}
+
+fn remove_kind(edit inks: List<Ink>, shades: Shades) -> Ink {
+  inks.remove(inks.find_where(ink => ink.shades == shades) else panic("each kind was read"))
+}
+
+// Gets every kind of ink from one reading of the scan.
+fn Sheet.read(scan: Scan, place: Rect, paper: u8, scale: Scale) -> Sheet {
+  claim if succeeds { result.place == place }
+  claim every contents: List<u8> {
+    if succeeds and scan.holds(contents) {
+      result.dots() == dots_on(contents, scan.header, place, paper, scale)
+    }
+  }
+
+  var kinds: List<Shades> = [ink_shades(paper), black_shades(paper), faint_shades(paper)]
+  if light_shades(paper) is some(light) { kinds.push(light) }
+
+  var inks = read_inks(scan, place, kinds)
+  Sheet {
+    place,
+    scale,
+    ink: remove_kind(edit inks, ink_shades(paper)),
+    black: remove_kind(edit inks, black_shades(paper)),
+    faint: remove_kind(edit inks, faint_shades(paper)),
+    light: if light_shades(paper) is some(light) { remove_kind(edit inks, light) } else { none },
+  }
+}
 
 fn Sheet.bounds(self) -> Rect { Rect(0, 0, @place.width(), @place.height()) }
 
 fn Sheet.on_scan(self, area: Rect) -> Rect { area.moved(@place.columns.start, @place.rows.start) }
 
-spec fn Sheet.pale_dots(self) -> List<Dots> { @pale_inks.map(ink => ink.dots()) }
-
 // Looks for what's lighter than the paper, such as white letters on a gray cover. No shadow is
 // light, so this looks outside the frame too, short of the sliver of white that a scanner may leave
 // at the sheet's edge.
 fn Sheet.has_light_marks(self, area: Rect, frame: Rect, gutter: Span?) -> Bool {
-  light = @pale_inks.get(1) else return false
+  light = @light else return false
   page = Rect { ..area, columns: area.columns.hull(gutter else area.columns) }
   searched = frame.hull(page.overlap(@bounds().grown(-@scale.gap)))
   light.count(searched) > @scale.speck
@@ -61,13 +100,12 @@ fn Sheet.clear_frame(self, ink: Ink, area: Rect, gutter: Span?) -> Rect {
 
 // A blank page is dropped, so it has to pass a second, closer look.
 fn Sheet.confirm_blank(self, area: Rect, gutter: Span?) {
-  ink = @pale_inks[0]
-  frame = @clear_frame(ink, area, gutter) catch _ { fail Doubt.faint_marks }
-  if find_print(ink, frame, @scale) is not none or @has_light_marks(area, frame, gutter) {
+  frame = @clear_frame(@faint, area, gutter) catch _ { fail Doubt.faint_marks }
+  if find_print(@faint, frame, @scale) is not none or @has_light_marks(area, frame, gutter) {
     fail Doubt.faint_marks
   }
 
-  if ink.count(frame) > max_specks_lost * @scale.speck { fail Doubt.many_specks }
+  if @faint.count(frame) > max_specks_lost * @scale.speck { fail Doubt.many_specks }
 }
 
 // Returns the ink that's in the frame and outside the print.
@@ -83,28 +121,32 @@ fn count_left_out(ink: Ink, frame: Rect, print: Rect) -> Int {
 // What a crop leaves out of a page is lost, so it has to look like bare paper.
 fn Sheet.confirm_print(self, frame: Rect, print: Rect) {
   claim if succeeds {
-    is_bare_around(print, frame, @ink.dots(), @pale_inks[0].dots(), @scale)
+    is_bare_around(print, frame, @ink.dots(), @faint.dots(), @scale)
   }
 
   // If white boxes were taken for the paper, the tint around them is faint.
-  if 3 * count_left_out(@pale_inks[0], frame, print) > frame.width() * frame.height() {
+  if 3 * count_left_out(@faint, frame, print) > frame.width() * frame.height() {
     fail Doubt.unclear_paper
   }
 
   if count_left_out(@ink, frame, print) > max_specks_lost * @scale.speck { fail Doubt.lost_specks }
 }
 
+spec fn SheetDots.off_scan(self, area: Rect) -> Rect {
+  area.moved(-@place.columns.start, -@place.rows.start)
+}
+
 // The print of a page that has some is the smallest box around all the dark marks in its frame, and
-// all the pale ones that stay a gap inside it. The dots are those that lie at `place` on the scan.
-pub spec fn has_its_print(page: Page, place: Rect, dark: Dots, pale: [Dots], scale: Scale) -> Bool {
+// all the faint and light ones that stay a gap inside it.
+pub spec fn has_its_print(page: Page, sheet: SheetDots) -> Bool {
   if page is :printed(content) {
-    (x, y) = (-place.columns.start, -place.rows.start)
-    (frame, print) = (content.frame.moved(x, y), content.print.moved(x, y))
-    inner = frame.grown(-scale.gap)
+    (frame, print) = (sheet.off_scan(content.frame), sheet.off_scan(content.print))
+    (inner, scale) = (frame.grown(-sheet.scale.gap), sheet.scale)
     every box: Rect {
       box.contains(print)
-        == (holds_all_print(box, dark, frame, scale)
-          and every dots in pale { holds_inner_print(box, dots, frame, inner, scale) })
+        == (holds_all_print(box, sheet.ink, frame, scale)
+          and holds_inner_print(box, sheet.faint, frame, inner, scale)
+          and if sheet.light is some(light) { holds_inner_print(box, light, frame, inner, scale) })
     }
   }
 }
@@ -117,25 +159,20 @@ spec fn is_bare_around(print: Rect, frame: Rect, dark: Dots, faint: Dots, scale:
     and 3 * (faint.total(frame) - faint.total(print)) <= frame.width() * frame.height()
 }
 
-spec fn leaves_little_out(page: Page, place: Rect, dark: Dots, pale: [Dots], scale: Scale) -> Bool {
+spec fn leaves_little_out(page: Page, sheet: SheetDots) -> Bool {
   :printed(content) = page else return true
-  (x, y) = (-place.columns.start, -place.rows.start)
-  pale.first() is some(faint)
-    and is_bare_around(content.print.moved(x, y), content.frame.moved(x, y), dark, faint, scale)
+  (frame, print) = (sheet.off_scan(content.frame), sheet.off_scan(content.print))
+  is_bare_around(print, frame, sheet.ink, sheet.faint, sheet.scale)
 }
 
 pub spec fn unsettled_pages_have_their_print(
   verdict: Verdict,
   decided: Decided,
-  place: Rect,
-  dark: Dots,
-  pale: [Dots],
-  scale: Scale,
+  sheet: SheetDots,
 ) -> Bool {
   every part in Part.all {
     if decided.choice(part) is none and verdict.page(part) is some(page) {
-      has_its_print(page, place, dark, pale, scale)
-        and leaves_little_out(page, place, dark, pale, scale)
+      has_its_print(page, sheet) and leaves_little_out(page, sheet)
     }
   }
 }
@@ -162,13 +199,8 @@ pub spec fn follows_decisions(verdict: Verdict, decided: Decided, place: Rect) -
 fn Sheet.judge_page(self, area: Rect, gutter: Span?) -> Page {
   claim if succeeds { result is not :decided_blank }
   claim if succeeds and result is :printed(content) { @on_scan(area).contains(content.frame) }
-  claim if succeeds {
-    has_its_print(result, @place, @ink.dots(), @pale_dots(), @scale)
-  }
-
-  claim if succeeds {
-    leaves_little_out(result, @place, @ink.dots(), @pale_dots(), @scale)
-  }
+  claim if succeeds { has_its_print(result, @dots()) }
+  claim if succeeds { leaves_little_out(result, @dots()) }
 
   // A blank page has no print in its frame.
   claim if succeeds and result is :blank {
@@ -186,11 +218,10 @@ fn Sheet.judge_page(self, area: Rect, gutter: Span?) -> Page {
   // Print that comes this close may go on under the shadow or across the fold.
   if not frame.contains(print.box.grown(@scale.gap)) { fail Doubt.print_at_edge }
   if not print.has_large_mark { fail Doubt.small_marks }
-  if has_faint_stray_print(@ink, @pale_inks[0], area, frame, gutter, @scale) {
-    fail Doubt.print_at_edge
-  }
+  if has_faint_stray_print(@ink, @faint, area, frame, gutter, @scale) { fail Doubt.print_at_edge }
 
-  for pale in @pale_inks { print = add_pale_print(print, pale, frame, @scale) }
+  print = add_pale_print(print, @faint, frame, @scale)
+  if @light is some(light) { print = add_pale_print(print, light, frame, @scale) }
   @confirm_print(frame, print.box)
   :printed(Content { frame: @on_scan(frame), print: @on_scan(print.box) })
 }
@@ -228,9 +259,7 @@ fn Sheet.verdict(self, is_double: Bool, decided: Decided) -> Verdict {
   }
 
   claim if succeeds { follows_decisions(result, decided, @place) }
-  claim if succeeds {
-    unsettled_pages_have_their_print(result, decided, @place, @ink.dots(), @pale_dots(), @scale)
-  }
+  claim if succeeds { unsettled_pages_have_their_print(result, decided, @dots()) }
 
   // No page is called blank without being looked at or decided.
   claim if succeeds and result is :single(page) { Sheet.page returned page }
@@ -268,16 +297,8 @@ pub fn judge(scan: Scan, paper: u8, is_double: Bool, speck: u32?, decided: Decid
   claim every contents: List<u8> {
     if succeeds and scan.holds(contents) {
       area = decided.area(scan.header.bounds())
-      dark = dots_in(contents, scan.header, area, :darker_than(ink_level(paper)))
-      pale = pale_shades(paper).map(shades => dots_in(contents, scan.header, area, shades))
-      unsettled_pages_have_their_print(
-        result,
-        decided,
-        area,
-        dark,
-        pale,
-        scale_of(area, is_double, speck),
-      )
+      dots = dots_on(contents, scan.header, area, paper, scale_of(area, is_double, speck))
+      unsettled_pages_have_their_print(result, decided, dots)
     }
   }
 
@@ -291,17 +312,11 @@ pub fn judge(scan: Scan, paper: u8, is_double: Bool, speck: u32?, decided: Decid
   // This needs no fold.
   if is_double and decided.drops_both_halves() { return :double(:decided_blank, :decided_blank) }
 
-  header = scan.header
-  if 2 * Int(paper) < header.white and not decided.settles_every_page() {
+  if is_too_dark(paper, scan.header.white) and not decided.settles_every_page() {
     return :doubtful(:too_dark)
   }
 
-  area = decided.area(header.bounds())
-  scale = scale_of(area, is_double, speck)
-  dark_shades: List<Shades> = [:darker_than(ink_level(paper)), :darker_than(black_level(paper))]
-  var inks = read_inks(scan, area, dark_shades + pale_shades(paper))
-  ink = inks.remove(0)
-  black = inks.remove(0)
-  sheet = Sheet { place: area, scale, ink, black, pale_inks: inks }
+  area = decided.area(scan.header.bounds())
+  sheet = Sheet.read(scan, area, paper, scale_of(area, is_double, speck))
   sheet.verdict(is_double, decided) catch Doubt(doubt) { :doubtful(doubt) }
 }
