@@ -93,3 +93,18 @@ pub fn halves(sheet: Rect, fold: Span) -> (Rect, Rect) {
     Rect { ..sheet, columns: Span { start: fold.end, end: sheet.columns.end } },
   )
 }
+
+// The area that a page takes up on its sheet, and the fold beside it if it's half of a double one.
+pub data Region { area: Rect, fold: Span? = none }
+
+// Returns the columns within a gap of the fold. A mark that lies across the fold has ink there,
+// even if the fold has no columns.
+pub fn Region.gutter(self, gap: Gap) -> Span? { @fold?.grown(gap) }
+
+pub fn Region.with_fold(self) -> Rect { widened(@area, @fold) }
+
+pub fn Region.with_gutter(self, gap: Gap) -> Rect { widened(@area, @gutter(gap)) }
+
+fn widened(area: Rect, columns: Span?) -> Rect {
+  Rect { ..area, columns: area.columns.hull(columns else area.columns) }
+}

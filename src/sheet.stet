@@ -1,7 +1,7 @@
 // Judges what's on a sheet from its pixels alone: where its fold is, and whether each page is
 // blank, printed or in doubt.
 import ./dots { strips_add_up }
-import ./fold { find_fold }
+import ./fold { Region, find_fold }
 import ./geometry { Rect, Span }
 import ./ink { Ink }
 import ./levels { black_shades, faint_shades, ink_shades, light_shades }
@@ -75,23 +75,23 @@ pub fn Sheet.on_scan(self, area: Rect) -> Rect {
 // Looks for what's lighter than the paper, such as white letters on a gray cover. No shadow is
 // light, so this looks outside the frame too, short of the sliver of white that a scanner may leave
 // at the sheet's edge.
-fn Sheet.has_light_marks(self, area: Rect, frame: Rect, gutter: Span?) -> Bool {
+fn Sheet.has_light_marks(self, region: Region, frame: Rect) -> Bool {
   light = @light else return false
-  page = Rect { ..area, columns: area.columns.hull(gutter else area.columns) }
+  page = region.with_gutter(@scale.gap)
   searched = frame.hull(page.overlap(@bounds().grown(-@scale.gap)))
   light.count(searched) > @scale.speck
 }
 
-fn Sheet.clear_frame(self, ink: Ink, area: Rect, gutter: Span?) -> Rect {
-  frame = find_frame(ink, area, @scale.gap) else fail Doubt.unclear_shadow
-  if has_stray_print(ink, area, frame, gutter, @scale) { fail Doubt.print_at_edge }
+fn Sheet.clear_frame(self, ink: Ink, region: Region) -> Rect {
+  frame = find_frame(ink, region.area, @scale.gap) else fail Doubt.unclear_shadow
+  if has_stray_print(ink, region, frame, @scale) { fail Doubt.print_at_edge }
   frame
 }
 
 // A blank page is dropped, so it has to pass a second, closer look.
-fn Sheet.confirm_blank(self, area: Rect, gutter: Span?) {
-  frame = @clear_frame(@faint, area, gutter) catch _ { fail Doubt.faint_marks }
-  if find_print(@faint, frame, @scale) is not none or @has_light_marks(area, frame, gutter) {
+fn Sheet.confirm_blank(self, region: Region) {
+  frame = @clear_frame(@faint, region) catch _ { fail Doubt.faint_marks }
+  if find_print(@faint, frame, @scale) is not none or @has_light_marks(region, frame) {
     fail Doubt.faint_marks
   }
 
@@ -123,29 +123,33 @@ fn Sheet.confirm_print(self, frame: Rect, print: Rect) {
 }
 
 // Fails with a Doubt if the page can be neither dropped nor cropped.
-pub fn Sheet.judge_page(self, area: Rect, gutter: Span?) -> Page {
+pub fn Sheet.judge_page(self, region: Region) -> Page {
   claim if succeeds { result is not :decided_blank }
-  claim if succeeds and result is :printed(content) { @on_scan(area).contains(content.frame) }
+  claim if succeeds and result is :printed(content) {
+    @on_scan(region.area).contains(content.frame)
+  }
+
   claim if succeeds { has_its_print(result, @dots()) }
   claim if succeeds { leaves_little_out(result, @dots()) }
 
   // A blank page has no print in its frame.
   claim if succeeds and result is :blank {
-    find_frame(@ink, area, @scale.gap) is some(frame) and has_no_print(@ink.dots(), frame, @scale)
+    find_frame(@ink, region.area, @scale.gap) is some(frame)
+      and has_no_print(@ink.dots(), frame, @scale)
   }
 
-  frame = @clear_frame(@ink, area, gutter)
-  if has_print_in_shadow(@black, area, frame, @scale.gap) { fail Doubt.unclear_shadow }
+  frame = @clear_frame(@ink, region)
+  if has_print_in_shadow(@black, region.area, frame, @scale.gap) { fail Doubt.unclear_shadow }
 
   var print = find_print(@ink, frame, @scale) else {
-    @confirm_blank(area, gutter)
+    @confirm_blank(region)
     return :blank
   }
 
   // Print that comes this close may go on under the shadow or across the fold.
   if not frame.contains(print.box.grown(@scale.gap)) { fail Doubt.print_at_edge }
   if not print.has_large_mark { fail Doubt.small_marks }
-  if has_faint_stray_print(@ink, @faint, area, frame, gutter, @scale) { fail Doubt.print_at_edge }
+  if has_faint_stray_print(@ink, @faint, region, frame, @scale) { fail Doubt.print_at_edge }
 
   print = add_pale_print(print, @faint, frame, @scale)
   if @light is some(light) { print = add_pale_print(print, light, frame, @scale) }

@@ -10,11 +10,11 @@ fn dog_eared() -> Canvas {
   sheet
 }
 
+const whole_sheet = Region { area: Rect(0, 0, 120, 160) }
+const dog_eared_frame = Rect(30, 30, 83, 123)
+
 fn has_stray(sheet: Canvas) -> Bool {
-  has_stray_print(sheet.ink(), Rect(0, 0, 120, 160), Rect(30, 30, 83, 123), none, Scale {
-    gap: 4,
-    speck: 2,
-  })
+  has_stray_print(sheet.ink(), whole_sheet, dog_eared_frame, Scale { gap: 4, speck: 2 })
 }
 
 test "shadow, specks and print inside the frame aren't strays" {
@@ -41,15 +41,16 @@ test "matches the plain version" (seed: u32) {
   frame = Rect(rng.between(0, 25), rng.between(0, 25), 45, 45).overlap(page.grown(-rng.below(20)))
   scale = Scale { gap: rng.between(1, 6), speck: rng.below(30) }
   gutter: Span? = if rng.chance(0.5) { none } else { Span { start: rng.between(20, 35), end: 40 } }
-  expect has_stray_print(sheet.ink(), page, frame, gutter, scale)
+  region = Region { area: page, fold: gutter?.grown(-scale.gap) }
+  expect has_stray_print(sheet.ink(), region, frame, scale)
     == plain.has_stray_print(sheet.plain_ink(), page, frame, gutter, scale)
 }
 
 const faint_shade: u8 = 200
 
 fn has_faint_stray(sheet: Canvas, speck: Size = 2) -> Bool {
-  (page, frame) = (Rect(0, 0, 120, 160), Rect(30, 30, 83, 123))
-  has_faint_stray_print(sheet.ink(), sheet.ink(210), page, frame, none, Scale { gap: 4, speck })
+  scale = Scale { gap: 4, speck }
+  has_faint_stray_print(sheet.ink(), sheet.ink(210), whole_sheet, dog_eared_frame, scale)
 }
 
 test "a faint mark is a stray if it fills over a quarter of a cell, and is more than a speck" {
@@ -98,9 +99,10 @@ test "faint strays match the plain version" (seed: u32) {
   fold = Span { start: 40 - rng.below(2) * rng.below(12), end: 40 }
   (left, right) = halves(sheet.image().bounds(), fold)
   page = [left, right, sheet.image().bounds()][rng.below(3)]
-  gutter: Span? = if page.width() < 70 { fold.grown(scale.gap) } else { none }
+  region = Region { area: page, fold: if page.width() < 70 { fold } else { none } }
+  gutter = region.fold?.grown(scale.gap)
   frame = Rect(rng.below(25), rng.below(25), 45, 45).overlap(page.grown(-rng.below(4)))
-  expect has_faint_stray_print(sheet.ink(), sheet.ink(210), page, frame, gutter, scale)
+  expect has_faint_stray_print(sheet.ink(), sheet.ink(210), region, frame, scale)
     == plain.has_faint_stray_print(
       sheet.plain_ink(),
       sheet.plain_ink(210),

@@ -1,6 +1,6 @@
 // Gives a sheet its verdict. What the user decided comes first, and the rest is judged.
 import ./decisions { Choice, Decided }
-import ./fold { halves }
+import ./fold { Region, halves }
 import ./geometry { Rect, Span }
 import ./levels { is_too_dark }
 import ./marks { Scale }
@@ -11,17 +11,19 @@ import ./verdict_specs {
   dots_on, follows_decisions, is_as_decided, unsettled_pages_have_their_print,
 }
 
-fn page_of(sheet: Sheet, area: Rect, gutter: Span?, choice: Choice?) -> Page {
+fn page_of(sheet: Sheet, region: Region, choice: Choice?) -> Page {
   claim if succeeds { is_as_decided(result, choice) }
-  claim if succeeds and result is :printed(content) { sheet.on_scan(area).contains(content.frame) }
+  claim if succeeds and result is :printed(content) {
+    sheet.on_scan(region.area).contains(content.frame)
+  }
 
   // A page that no decision settles is judged.
-  claim if succeeds and choice is none { Sheet.judge_page(_, area, gutter) returned result }
+  claim if succeeds and choice is none { Sheet.judge_page(_, region) returned result }
 
   match choice {
-    none => sheet.judge_page(area, gutter)
+    none => sheet.judge_page(region)
     some(:blank) => :decided_blank
-    some(:print(print)) => :printed(Content { frame: sheet.on_scan(area), print })
+    some(:print(print)) => :printed(Content { frame: sheet.on_scan(region.area), print })
   }
 }
 
@@ -52,18 +54,16 @@ fn verdict_of(sheet: Sheet, is_double: Bool, decided: Decided) -> Verdict {
 
   bounds = sheet.bounds()
   if not is_double {
-    return :single(page_of(sheet, bounds, none, decided.choice(:whole)))
+    return :single(page_of(sheet, Region { area: bounds }, decided.choice(:whole)))
   }
 
   fold = fold_of(sheet, decided)
   (left, right) = halves(bounds, fold)
   if not decided.fits_halves(sheet.on_scan(left), sheet.on_scan(right)) { fail Doubt.misfit }
 
-  // A mark that lies across the fold has ink within a gap of it, even if the fold has no columns.
-  gutter = fold.grown(sheet.scale.gap)
   :double(
-    page_of(sheet, left, gutter, decided.choice(:left)),
-    page_of(sheet, right, gutter, decided.choice(:right)),
+    page_of(sheet, Region { area: left, fold }, decided.choice(:left)),
+    page_of(sheet, Region { area: right, fold }, decided.choice(:right)),
   )
 }
 
