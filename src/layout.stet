@@ -122,20 +122,41 @@ pub PageSize is FromText {
   }
 }
 
-// Both ends move equally, but for an odd pixel, which is gained or lost at just one of them.
-fn resized_span(span: Span, size: Length, is_odd_at_start: Bool) -> Span {
+pub fn PageSize.holds(self, print: Rect) -> Bool {
+  print.width() <= @width and print.height() <= @height
+}
+
+// The end of a page's rows or columns that gains or loses a pixel that can't be shared.
+pub type OddPixel = at_start | at_end
+
+// Both ends move equally, but for an odd pixel.
+fn resized_span(span: Span, size: Length, odd: OddPixel) -> Span {
   half = (size - span.size()) / 2
-  start = if is_odd_at_start { span.end + half - size } else { span.start - half }
+  start = match odd {
+    :at_start => span.end + half - size
+    :at_end => span.start - half
+  }
+
   Span { start, end: start + size }
 }
 
-// Returns none if that would cut the print. An odd pixel goes at the bottom, and at the right
-// unless the page is mirrored.
-pub fn Placement.resized(self, size: PageSize, is_mirrored: Bool) -> Placement? {
-  window = Rect {
-    columns: resized_span(@window.columns, size.width, is_mirrored),
-    rows: resized_span(@window.rows, size.height, false),
+// An odd row always goes at the bottom.
+fn resized_window(window: Rect, size: PageSize, odd_column: OddPixel) -> Rect {
+  Rect {
+    columns: resized_span(window.columns, size.width, odd_column),
+    rows: resized_span(window.rows, size.height, :at_end),
   }
+}
 
+// Returns none if that would cut the print.
+pub fn Placement.resized(self, size: PageSize, odd_column: OddPixel) -> Placement? {
+  window = resized_window(@window, size, odd_column)
   if window.contains(@content.print) { place(@content, window) } else { none }
+}
+
+// Resizes a page as if no print faced it. That leaves its own in the middle, so none of it is cut.
+pub fn place_centered(content: Content, margin: u16, size: PageSize) -> Placement {
+  proved require size.holds(content.print)
+
+  place(content, resized_window(place_alone(content, margin).window, size, :at_end))
 }

@@ -28,22 +28,22 @@ test "narrow print keeps its place in the mirror image of the facing page" {
 }
 
 // Without a size, this page is Rect(45, 95, 30, 40).
-fn resized(width: Length, height: Length, is_mirrored: Bool = false) -> Placement? {
-  place_alone(on_sheet(Rect(50, 100, 20, 30)), 5).resized(PageSize { width, height }, is_mirrored)
+fn resized(width: Length, height: Length, odd_column: OddPixel = :at_end) -> Placement? {
+  place_alone(on_sheet(Rect(50, 100, 20, 30)), 5).resized(PageSize { width, height }, odd_column)
 }
 
 test "opposite sides gain or lose the same" {
-  is_mirrored = each(false, true)
-  expect resized(30, 40, is_mirrored)?.window == Rect(45, 95, 30, 40)
-  expect resized(36, 36, is_mirrored)?.window == Rect(42, 97, 36, 36)
-  expect resized(24, 44, is_mirrored)?.window == Rect(48, 93, 24, 44)
+  odd_column = each(OddPixel.all)
+  expect resized(30, 40, odd_column)?.window == Rect(45, 95, 30, 40)
+  expect resized(36, 36, odd_column)?.window == Rect(42, 97, 36, 36)
+  expect resized(24, 44, odd_column)?.window == Rect(48, 93, 24, 44)
 }
 
-test "an odd pixel is gained or lost at the bottom and the right, or the left if mirrored" {
+test "an odd pixel is gained or lost at the bottom and the right, or at the left if asked" {
   expect resized(33, 43)?.window == Rect(44, 94, 33, 43)
   expect resized(27, 37)?.window == Rect(46, 96, 27, 37)
-  expect resized(33, 43, true)?.window == Rect(43, 94, 33, 43)
-  expect resized(27, 37, true)?.window == Rect(47, 96, 27, 37)
+  expect resized(33, 43, :at_start)?.window == Rect(43, 94, 33, 43)
+  expect resized(27, 37, :at_start)?.window == Rect(47, 96, 27, 37)
 }
 
 test "what's gained is cropped from the scan as far as the frame goes" {
@@ -52,10 +52,10 @@ test "what's gained is cropped from the scan as far as the frame goes" {
 }
 
 test "a page may lose all of its margin, but none of its print" {
-  is_mirrored = each(false, true)
-  expect resized(20, 30, is_mirrored)?.window == Rect(50, 100, 20, 30)
-  expect resized(19, 30, is_mirrored) is none
-  expect resized(20, 29, is_mirrored) is none
+  odd_column = each(OddPixel.all)
+  expect resized(20, 30, odd_column)?.window == Rect(50, 100, 20, 30)
+  expect resized(19, 30, odd_column) is none
+  expect resized(20, 29, odd_column) is none
 }
 
 test "a size is two numbers from 1 to 65535, with an x between them" {

@@ -1,7 +1,7 @@
 // Decides what becomes of each page of a judged sheet.
 import ./geometry { Span }
-import ./layout { PageSize, Placement, place_alone, place_facing }
-import ./verdict { Doubt, Page, Part, Verdict }
+import ./layout { OddPixel, PageSize, Placement, place_alone, place_centered, place_facing }
+import ./verdict { Content, Doubt, Page, Part, Verdict }
 
 // Why a page counts as blank.
 pub type Ground = judged | decided
@@ -43,32 +43,51 @@ pub spec fn has_too_large_page(verdict: Verdict, size: PageSize?) -> Bool {
   }
 }
 
-fn fate_of(page: Page, neighbor: Neighbor, margin: u16, size: PageSize?) -> Fate {
-  claim if is_too_large(page, size) {
-    result is :kept_whole(:too_large)
-  } else {
-    is_safe(result, page)
-  }
+fn page_fits(page: Page, size: PageSize) -> Bool {
+  if page is :printed(content) { size.holds(content.print) } else { true }
+}
 
-  content = match page {
-    :blank => return :dropped(:judged)
-    :decided_blank => return :dropped(:decided)
-    :printed(found) => found
+fn sheet_fits(verdict: Verdict, size: PageSize) -> Bool {
+  match verdict {
+    :doubtful(_) => true
+    :single(page) => page_fits(page, size)
+    :double(left, right) => page_fits(left, size) and page_fits(right, size)
   }
+}
 
-  placed = match neighbor {
+fn place_beside(content: Content, neighbor: Neighbor, margin: u16) -> Placement {
+  match neighbor {
     :on_left(:printed(left)) => place_facing(left, content, margin).1
     :on_right(:printed(right)) => place_facing(content, right, margin).0
     else => place_alone(content, margin)
   }
+}
 
-  wanted = size else return :cropped(placed)
-  if placed.resized(wanted, neighbor is :on_right(:printed(_))) is some(resized) {
-    return :cropped(resized)
+// Two printed pages mirror each other, so each has its odd column at its outer edge. Any other page
+// has it at the right.
+fn odd_column(neighbor: Neighbor) -> OddPixel {
+  if neighbor is :on_right(:printed(_)) { :at_start } else { :at_end }
+}
+
+fn place_page(content: Content, neighbor: Neighbor, margin: u16, size: PageSize?) -> Placement {
+  proved require if size is some(wanted) { wanted.holds(content.print) }
+
+  placed = place_beside(content, neighbor, margin)
+  wanted = size else return placed
+
+  // Print that fits could still be cut, if it stayed opposite print that doesn't.
+  placed.resized(wanted, odd_column(neighbor)) else place_centered(content, margin, wanted)
+}
+
+fn fate_of(page: Page, neighbor: Neighbor, margin: u16, size: PageSize?) -> Fate {
+  proved require not is_too_large(page, size)
+  claim is_safe(result, page)
+
+  match page {
+    :blank => :dropped(:judged)
+    :decided_blank => :dropped(:decided)
+    :printed(content) => :cropped(place_page(content, neighbor, margin, size))
   }
-
-  // Print that fits can still be cut, if it's placed opposite print that doesn't.
-  :cropped(place_alone(content, margin).resized(wanted, false) else return :kept_whole(:too_large))
 }
 
 // `neighbor` matters only to a single page, since the halves of a double page face each other.
@@ -112,33 +131,33 @@ pub fn outcomes(
     }
   }
 
+  if size is some(wanted) and not sheet_fits(verdict, wanted) {
+    return [Outcome { part: :whole, fate: :kept_whole(:too_large) }]
+  }
+
   match verdict {
     :doubtful(doubt) => [Outcome { part: :whole, fate: :kept_whole(doubt) }]
     :single(page) => [Outcome { part: :whole, fate: fate_of(page, neighbor, margin, size) }]
-    :double(left, right) => {
-      halves: List<Outcome> = [
-        Outcome { part: :left, fate: fate_of(left, :on_right(right), margin, size) },
-        Outcome { part: :right, fate: fate_of(right, :on_left(left), margin, size) },
-      ]
-
-      doubted = halves.first_where(half => half.fate is :kept_whole(_)) else return halves
-      [Outcome { part: :whole, fate: doubted.fate }]
-    }
+    :double(left, right) => [
+      Outcome { part: :left, fate: fate_of(left, :on_right(right), margin, size) },
+      Outcome { part: :right, fate: fate_of(right, :on_left(left), margin, size) },
+    ]
   }
 }
 
 // Both ends gain or lose the same, but that the chosen one may gain or lose a pixel more.
-spec fn shares_equally(before: Span, after: Span, is_odd_at_start: Bool) -> Bool {
+spec fn shares_equally(before: Span, after: Span, odd: OddPixel) -> Bool {
   (at_start, at_end) = (before.start - after.start, after.end - before.end)
-  (more, less) = if is_odd_at_start { (at_start, at_end) } else { (at_end, at_start) }
+  (more, less) = if odd == :at_start { (at_start, at_end) } else { (at_end, at_start) }
   0 <= less <= more <= less + 1 or less - 1 <= more <= less <= 0
 }
 
 spec fn is_resized(before: Fate, after: Fate, is_left_of_print: Bool) -> Bool {
   :cropped(a) = before else return after == before
+  odd: OddPixel = if is_left_of_print { :at_start } else { :at_end }
   after is :cropped(b)
-    and shares_equally(a.window.columns, b.window.columns, is_left_of_print)
-    and shares_equally(a.window.rows, b.window.rows, false)
+    and shares_equally(a.window.columns, b.window.columns, odd)
+    and shares_equally(a.window.rows, b.window.rows, :at_end)
 }
 
 // If the print of both pages of an opening fits, each is resized from what it is with no size.
