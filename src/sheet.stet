@@ -9,7 +9,7 @@ import ./marks { Scale, add_pale_print, find_print, has_no_print }
 import ./reading { read_inks }
 import ./scan { Scan }
 import ./shades { Shades }
-import ./shadow { find_frame, has_print_in_shadow }
+import ./shadow { Border, find_border, find_frame }
 import ./strays { has_faint_stray_print, has_stray_print }
 import ./verdict { Content, Doubt, Page }
 import ./verdict_specs { SheetDots, dots_on, has_its_print, is_bare_around, leaves_little_out }
@@ -82,15 +82,16 @@ fn Sheet.has_light_marks(self, region: Region, frame: Rect) -> Bool {
   light.count(searched) > @scale.speck
 }
 
-fn Sheet.clear_frame(self, ink: Ink, region: Region) -> Rect {
-  frame = find_frame(ink, region.area, @scale.gap) else fail Doubt.unclear_shadow
-  if has_stray_print(ink, region, frame, @scale) { fail Doubt.print_at_edge }
-  frame
+// Fails with a Doubt unless the frame leaves out only shadow and specks of this ink.
+fn Sheet.clear_border(self, ink: Ink, region: Region) -> Border {
+  border = find_border(ink, region.area, @scale.gap) else fail Doubt.unclear_shadow
+  if has_stray_print(ink, region, border.frame, @scale) { fail Doubt.print_at_edge }
+  border
 }
 
 // A blank page is dropped, so it has to pass a second, closer look.
 fn Sheet.confirm_blank(self, region: Region) {
-  frame = @clear_frame(@faint, region) catch _ { fail Doubt.faint_marks }
+  frame = @clear_border(@faint, region).frame catch _ { fail Doubt.faint_marks }
   if find_print(@faint, frame, @scale) is not none or @has_light_marks(region, frame) {
     fail Doubt.faint_marks
   }
@@ -138,9 +139,10 @@ pub fn Sheet.judge_page(self, region: Region) -> Page {
       and has_no_print(@ink.dots(), frame, @scale)
   }
 
-  frame = @clear_frame(@ink, region)
-  if has_print_in_shadow(@black, region.area, frame, @scale.gap) { fail Doubt.unclear_shadow }
+  border = @clear_border(@ink, region)
+  if border.hides_print(@black, @scale.gap) { fail Doubt.unclear_shadow }
 
+  frame = border.frame
   var print = find_print(@ink, frame, @scale) else {
     @confirm_blank(region)
     return :blank
