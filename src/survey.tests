@@ -141,3 +141,11 @@ test "ignoring every pixel doesn't fit, and nor does a fold or print among ignor
 
   expect bordered(240).verdict(true, decided: decided) == :doubtful(:misfit)
 }
+
+test "a gap and a speck go by the size of what isn't ignored" {
+  var sheet = Canvas(750, 750)
+  sheet.paint(Rect(300, 300, 3, 1))
+  ignored = Ignored { left: 0, top: 0, right: each(0, 1), bottom: 0 }
+  expect sheet.verdict(false, decided: Decided { ignored })
+    == if ignored.right == 0 { :single(:blank) } else { :doubtful(:small_marks) }
+}
