@@ -5,6 +5,10 @@ import server/scenarios {
   CommandResult, check_concurrent, main_host, power_loss, read_file, read_file_bytes, run_command,
   set_disk_fault, write_file,
 }
+import ./blocks {
+  Block, Paper, dark, double, low_line, not_a_scan, page_number, paragraph, right_paragraph,
+  short_paragraph, single, smudge,
+}
 import ./canvas { Canvas }
 import ./deciding { any_decided, any_ignored, lines_for }
 import ./decisions { Decided, Ignored }
@@ -12,22 +16,18 @@ import ./geometry { Rect }
 import ./plain
 import ./verdict { Page, Verdict }
 
-fn sheet(width: Int, blocks: [Rect]) -> List<u8> {
-  var scan = Canvas(width, 100)
-  scan.surround(Rect(3, 3, width - 6, 94))
-  for block in blocks { scan.paint(block) }
-  scan.file()
-}
+const bordered = Paper { width: 80, height: 100, shade: 240, white: 255, border: 3 }
+const bordered_double = Paper { ..bordered, width: 160 }
 
 fn dark_sheet() -> List<u8> { concat(["P5 # a cover\n1 2\n255\n", [3, 4]]) }
 
 // A title and its empty back, a lone right-hand page, two facing pages, a double page and a cover.
 fn with_book(scene: fn()) {
-  title = sheet(80, [Rect(20, 30, 40, 10)])
-  empty = sheet(80, [])
-  full = sheet(80, [Rect(20, 20, 40, 60)])
-  short = sheet(80, [Rect(20, 20, 40, 10)])
-  double = sheet(160, [Rect(78, 0, 4, 100), Rect(100, 20, 40, 60)])
+  title = bordered.scan([Block(20, 30, 40, 10)])
+  empty = bordered.scan([])
+  full = bordered.scan([Block(20, 20, 40, 60)])
+  short = bordered.scan([Block(20, 20, 40, 10)])
+  spread = bordered_double.scan([Block(78, 0, 4, 100), Block(100, 20, 40, 60)])
   cover = dark_sheet()
   files: List<(Str, [u8])> = [
     ("in/s1.pgm", title),
@@ -35,7 +35,7 @@ fn with_book(scene: fn()) {
     ("in/s3.pgm", short),
     ("in/s8.pgm", full),
     ("in/s9.pgm", short),
-    ("in/s10.PGM", double),
+    ("in/s10.PGM", spread),
     ("in/s11.pgm", cover),
     ("in/notes.txt", "hello"),
     ("bad/a.pgm", "P5\n9 9\n255\nabc"),
@@ -71,9 +71,8 @@ test "trims a book, and lists what it dropped or doubted" with scenarios {
       "s10.PGM\tright\tcropped\t0006b.pgm\t50x70+95+15 at 0,0 on 50x70",
     ]
 
-    var page = Canvas(50, 70)
-    page.paint(Rect(5, 5, 40, 10))
-    expect read_file_bytes("out/0005.pgm") == page.file()
+    page = Paper { ..bordered, width: 50, height: 70, border: 0 }
+    expect read_file_bytes("out/0005.pgm") == page.scan([Block(5, 5, 40, 10)])
     expect read_file_bytes("out/0007.pgm") == dark_sheet()
     expect read_file_bytes("out/0002.pgm") is none
     expect read_file_bytes("out/0006a.pgm") is none
@@ -170,8 +169,8 @@ test "whatever fails during a run, a report comes with all of its pages, and no 
 
 test "a double page with a very long comment still stands alone" with scenarios {
   with_book(() => {
-    double = sheet(160, [Rect(20, 20, 40, 10), Rect(100, 20, 40, 10)])
-    write_file("in/s2.pgm", concat(["P5#{"-".repeat(2000)}", double[2..]]))
+    spread = bordered_double.scan([Block(20, 20, 40, 10), Block(100, 20, 40, 10)])
+    write_file("in/s2.pgm", concat(["P5#{"-".repeat(2000)}", spread[2..]]))
     expect run_command("in out --margin 5").exit_code == 0
 
     // So s3 is a left-hand page, and takes the height of s8.
@@ -182,12 +181,12 @@ test "a double page with a very long comment still stands alone" with scenarios 
 
 // A double page lies between single ones. The last two face each other, and so get one size.
 fn with_mixed_book(scene: fn()) {
-  full = sheet(80, [Rect(20, 20, 40, 60)])
-  short = sheet(80, [Rect(20, 20, 40, 10)])
-  double = sheet(160, [Rect(20, 20, 40, 10), Rect(100, 20, 40, 10)])
+  full = bordered.scan([Block(20, 20, 40, 60)])
+  short = bordered.scan([Block(20, 20, 40, 10)])
+  spread = bordered_double.scan([Block(20, 20, 40, 10), Block(100, 20, 40, 10)])
   files: List<(Str, [u8])> = [
     ("in/s1.pgm", short),
-    ("in/s2.pgm", double),
+    ("in/s2.pgm", spread),
     ("in/s3.pgm", short),
     ("in/s4.pgm", full),
   ]
@@ -201,14 +200,14 @@ fn last_pages_match() -> Bool {
 test "a double page that's still being saved as the run starts doesn't quietly upset the pairs"
     with scenarios {
   with_mixed_book(() => {
-    double = read_file_bytes("in/s2.pgm") else panic("it's in the book")
+    spread = read_file_bytes("in/s2.pgm") else panic("it's in the book")
     write_file("in/s2.pgm", "")
     operation = each(1..=160)
     (run, rewrite) = sim.pause_at_file_operation(
       operation,
       1m,
       () => run_command("in out"),
-      _ => write_file("in/s2.pgm", double),
+      _ => write_file("in/s2.pgm", spread),
     )
 
     if operation == 160 { expect rewrite is none }  // So the pauses span the whole run.
@@ -232,17 +231,14 @@ test "two runs at once don't mix their pages" with scenarios {
   with_book(() => check_concurrent("bad out --margin 1", "bad out --margin 2", busy: ["busy"]))
 }
 
-// It's too large to be loaded whole.
-fn large_sheet(width: Int, blocks: [Rect]) -> Canvas {
-  var scan = Canvas(width, 400)
-  for block in blocks { scan.paint(block) }
-  scan
-}
+// Their scans are too large to be loaded whole.
+const large_single = Paper(350, 400)
+const large_double = Paper(420, 400)
 
 test "a scan that's rewritten during the run is trimmed as it was before or after, never both"
     with scenarios {
-  before = large_sheet(420, [Rect(50, 50, 100, 300), Rect(270, 50, 100, 300)]).file()
-  after = large_sheet(420, [Rect(300, 20, 60, 40)]).file()
+  before = large_double.scan([Block(50, 50, 100, 300), Block(270, 50, 100, 300)])
+  after = large_double.scan([Block(300, 20, 60, 40)])
   scenarios.run(main, autostart: false, files: [("in/s.pgm", before[..])], () => {
     operation = 4 * each(1..=45)
     (run, rewrite) = sim.pause_at_file_operation(
@@ -257,17 +253,17 @@ test "a scan that's rewritten during the run is trimmed as it was before or afte
 
     pages = ["a", "b"].map(part => read_file_bytes("out/0001{part}.pgm"))
     if report_text().contains("blank") {
-      expect pages == [none, black_page(60, 40)]
+      expect pages == [none, Paper(60, 40, dark).scan([])]
     } else {
-      expect pages == [black_page(100, 300), black_page(100, 300)]
+      expect pages == [Paper(100, 300, dark).scan([]), Paper(100, 300, dark).scan([])]
     }
   })
 }
 
 test "a doubtful scan that's rewritten during the run is kept as it was before or after"
     with scenarios {
-  before = large_sheet(350, [Rect(50, 50, 3, 3)]).file()
-  after = large_sheet(350, [Rect(300, 380, 3, 3)]).file()
+  before = large_single.scan([Block(50, 50, 3, 3)])
+  after = large_single.scan([Block(300, 380, 3, 3)])
   scenarios.run(main, autostart: false, files: [("in/s.pgm", before[..])], () => {
     operation = each(1..=160)
     (run, rewrite) = sim.pause_at_file_operation(
@@ -282,12 +278,6 @@ test "a doubtful scan that's rewritten during the run is kept as it was before o
     kept = read_file_bytes("out/0001.pgm")
     expect kept == before or kept == after
   })
-}
-
-fn black_page(width: Int, height: Int) -> List<u8> {
-  var page = Canvas(width, height)
-  page.paint(Rect(0, 0, width, height))
-  page.file()
 }
 
 // Makes a single or a double sheet. Each page has text, nothing, or a small mark that's in doubt.
@@ -426,7 +416,7 @@ fn any_book(edit rng: random.Rng) -> List<Canvas?> {
 }
 
 fn write_scans(folder: Str, sheets: [Canvas?]) -> List<List<u8>> {
-  files = sheets.map(scan => scan?.file() else concat(["not a scan"]))
+  files = sheets.map(scan => scan?.file() else not_a_scan())
   for at, file in files { write_file("{folder}/s{at + 8}.pgm", file) }
   files
 }
@@ -596,22 +586,12 @@ test "a decision changes only its sheet and the facing page, or later pairs if i
   })
 }
 
-// Makes a sheet whose white is 127, with each block in its own shade.
-fn small_scan(width: Int, paper: u8, blocks: [(Rect, u8)], height: Int = 60) -> List<u8> {
-  var scan = Canvas(width, height)
-  scan.paint(scan.image().bounds(), paper)
-  for (block, shade) in blocks { scan.paint(block, shade) }
-  scan.file(127)
-}
-
-const dark_line = (Rect(10, 40, 20, 4), u8(33))
-
 test "hidden files are skipped, whatever they hold" with scenarios {
   scenarios.run(main, autostart: false, () => {
     for name in ["._scan1.pgm", "._scan2.pgm", ".DS_Store"] { write_file("in/{name}", "Mac OS X") }
-    write_file("in/.old.PGM", small_scan(40, 120, [dark_line]))
-    write_file("in/scan1.pgm", small_scan(40, 120, [dark_line]))
-    write_file("in/scan2.pgm", small_scan(40, 120, [(Rect(18, 40, 3, 4), 33)]))
+    write_file("in/.old.PGM", single.scan([low_line]))
+    write_file("in/scan1.pgm", single.scan([low_line]))
+    write_file("in/scan2.pgm", single.scan([page_number]))
     expect run_command("in out --margin 6") == CommandResult {
       stdout: """
         scan2.pgm\twhole\tdoubtful\t0002.pgm\tkept whole: a page has only small marks
@@ -641,7 +621,7 @@ test "hidden files change no page, page name or exit code" (seed: u32) with scen
     var rng = random.new(seed), hidden = Set<Text>()
     for folder in ["bare", "mixed"] { write_file("{folder}/notes.txt", "") }
     for at in 0..rng.below(5) {
-      file = if rng.chance(0.1) { concat(["not a scan"]) } else { any_sheet(edit rng).file() }
+      file = if rng.chance(0.1) { not_a_scan() } else { any_sheet(edit rng).file() }
       for folder in ["bare", "mixed"] { write_file("{folder}/s.{at}.pgm", file) }
     }
 
@@ -666,7 +646,7 @@ test "hidden files change no page, page name or exit code" (seed: u32) with scen
   })
 }
 
-fn heading(shade: u8) -> (Rect, u8) { (Rect(10, 10, 20, 4), shade) }
+fn heading(shade: u8) -> Block { Block(10, 10, 20, 4, shade) }
 
 // Trims the pages in out/ again, expects the same bytes in each pair of names, and returns the
 // list.
@@ -685,7 +665,7 @@ const skipped_report = "report.tsv\twhole\tskipped\t-\tits name doesn't end in .
 
 test "a faint heading is kept with the dark print below it" with scenarios {
   scenarios.run(main, autostart: false, () => {
-    write_file("in/scan1.pgm", small_scan(40, 120, [heading(104), dark_line]))
+    write_file("in/scan1.pgm", single.scan([heading(104), low_line]))
     expect run_command("in out --margin 6")
       == CommandResult { stdout: "1 cropped, 0 blank, 0 doubtful, 0 unreadable, 0 skipped\n" }
     expect report_text().lines()[1..]
@@ -697,10 +677,10 @@ test "a faint heading is kept with the dark print below it" with scenarios {
 
 test "a white title on gray is kept, and so is a faint picture on a double sheet" with scenarios {
   scenarios.run(main, autostart: false, () => {
-    picture = (Rect(10, 10, 20, 20), u8(100))
-    facing_line = (Rect(50, 40, 20, 4), u8(33))
-    write_file("in/scan1.pgm", small_scan(40, 80, [heading(126), dark_line]))
-    write_file("in/scan2.pgm", small_scan(80, 120, [picture, dark_line, facing_line]))
+    picture = Block(10, 10, 20, 20, shade: 100)
+    facing_line = Block(50, 40, 20, 4)
+    write_file("in/scan1.pgm", Paper(40, 60, shade: 80).scan([heading(126), low_line]))
+    write_file("in/scan2.pgm", double.scan([picture, low_line, facing_line]))
     expect run_command("in out --margin 6")
       == CommandResult { stdout: "3 cropped, 0 blank, 0 doubtful, 0 unreadable, 0 skipped\n" }
     expect report_text().lines()[1..] == [
@@ -719,10 +699,10 @@ test "a white title on gray is kept, and so is a faint picture on a double sheet
 
 test "shading, a faint speck and what's just an eighth darker don't widen a crop" with scenarios {
   scenarios.run(main, autostart: false, () => {
-    shading = (Rect(0, 0, 3, 60), u8(100))
-    speck = (Rect(20, 22, 2, 1), u8(104))
-    write_file("in/scan1.pgm", small_scan(40, 120, [shading, heading(105), speck, dark_line]))
-    write_file("in/scan2.pgm", small_scan(40, 120, [heading(104)]))
+    shading = Block(0, 0, 3, 60, shade: 100)
+    speck = Block(20, 22, 2, 1, shade: 104)
+    write_file("in/scan1.pgm", single.scan([shading, heading(105), speck, low_line]))
+    write_file("in/scan2.pgm", single.scan([heading(104)]))
     only_faint = "whole\tdoubtful\t0002.pgm\tkept whole: a page has only faint marks"
     expect run_command("in out --margin 6") == CommandResult {
       stdout: "scan2.pgm\t{only_faint}\n1 cropped, 0 blank, 1 doubtful, 0 unreadable, 0 skipped\n",
@@ -740,9 +720,7 @@ test "shading, a faint speck and what's just an eighth darker don't widen a crop
   })
 }
 
-const paragraph = (Rect(10, 10, 20, 30), u8(33))
-const faint_picture = (Rect(10, 10, 20, 30), u8(100))
-const smudge = (Rect(18, 40, 4, 4), u8(33))
+const faint_picture = Block(10, 10, 20, 30, shade: 100)
 
 fn run_with_decisions(scans: [List<u8>], lines: Str, options: Str = "") -> CommandResult {
   for at, scan in scans { write_file("in/scan{at + 1}.pgm", scan) }
@@ -758,7 +736,7 @@ fn has_made_output() -> Bool {
 
 test "a sheet is kept whole if that was decided" with scenarios {
   scenarios.run(main, autostart: false, () => {
-    scans = [small_scan(40, 120, []), small_scan(80, 120, [paragraph])]
+    scans = [single.scan([]), double.scan([paragraph])]
     expect run_with_decisions(scans, "scan2.pgm\twhole\tkeep\nscan1.pgm\twhole\tkeep\n")
       == CommandResult {
         stdout: """
@@ -790,8 +768,8 @@ test "a bad line is given by its number, and nothing is created" with scenarios 
   )
 
   scenarios.run(main, autostart: false, () => {
-    for name in [".old.pgm", "notes.txt"] { write_file("in/{name}", small_scan(40, 120, [])) }
-    scans = [small_scan(80, 120, [paragraph]), small_scan(40, 120, [smudge])]
+    for name in [".old.pgm", "notes.txt"] { write_file("in/{name}", single.scan([])) }
+    scans = [double.scan([paragraph]), single.scan([smudge])]
     expect run_with_decisions(scans, lines) == refusal("decisions.tsv: {message}")
     expect not has_made_output()
   })
@@ -813,12 +791,12 @@ test "pages that are decided blank are dropped and listed, unless they're unread
     with scenarios {
   scenarios.run(main, autostart: false, () => {
     scans = [
-      small_scan(40, 120, [smudge]),
-      small_scan(40, 120, []),
-      small_scan(40, 120, [smudge]),
-      small_scan(80, 120, [faint_picture]),
-      concat(["not a scan"]),
-      small_scan(40, 120, [paragraph]),
+      single.scan([smudge]),
+      single.scan([]),
+      single.scan([smudge]),
+      double.scan([faint_picture]),
+      not_a_scan(),
+      single.scan([paragraph]),
     ]
 
     lines = """
@@ -851,11 +829,11 @@ test "pages that are decided blank are dropped and listed, unless they're unread
 test "halves are settled one at a time, and single and fold say what the pages are" with scenarios {
   scenarios.run(main, autostart: false, () => {
     scans = [
-      small_scan(80, 120, [faint_picture, (Rect(50, 10, 20, 30), 33)]),
-      small_scan(80, 120, [paragraph, (Rect(58, 40, 4, 4), 33)]),
-      small_scan(120, 120, [(Rect(8, 10, 20, 30), 33), (Rect(44, 10, 66, 30), 33)]),
-      small_scan(80, 120, [(Rect(10, 10, 60, 20), 33)]),
-      small_scan(40, 120, [paragraph]),
+      double.scan([faint_picture, right_paragraph]),
+      double.scan([paragraph, Block(58, 40, 4, 4)]),
+      Paper(120, 60).scan([Block(8, 10, 20, 30), Block(44, 10, 66, 30)]),
+      double.scan([Block(10, 10, 60, 20)]),
+      single.scan([paragraph]),
     ]
 
     lines = """
@@ -886,9 +864,9 @@ test "halves are settled one at a time, and single and fold say what the pages a
 
 test "pairing follows a fold over --sheets, even if it doesn't fit or the scan is unreadable"
     with scenarios {
-  middle = each(small_scan(80, 120, []), small_scan(40, 120, []), concat(["not a scan"]))
+  middle = each(double.scan([]), single.scan([]), not_a_scan())
   scenarios.run(main, autostart: false, () => {
-    (short, full) = (small_scan(40, 120, [dark_line]), small_scan(40, 120, [paragraph]))
+    (short, full) = (single.scan([low_line]), single.scan([paragraph]))
     _ = run_with_decisions(
       [short, middle, short, full],
       "scan2.pgm\twhole\tfold 40",
@@ -898,22 +876,17 @@ test "pairing follows a fold over --sheets, even if it doesn't fit or the scan i
   })
 }
 
-// Makes a sheet with three punch holes at column `x`, and these blocks.
-fn punched(x: Int, blocks: [Rect]) -> List<u8> {
-  var scan = Canvas(60, 80)
-  scan.paint(scan.image().bounds(), 120)
-  for y in [12, 38, 64] { scan.paint(Rect(x, y, 4, 4), 33) }
-  for block in blocks { scan.paint(block, 33) }
-  scan.file(127)
-}
+const leaf = Paper(60, 80)
+
+fn punch_holes(left: Int) -> List<Block> { [12, 38, 64].map(top => Block(left, top, 4, 4)) }
 
 test "ignored punch holes don't widen a crop or put a back in doubt" with scenarios {
   scenarios.run(main, autostart: false, () => {
     scans = [
-      punched(6, [Rect(20, 20, 20, 30)]),
-      punched(50, []),
-      punched(6, []),
-      punched(50, [Rect(28, 60, 4, 4)]),
+      leaf.scan(punch_holes(6) + [Block(20, 20, 20, 30)]),
+      leaf.scan(punch_holes(50)),
+      leaf.scan(punch_holes(6)),
+      leaf.scan(punch_holes(50) + [Block(28, 60, 4, 4)]),
     ]
     lines = "scan3.pgm\twhole\tignore 0,0,16,0\n*\twhole\tignore 16,0,12,0\n"
     expect run_with_decisions(scans, lines) == CommandResult {
@@ -934,9 +907,9 @@ test "ignored punch holes don't widen a crop or put a back in doubt" with scenar
 test "decided print gets its margins, and faces other pages as usual" with scenarios {
   scenarios.run(main, autostart: false, () => {
     scans = [
-      small_scan(40, 50, [(Rect(10, 10, 20, 8), 120)]),
-      small_scan(40, 120, [smudge]),
-      small_scan(40, 120, [paragraph]),
+      Paper(40, 60, shade: 50).scan([Block(10, 10, 20, 8, shade: 120)]),
+      single.scan([smudge]),
+      single.scan([paragraph]),
     ]
     lines = """
       scan1.pgm\twhole\tprint 20x8+10+10
@@ -956,8 +929,8 @@ test "decided print gets its margins, and faces other pages as usual" with scena
 
 test "a sheet that a decision doesn't fit is kept whole" with scenarios {
   scenarios.run(main, autostart: false, () => {
-    single = small_scan(40, 120, [paragraph])
-    double = small_scan(80, 120, [paragraph, (Rect(50, 10, 20, 30), 33)])
+    page = single.scan([paragraph])
+    spread = double.scan([paragraph, right_paragraph])
     lines = """
       scan1.pgm\tleft\tblank
       scan2.pgm\twhole\tprint 20x30+10+10
@@ -973,7 +946,7 @@ test "a sheet that a decision doesn't fit is kept whole" with scenarios {
       "scan{n}.pgm\twhole\tdoubtful\t000{n}.pgm\tkept whole: a decision doesn't fit it\n"
     })
 
-    expect run_with_decisions([single, double, single, single, double, single, single], lines)
+    expect run_with_decisions([page, spread, page, page, spread, page, page], lines)
       == CommandResult {
         stdout: "{misfits.join("")}1 cropped, 0 blank, 6 doubtful, 0 unreadable, 0 skipped\n",
       }
@@ -987,17 +960,11 @@ fn run_with_size(scans: [List<u8>], size: Str) -> CommandResult {
   run_command("--margin 6 --page-size {size} in out")
 }
 
-fn printed(width: Int, blocks: [Rect]) -> List<u8> {
-  small_scan(width, 120, blocks.map(block => (block, u8(35))))
-}
-
-const full_block = Rect(10, 10, 20, 30)
-
 test "a title, facing pages and a lone page all get the size" with scenarios {
   scenarios.run(main, autostart: false, () => {
-    (title, short) = (printed(40, [Rect(12, 26, 16, 6)]), printed(40, [Rect(10, 10, 20, 8)]))
-    full = printed(40, [full_block])
-    expect run_with_size([title, full, short, printed(40, []), full], "36x48") == CommandResult {
+    (title, short) = (single.scan([Block(12, 26, 16, 6)]), single.scan([short_paragraph]))
+    full = single.scan([paragraph])
+    expect run_with_size([title, full, short, single.scan([]), full], "36x48") == CommandResult {
       stdout: """
         scan4.pgm\twhole\tblank\t-\tdropped
         4 cropped, 1 blank, 0 doubtful, 0 unreadable, 0 skipped
@@ -1016,7 +983,7 @@ test "a title, facing pages and a lone page all get the size" with scenarios {
 
 test "the left one of two facing pages loses its odd pixel at the left" with scenarios {
   scenarios.run(main, autostart: false, () => {
-    expect run_with_size(List.filled(3, printed(40, [full_block])), "27x45")
+    expect run_with_size(List.filled(3, single.scan([paragraph])), "27x45")
       == CommandResult { stdout: "3 cropped, 0 blank, 0 doubtful, 0 unreadable, 0 skipped\n" }
     expect crop_notes() == [
       "0001.pgm\t27x45+6+3 at 0,0 on 27x45",
@@ -1028,7 +995,7 @@ test "the left one of two facing pages loses its odd pixel at the left" with sce
 
 test "halves get the size, and one that faces a blank isn't mirrored" with scenarios {
   scenarios.run(main, autostart: false, () => {
-    scans = [printed(80, [full_block, Rect(50, 10, 20, 30)]), printed(80, [full_block])]
+    scans = [double.scan([paragraph, right_paragraph]), double.scan([paragraph])]
     expect run_with_size(scans, "35x39") == CommandResult {
       stdout: """
         scan2.pgm\tright\tblank\t-\tdropped
@@ -1047,23 +1014,18 @@ test "halves get the size, and one that faces a blank isn't mirrored" with scena
 
 test "what a page gains beyond its frame is paper, and not shadow" with scenarios {
   scenarios.run(main, autostart: false, () => {
-    var scan = Canvas(50, 70), page = Canvas(60, 80)
-    scan.pixels.fill(120)
-    for block in [Rect(0, 0, 4, 70), Rect(20, 20, 20, 30)] { scan.paint(block, 35) }
-    expect run_with_size([scan.file(127)], "60x80")
+    scan = Paper(50, 70).scan([Block(0, 0, 4, 70), Block(20, 20, 20, 30)])
+    expect run_with_size([scan], "60x80")
       == CommandResult { stdout: "1 cropped, 0 blank, 0 doubtful, 0 unreadable, 0 skipped\n" }
     expect crop_notes() == ["0001.pgm\t42x70+8+0 at 8,5 on 60x80"]
-
-    page.pixels.fill(120)
-    page.paint(Rect(20, 25, 20, 30), 35)
-    expect read_file_bytes("out/0001.pgm") == page.file(127)
+    expect read_file_bytes("out/0001.pgm") == Paper(60, 80).scan([Block(20, 25, 20, 30)])
   })
 }
 
 test "a page with decided print gets the size" with scenarios {
   scenarios.run(main, autostart: false, () => {
-    full = printed(40, [full_block])
-    scans = [printed(40, [Rect(18, 48, 3, 4)]), full, full, concat(["not a scan"])]
+    full = single.scan([paragraph])
+    scans = [single.scan([Block(18, 48, 3, 4)]), full, full, not_a_scan()]
     lines = "scan1.pgm\twhole\tprint 4x4+18+48\nscan2.pgm\twhole\tblank\n"
     expect run_with_decisions(scans, lines, "--page-size 30x40") == CommandResult {
       exit_code: 1,
@@ -1083,8 +1045,8 @@ test "a page with decided print gets the size" with scenarios {
 test "print that's larger than the size is kept whole and listed, and the rest get the size"
     with scenarios {
   scenarios.run(main, autostart: false, () => {
-    (full, short) = (printed(40, [full_block]), printed(40, [Rect(10, 10, 20, 8)]))
-    scans = [short, full, short, printed(80, [full_block])]
+    (full, short) = (single.scan([paragraph]), single.scan([short_paragraph]))
+    scans = [short, full, short, double.scan([paragraph])]
     note = "kept whole: a page's print is larger than the page size"
     expect run_with_size(scans, "30x28") == CommandResult {
       stdout: """
@@ -1105,7 +1067,7 @@ test "print that's larger than the size is kept whole and listed, and the rest g
 test "a bad size is refused by the option's name, and nothing is created" with scenarios {
   size = each("0x48", "36x65536", "36", "36X48", "-36x48", "--margin")
   scenarios.run(main, autostart: false, () => {
-    run = run_with_size([printed(40, [full_block])], size)
+    run = run_with_size([single.scan([paragraph])], size)
     expect run.exit_code == 2 and run.stdout == "" and run.stderr.contains("--page-size")
     expect not has_made_output()
   })
@@ -1128,24 +1090,25 @@ fn list_after_doubts(scans: [List<u8>], notes: [Str]) -> Text {
   lines[notes.size..].join("\n")
 }
 
-const banner = Rect(0, 0, 60, 17)
-const body = (Rect(12, 36, 36, 40), u8(35))
+fn banner(shade: u8) -> Block { Block(0, 0, 60, 17, shade) }
 
-fn chapter_title(below: [(Rect, u8)]) -> List<u8> {
-  letters = List.filled_by(6, k => (Rect(12 + 7 * k, 7, 4, 6), u8(35)))
-  small_scan(60, 120, [(banner, u8(80))] + letters + below, 90)
+const body = Block(12, 36, 36, 40)
+
+fn chapter_title(below: [Block]) -> List<u8> {
+  letters = List.filled_by(6, k => Block(12 + 7 * k, 7, 4, 6))
+  Paper(60, 90).scan([banner(80)] + letters + below)
 }
 
 test "black letters on a gray banner, and a photo at the edge, aren't taken for shadow"
     with scenarios {
   scenarios.run(main, autostart: false, () => {
-    photo: List<(Rect, u8)> = [
-      (banner, 76),
-      (Rect(4, 0, 14, 5), 48),
-      (Rect(28, 6, 26, 6), 40),
-      (Rect(8, 9, 18, 4), 52),
+    photo: List<Block> = [
+      banner(76),
+      Block(4, 0, 14, 5, shade: 48),
+      Block(28, 6, 26, 6, shade: 40),
+      Block(8, 9, 18, 4, shade: 52),
     ]
-    scans = [chapter_title([]), chapter_title([body]), small_scan(60, 120, photo, 90)]
+    scans = [chapter_title([]), chapter_title([body]), Paper(60, 90).scan(photo)]
     note = "the shadow at an edge can't be told from print"
     expect list_after_doubts(scans, [note, note, note])
       == "0 cropped, 0 blank, 3 doubtful, 0 unreadable, 0 skipped"
@@ -1154,11 +1117,11 @@ test "black letters on a gray banner, and a photo at the edge, aren't taken for 
 
 test "a deep shadow that's black, gray or fading is still cropped off" with scenarios {
   scenarios.run(main, autostart: false, () => {
-    fading = List.filled_by(12, x => (Rect(x, 0, 1, 90), u8(35 + 7 * x)))
+    fading = List.filled_by(12, x => Block(x, 0, 1, 90, shade: u8(35 + 7 * x)))
     scans = [
-      small_scan(60, 120, [(banner, 35), body], 90),
-      small_scan(60, 120, [(banner, 80)], 90),
-      small_scan(60, 120, fading + [(Rect(22, 36, 28, 40), u8(35))], 90),
+      Paper(60, 90).scan([banner(dark), body]),
+      Paper(60, 90).scan([banner(80)]),
+      Paper(60, 90).scan(fading + [Block(22, 36, 28, 40)]),
     ]
 
     expect list_after_doubts(scans, []) == """
@@ -1172,15 +1135,18 @@ test "a deep shadow that's black, gray or fading is still cropped off" with scen
 
 // A table of contents, whose page numbers are further from their titles than from the facing page.
 fn contents_spread() -> List<u8> {
-  var blocks: List<Rect> = [Rect(105, 10, 85, 39)]
-  for y in 10..49 by 6 { blocks.extend([Rect(10, y, 50, 3), Rect(92, y, 3, 3)]) }
-  printed(200, blocks)
+  var blocks: List<Block> = [Block(105, 10, 85, 39)]
+  for y in 10..49 by 6 { blocks.extend([Block(10, y, 50, 3), Block(92, y, 3, 3)]) }
+  Paper(200, 60).scan(blocks)
 }
 
 test "a spread isn't split beside its page numbers, but may still be split off center"
     with scenarios {
   scenarios.run(main, autostart: false, () => {
-    scans = [contents_spread(), printed(200, [Rect(24, 10, 80, 39), Rect(116, 10, 76, 39)])]
+    scans = [
+      contents_spread(),
+      Paper(200, 60).scan([Block(24, 10, 80, 39), Block(116, 10, 76, 39)]),
+    ]
     expect list_after_doubts(scans, ["it's taken for a double page, but has no clear fold"])
       == "2 cropped, 0 blank, 1 doubtful, 0 unreadable, 0 skipped"
     expect crop_notes()
@@ -1189,8 +1155,8 @@ test "a spread isn't split beside its page numbers, but may still be split off c
 }
 
 fn tinted_form(box_count: Int) -> List<u8> {
-  boxes = List.filled_by(box_count, k => (Rect(12, 24 + 14 * k, 36, 8), u8(126)))
-  small_scan(60, 100, boxes + [(Rect(12, 10, 36, 6), u8(35))], 90)
+  boxes = List.filled_by(box_count, k => Block(12, 24 + 14 * k, 36, 8, shade: 126))
+  Paper(60, 90, shade: 100).scan(boxes + [Block(12, 10, 36, 6)])
 }
 
 test "a tinted form isn't cropped to its heading when its boxes pass for the paper" with scenarios {
@@ -1203,8 +1169,8 @@ test "a tinted form isn't cropped to its heading when its boxes pass for the pap
 
 // Has a heading, and then lines of dots that are each as large as a speck can be.
 fn dotted_page(dot_count: Int) -> List<u8> {
-  dots = List.filled_by(dot_count, k => (Rect(10 + k % 14 * 6, 30 + k / 14 * 8, 2, 1), u8(35)))
-  small_scan(100, 120, dots + [(Rect(10, 10, 30, 6), u8(35))], 120)
+  dots = List.filled_by(dot_count, k => Block(10 + k % 14 * 6, 30 + k / 14 * 8, 2, 1))
+  Paper(100, 120).scan(dots + [Block(10, 10, 30, 6)])
 }
 
 test "dotted lines under a heading aren't cropped off, though 100 specks are" with scenarios {
@@ -1216,19 +1182,18 @@ test "dotted lines under a heading aren't cropped off, though 100 specks are" wi
   })
 }
 
-const dog_ear: List<(Rect, u8)> = List.filled_by(14, y => (Rect(0, y, 14 - y, 1), u8(35)))
-const running_head = (Rect(36, 8, 30, 4), u8(98))
-const tall_body = (Rect(24, 30, 50, 70), u8(35))
-
-fn tall_scan(blocks: [(Rect, u8)]) -> List<u8> { small_scan(90, 120, blocks, 120) }
+const tall = Paper(90, 120)
+const dog_ear: List<Block> = List.filled_by(14, y => Block(0, y, 14 - y, 1))
+const running_head = Block(36, 8, 30, 4, shade: 98)
+const tall_body = Block(24, 30, 50, 70)
 
 test "a gray running head that's level with a dog-ear isn't cropped off" with scenarios {
   scenarios.run(main, autostart: false, () => {
     scans = [
-      tall_scan(dog_ear + [running_head, tall_body]),
-      tall_scan(dog_ear + [tall_body]),
-      tall_scan(dog_ear),
-      tall_scan([running_head, tall_body]),
+      tall.scan(dog_ear + [running_head, tall_body]),
+      tall.scan(dog_ear + [tall_body]),
+      tall.scan(dog_ear),
+      tall.scan([running_head, tall_body]),
     ]
 
     expect list_after_doubts(scans, ["there's print in or beside the border or the fold"]) == """
@@ -1248,7 +1213,7 @@ test "fold, blank and print settle the doubts about print that would leave its p
       chapter_title([]),
       tinted_form(4),
       dotted_page(101),
-      tall_scan(dog_ear + [running_head, tall_body]),
+      tall.scan(dog_ear + [running_head, tall_body]),
     ]
 
     lines = """
@@ -1279,10 +1244,10 @@ test "fold, blank and print settle the doubts about print that would leave its p
 
 test "sheets are numbered and paired in the order of their names, in either case" with scenarios {
   scenarios.run(main, autostart: false, () => {
-    write_file("in/scan10.PGM", printed(40, [Rect(18, 40, 3, 4)]))
-    write_file("in/scan9.pgm", printed(40, [Rect(10, 10, 20, 8)]))
-    for name in ["scan8.pgm", "scan100.pgm"] { write_file("in/{name}", printed(40, [full_block])) }
-    for name in ["scan.pgm", "scan 11.pgm"] { write_file("in/{name}", printed(40, [])) }
+    write_file("in/scan10.PGM", single.scan([page_number]))
+    write_file("in/scan9.pgm", single.scan([short_paragraph]))
+    for name in ["scan8.pgm", "scan100.pgm"] { write_file("in/{name}", single.scan([paragraph])) }
+    for name in ["scan.pgm", "scan 11.pgm"] { write_file("in/{name}", single.scan([])) }
     expect run_command("--margin 6 --first-page left in out") == CommandResult {
       stdout: """
         scan 11.pgm\twhole\tblank\t-\tdropped
@@ -1301,8 +1266,8 @@ test "sheets are numbered and paired in the order of their names, in either case
 test "--sheets double splits a tall sheet at its binding, or doubts it" with scenarios {
   scenarios.run(main, autostart: false, () => {
     scans = [
-      small_scan(100, 120, [(Rect(48, 0, 4, 120), 35), (Rect(64, 20, 24, 60), 35)], 120),
-      small_scan(100, 120, [(Rect(10, 20, 80, 30), 35)], 120),
+      Paper(100, 120).scan([Block(48, 0, 4, 120), Block(64, 20, 24, 60)]),
+      Paper(100, 120).scan([Block(10, 20, 80, 30)]),
     ]
 
     expect run_with_decisions(scans, "", "--sheets double") == CommandResult {
@@ -1322,9 +1287,9 @@ test "--sheets double splits a tall sheet at its binding, or doubts it" with sce
 test "--sheets single keeps a wide page in one piece, and --speck is exact" with scenarios {
   scenarios.run(main, autostart: false, () => {
     scans = [
-      printed(80, [full_block, Rect(50, 10, 20, 30)]),
-      printed(40, [Rect(18, 40, 3, 4)]),
-      printed(40, [Rect(18, 40, 3, 4), Rect(21, 40, 1, 1)]),
+      double.scan([paragraph, right_paragraph]),
+      single.scan([page_number]),
+      single.scan([page_number, Block(21, 40, 1, 1)]),
     ]
 
     expect run_with_decisions(scans, "", "--sheets single --speck 12") == CommandResult {
@@ -1343,12 +1308,12 @@ test "--sheets single keeps a wide page in one piece, and --speck is exact" with
 
 test "an empty page is blank down to half of white, and up to 100 specks" with scenarios {
   scenarios.run(main, autostart: false, () => {
-    dots = List.filled_by(101, k => (Rect(10 + k % 14 * 6, 14 + k / 14 * 8, 2, 1), u8(35)))
+    dots = List.filled_by(101, k => Block(10 + k % 14 * 6, 14 + k / 14 * 8, 2, 1))
     scans = [
-      small_scan(40, 63, []),
-      small_scan(40, 64, []),
-      small_scan(100, 120, dots, 120),
-      small_scan(100, 120, dots[..100], 120),
+      Paper(40, 60, shade: 63).scan([]),
+      Paper(40, 60, shade: 64).scan([]),
+      Paper(100, 120).scan(dots),
+      Paper(100, 120).scan(dots[..100]),
     ]
 
     expect run_with_decisions(scans, "") == CommandResult {
@@ -1370,7 +1335,7 @@ test "an empty page is blank down to half of white, and up to 100 specks" with s
 test "each kind of damage has its note, and a second run leaves the first one's pages"
     with scenarios {
   scenarios.run(main, autostart: false, () => {
-    sound = printed(40, [full_block])
+    sound = single.scan([paragraph])
     scans = [
       copy sound[..sound.size - 1],
       concat([sound, "x"]),
@@ -1401,10 +1366,10 @@ test "each kind of damage has its note, and a second run leaves the first one's 
 test "print that just fills the size is cropped, and a pixel more is kept whole" with scenarios {
   scenarios.run(main, autostart: false, () => {
     scans = [
-      printed(40, [Rect(10, 10, 20, 29)]),
-      printed(40, [full_block]),
-      printed(40, [Rect(10, 10, 20, 8)]),
-      printed(80, [Rect(10, 10, 20, 8), Rect(50, 10, 21, 8)]),
+      single.scan([Block(10, 10, 20, 29)]),
+      single.scan([paragraph]),
+      single.scan([short_paragraph]),
+      double.scan([short_paragraph, Block(50, 10, 21, 8)]),
     ]
 
     note = "kept whole: a page's print is larger than the page size"
