@@ -16,6 +16,25 @@ import ./geometry { Rect }
 import ./plain
 import ./verdict { Page, Verdict }
 
+// Runs `scene` on a machine that has the program and these files.
+fn with_trim(files: [(Str, [u8])] = [], scene: fn()) {
+  scenarios.run(main, autostart: false, files: files, scene)
+}
+
+// Saves the scans as in/scan1.pgm and so on, and trims them into out/ with a margin of 6.
+fn trim(scans: [List<u8>], options: Str = "", decisions: Str? = none) -> CommandResult {
+  for at, scan in scans { write_file("in/scan{at + 1}.pgm", scan) }
+
+  var command = "--margin 6"
+  if not options.is_empty() { command += " {options}" }
+  if decisions is some(lines) {
+    write_file("decisions.tsv", lines)
+    command += " --decisions decisions.tsv"
+  }
+
+  run_command("{command} in out")
+}
+
 const bordered = Paper { width: 80, height: 100, shade: 240, white: 255, border: 3 }
 const bordered_double = Paper { ..bordered, width: 160 }
 
@@ -43,7 +62,7 @@ fn with_book(scene: fn()) {
     ("none/a.png", ""),
   ]
 
-  scenarios.run(main, autostart: false, files: files, scene)
+  with_trim(files: files, scene)
 }
 
 fn report_text() -> Text { read_file("out/report.tsv") else panic("there's no report") }
@@ -190,7 +209,7 @@ fn with_mixed_book(scene: fn()) {
     ("in/s3.pgm", short),
     ("in/s4.pgm", full),
   ]
-  scenarios.run(main, autostart: false, files: files, scene)
+  with_trim(files: files, scene)
 }
 
 fn last_pages_match() -> Bool {
@@ -239,7 +258,7 @@ test "a scan that's rewritten during the run is trimmed as it was before or afte
     with scenarios {
   before = large_double.scan([Block(50, 50, 100, 300), Block(270, 50, 100, 300)])
   after = large_double.scan([Block(300, 20, 60, 40)])
-  scenarios.run(main, autostart: false, files: [("in/s.pgm", before[..])], () => {
+  with_trim(files: [("in/s.pgm", before[..])], () => {
     operation = 4 * each(1..=45)
     (run, rewrite) = sim.pause_at_file_operation(
       operation,
@@ -264,7 +283,7 @@ test "a doubtful scan that's rewritten during the run is kept as it was before o
     with scenarios {
   before = large_single.scan([Block(50, 50, 3, 3)])
   after = large_single.scan([Block(300, 380, 3, 3)])
-  scenarios.run(main, autostart: false, files: [("in/s.pgm", before[..])], () => {
+  with_trim(files: [("in/s.pgm", before[..])], () => {
     operation = each(1..=160)
     (run, rewrite) = sim.pause_at_file_operation(
       operation,
@@ -451,7 +470,7 @@ fn expect_plain_book(
 
 test "a book gets the plain version's pages and list" (seed: u32, starts_on_left: Bool)
     with scenarios {
-  scenarios.run(main, autostart: false, () => {
+  with_trim(() => {
     var rng = random.new(seed)
     sheets = any_book(edit rng)
     expect_plain_book(edit rng, sheets, sheets.map(_ => Decided {}), starts_on_left, "")
@@ -475,7 +494,7 @@ test "a book with decisions gets the plain version's pages and list" (
   seed: u32,
   starts_on_left: Bool,
 ) with scenarios {
-  scenarios.run(main, autostart: false, () => {
+  with_trim(() => {
     var rng = random.new(seed)
     sheets = any_book(edit rng)
     var decided = sheets.map(scan => decide_about(edit rng, scan)), for_all: Ignored? = none
@@ -496,7 +515,7 @@ test "a book with a page size gets the plain version's pages and list" (
   seed: u32,
   starts_on_left: Bool,
 ) with scenarios {
-  scenarios.run(main, autostart: false, () => {
+  with_trim(() => {
     var rng = random.new(seed)
     (sheets, size) = (any_book(edit rng), any_size(edit rng))
     decided =
@@ -523,7 +542,7 @@ fn outcome_in(folder: Str, at: Int) -> (List<Text>, List<List<u8>?>) {
 }
 
 test "ignored pixels change nothing but the copy of a doubtful sheet" (seed: u32) with scenarios {
-  scenarios.run(main, autostart: false, () => {
+  with_trim(() => {
     var rng = random.new(seed), sheets = any_book(edit rng)
     decided = sheets.map(scan => decide_about(edit rng, scan))
     for_all = any_ignored(edit rng, Rect(0, 0, 60, 70))
@@ -555,7 +574,7 @@ test "ignored pixels change nothing but the copy of a doubtful sheet" (seed: u32
 test "a decision changes only its sheet and the facing page, or later pairs if it's single or fold" (
   seed: u32,
 ) with scenarios {
-  scenarios.run(main, autostart: false, () => {
+  with_trim(() => {
     var rng = random.new(seed)
     sheets = any_book(edit rng)
     _ = write_scans("in", sheets)
@@ -587,12 +606,11 @@ test "a decision changes only its sheet and the facing page, or later pairs if i
 }
 
 test "hidden files are skipped, whatever they hold" with scenarios {
-  scenarios.run(main, autostart: false, () => {
+  with_trim(() => {
     for name in ["._scan1.pgm", "._scan2.pgm", ".DS_Store"] { write_file("in/{name}", "Mac OS X") }
     write_file("in/.old.PGM", single.scan([low_line]))
-    write_file("in/scan1.pgm", single.scan([low_line]))
-    write_file("in/scan2.pgm", single.scan([page_number]))
-    expect run_command("in out --margin 6") == CommandResult {
+    scans = [single.scan([low_line]), single.scan([page_number])]
+    expect trim(scans) == CommandResult {
       stdout: """
         scan2.pgm\twhole\tdoubtful\t0002.pgm\tkept whole: a page has only small marks
         .DS_Store\twhole\tskipped\t-\tits name doesn't end in .pgm
@@ -617,7 +635,7 @@ test "a folder whose only .pgm names are hidden is refused" with scenarios {
 }
 
 test "hidden files change no page, page name or exit code" (seed: u32) with scenarios {
-  scenarios.run(main, autostart: false, () => {
+  with_trim(() => {
     var rng = random.new(seed), hidden = Set<Text>()
     for folder in ["bare", "mixed"] { write_file("{folder}/notes.txt", "") }
     for at in 0..rng.below(5) {
@@ -664,9 +682,8 @@ fn trim_again(names: [(Str, Str)]) -> Text {
 const skipped_report = "report.tsv\twhole\tskipped\t-\tits name doesn't end in .pgm"
 
 test "a faint heading is kept with the dark print below it" with scenarios {
-  scenarios.run(main, autostart: false, () => {
-    write_file("in/scan1.pgm", single.scan([heading(104), low_line]))
-    expect run_command("in out --margin 6")
+  with_trim(() => {
+    expect trim([single.scan([heading(104), low_line])])
       == CommandResult { stdout: "1 cropped, 0 blank, 0 doubtful, 0 unreadable, 0 skipped\n" }
     expect report_text().lines()[1..]
       == ["scan1.pgm\twhole\tcropped\t0001.pgm\t32x46+4+4 at 0,0 on 32x46"]
@@ -676,12 +693,14 @@ test "a faint heading is kept with the dark print below it" with scenarios {
 }
 
 test "a white title on gray is kept, and so is a faint picture on a double sheet" with scenarios {
-  scenarios.run(main, autostart: false, () => {
+  with_trim(() => {
     picture = Block(10, 10, 20, 20, shade: 100)
     facing_line = Block(50, 40, 20, 4)
-    write_file("in/scan1.pgm", Paper(40, 60, shade: 80).scan([heading(126), low_line]))
-    write_file("in/scan2.pgm", double.scan([picture, low_line, facing_line]))
-    expect run_command("in out --margin 6")
+    scans = [
+      Paper(40, 60, shade: 80).scan([heading(126), low_line]),
+      double.scan([picture, low_line, facing_line]),
+    ]
+    expect trim(scans)
       == CommandResult { stdout: "3 cropped, 0 blank, 0 doubtful, 0 unreadable, 0 skipped\n" }
     expect report_text().lines()[1..] == [
       "scan1.pgm\twhole\tcropped\t0001.pgm\t32x46+4+4 at 0,0 on 32x46",
@@ -698,13 +717,12 @@ test "a white title on gray is kept, and so is a faint picture on a double sheet
 }
 
 test "shading, a faint speck and what's just an eighth darker don't widen a crop" with scenarios {
-  scenarios.run(main, autostart: false, () => {
+  with_trim(() => {
     shading = Block(0, 0, 3, 60, shade: 100)
     speck = Block(20, 22, 2, 1, shade: 104)
-    write_file("in/scan1.pgm", single.scan([shading, heading(105), speck, low_line]))
-    write_file("in/scan2.pgm", single.scan([heading(104)]))
+    scans = [single.scan([shading, heading(105), speck, low_line]), single.scan([heading(104)])]
     only_faint = "whole\tdoubtful\t0002.pgm\tkept whole: a page has only faint marks"
-    expect run_command("in out --margin 6") == CommandResult {
+    expect trim(scans) == CommandResult {
       stdout: "scan2.pgm\t{only_faint}\n1 cropped, 0 blank, 1 doubtful, 0 unreadable, 0 skipped\n",
     }
 
@@ -722,12 +740,6 @@ test "shading, a faint speck and what's just an eighth darker don't widen a crop
 
 const faint_picture = Block(10, 10, 20, 30, shade: 100)
 
-fn run_with_decisions(scans: [List<u8>], lines: Str, options: Str = "") -> CommandResult {
-  for at, scan in scans { write_file("in/scan{at + 1}.pgm", scan) }
-  write_file("decisions.tsv", lines)
-  run_command("--margin 6 --decisions decisions.tsv in out {options}".trim())
-}
-
 fn has_made_output() -> Bool {
   var is_there = false
   main_host().edit_disk(disk => { is_there = disk.folders.has("out") })
@@ -735,9 +747,9 @@ fn has_made_output() -> Bool {
 }
 
 test "a sheet is kept whole if that was decided" with scenarios {
-  scenarios.run(main, autostart: false, () => {
+  with_trim(() => {
     scans = [single.scan([]), double.scan([paragraph])]
-    expect run_with_decisions(scans, "scan2.pgm\twhole\tkeep\nscan1.pgm\twhole\tkeep\n")
+    expect trim(scans, decisions: "scan2.pgm\twhole\tkeep\nscan1.pgm\twhole\tkeep\n")
       == CommandResult {
         stdout: """
           scan1.pgm\twhole\tdoubtful\t0001.pgm\tkept whole: as decided
@@ -767,10 +779,10 @@ test "a bad line is given by its number, and nothing is created" with scenarios 
     ("notes.txt\twhole\tkeep", "line 1: it names no sheet of the book"),
   )
 
-  scenarios.run(main, autostart: false, () => {
+  with_trim(() => {
     for name in [".old.pgm", "notes.txt"] { write_file("in/{name}", single.scan([])) }
     scans = [double.scan([paragraph]), single.scan([smudge])]
-    expect run_with_decisions(scans, lines) == refusal("decisions.tsv: {message}")
+    expect trim(scans, decisions: lines) == refusal("decisions.tsv: {message}")
     expect not has_made_output()
   })
 }
@@ -789,7 +801,7 @@ fn crop_notes() -> List<Text> {
 
 test "pages that are decided blank are dropped and listed, unless they're unreadable"
     with scenarios {
-  scenarios.run(main, autostart: false, () => {
+  with_trim(() => {
     scans = [
       single.scan([smudge]),
       single.scan([]),
@@ -807,7 +819,7 @@ test "pages that are decided blank are dropped and listed, unless they're unread
       scan5.pgm\twhole\tblank\r
 
       """
-    expect run_with_decisions(scans, lines) == CommandResult {
+    expect trim(scans, decisions: lines) == CommandResult {
       exit_code: 1,
       stdout: """
         scan1.pgm\twhole\tblank\t-\tdropped: as decided
@@ -827,7 +839,7 @@ test "pages that are decided blank are dropped and listed, unless they're unread
 }
 
 test "halves are settled one at a time, and single and fold say what the pages are" with scenarios {
-  scenarios.run(main, autostart: false, () => {
+  with_trim(() => {
     scans = [
       double.scan([faint_picture, right_paragraph]),
       double.scan([paragraph, Block(58, 40, 4, 4)]),
@@ -843,7 +855,7 @@ test "halves are settled one at a time, and single and fold say what the pages a
       scan4.pgm\twhole\tsingle
 
       """
-    expect run_with_decisions(scans, lines) == CommandResult {
+    expect trim(scans, decisions: lines) == CommandResult {
       stdout: """
         scan1.pgm\tleft\tblank\t-\tdropped: as decided
         scan2.pgm\twhole\tdoubtful\t0002.pgm\tkept whole: a page has only small marks
@@ -865,12 +877,12 @@ test "halves are settled one at a time, and single and fold say what the pages a
 test "pairing follows a fold over --sheets, even if it doesn't fit or the scan is unreadable"
     with scenarios {
   middle = each(double.scan([]), single.scan([]), not_a_scan())
-  scenarios.run(main, autostart: false, () => {
+  with_trim(() => {
     (short, full) = (single.scan([low_line]), single.scan([paragraph]))
-    _ = run_with_decisions(
+    _ = trim(
       [short, middle, short, full],
-      "scan2.pgm\twhole\tfold 40",
       "--sheets single",
+      decisions: "scan2.pgm\twhole\tfold 40",
     )
     expect crop_notes().map(note => copy note.last_bytes(5)) == ["32x16", "32x42", "32x42"]
   })
@@ -881,7 +893,7 @@ const leaf = Paper(60, 80)
 fn punch_holes(left: Int) -> List<Block> { [12, 38, 64].map(top => Block(left, top, 4, 4)) }
 
 test "ignored punch holes don't widen a crop or put a back in doubt" with scenarios {
-  scenarios.run(main, autostart: false, () => {
+  with_trim(() => {
     scans = [
       leaf.scan(punch_holes(6) + [Block(20, 20, 20, 30)]),
       leaf.scan(punch_holes(50)),
@@ -889,7 +901,7 @@ test "ignored punch holes don't widen a crop or put a back in doubt" with scenar
       leaf.scan(punch_holes(50) + [Block(28, 60, 4, 4)]),
     ]
     lines = "scan3.pgm\twhole\tignore 0,0,16,0\n*\twhole\tignore 16,0,12,0\n"
-    expect run_with_decisions(scans, lines) == CommandResult {
+    expect trim(scans, decisions: lines) == CommandResult {
       stdout: """
         scan2.pgm\twhole\tblank\t-\tdropped
         scan3.pgm\twhole\tdoubtful\t0003.pgm\tkept whole: a page has only small marks
@@ -905,7 +917,7 @@ test "ignored punch holes don't widen a crop or put a back in doubt" with scenar
 }
 
 test "decided print gets its margins, and faces other pages as usual" with scenarios {
-  scenarios.run(main, autostart: false, () => {
+  with_trim(() => {
     scans = [
       Paper(40, 60, shade: 50).scan([Block(10, 10, 20, 8, shade: 120)]),
       single.scan([smudge]),
@@ -917,7 +929,7 @@ test "decided print gets its margins, and faces other pages as usual" with scena
       scan2.pgm\twhole\tprint 4x4+18+40
 
       """
-    expect run_with_decisions(scans, lines)
+    expect trim(scans, decisions: lines)
       == CommandResult { stdout: "3 cropped, 0 blank, 0 doubtful, 0 unreadable, 0 skipped\n" }
     expect crop_notes() == [
       "0001.pgm\t29x20+7+4 at 3,0 on 32x20",
@@ -928,7 +940,7 @@ test "decided print gets its margins, and faces other pages as usual" with scena
 }
 
 test "a sheet that a decision doesn't fit is kept whole" with scenarios {
-  scenarios.run(main, autostart: false, () => {
+  with_trim(() => {
     page = single.scan([paragraph])
     spread = double.scan([paragraph, right_paragraph])
     lines = """
@@ -946,25 +958,19 @@ test "a sheet that a decision doesn't fit is kept whole" with scenarios {
       "scan{n}.pgm\twhole\tdoubtful\t000{n}.pgm\tkept whole: a decision doesn't fit it\n"
     })
 
-    expect run_with_decisions([page, spread, page, page, spread, page, page], lines)
-      == CommandResult {
-        stdout: "{misfits.join("")}1 cropped, 0 blank, 6 doubtful, 0 unreadable, 0 skipped\n",
-      }
+    expect trim([page, spread, page, page, spread, page, page], decisions: lines) == CommandResult {
+      stdout: "{misfits.join("")}1 cropped, 0 blank, 6 doubtful, 0 unreadable, 0 skipped\n",
+    }
 
     expect crop_notes() == ["0007.pgm\t40x60+0+0 at 6,6 on 52x72"]
   })
 }
 
-fn run_with_size(scans: [List<u8>], size: Str) -> CommandResult {
-  for at, scan in scans { write_file("in/scan{at + 1}.pgm", scan) }
-  run_command("--margin 6 --page-size {size} in out")
-}
-
 test "a title, facing pages and a lone page all get the size" with scenarios {
-  scenarios.run(main, autostart: false, () => {
+  with_trim(() => {
     (title, short) = (single.scan([Block(12, 26, 16, 6)]), single.scan([short_paragraph]))
     full = single.scan([paragraph])
-    expect run_with_size([title, full, short, single.scan([]), full], "36x48") == CommandResult {
+    expect trim([title, full, short, single.scan([]), full], "--page-size 36x48") == CommandResult {
       stdout: """
         scan4.pgm\twhole\tblank\t-\tdropped
         4 cropped, 1 blank, 0 doubtful, 0 unreadable, 0 skipped
@@ -982,8 +988,8 @@ test "a title, facing pages and a lone page all get the size" with scenarios {
 }
 
 test "the left one of two facing pages loses its odd pixel at the left" with scenarios {
-  scenarios.run(main, autostart: false, () => {
-    expect run_with_size(List.filled(3, single.scan([paragraph])), "27x45")
+  with_trim(() => {
+    expect trim(List.filled(3, single.scan([paragraph])), "--page-size 27x45")
       == CommandResult { stdout: "3 cropped, 0 blank, 0 doubtful, 0 unreadable, 0 skipped\n" }
     expect crop_notes() == [
       "0001.pgm\t27x45+6+3 at 0,0 on 27x45",
@@ -994,9 +1000,9 @@ test "the left one of two facing pages loses its odd pixel at the left" with sce
 }
 
 test "halves get the size, and one that faces a blank isn't mirrored" with scenarios {
-  scenarios.run(main, autostart: false, () => {
+  with_trim(() => {
     scans = [double.scan([paragraph, right_paragraph]), double.scan([paragraph])]
-    expect run_with_size(scans, "35x39") == CommandResult {
+    expect trim(scans, "--page-size 35x39") == CommandResult {
       stdout: """
         scan2.pgm\tright\tblank\t-\tdropped
         3 cropped, 1 blank, 0 doubtful, 0 unreadable, 0 skipped
@@ -1013,9 +1019,9 @@ test "halves get the size, and one that faces a blank isn't mirrored" with scena
 }
 
 test "what a page gains beyond its frame is paper, and not shadow" with scenarios {
-  scenarios.run(main, autostart: false, () => {
+  with_trim(() => {
     scan = Paper(50, 70).scan([Block(0, 0, 4, 70), Block(20, 20, 20, 30)])
-    expect run_with_size([scan], "60x80")
+    expect trim([scan], "--page-size 60x80")
       == CommandResult { stdout: "1 cropped, 0 blank, 0 doubtful, 0 unreadable, 0 skipped\n" }
     expect crop_notes() == ["0001.pgm\t42x70+8+0 at 8,5 on 60x80"]
     expect read_file_bytes("out/0001.pgm") == Paper(60, 80).scan([Block(20, 25, 20, 30)])
@@ -1023,11 +1029,11 @@ test "what a page gains beyond its frame is paper, and not shadow" with scenario
 }
 
 test "a page with decided print gets the size" with scenarios {
-  scenarios.run(main, autostart: false, () => {
+  with_trim(() => {
     full = single.scan([paragraph])
     scans = [single.scan([Block(18, 48, 3, 4)]), full, full, not_a_scan()]
     lines = "scan1.pgm\twhole\tprint 4x4+18+48\nscan2.pgm\twhole\tblank\n"
-    expect run_with_decisions(scans, lines, "--page-size 30x40") == CommandResult {
+    expect trim(scans, "--page-size 30x40", decisions: lines) == CommandResult {
       exit_code: 1,
       stdout: """
         scan2.pgm\twhole\tblank\t-\tdropped: as decided
@@ -1044,11 +1050,11 @@ test "a page with decided print gets the size" with scenarios {
 
 test "print that's larger than the size is kept whole and listed, and the rest get the size"
     with scenarios {
-  scenarios.run(main, autostart: false, () => {
+  with_trim(() => {
     (full, short) = (single.scan([paragraph]), single.scan([short_paragraph]))
     scans = [short, full, short, double.scan([paragraph])]
     note = "kept whole: a page's print is larger than the page size"
-    expect run_with_size(scans, "30x28") == CommandResult {
+    expect trim(scans, "--page-size 30x28") == CommandResult {
       stdout: """
         scan2.pgm\twhole\tdoubtful\t0002.pgm\t{note}
         scan4.pgm\twhole\tdoubtful\t0004.pgm\t{note}
@@ -1066,28 +1072,11 @@ test "print that's larger than the size is kept whole and listed, and the rest g
 
 test "a bad size is refused by the option's name, and nothing is created" with scenarios {
   size = each("0x48", "36x65536", "36", "36X48", "-36x48", "--margin")
-  scenarios.run(main, autostart: false, () => {
-    run = run_with_size([single.scan([paragraph])], size)
+  with_trim(() => {
+    run = trim([single.scan([paragraph])], "--page-size {size}")
     expect run.exit_code == 2 and run.stdout == "" and run.stderr.contains("--page-size")
     expect not has_made_output()
   })
-}
-
-// Trims the scans, and expects a first sheet for each of `notes` to be kept byte for byte and
-// listed with it. Returns the rest of the list.
-fn list_after_doubts(scans: [List<u8>], notes: [Str]) -> Text {
-  for at, scan in scans { write_file("in/scan{at + 1}.pgm", scan) }
-  run = run_command("--margin 6 in out")
-  expect run.exit_code == 0
-
-  lines = run.stdout.lines()
-  for at, note in notes {
-    page = "000{at + 1}.pgm"
-    expect lines[at] == "scan{at + 1}.pgm\twhole\tdoubtful\t{page}\tkept whole: {note}"
-    expect read_file_bytes("out/{page}") == scans[at]
-  }
-
-  lines[notes.size..].join("\n")
 }
 
 fn banner(shade: u8) -> Block { Block(0, 0, 60, 17, shade) }
@@ -1101,7 +1090,7 @@ fn chapter_title(below: [Block]) -> List<u8> {
 
 test "black letters on a gray banner, and a photo at the edge, aren't taken for shadow"
     with scenarios {
-  scenarios.run(main, autostart: false, () => {
+  with_trim(() => {
     photo: List<Block> = [
       banner(76),
       Block(4, 0, 14, 5, shade: 48),
@@ -1110,13 +1099,22 @@ test "black letters on a gray banner, and a photo at the edge, aren't taken for 
     ]
     scans = [chapter_title([]), chapter_title([body]), Paper(60, 90).scan(photo)]
     note = "the shadow at an edge can't be told from print"
-    expect list_after_doubts(scans, [note, note, note])
-      == "0 cropped, 0 blank, 3 doubtful, 0 unreadable, 0 skipped"
+    expect trim(scans) == CommandResult {
+      stdout: """
+        scan1.pgm\twhole\tdoubtful\t0001.pgm\tkept whole: {note}
+        scan2.pgm\twhole\tdoubtful\t0002.pgm\tkept whole: {note}
+        scan3.pgm\twhole\tdoubtful\t0003.pgm\tkept whole: {note}
+        0 cropped, 0 blank, 3 doubtful, 0 unreadable, 0 skipped
+
+        """,
+    }
+
+    for at, scan in scans { expect read_file_bytes("out/000{at + 1}.pgm") == scan }
   })
 }
 
 test "a deep shadow that's black, gray or fading is still cropped off" with scenarios {
-  scenarios.run(main, autostart: false, () => {
+  with_trim(() => {
     fading = List.filled_by(12, x => Block(x, 0, 1, 90, shade: u8(35 + 7 * x)))
     scans = [
       Paper(60, 90).scan([banner(dark), body]),
@@ -1124,10 +1122,14 @@ test "a deep shadow that's black, gray or fading is still cropped off" with scen
       Paper(60, 90).scan(fading + [Block(22, 36, 28, 40)]),
     ]
 
-    expect list_after_doubts(scans, []) == """
-      scan2.pgm\twhole\tblank\t-\tdropped
-      2 cropped, 1 blank, 0 doubtful, 0 unreadable, 0 skipped
-      """
+    expect trim(scans) == CommandResult {
+      stdout: """
+        scan2.pgm\twhole\tblank\t-\tdropped
+        2 cropped, 1 blank, 0 doubtful, 0 unreadable, 0 skipped
+
+        """,
+    }
+
     expect crop_notes()
       == ["0001.pgm\t48x52+6+30 at 0,0 on 48x52", "0003.pgm\t40x52+16+30 at 0,0 on 40x52"]
   })
@@ -1142,13 +1144,20 @@ fn contents_spread() -> List<u8> {
 
 test "a spread isn't split beside its page numbers, but may still be split off center"
     with scenarios {
-  scenarios.run(main, autostart: false, () => {
+  with_trim(() => {
     scans = [
       contents_spread(),
       Paper(200, 60).scan([Block(24, 10, 80, 39), Block(116, 10, 76, 39)]),
     ]
-    expect list_after_doubts(scans, ["it's taken for a double page, but has no clear fold"])
-      == "2 cropped, 0 blank, 1 doubtful, 0 unreadable, 0 skipped"
+    expect trim(scans) == CommandResult {
+      stdout: """
+        scan1.pgm\twhole\tdoubtful\t0001.pgm\tkept whole: it's taken for a double page, but has no clear fold
+        2 cropped, 0 blank, 1 doubtful, 0 unreadable, 0 skipped
+
+        """,
+    }
+
+    expect read_file_bytes("out/0001.pgm") == scans[0]
     expect crop_notes()
       == ["0002a.pgm\t92x51+18+4 at 0,0 on 92x51", "0002b.pgm\t88x51+110+4 at 4,0 on 92x51"]
   })
@@ -1160,9 +1169,17 @@ fn tinted_form(box_count: Int) -> List<u8> {
 }
 
 test "a tinted form isn't cropped to its heading when its boxes pass for the paper" with scenarios {
-  scenarios.run(main, autostart: false, () => {
-    expect list_after_doubts([tinted_form(4), tinted_form(1)], ["the paper's shade is unclear"])
-      == "1 cropped, 0 blank, 1 doubtful, 0 unreadable, 0 skipped"
+  with_trim(() => {
+    scans = [tinted_form(4), tinted_form(1)]
+    expect trim(scans) == CommandResult {
+      stdout: """
+        scan1.pgm\twhole\tdoubtful\t0001.pgm\tkept whole: the paper's shade is unclear
+        1 cropped, 0 blank, 1 doubtful, 0 unreadable, 0 skipped
+
+        """,
+    }
+
+    expect read_file_bytes("out/0001.pgm") == scans[0]
     expect crop_notes() == ["0002.pgm\t48x34+6+4 at 0,0 on 48x34"]
   })
 }
@@ -1174,10 +1191,17 @@ fn dotted_page(dot_count: Int) -> List<u8> {
 }
 
 test "dotted lines under a heading aren't cropped off, though 100 specks are" with scenarios {
-  scenarios.run(main, autostart: false, () => {
-    note = "a page has too many specks outside its print"
-    expect list_after_doubts([dotted_page(101), dotted_page(100)], [note])
-      == "1 cropped, 0 blank, 1 doubtful, 0 unreadable, 0 skipped"
+  with_trim(() => {
+    scans = [dotted_page(101), dotted_page(100)]
+    expect trim(scans) == CommandResult {
+      stdout: """
+        scan1.pgm\twhole\tdoubtful\t0001.pgm\tkept whole: a page has too many specks outside its print
+        1 cropped, 0 blank, 1 doubtful, 0 unreadable, 0 skipped
+
+        """,
+    }
+
+    expect read_file_bytes("out/0001.pgm") == scans[0]
     expect crop_notes() == ["0002.pgm\t42x18+4+4 at 0,0 on 42x18"]
   })
 }
@@ -1188,7 +1212,7 @@ const running_head = Block(36, 8, 30, 4, shade: 98)
 const tall_body = Block(24, 30, 50, 70)
 
 test "a gray running head that's level with a dog-ear isn't cropped off" with scenarios {
-  scenarios.run(main, autostart: false, () => {
+  with_trim(() => {
     scans = [
       tall.scan(dog_ear + [running_head, tall_body]),
       tall.scan(dog_ear + [tall_body]),
@@ -1196,10 +1220,16 @@ test "a gray running head that's level with a dog-ear isn't cropped off" with sc
       tall.scan([running_head, tall_body]),
     ]
 
-    expect list_after_doubts(scans, ["there's print in or beside the border or the fold"]) == """
-      scan3.pgm\twhole\tblank\t-\tdropped
-      2 cropped, 1 blank, 1 doubtful, 0 unreadable, 0 skipped
-      """
+    expect trim(scans) == CommandResult {
+      stdout: """
+        scan1.pgm\twhole\tdoubtful\t0001.pgm\tkept whole: there's print in or beside the border or the fold
+        scan3.pgm\twhole\tblank\t-\tdropped
+        2 cropped, 1 blank, 1 doubtful, 0 unreadable, 0 skipped
+
+        """,
+    }
+
+    expect read_file_bytes("out/0001.pgm") == scans[0]
     expect crop_notes()
       == ["0002.pgm\t62x82+18+24 at 0,0 on 62x82", "0004.pgm\t62x104+18+2 at 0,0 on 62x104"]
   })
@@ -1207,7 +1237,7 @@ test "a gray running head that's level with a dog-ear isn't cropped off" with sc
 
 test "fold, blank and print settle the doubts about print that would leave its page"
     with scenarios {
-  scenarios.run(main, autostart: false, () => {
+  with_trim(() => {
     scans = [
       contents_spread(),
       chapter_title([]),
@@ -1224,7 +1254,7 @@ test "fold, blank and print settle the doubts about print that would leave its p
       scan5.pgm\twhole\tprint 50x92+24+8
 
       """
-    expect run_with_decisions(scans, lines) == CommandResult {
+    expect trim(scans, decisions: lines) == CommandResult {
       stdout: """
         scan2.pgm\twhole\tblank\t-\tdropped: as decided
         scan4.pgm\twhole\tblank\t-\tdropped: as decided
@@ -1243,7 +1273,7 @@ test "fold, blank and print settle the doubts about print that would leave its p
 }
 
 test "sheets are numbered and paired in the order of their names, in either case" with scenarios {
-  scenarios.run(main, autostart: false, () => {
+  with_trim(() => {
     write_file("in/scan10.PGM", single.scan([page_number]))
     write_file("in/scan9.pgm", single.scan([short_paragraph]))
     for name in ["scan8.pgm", "scan100.pgm"] { write_file("in/{name}", single.scan([paragraph])) }
@@ -1264,13 +1294,13 @@ test "sheets are numbered and paired in the order of their names, in either case
 }
 
 test "--sheets double splits a tall sheet at its binding, or doubts it" with scenarios {
-  scenarios.run(main, autostart: false, () => {
+  with_trim(() => {
     scans = [
       Paper(100, 120).scan([Block(48, 0, 4, 120), Block(64, 20, 24, 60)]),
       Paper(100, 120).scan([Block(10, 20, 80, 30)]),
     ]
 
-    expect run_with_decisions(scans, "", "--sheets double") == CommandResult {
+    expect trim(scans, "--sheets double") == CommandResult {
       stdout: """
         scan1.pgm\tleft\tblank\t-\tdropped
         scan2.pgm\twhole\tdoubtful\t0002.pgm\tkept whole: it's taken for a double page, but has no clear fold
@@ -1285,14 +1315,14 @@ test "--sheets double splits a tall sheet at its binding, or doubts it" with sce
 }
 
 test "--sheets single keeps a wide page in one piece, and --speck is exact" with scenarios {
-  scenarios.run(main, autostart: false, () => {
+  with_trim(() => {
     scans = [
       double.scan([paragraph, right_paragraph]),
       single.scan([page_number]),
       single.scan([page_number, Block(21, 40, 1, 1)]),
     ]
 
-    expect run_with_decisions(scans, "", "--sheets single --speck 12") == CommandResult {
+    expect trim(scans, "--sheets single --speck 12") == CommandResult {
       stdout: """
         scan2.pgm\twhole\tblank\t-\tdropped
         scan3.pgm\twhole\tdoubtful\t0003.pgm\tkept whole: a page has only small marks
@@ -1307,7 +1337,7 @@ test "--sheets single keeps a wide page in one piece, and --speck is exact" with
 }
 
 test "an empty page is blank down to half of white, and up to 100 specks" with scenarios {
-  scenarios.run(main, autostart: false, () => {
+  with_trim(() => {
     dots = List.filled_by(101, k => Block(10 + k % 14 * 6, 14 + k / 14 * 8, 2, 1))
     scans = [
       Paper(40, 60, shade: 63).scan([]),
@@ -1316,7 +1346,7 @@ test "an empty page is blank down to half of white, and up to 100 specks" with s
       Paper(100, 120).scan(dots[..100]),
     ]
 
-    expect run_with_decisions(scans, "") == CommandResult {
+    expect trim(scans) == CommandResult {
       stdout: """
         scan1.pgm\twhole\tdoubtful\t0001.pgm\tkept whole: the paper is too dark
         scan2.pgm\twhole\tblank\t-\tdropped
@@ -1334,7 +1364,7 @@ test "an empty page is blank down to half of white, and up to 100 specks" with s
 
 test "each kind of damage has its note, and a second run leaves the first one's pages"
     with scenarios {
-  scenarios.run(main, autostart: false, () => {
+  with_trim(() => {
     sound = single.scan([paragraph])
     scans = [
       copy sound[..sound.size - 1],
@@ -1344,7 +1374,7 @@ test "each kind of damage has its note, and a second run leaves the first one's 
       concat(["P5 # sheet 5", sound[2..]]),
     ]
 
-    expect run_with_decisions(scans, "") == CommandResult {
+    expect trim(scans) == CommandResult {
       exit_code: 1,
       stdout: """
         scan1.pgm\twhole\tunreadable\t-\tit's cut short
@@ -1364,7 +1394,7 @@ test "each kind of damage has its note, and a second run leaves the first one's 
 }
 
 test "print that just fills the size is cropped, and a pixel more is kept whole" with scenarios {
-  scenarios.run(main, autostart: false, () => {
+  with_trim(() => {
     scans = [
       single.scan([Block(10, 10, 20, 29)]),
       single.scan([paragraph]),
@@ -1373,7 +1403,7 @@ test "print that just fills the size is cropped, and a pixel more is kept whole"
     ]
 
     note = "kept whole: a page's print is larger than the page size"
-    expect run_with_size(scans, "20x29") == CommandResult {
+    expect trim(scans, "--page-size 20x29") == CommandResult {
       stdout: """
         scan2.pgm\twhole\tdoubtful\t0002.pgm\t{note}
         scan4.pgm\twhole\tdoubtful\t0004.pgm\t{note}
@@ -1389,7 +1419,7 @@ test "print that just fills the size is cropped, and a pixel more is kept whole"
 }
 
 test "an unclear fold is settled only by fold, or by dropping both halves" with scenarios {
-  scenarios.run(main, autostart: false, () => {
+  with_trim(() => {
     scans = List.filled(4, contents_spread())
     lines = """
       scan1.pgm\tleft\tprint 85x39+10+10
@@ -1404,7 +1434,7 @@ test "an unclear fold is settled only by fold, or by dropping both halves" with 
 
       """
     note = "kept whole: it's taken for a double page, but has no clear fold"
-    expect run_with_decisions(scans, lines) == CommandResult {
+    expect trim(scans, decisions: lines) == CommandResult {
       stdout: """
         scan1.pgm\twhole\tdoubtful\t0001.pgm\t{note}
         scan2.pgm\twhole\tdoubtful\t0002.pgm\t{note}
