@@ -10,11 +10,10 @@ import ./blocks {
   short_paragraph, single, smudge,
 }
 import ./canvas { Canvas }
+import ./command/plain_book { expected_book, scan_name }
 import ./deciding { any_decided, any_ignored, lines_for }
 import ./decisions { Decided, Ignored }
 import ./geometry { Rect }
-import ./plain
-import ./verdict { Page, Verdict }
 
 // Runs `scene` on a machine that has the program and these files.
 fn with_trim(files: [(Str, [u8])] = [], scene: fn()) {
@@ -317,114 +316,6 @@ fn any_sheet(edit rng: random.Rng) -> Canvas {
   scan
 }
 
-// What the report should say of a page, and the file that it should have.
-data Expected { line: Text, name: Text, file: List<u8>? }
-
-// Works out a book's pages by the plain version. A sheet that's none is unreadable.
-fn plain_book(
-  sheets: [Canvas?],
-  decided: [Decided],
-  starts_on_left: Bool,
-  margin: Int,
-  speck: u32,
-  size: PageSize?,
-) -> List<Expected> {
-  is_double = List.filled_by(sheets.size, at => {
-    deciding.is_double(decided[at], sheets[at]?.image().bounds() else Rect(0, 0, 1, 1))
-  })
-
-  verdicts: List<Verdict?> = List.filled_by(sheets.size, at => {
-    sheets[at].map(found => plain.judge(found.image(), is_double[at], speck, decided[at]))
-  })
-
-  var book = List<Expected>(), is_left = starts_on_left
-  for at, scan in sheets {
-    (sheet, number) = ("s{at + 8}.pgm", (at + 1).zero_pad(4))
-    was_left = is_left
-    is_left = not is_left or is_double[at]
-    (some(found), some(verdict)) = (scan, verdicts[at]) else {
-      book.push(Expected {
-        line: "{sheet}\twhole\tunreadable\t-",
-        name: "{number}.pgm",
-        file: none,
-      })
-
-      continue
-    }
-
-    beside = verdicts.get(if was_left { at + 1 } else { at - 1 })
-    facing = if beside is some(some(:single(page))) { page } else { Page.blank }
-    paper = plain.with_cut(found.image(), decided[at].ignored, cut => plain.paper_of(cut))
-    match plain.verdict_at_size(verdict, size) {
-      :doubtful(_) => book.push(Expected {
-        line: "{sheet}\twhole\tdoubtful\t{number}.pgm",
-        name: "{number}.pgm",
-        file: found.file(),
-      })
-      :single(page) => book.push(
-        plain_page(
-          found,
-          paper,
-          page,
-          facing,
-          was_left,
-          margin,
-          size,
-          "{sheet}\twhole",
-          "{number}.pgm",
-        )
-      )
-      :double(left, right) => {
-        book.push(
-          plain_page(
-            found,
-            paper,
-            left,
-            right,
-            true,
-            margin,
-            size,
-            "{sheet}\tleft",
-            "{number}a.pgm",
-          )
-        )
-        book.push(
-          plain_page(
-            found,
-            paper,
-            right,
-            left,
-            false,
-            margin,
-            size,
-            "{sheet}\tright",
-            "{number}b.pgm",
-          )
-        )
-      }
-    }
-  }
-
-  book
-}
-
-fn plain_page(
-  scan: Canvas,
-  paper: u8?,
-  page: Page,
-  facing: Page,
-  is_left: Bool,
-  margin: Int,
-  size: PageSize?,
-  label: Str,
-  name: Str,
-) -> Expected {
-  :printed(content) = page else return Expected { line: "{label}\tblank\t-", name, file: none }
-  window = plain.window_at_size(content, facing, is_left, margin, size)
-  file = plain.page_file(scan.image(), window, content.frame, paper else panic("it has pixels"))
-  Expected { line: "{label}\tcropped\t{name}", name, file }
-}
-
 fn any_book(edit rng: random.Rng) -> List<Canvas?> {
   var sheets = List<Canvas?>()
   for _ in 0..rng.between(1, 7) {
@@ -436,7 +327,7 @@ fn any_book(edit rng: random.Rng) -> List<Canvas?> {
 
 fn write_scans(folder: Str, sheets: [Canvas?]) -> List<List<u8>> {
   files = sheets.map(scan => scan?.file() else not_a_scan())
-  for at, file in files { write_file("{folder}/s{at + 8}.pgm", file) }
+  for at, file in files { write_file("{folder}/{scan_name(at)}", file) }
   files
 }
 
@@ -449,7 +340,8 @@ fn expect_plain_book(
   size: PageSize? = none,
 ) {
   (margin, speck) = (rng.below(20), u32(rng.below(6)))
-  expected = plain_book(sheets, decided, starts_on_left, margin, speck, size)
+  expected =
+    expected_book(sheets, decided, plain_book.Options { starts_on_left, margin, speck, size })
 
   files = write_scans("in", sheets)
   first_page = if starts_on_left { "left" } else { "right" }
@@ -465,7 +357,7 @@ fn expect_plain_book(
     expect run.stdout.contains(page.line) == not page.line.contains("cropped")
   }
 
-  for at, file in files { expect read_file_bytes("in/s{at + 8}.pgm") == file }
+  for at, file in files { expect read_file_bytes("in/{scan_name(at)}") == file }
 }
 
 test "a book gets the plain version's pages and list" (seed: u32, starts_on_left: Bool)
@@ -485,7 +377,7 @@ fn decide_about(edit rng: random.Rng, scan: Canvas?) -> Decided {
 // Writes the lines in any order. `for_all` is what the name * gets.
 fn write_decisions(edit rng: random.Rng, path: Str, decided: [Decided], for_all: Ignored? = none) {
   var lines = lines_for("*", Decided { ignored: for_all })
-  for at, own in decided { lines.append(lines_for("s{at + 8}.pgm", own)) }
+  for at, own in decided { lines.append(lines_for(scan_name(at), own)) }
   rng.shuffle(edit lines)
   write_file(path, lines.join(["\n", "\r\n", "\ta remark\n\n"][rng.below(3)]))
 }
@@ -536,7 +428,7 @@ test "a book with a page size gets the plain version's pages and list" (
 fn outcome_in(folder: Str, at: Int) -> (List<Text>, List<List<u8>?>) {
   report = read_file("{folder}/report.tsv") else panic("there's no report")
   (
-    report.lines().filter(line => line.starts_with("s{at + 8}.pgm\t")).map(line => copy line),
+    report.lines().filter(line => line.starts_with("{scan_name(at)}\t")).map(line => copy line),
     ["", "a", "b"].map(part => read_file_bytes("{folder}/000{at + 1}{part}.pgm")),
   )
 }
