@@ -1,7 +1,7 @@
 // Makes the files of small scans, out of plain blocks on plain paper.
-import ./canvas { Canvas }
-import ./geometry { Rect }
-import ./pgm { Side }
+import /src/canvas { Canvas }
+import /src/geometry { Rect }
+import /src/pgm { Side }
 
 pub const dark: u8 = 35
 
