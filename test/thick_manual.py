@@ -9,6 +9,8 @@ import os
 import random
 import sys
 
+from helpers import pgm, scan_path
+
 PAPER_WIDTH, PAPER_HEIGHT = 2480, 3280
 LETTER_HEIGHT, LINE_PITCH = 34, 58
 
@@ -100,8 +102,7 @@ def write_sheet(folder, number):
         sheet.print_page(page * PAPER_WIDTH, rng.choices(list(kinds), list(kinds.values()))[0])
     if pages == 2:
         sheet.shade_fold()
-    with open(f"{folder}/scan{number}.pgm", "wb") as file:
-        file.write(b"P5\n%d %d\n255\n" % (sheet.width, sheet.height) + b"".join(sheet.rows))
+    scan_path(folder, number).write_bytes(pgm(sheet.rows))
 
 
 if __name__ == "__main__":
