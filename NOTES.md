@@ -49,13 +49,13 @@ ignored pixels are cut off. That gives its size, edges and paper.
   shadow if squares that have ink, or are over a quarter faint, join it to one.
 - **A sheet is doubtful,** and is kept whole even if only one half is in doubt, if:
   - its paper is darker than half of white.
-  - ink at an edge comes in too far or grows too much to be shadow. So it is if a shadow, without its
-    fringe, is deeper than a twentieth of the page, and past the outermost gap one of its lines has
-    over two gaps more black pixels than a line further out.
+  - ink at an edge comes in too far or grows too much to be shadow.
+  - a shadow, without its fringe, is deeper than a twentieth of the page, and past the outermost gap
+    one of its lines has over two gaps more black pixels than a line further out.
   - it's double, has no binding, and either has no clean stretch that's two gaps wide, or has one
     that comes nearer to the frame's middle than the widest does. Only `fold X`, or dropping both
     halves, settles an unclear fold. `print` doesn't, even on both halves.
-  - a page has stray print, or dark print within a gap of its frame's edge.
+  - a page has stray print of either kind, or dark print within a gap of its frame's edge.
   - a page has dark print, but no dark mark that's four gaps long, as with a lone page number. Pale
     marks don't make up for that.
   - outside its print, a printed page's frame has more ink than 100 of the largest specks, or faint
@@ -71,27 +71,41 @@ ignored pixels are cut off. That gives its size, edges and paper.
 - Blank, doubtful and unreadable sheets keep their places in the book, and a left-hand page follows
   a double one. A page that faces one of them, or nothing, gets just the margin around its own print.
 - Where a page reaches into shadow or off the sheet, it's filled with the shade of the paper.
-- `--page-size` starts from the page as it would be without the option. An odd pixel is gained or
-  lost at the bottom and the right, but at the left on the left one of two printed facing pages. A
-  single page that faces too large a print is still sized as one of a pair, unless that would cut its
-  own print. Then it starts from just the margin around that print, and so has it in the middle.
+- `--page-size` takes 1 to 65,535 pixels each way. It starts from the page as it would be without the
+  option, and may leave less than `--margin`. What a page gains is the scan's own pixels as far as the
+  frame goes. An odd pixel is gained or lost at the bottom and the right, but at the left on the left
+  one of two printed facing pages.
+- A single page that faces too large a print is still sized as one of a pair, unless that would cut
+  its own print. Then it starts from just the margin around that print, and so has it in the middle.
 
 ### Decisions
-- A decision is in lower case, with one space before its numbers and no others. A line of spaces or
-  tabs isn't empty, and a byte order mark is part of the first name, so both make a bad line.
-- A scan whose name has a tab or a line feed can't be named in a decision, though `*` covers it.
-- Pairing follows `single` and `fold` even if the scan is unreadable, or a decision doesn't fit it.
-- `print` that's off its sheet, in ignored pixels or across a decided fold is always listed as not
-  fitting. Across a fold that has to be found, or in a binding's darkest columns, it's listed so only
-  once the fold is found. Dark paper under an unsettled half, or a doubt about the fold, comes first.
-  With `fold X`, every column belongs to a half.
-- Once both halves are settled, the fold is looked for on dark paper too.
-- Ink within a gap of the fold can put an unsettled half in doubt, even from the settled half's side.
+- **Lines** may end in CRLF, and their order doesn't matter. Empty lines and further fields are
+  ignored. A line of spaces or tabs isn't empty, and a byte order mark is part of the first name. A
+  decision is in lower case, with one space before its numbers and no others. Numbers are digits, up
+  to 2147483647. A name that has a tab or a line feed can't be written, though `*` covers it.
+- **A line is bad** if it has another form or names no sheet of the book, or if it gives a name a
+  second `ignore`, a second `single` or `fold`, or a page a second `keep`, `blank` or `print`. Then
+  trim gives the line's number, exits with 2 and creates nothing.
+- **Positions** are the full scan's, in decisions and in report.tsv, whatever is ignored. The full
+  size also says whether a sheet is double.
+- **`single` and `fold`** overrule `--sheets`. Pairing follows them even if the scan is unreadable, or
+  a decision doesn't fit it. With `fold X`, every column belongs to a half.
+- **`blank` and `print`** settle a page, and `blank` for a whole double sheet settles both. A settled
+  page raises no doubt, even on dark paper, unless its print is larger than `--page-size`. Its frame
+  is all of its sheet or half that isn't ignored, shadows too. Once both halves are settled, the fold
+  is looked for on dark paper too. An unsettled half can still be in doubt, even from ink on the
+  settled half's side that's within a gap of the fold.
+- **A decision doesn't fit,** and its sheet is doubtful, if it names half of a single sheet, gives
+  `print` for a whole double sheet, ignores every pixel, leaves no column on one side of the fold, or
+  puts print outside its frame. That comes before any other doubt, except for print that crosses a
+  fold that has to be found, or a binding's darkest columns. There, dark paper under an unsettled
+  half, or a doubt about the fold, comes first.
 
 ### Files
 - A skipped name is listed, and takes no place in the book. The ending .pgm may be in either case,
   and a hidden name without it gets the note about the ending. A folder that has only skipped names
   is refused. Subfolders aren't searched.
+- Pixels aren't compared with the header's white, so one that's lighter is accepted.
 - A scan that can't be read is listed, and isn't copied. That includes a 16-bit file, one with more
   bytes after its pixels, one with a comment right after its header's last number, and a link that
   leads out of the folder.

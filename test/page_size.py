@@ -15,7 +15,7 @@ for name, sheet, left, top in [
 ]:
     assert odd.page(f"{name}.pgm") == pgm(cut_out(sheets[sheet], Rect(left, top, 2101, 2751))), name
 
-# README.md's example, where the title's page reaches into the shadow at the top.
+# At this size, the title's page reaches into the shadow at the top.
 even = trim("scans", "even", "--page-size", "2100x3050")
 assert even.report[0].endswith("2100x2453+200+87 at 0,597 on 2100x3050")
 

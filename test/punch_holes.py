@@ -1,5 +1,5 @@
 #!/usr/bin/env python3
-# Runs the built program, with its real vector code, on README.md's example of decisions: a leaf
+# Runs the built program, with its real vector code, with decisions about a full-size leaf
 # whose punch holes are on the left of its front, and on the right of its smudged back.
 import os
 from pathlib import Path
